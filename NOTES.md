@@ -1,0 +1,17 @@
+# Notes
+
+## Open questions
+- **Where does a side branch go when the links name the next item?** SPEC.md says "after their
+  fork". Rows that share a *next* item all say that they come before it, so their side branches go
+  just before that item. Putting them after it would contradict links that nothing is wrong with.
+- **Are two healthy chains a fault?** SPEC.md doesn't list it, but a write that blanks a link leaves
+  just that, and no other trace. So it's reported, as `several_ends`. A caller who keeps many chains
+  in one list can ignore that case.
+
+## Rules that always hold
+1. Every item comes back exactly once, however damaged the links are.
+2. An intact chain comes back in its own order, with no faults and no repairs.
+3. Once I apply the repairs, I have one chain without faults, in the order that I was shown.
+4. If two items have the same identity, I'm told so first, and I get no repairs.
+5. Every fault is reported, and nothing is reported that isn't there.
+6. The order in which storage returns the rows makes no difference, unless the fallback ties.
