@@ -1,0 +1,45 @@
+// What the items say about each other, apart from the items themselves.
+//
+// A *node* is an item's position once the items are sorted by the fallback comparison. So the other
+// modules settle a tie by comparing nodes, and never see the order in which the items arrived.
+
+// One of an item's two links.
+pub type Side = previous | next
+
+pub type Node = Size
+
+// An item's identity and its links. A link that the items don't store is none.
+pub data Entry<Id> { id: Id, previous: Id?, next: Id? }
+
+pub fn Entry.link(self, side: Side) -> read Id? {
+  match side {
+    :previous => try @previous
+    :next => try @next
+  }
+}
+
+pub type Links<Id: Key + Copy + Owned> {
+  pub readonly entries: List<Entry<Id>>,
+  // The links that the items store.
+  pub readonly sides: List<Side>,
+  previous_targets: List<Node?>,
+  next_targets: List<Node?>,
+}
+
+pub fn Links.new(take entries: List<Entry<Id>>, take sides: List<Side>) -> Links<Id> {
+  // A link to an identity that several items share leads to the first of them.
+  var nodes = Map<Id, Node>()
+  for node, entry in entries { _ = nodes.get_or_insert(entry.id, node) }
+
+  previous_targets: List<Node?> = entries.map(entry => try nodes.get(try entry.previous))
+  next_targets: List<Node?> = entries.map(entry => try nodes.get(try entry.next))
+  Links { entries, sides, previous_targets, next_targets }
+}
+
+// Where each node's link leads. That's none for a broken link, as well as for an empty one.
+pub fn Links.targets(self, side: Side) -> [Node?] {
+  match side {
+    :previous => @previous_targets
+    :next => @next_targets
+  }
+}

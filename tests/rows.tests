@@ -1,0 +1,44 @@
+// Rows for the other tests, with a short way to write them.
+import relink { Side, Survey }
+
+// The fallback compares `age`.
+pub data Row { id: Text, previous: Text?, next: Text?, age: Int }
+
+// Reads rows such as "a>b a<b>c b<c", where "a<b>c" is the row b, whose previous link names a and
+// whose next link names c. The fallback puts them in the order that they're written.
+pub fn parse(text: Str) -> List<Row> {
+  var rows = List<Row>()
+  for word in text.words() {
+    (rest, next) = word.cut('>')
+    (first, second) = rest.cut('<')
+    previous: Text? = if second is none { none } else { first }
+    rows.push(Row { id: second else first, previous, next, age: rows.size })
+  }
+
+  rows
+}
+
+pub type Stored = previous | next | both
+
+pub fn Stored.sides(self) -> List<Side> {
+  match self {
+    :previous => [:previous]
+    :next => [:next]
+    :both => [:previous, :next]
+  }
+}
+
+pub fn survey(stored: Stored, rows: List<Row>) -> Survey<Row, Text> {
+  match stored {
+    :previous => relink.by_previous(rows, row => row.id, row => row.previous, is_older)
+    :next => relink.by_next(rows, row => row.id, row => row.next, is_older)
+    :both => relink.by_both(rows, row => row.id, row => row.previous, row => row.next, is_older)
+  }
+}
+
+// The rows are passed in backward, so that only the fallback can give their written order.
+pub fn read(stored: Stored, text: Str) -> Survey<Row, Text> {
+  survey(stored, parse(text).reversed())
+}
+
+fn is_older(a: Row, b: Row) -> Bool { a.age < b.age }
