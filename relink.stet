@@ -79,5 +79,6 @@ fn Survey.of(
   Survey { items, links: Links<Id>.new(entries, sides) }
 }
 
-// Returns everything that's wrong, starting with any duplicate identities.
+// Returns everything that's wrong. Duplicate identities come first, then the faults of the previous
+// links, and then those of the next links. One bad write often shows up as several faults.
 pub fn Survey.faults(self) -> List<Fault<Id>> { faults.find_all(@links) }

@@ -6,6 +6,13 @@
 // One of an item's two links.
 pub type Side = previous | next
 
+pub fn Side.opposite(self) -> Side {
+  match self {
+    :previous => :next
+    :next => :previous
+  }
+}
+
 pub type Node = Size
 
 // An item's identity and its links. A link that the items don't store is none.
@@ -43,3 +50,5 @@ pub fn Links.targets(self, side: Side) -> [Node?] {
     :next => @next_targets
   }
 }
+
+pub fn Links.ids(self, nodes: [Node]) -> List<Id> { nodes.map(node => @entries[node].id) }

@@ -4,6 +4,20 @@ import relink { Side, Survey }
 // The fallback compares `age`.
 pub data Row { id: Text, previous: Text?, next: Text?, age: Int }
 
+pub fn Row.link(self, side: Side) -> Text? {
+  match side {
+    :previous => @previous
+    :next => @next
+  }
+}
+
+pub fn Row.set_link(edit self, side: Side, take to: Text?) {
+  match side {
+    :previous => @previous = to
+    :next => @next = to
+  }
+}
+
 // Reads rows such as "a>b a<b>c b<c", where "a<b>c" is the row b, whose previous link names a and
 // whose next link names c. The fallback puts them in the order that they're written.
 pub fn parse(text: Str) -> List<Row> {

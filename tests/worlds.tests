@@ -1,0 +1,67 @@
+// Damaged tables for the rules to be tried on: all of the tiny ones, and generated larger ones.
+import ./rows { Row, Stored }
+
+// Calls `check` with every table of `size` rows. Each stored link is empty, names one of the rows,
+// or names a row that's missing.
+pub fn each_table<E>(stored: Stored, size: Int, check: fn(List<Row>) fails E) fails E {
+  choices = size + 2
+  for number in 0..choices.pow(size * stored.sides().size) {
+    var rows = List.filled_by(size, age => Row { id: "{age}", previous: none, next: none, age })
+    var digits = number
+    for edit row in rows {
+      for side in stored.sides() {
+        choice = digits % choices
+        digits /= choices
+        row.set_link(side, if choice > size { none } else { "{choice}" })
+      }
+    }
+
+    check(rows)
+  }
+}
+
+// The most rows for which there are few enough tables to try them all.
+pub fn largest_size(stored: Stored) -> Int {
+  if stored is :both { 3 } else { 5 }
+}
+
+pub type Pick = Int where 0 <= it < 24
+
+// A bad write. A Pick stands for one of the rows.
+pub type Damage =
+  | point_previous(Pick, Pick?)
+  | point_next(Pick, Pick?)
+  | link_both(Pick, Pick)
+  | delete(Pick)
+  | rename(Pick, Pick)
+
+// An intact chain with a row for each age, whose ids count up from 0. Rows of the same age are told
+// apart, so the fallback has no ties.
+pub fn intact(ages: [Pick]) -> List<Row> {
+  List.filled_by(ages.size, at => Row {
+    id: "{at}",
+    previous: if at > 0 { "{at - 1}" } else { none },
+    next: if at + 1 < ages.size { "{at + 1}" } else { none },
+    age: ages[at] * ages.size + at,
+  })
+}
+
+pub fn damaged(ages: [Pick], writes: [Damage]) -> List<Row> {
+  var rows = intact(ages)
+  for write in writes {
+    size = rows.size
+    if size == 0 { break }
+    match write {
+      :point_previous(row, to) => rows[row % size].previous = to.map(pick => "{pick % size}")
+      :point_next(row, to) => rows[row % size].next = to.map(pick => "{pick % size}")
+      :link_both(first, second) => {
+        rows[first % size].next = rows[second % size].id
+        rows[second % size].previous = rows[first % size].id
+      }
+      :delete(row) => _ = rows.remove(row % size)
+      :rename(row, to) => rows[row % size].id = "{to}"
+    }
+  }
+
+  rows
+}
