@@ -5,8 +5,9 @@
 
 pub module
 
+import ./src/chains
 import ./src/faults
-import ./src/links { Entry, Links }
+import ./src/links { Entry, Links, Node }
 
 // One of an item's two links, `:previous` or `:next`.
 pub type Side = links.Side
@@ -19,6 +20,7 @@ pub type Survey<Item: Copy + Owned, Id: Key + Copy + Owned> {
   // These are in fallback order, as the links' entries are.
   items: List<Item>,
   links: Links<Id>,
+  node_chains: List<List<Node>>,
 }
 
 // Reads items that each name the item before them, or none if they're first.
@@ -75,10 +77,18 @@ fn Survey.of(
   entry_of: fn(Item) -> Entry<Id>,
 ) -> Survey<Item, Id> {
   items.sort_with(fallback)
-  entries = items.map(entry_of)
-  Survey { items, links: Links<Id>.new(entries, sides) }
+  stored = Links<Id>.new(items.map(entry_of), sides)
+  node_chains = chains.assemble(stored.targets(:previous), stored.targets(:next))
+  Survey { items, links: stored, node_chains }
 }
 
 // Returns everything that's wrong. Duplicate identities come first, then the faults of the previous
 // links, and then those of the next links. One bad write often shows up as several faults.
 pub fn Survey.faults(self) -> List<Fault<Id>> { faults.find_all(@links) }
+
+// Returns the items as chains, in each of which a stored link joins every item to the one after it.
+// At a fork, the branch with the most items carries on the chain, and each other branch is a chain
+// of its own. The chains are in the fallback order of their first items.
+pub fn Survey.chains(self) -> List<List<Item>> { @node_chains.map(chain => @items_at(chain)) }
+
+fn Survey.items_at(self, nodes: [Node]) -> List<Item> { nodes.map(node => @items[node]) }

@@ -1,6 +1,6 @@
 // The shapes that one side's links make. Each node has at most one target, so the trail from a node
 // either comes to an end or runs into a loop.
-import ./links { Node }
+import ./links { Node, Side }
 
 // Returns each loop in the order of its links, starting from its lowest node. The loops are in the
 // order of those nodes.
@@ -27,4 +27,81 @@ pub fn loops(targets: [Node?]) -> List<List<Node>> {
 fn from_lowest(ring: [Node]) -> List<Node> {
   at = ring.find_min_by(node => node) else panic("a loop has at least one node")
   ring[at..] + ring[..at]
+}
+
+// For each node, returns the one that carries on the main line, of those whose links name it. At a
+// fork, that's the branch with the most nodes. A loop is opened in one place, and kept whole.
+pub fn main_followers(targets: [Node?], side: Side) -> List<Node?> {
+  rings = loops(targets)
+  var outside_loops = copy targets
+  for ring in rings {
+    for node in ring { outside_loops[node] = none }
+  }
+
+  sizes = branch_sizes(outside_loops)
+  var followers = List<Node?>.filled(targets.size, none)
+  for node, target in outside_loops {
+    at = target else continue
+    if followers[at] is some(rival) and weight(sizes, side, rival) > weight(sizes, side, node) {
+      continue
+    }
+
+    followers[at] = node
+  }
+
+  for ring in rings {
+    // A link that points back into its own chain makes a loop with the rest of that chain hanging
+    // from it. So leaving the loop by its largest branch undoes that write.
+    branches = ring.filter_map(node => followers[node])
+    exit = match branches.max_by(branch => weight(sizes, side, branch)) {
+      some(largest) => targets[largest]
+      none => exit_for_lowest_first(ring, side)
+    }
+
+    for node in ring {
+      if targets[node] is some(at) and at != exit { followers[at] = node }
+    }
+  }
+
+  followers
+}
+
+// The heaviest branch is the main one. Side branches go between it and the fork, so ties are broken
+// in the direction that leaves equal branches in fallback order.
+fn weight(sizes: [Int], side: Side, branch: Node) -> (Int, Int) {
+  match side {
+    :previous => (sizes[branch], branch)
+    :next => (sizes[branch], -branch)
+  }
+}
+
+// The node that has to lose its follower for a loop to become a chain that starts at `ring[0]`.
+fn exit_for_lowest_first(ring: [Node], side: Side) -> Node {
+  match side {
+    :previous => ring[1 % ring.size]
+    :next => ring[0]
+  }
+}
+
+// Counts the nodes whose trails pass through each node, including itself. There mustn't be a loop.
+fn branch_sizes(targets: [Node?]) -> List<Int> {
+  var uncounted_followers = List.filled(targets.size, 0)
+  for target in targets {
+    if target is some(at) { uncounted_followers[at] += 1 }
+  }
+
+  var sizes = List.filled(targets.size, 1), ready = List<Node>()
+  for node, count in uncounted_followers {
+    if count == 0 { ready.push(node) }
+  }
+
+  for _ in targets {
+    node = ready.pop() else panic("without a loop, every node becomes ready once")
+    at = targets[node] else continue
+    sizes[at] += sizes[node]
+    uncounted_followers[at] -= 1
+    if uncounted_followers[at] == 0 { ready.push(at) }
+  }
+
+  sizes
 }

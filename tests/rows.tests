@@ -56,3 +56,6 @@ pub fn read(stored: Stored, text: Str) -> Survey<Row, Text> {
 }
 
 fn is_older(a: Row, b: Row) -> Bool { a.age < b.age }
+
+// The rows' ids, as in "a b c".
+pub fn spell(rows: [Row]) -> Text { rows.map(row => row.id).join(" ") }

@@ -1,0 +1,52 @@
+// Tries the rules in NOTES.md on all tiny tables, and on generated larger ones.
+import relink { Survey }
+import ./rows { Row, Stored, survey }
+import ./worlds { Damage, Pick }
+
+fn check_rules(stored: Stored, rows: [Row]) {
+  found = survey(stored, rows)
+  check_chains(stored, rows, found)
+
+  // Storage may return the rows in any order.
+  backward = survey(stored, rows.reversed())
+  expect backward.chains() == found.chains() and backward.faults() == found.faults()
+}
+
+fn check_chains(stored: Stored, rows: [Row], found: Survey<Row, Text>) {
+  chains = found.chains()
+  expect by_age(chains.flat_map(chain => chain)) == by_age(rows)
+  for chain in chains {
+    for at in 1..chain.size { expect is_linked(stored, chain[at - 1], chain[at]) }
+  }
+
+  // No link that could have joined two chains is left unused.
+  if has_duplicates(rows) { return }
+  for front in chains {
+    for back in chains {
+      expect front == back or not is_linked(stored, front[front.size - 1], back[0])
+    }
+  }
+}
+
+fn is_linked(stored: Stored, earlier: Row, later: Row) -> Bool {
+  (stored is not :next and later.previous == earlier.id)
+    or (stored is not :previous and earlier.next == later.id)
+}
+
+fn has_duplicates(rows: [Row]) -> Bool { Set.of(rows.map(row => row.id)).size < rows.size }
+
+fn by_age(rows: [Row]) -> List<Row> { rows.sorted_by(row => row.age) }
+
+test "the rules hold for every tiny table" {
+  set_time_limit(120s)
+  stored = each(Stored.all)
+  worlds.each_table(
+    stored,
+    each(0..=worlds.largest_size(stored)),
+    rows => check_rules(stored, rows),
+  )
+}
+
+test "the rules hold for a damaged chain" (stored: Stored, ages: List<Pick>, writes: List<Damage>) {
+  check_rules(stored, worlds.damaged(ages, writes))
+}
