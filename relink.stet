@@ -7,6 +7,7 @@ pub module
 
 import ./src/chains
 import ./src/faults
+import ./src/layout
 import ./src/links { Entry, Links, Node }
 
 // One of an item's two links, `:previous` or `:next`.
@@ -21,6 +22,7 @@ pub type Survey<Item: Copy + Owned, Id: Key + Copy + Owned> {
   items: List<Item>,
   links: Links<Id>,
   node_chains: List<List<Node>>,
+  node_order: List<Node>,
 }
 
 // Reads items that each name the item before them, or none if they're first.
@@ -79,7 +81,8 @@ fn Survey.of(
   items.sort_with(fallback)
   stored = Links<Id>.new(items.map(entry_of), sides)
   node_chains = chains.assemble(stored.targets(:previous), stored.targets(:next))
-  Survey { items, links: stored, node_chains }
+  node_order = layout.order(stored, node_chains)
+  Survey { items, links: stored, node_chains, node_order }
 }
 
 // Returns everything that's wrong. Duplicate identities come first, then the faults of the previous
@@ -90,5 +93,9 @@ pub fn Survey.faults(self) -> List<Fault<Id>> { faults.find_all(@links) }
 // At a fork, the branch with the most items carries on the chain, and each other branch is a chain
 // of its own. The chains are in the fallback order of their first items.
 pub fn Survey.chains(self) -> List<List<Item>> { @node_chains.map(chain => @items_at(chain)) }
+
+// Returns all of the items in one order. Each chain keeps its own order, and a side branch goes
+// directly after the item that it follows, or directly before the item that it leads to.
+pub fn Survey.order(self) -> List<Item> { @items_at(@node_order) }
 
 fn Survey.items_at(self, nodes: [Node]) -> List<Item> { nodes.map(node => @items[node]) }

@@ -5,7 +5,7 @@ import ./links { Node, Side }
 import ./trails
 
 // What a link says, whichever of the two items it's stored in.
-data Pair { earlier: Node, later: Node }
+pub data Pair { earlier: Node, later: Node }
 
 fn Pair.of(side: Side, node: Node, target: Node) -> Pair {
   match side {
@@ -16,8 +16,7 @@ fn Pair.of(side: Side, node: Node, target: Node) -> Pair {
 
 // Takes where each node's two links lead, and returns the chains in the order of their first nodes.
 pub fn assemble(previous: [Node?], next: [Node?]) -> List<List<Node>> {
-  var pairs = main_pairs(previous, :previous) + main_pairs(next, :next)
-  pairs += all_pairs(previous, :previous) + all_pairs(next, :next)
+  var pairs = main_pairs(previous, :previous) + main_pairs(next, :next) + all_pairs(previous, next)
 
   // It takes two bad writes to forge a pair that both items agree on, so those are trusted most.
   pairs.sort_by(pair => previous[pair.later] != pair.earlier or next[pair.earlier] != pair.later)
@@ -37,7 +36,12 @@ fn main_pairs(targets: [Node?], side: Side) -> List<Pair> {
   pairs
 }
 
-fn all_pairs(targets: [Node?], side: Side) -> List<Pair> {
+// Every link that isn't broken, starting with the previous links.
+pub fn all_pairs(previous: [Node?], next: [Node?]) -> List<Pair> {
+  side_pairs(previous, :previous) + side_pairs(next, :next)
+}
+
+fn side_pairs(targets: [Node?], side: Side) -> List<Pair> {
   var pairs = List<Pair>()
   for node, target in targets {
     if target is some(at) { pairs.push(Pair.of(side, node, at)) }

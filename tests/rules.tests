@@ -1,15 +1,17 @@
 // Tries the rules in NOTES.md on all tiny tables, and on generated larger ones.
 import relink { Survey }
-import ./rows { Row, Stored, survey }
+import ./rows { Row, Stored, spell, survey }
 import ./worlds { Damage, Pick }
 
 fn check_rules(stored: Stored, rows: [Row]) {
   found = survey(stored, rows)
   check_chains(stored, rows, found)
+  check_order(stored, rows, found)
 
   // Storage may return the rows in any order.
   backward = survey(stored, rows.reversed())
   expect backward.chains() == found.chains() and backward.faults() == found.faults()
+  expect backward.order() == found.order()
 }
 
 fn check_chains(stored: Stored, rows: [Row], found: Survey<Row, Text>) {
@@ -26,6 +28,21 @@ fn check_chains(stored: Stored, rows: [Row], found: Survey<Row, Text>) {
       expect front == back or not is_linked(stored, front[front.size - 1], back[0])
     }
   }
+}
+
+fn check_order(stored: Stored, rows: [Row], found: Survey<Row, Text>) {
+  order = found.order()
+  expect by_age(order) == by_age(rows)
+  for chain in found.chains() { expect order.filter(row => chain.has(row)) == chain }
+
+  // With one link in each row, only a loop can put a row on the wrong side of the one it names.
+  if stored is :both or has_duplicates(rows) { return }
+  var backward_links = 0
+  for at, earlier in order {
+    backward_links += order[..=at].count(later => is_linked(stored, earlier, later))
+  }
+
+  expect backward_links == found.faults().count(fault => fault is :loop(_, _))
 }
 
 fn is_linked(stored: Stored, earlier: Row, later: Row) -> Bool {
@@ -49,4 +66,30 @@ test "the rules hold for every tiny table" {
 
 test "the rules hold for a damaged chain" (stored: Stored, ages: List<Pick>, writes: List<Damage>) {
   check_rules(stored, worlds.damaged(ages, writes))
+}
+
+test "an intact chain comes back in its own order" (stored: Stored, ages: List<Pick>) {
+  rows = worlds.intact(ages)
+  found = survey(stored, by_age(rows))
+  expect found.order() == rows and found.faults() == []
+  expect found.chains() == if rows.is_empty() { [] } else { [rows] }
+}
+
+test "with both links stored, one bad link never changes the order" (
+  ages: List<Pick>,
+  row: Pick,
+  to: Pick?,
+) {
+  write = each(Damage.point_previous(row, to), Damage.point_next(row, to))
+  order = survey(:both, worlds.damaged(ages, [write])).order()
+  expect spell(order) == spell(worlds.intact(ages))
+}
+
+test "a deleted row doesn't change the order of the rest" (
+  stored: Stored,
+  ages: List<Pick>,
+  row: Pick,
+) {
+  rows = worlds.damaged(ages, [:delete(row)])
+  expect survey(stored, rows).order() == rows
 }

@@ -1,0 +1,86 @@
+// Lays the chains out in one order, with each side branch next to its fork.
+import ./chains { Pair }
+import ./links { Links, Node, Side }
+import ./trails
+
+// Where a side branch goes: directly on one side of a node in another chain, its host.
+data Anchor { host: Size, node: Node, side: Side }
+
+// The side branches that go just before a node, and just after it.
+data Branches { before: List<Size> = [], after: List<Size> = [] }
+
+type Step = open(chain: Size) | place(Node)
+
+pub fn order<Id: Key + Copy + Owned>(links: Links<Id>, node_chains: [List<Node>]) -> List<Node> {
+  pairs = chains.all_pairs(links.targets(:previous), links.targets(:next))
+  anchors = find_anchors(node_chains, pairs, links.entries.size)
+
+  var branches = List.filled(links.entries.size, Branches {})
+  for chain, anchor in anchors {
+    match anchor {
+      some(Anchor { node, side: :previous, .. }) => branches[node].before.push(chain)
+      some(Anchor { node, side: :next, .. }) => branches[node].after.push(chain)
+      none => {}
+    }
+  }
+
+  // The side branches are last, so each has been placed by the time that its own turn comes.
+  var turns = List<Size>.filled_by(node_chains.size, chain => chain)
+  turns.sort_by(chain => (anchors[chain] is not none, lateness(links, node_chains[chain])))
+  flatten(node_chains, branches, turns)
+}
+
+// A chain whose first item names something before it belongs later than one that doesn't, and one
+// whose last item names something after it belongs earlier. So the pieces on both sides of a
+// deleted row keep their order, whatever the fallback says.
+fn lateness<Id: Key + Copy + Owned>(links: Links<Id>, chain: [Node]) -> Int {
+  first = links.entries[chain[0]]
+  last = links.entries[chain[chain.size - 1]]
+  Int(first.previous is not none) - Int(last.next is not none)
+}
+
+// Anchors each chain by the first link that joins one of its ends to another chain.
+fn find_anchors(node_chains: [List<Node>], pairs: [Pair], size: Size) -> List<Anchor?> {
+  var chain_of = List<Size>.filled(size, 0)
+  for chain, nodes in node_chains {
+    for node in nodes { chain_of[node] = chain }
+  }
+
+  var anchors = List<Anchor?>.filled(node_chains.size, none)
+  for pair in pairs {
+    front = chain_of[pair.earlier]
+    back = chain_of[pair.later]
+    if front == back { continue }
+    if anchors[back] is none and node_chains[back].first() == pair.later {
+      anchors[back] = Anchor { host: front, node: pair.earlier, side: :next }
+    } else if anchors[front] is none and node_chains[front].last() == pair.earlier {
+      anchors[front] = Anchor { host: back, node: pair.later, side: :previous }
+    }
+  }
+
+  // Where the two sides disagree, chains can be branches of each other. The longest is set free.
+  for ring in trails.loops(anchors.map(anchor => anchor?.host)) {
+    longest = ring.max_by(chain => node_chains[chain].size) else panic("a loop isn't empty")
+    anchors[longest] = none
+  }
+
+  anchors
+}
+
+// Places each chain in turn, along with its branches. They can nest deeply, so this doesn't
+// recurse.
+fn flatten(take waiting: List<List<Node>>, branches: [Branches], turns: [Size]) -> List<Node> {
+  var placed = List<Node>(), steps = turns.reversed().map(chain => Step.open(chain))
+  while steps.pop() is some(step) {
+    match step {
+      :place(node) => placed.push(node)
+      :open(chain) => for node in reverse replace(edit waiting[chain], []) {
+        for branch in reverse branches[node].after { steps.push(:open(branch)) }
+        steps.push(:place(node))
+        for branch in reverse branches[node].before { steps.push(:open(branch)) }
+      }
+    }
+  }
+
+  placed
+}

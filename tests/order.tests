@@ -1,0 +1,53 @@
+import relink
+import ./rows { Stored, parse, read, spell }
+
+fn order(stored: Stored, text: Str) -> Text { spell(read(stored, text).order()) }
+
+test "a side branch goes directly after its fork" {
+  expect order(:previous, "a a<b b<c c<d a<x x<y") == "a x y b c d"
+  expect order(:both, "a>b a<b>c b<c a<x") == "a x b c"
+}
+
+test "a branch that leads to an item goes directly before it" {
+  expect order(:next, "a>b b>c c>d d x>c") == "a b x c d"
+  expect order(:both, "a>b a<b>c b<c x>c") == "a b x c"
+}
+
+test "a row whose neighbors were never updated goes between them" {
+  expect order(:both, "a>b a<b a<x>b") == "a x b"
+}
+
+test "equal branches are in fallback order" {
+  expect order(:previous, "a a<x a<y a<z") == "a x y z"
+  expect order(:next, "x>a y>a z>a a") == "x y z a"
+}
+
+test "a branch of a branch goes after its own fork" {
+  expect order(:previous, "a a<b b<c c<d d<e e<f a<x x<y y<z x<w") == "a x w y z b c d e f"
+}
+
+test "separate chains are in fallback order" {
+  expect order(each(Stored.all), "c>d a>b a<b c<d") == "c d a b"
+}
+
+test "the real start is first, and the real end is last" {
+  expect order(:previous, "y<m x<n a") == "a m n"
+  expect order(:next, "z m>x n>y") == "m n z"
+  expect order(:both, "y<z x<m>y a>x") == "a m z"
+}
+
+test "of two chains that are branches of each other, the longer is the host" {
+  expect order(:both, "b<x>y x<y x<a>b a<b>c b<c>d c<d") == "a b x y c d"
+}
+
+test "items that tie keep the order that they were passed in" {
+  rows = parse("c a b")
+  expect relink.by_previous(rows, row => row.id, row => row.previous, (_, _) => false).order()
+    == rows
+}
+
+test "a fallback that contradicts itself loses nothing" {
+  rows = parse("c a b a<d a<e")
+  found = relink.by_previous(rows, row => row.id, row => row.previous, (_, _) => true)
+  expect found.order().sorted_by(row => row.age) == rows
+}
