@@ -9,12 +9,19 @@ import ./src/chains
 import ./src/faults
 import ./src/layout
 import ./src/links { Entry, Links, Node }
+import ./src/repairs
 
 // One of an item's two links, `:previous` or `:next`.
 pub type Side = links.Side
 
 // Something that's wrong with the identities or the links.
 pub type Fault<Id> = faults.Fault<Id>
+
+// A change to one link of one item.
+pub type Repair<Id> = repairs.Repair<Id>
+
+// What `Survey.repairs` fails with.
+pub type DuplicateIds<Id> = repairs.DuplicateIds<Id>
 
 // Some items, along with what their links said when they were read.
 pub type Survey<Item: Copy + Owned, Id: Key + Copy + Owned> {
@@ -97,5 +104,15 @@ pub fn Survey.chains(self) -> List<List<Item>> { @node_chains.map(chain => @item
 // Returns all of the items in one order. Each chain keeps its own order, and a side branch goes
 // directly after the item that it follows, or directly before the item that it leads to.
 pub fn Survey.order(self) -> List<Item> { @items_at(@node_order) }
+
+// Returns the link changes that turn the items into one chain without faults, in the order that
+// `order` gives. Apply them all together, since the links can be worse partway through.
+//
+// It fails if two items have the same identity. Remove or rename one, and survey them again.
+pub fn Survey.repairs(self) -> List<Repair<Id>> fails DuplicateIds<Id> {
+  duplicates = @links.duplicates()
+  if not duplicates.is_empty() { fail DuplicateIds<Id> { ids: duplicates.keys() } }
+  repairs.to_match(@node_order.map(node => @links.entries[node]), @links.sides)
+}
 
 fn Survey.items_at(self, nodes: [Node]) -> List<Item> { nodes.map(node => @items[node]) }

@@ -1,6 +1,6 @@
 // Finds what's wrong with the links. Each kind of fault is judged from the links as they're stored,
 // so none depends on how the chains are then put together.
-import ./links { Entry, Links, Node, Side }
+import ./links { Links, Node, Side }
 import ./trails
 
 pub type Fault<Id> =
@@ -18,7 +18,7 @@ pub type Fault<Id> =
   | several_ends(side: Side, items: List<Id>)
 
 pub fn find_all<Id: Key + Copy + Owned>(links: Links<Id>) -> List<Fault<Id>> {
-  var faults = duplicates(links.entries)
+  var faults = links.duplicates().map((id, count) => Fault<Id>.duplicate(id, count))
   for side in links.sides {
     faults += broken_links(links, side)
     faults += forks(links, side)
@@ -28,12 +28,6 @@ pub fn find_all<Id: Key + Copy + Owned>(links: Links<Id>) -> List<Fault<Id>> {
   }
 
   faults
-}
-
-fn duplicates<Id: Key + Copy + Owned>(entries: [Entry<Id>]) -> List<Fault<Id>> {
-  var counts = Map<Id, Int>()
-  for entry in entries { counts.increment(entry.id) }
-  counts.filter_map((id, count) => if count > 1 { Fault<Id>.duplicate(id, count) } else { none })
 }
 
 fn broken_links<Id: Key + Copy + Owned>(links: Links<Id>, side: Side) -> List<Fault<Id>> {

@@ -52,3 +52,11 @@ pub fn Links.targets(self, side: Side) -> [Node?] {
 }
 
 pub fn Links.ids(self, nodes: [Node]) -> List<Id> { nodes.map(node => @entries[node].id) }
+
+// How many items have each identity that isn't unique.
+pub fn Links.duplicates(self) -> Map<Id, Int> {
+  var counts = Map<Id, Int>()
+  for entry in @entries { counts.increment(entry.id) }
+  counts.retain((_, count) => count > 1)
+  counts
+}

@@ -1,5 +1,5 @@
 // Tries the rules in NOTES.md on all tiny tables, and on generated larger ones.
-import relink { Survey }
+import relink { DuplicateIds, Survey }
 import ./rows { Row, Stored, spell, survey }
 import ./worlds { Damage, Pick }
 
@@ -7,6 +7,7 @@ fn check_rules(stored: Stored, rows: [Row]) {
   found = survey(stored, rows)
   check_chains(stored, rows, found)
   check_order(stored, rows, found)
+  check_repairs(stored, rows, found)
 
   // Storage may return the rows in any order.
   backward = survey(stored, rows.reversed())
@@ -45,6 +46,29 @@ fn check_order(stored: Stored, rows: [Row], found: Survey<Row, Text>) {
   expect backward_links == found.faults().count(fault => fault is :loop(_, _))
 }
 
+fn check_repairs(stored: Stored, rows: [Row], found: Survey<Row, Text>) {
+  if has_duplicates(rows) {
+    expect found.faults()[0] is :duplicate(_, _)
+    expect found.repairs() fails DuplicateIds { .. }
+    return
+  }
+
+  repairs = found.repairs()
+  expect repairs.is_empty() == found.faults().is_empty()
+
+  var mended = copy rows
+  for repair in repairs {
+    edit row = mended.first_where(row => row.id == repair.item) else panic("no such row")
+    expect stored.sides().has(repair.side)
+    expect row.link(repair.side) == repair.was and repair.was != repair.to
+    row.set_link(repair.side, repair.to)
+  }
+
+  again = survey(stored, mended)
+  expect again.faults() == [] and again.repairs() == []
+  expect again.chains().map(spell) == if rows.is_empty() { [] } else { [spell(found.order())] }
+}
+
 fn is_linked(stored: Stored, earlier: Row, later: Row) -> Bool {
   (stored is not :next and later.previous == earlier.id)
     or (stored is not :previous and earlier.next == later.id)
@@ -71,7 +95,7 @@ test "the rules hold for a damaged chain" (stored: Stored, ages: List<Pick>, wri
 test "an intact chain comes back in its own order" (stored: Stored, ages: List<Pick>) {
   rows = worlds.intact(ages)
   found = survey(stored, by_age(rows))
-  expect found.order() == rows and found.faults() == []
+  expect found.order() == rows and found.faults() == [] and found.repairs() == []
   expect found.chains() == if rows.is_empty() { [] } else { [rows] }
 }
 
@@ -81,8 +105,8 @@ test "with both links stored, one bad link never changes the order" (
   to: Pick?,
 ) {
   write = each(Damage.point_previous(row, to), Damage.point_next(row, to))
-  order = survey(:both, worlds.damaged(ages, [write])).order()
-  expect spell(order) == spell(worlds.intact(ages))
+  found = survey(:both, worlds.damaged(ages, [write]))
+  expect spell(found.order()) == spell(worlds.intact(ages)) and found.repairs().size <= 1
 }
 
 test "a deleted row doesn't change the order of the rest" (
