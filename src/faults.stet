@@ -2,6 +2,7 @@
 // so none depends on how the chains are then put together.
 import ./links { Links, Node, Side }
 import ./trails
+import ./wording { listed, spelled }
 
 pub type Fault<Id> =
   // This many items have the same identity.
@@ -77,4 +78,21 @@ fn disagreements<Id: Key + Copy + Owned>(links: Links<Id>, side: Side) -> List<F
 fn several_ends<Id: Key + Copy + Owned>(links: Links<Id>, side: Side) -> List<Fault<Id>> {
   ends = links.entries.filter(entry => entry.link(side) is none).map(entry => entry.id)
   if ends.size > 1 { [:several_ends(side, ends)] } else { [] }
+}
+
+Fault<Id: Shown> is Shown {
+  fn text(self) -> Text {
+    match self {
+      :duplicate(id, count) => "{count} items have the identity {id}"
+      :broken_link(side, item, missing) => "{item}'s {side} item is {missing}, which is missing"
+      :fork(side, at, branches) =>
+        "several items have {at} as their {side} item: {listed(branches)}"
+      :loop(side, items) => "the {side} links make a loop: {listed(items)}"
+      :disagreement(side, item, neighbor, instead) => {
+        answer = "{neighbor}'s {side.opposite()} item is {spelled(instead)}"
+        "{item}'s {side} item is {neighbor}, but {answer}"
+      }
+      :several_ends(side, items) => "several items have no {side} item: {listed(items)}"
+    }
+  }
 }
