@@ -1,0 +1,68 @@
+// Restores large tables, in the shapes that would expose a deep recursion or quadratic work.
+import relink { Survey }
+
+const size = 300_000
+
+data Row { id: Int, previous: Int?, next: Int? }
+
+type Shape = intact | ring | star | comb | tree | loose | small_loops | scrambled
+
+type Stored = previous | next | both
+
+data Wrong { shape: Shape, stored: Stored, rule: Text }
+
+fn link(shape: Shape, id: Int, step: Int) -> Int? {
+  match shape {
+    :intact => if 0 <= id + step < size { id + step } else { none }
+    :ring => (id + step).floor_mod(size)
+    :star => 0
+    // Each even row has an odd one hanging from it, and the next links all disagree.
+    :comb => if step < 0 { id - 2 + id % 2 } else { id + 3 }
+    :tree => id / 2
+    :loose => none
+    :small_loops => id ^ 1
+    :scrambled => (id * id + step * 7919 * id).floor_mod(size + 7)
+  }
+}
+
+fn survey(stored: Stored, rows: [Row]) -> Survey<Row, Int> {
+  match stored {
+    :previous => relink.by_previous(rows, row => row.id, row => row.previous, is_before)
+    :next => relink.by_next(rows, row => row.id, row => row.next, is_before)
+    :both => relink.by_both(rows, row => row.id, row => row.previous, row => row.next, is_before)
+  }
+}
+
+// This has nothing to do with the links.
+fn is_before(a: Row, b: Row) -> Bool { a.id * 7919 % size < b.id * 7919 % size }
+
+fn broken_rule(shape: Shape, stored: Stored) -> Text? {
+  var rows =
+    List.filled_by(size, id => Row { id, previous: link(shape, id, -1), next: link(shape, id, 1) })
+
+  found = survey(stored, rows)
+  order = found.order().map(row => row.id)
+  if order.sorted() != rows.map(row => row.id) { return "every row appears once" }
+  if found.faults().is_empty() != (shape is :intact) { return "only damage is reported" }
+  if shape is :intact and found.order() != rows { return "an intact chain keeps its order" }
+
+  for repair in found.repairs() {
+    match repair.side {
+      :previous => rows[repair.item].previous = repair.to
+      :next => rows[repair.item].next = repair.to
+    }
+  }
+
+  again = survey(stored, rows)
+  if not again.faults().is_empty() { return "the repairs leave no faults" }
+  if again.order().map(row => row.id) != order { return "the repairs make the order true" }
+  none
+}
+
+fn main() {
+  for shape in Shape.all {
+    for stored in Stored.all {
+      if broken_rule(shape, stored) is some(rule) { fail Wrong { shape, stored, rule } }
+    }
+  }
+}
