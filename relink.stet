@@ -6,6 +6,7 @@
 pub module
 
 import ./src/chains
+import ./src/counting { count_in }
 import ./src/faults
 import ./src/layout
 import ./src/links { Entry, Links, Node }
@@ -31,6 +32,9 @@ pub type Survey<Item: Copy + Owned, Id: Key + Copy + Owned> {
   node_chains: List<List<Node>>,
   node_order: List<Node>,
 }
+  claim @links.entries.size == @items.size
+  claim every node: Node { count_in(@node_chains, node) == Int(node < @items.size) }
+  claim every node: Node { @node_order.count_of(node) == Int(node < @items.size) }
 
 // Reads items that each name the item before them, or none if they're first.
 //
@@ -85,6 +89,8 @@ fn Survey.of(
   fallback: fn(Item, Item) -> Bool,
   entry_of: fn(Item) -> Entry<Id>,
 ) -> Survey<Item, Id> {
+  claim is_permutation(result.items, old items)
+
   items.sort_with(fallback)
   stored = Links<Id>.new(items.map(entry_of), sides)
   node_chains = chains.assemble(stored.targets(:previous), stored.targets(:next))
@@ -99,11 +105,21 @@ pub fn Survey.faults(self) -> List<Fault<Id>> { faults.find_all(@links) }
 // Returns the items as chains, in each of which a stored link joins every item to the one after it.
 // At a fork, the branch with the most items carries on the chain, and each other branch is a chain
 // of its own. The chains are in the fallback order of their first items.
-pub fn Survey.chains(self) -> List<List<Item>> { @node_chains.map(chain => @items_at(chain)) }
+pub fn Survey.chains(self) -> List<List<Item>> {
+  claim is_permutation(result.flat_map(chain => chain), @items)
+
+  proof counting.chains_pick_each_item(@node_chains, @items)
+  @node_chains.map(chain => @items_at(chain))
+}
 
 // Returns all of the items in one order. Each chain keeps its own order, and a side branch goes
 // directly after the item that it follows, or directly before the item that it leads to.
-pub fn Survey.order(self) -> List<Item> { @items_at(@node_order) }
+pub fn Survey.order(self) -> List<Item> {
+  claim is_permutation(result, @items)
+
+  proof counting.picks_each_item(@node_order, @items)
+  @items_at(@node_order)
+}
 
 // Returns the link changes that turn the items into one chain without faults, in the order that
 // `order` gives. Apply them all together, since the links can be worse partway through.

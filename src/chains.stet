@@ -1,6 +1,7 @@
 // Joins nodes into chains. Every node starts as a chain of its own. The links are then tried from
 // the most trusted to the least, and one is used if it leads from the end of a chain to the start
 // of another.
+import ./counting { count_in }
 import ./links { Node, Side }
 import ./trails
 
@@ -16,13 +17,20 @@ fn Pair.of(side: Side, node: Node, target: Node) -> Pair {
 
 // Takes where each node's two links lead, and returns the chains in the order of their first nodes.
 pub fn assemble(previous: [Node?], next: [Node?]) -> List<List<Node>> {
+  claim every node: Node { count_in(result, node) == Int(node < previous.size) }
+
   var pairs = main_pairs(previous, :previous) + main_pairs(next, :next) + all_pairs(previous, next)
 
   // It takes two bad writes to forge a pair that both items agree on, so those are trusted most.
   pairs.sort_by(pair => previous[pair.later] != pair.earlier or next[pair.earlier] != pair.later)
 
   var pieces = Pieces.new(previous.size)
-  for pair in pairs { pieces.join(pair) }
+  for pair in pairs {
+    invariant every node: Node { pieces.count_of(node) == Int(node < previous.size) }
+
+    pieces.join(pair)
+  }
+
   pieces.chains()
 }
 
@@ -53,9 +61,19 @@ fn side_pairs(targets: [Node?], side: Side) -> List<Pair> {
 // The chains so far. A piece that has been joined to another is left empty.
 type Pieces { members: List<Deque<Node>>, piece_of: List<Size> }
 
+spec fn Pieces.count_of(self, node: Node) -> Int {
+  @members.sum(piece => piece.items().count_of(node))
+}
+
 fn Pieces.new(size: Size) -> Pieces {
+  claim every node: Node { result.count_of(node) == Int(node < size) }
+
   var members = List<Deque<Node>>()
   for node in 0..size {
+    invariant every other: Node {
+      members.sum(piece => piece.items().count_of(other)) == Int(other < node)
+    }
+
     var piece = Deque<Node>()
     piece.push_back(node)
     members.push(piece)
@@ -65,6 +83,8 @@ fn Pieces.new(size: Size) -> Pieces {
 }
 
 fn Pieces.join(edit self, pair: Pair) {
+  claim every node: Node { @count_of(node) == (old self).count_of(node) }
+
   front = @piece_of[pair.earlier]
   back = @piece_of[pair.later]
   if front == back { return }
@@ -73,11 +93,15 @@ fn Pieces.join(edit self, pair: Pair) {
   // The smaller piece is the one that moves, so no node moves more than log n times.
   if @members[back].size <= @members[front].size {
     while @members[back].pop_front() is some(node) {
+      invariant every other: Node { @count_of(other) == (old self).count_of(other) }
+
       @members[front].push_back(node)
       @piece_of[node] = front
     }
   } else {
     while @members[front].pop_back() is some(node) {
+      invariant every other: Node { @count_of(other) == (old self).count_of(other) }
+
       @members[back].push_front(node)
       @piece_of[node] = back
     }
@@ -85,8 +109,14 @@ fn Pieces.join(edit self, pair: Pair) {
 }
 
 fn Pieces.chains(self) -> List<List<Node>> {
+  claim every node: Node { count_in(result, node) == @count_of(node) }
+
   var chains = List<List<Node>>()
-  for piece in @members {
+  for at, piece in @members {
+    invariant every node: Node {
+      count_in(chains, node) == @members[..at].sum(done => done.items().count_of(node))
+    }
+
     if not piece.is_empty() { chains.push(piece.map(node => node)) }
   }
 

@@ -1,5 +1,6 @@
 // Lays the chains out in one order, with each side branch next to its fork.
 import ./chains { Pair }
+import ./counting { count_in }
 import ./links { Links, Node, Side }
 import ./trails
 
@@ -12,6 +13,8 @@ data Branches { before: List<Size> = [], after: List<Size> = [] }
 type Step = open(chain: Size) | place(Node)
 
 pub fn order<Id: Key + Copy + Owned>(links: Links<Id>, node_chains: [List<Node>]) -> List<Node> {
+  claim every node: Node { result.count_of(node) == count_in(node_chains, node) }
+
   pairs = chains.all_pairs(links.targets(:previous), links.targets(:next))
   anchors = find_anchors(node_chains, pairs, links.entries.size)
 
@@ -70,17 +73,56 @@ fn find_anchors(node_chains: [List<Node>], pairs: [Pair], size: Size) -> List<An
 // Places each chain in turn, along with its branches. They can nest deeply, so this doesn't
 // recurse.
 fn flatten(take waiting: List<List<Node>>, branches: [Branches], turns: [Size]) -> List<Node> {
-  var placed = List<Node>(), steps = turns.reversed().map(chain => Step.open(chain))
+  proved require every chain in 0..waiting.size { turns.has(chain) }
+  claim every node: Node { result.count_of(node) == count_in(old waiting, node) }
+
+  var placed = List<Node>(), steps = List<Step>()
+  push_openings(edit steps, turns)
   while steps.pop() is some(step) {
+    invariant every node: Node {
+      placed.count_of(node) + steps.count_of(Step.place(node)) + count_in(waiting, node)
+        == count_in(old waiting, node)
+    }
+
+    invariant every chain, nodes in waiting { nodes.is_empty() or steps.has(Step.open(chain)) }
+
     match step {
       :place(node) => placed.push(node)
-      :open(chain) => for node in reverse replace(edit waiting[chain], []) {
-        for branch in reverse branches[node].after { steps.push(:open(branch)) }
-        steps.push(:place(node))
-        for branch in reverse branches[node].before { steps.push(:open(branch)) }
-      }
+      :open(chain) => push_chain(edit steps, replace(edit waiting[chain], []), branches)
     }
   }
 
   placed
+}
+
+// The steps are a stack, so everything is pushed backward.
+fn push_chain(edit steps: List<Step>, nodes: [Node], branches: [Branches]) {
+  claim (old steps).is_prefix_of(steps)
+  claim every node: Node {
+    steps.count_of(Step.place(node))
+      == (old steps).count_of(Step.place(node)) + nodes.count_of(node)
+  }
+
+  for at, node in reverse nodes {
+    invariant (old steps).is_prefix_of(steps)
+    invariant every other: Node {
+      steps.count_of(Step.place(other))
+        == (old steps).count_of(Step.place(other)) + nodes[at..].count_of(other)
+    }
+
+    push_openings(edit steps, branches[node].after)
+    steps.push(:place(node))
+    push_openings(edit steps, branches[node].before)
+  }
+}
+
+fn push_openings(edit steps: List<Step>, to_open: [Size]) {
+  claim (old steps).is_prefix_of(steps)
+  claim every node: Node {
+    steps.count_of(Step.place(node)) == (old steps).count_of(Step.place(node))
+  }
+
+  claim every chain in to_open { steps.has(Step.open(chain)) }
+
+  for chain in reverse to_open { steps.push(:open(chain)) }
 }

@@ -32,6 +32,7 @@ pub type Links<Id: Key + Copy + Owned> {
   previous_targets: List<Node?>,
   next_targets: List<Node?>,
 }
+  claim @previous_targets.size == @entries.size and @next_targets.size == @entries.size
 
 pub fn Links.new(take entries: List<Entry<Id>>, take sides: List<Side>) -> Links<Id> {
   // A link to an identity that several items share leads to the first of them.

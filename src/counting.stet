@@ -1,0 +1,60 @@
+// Definitions and lemmas for the proof that no item is lost or repeated. None of this is compiled.
+import ./links { Node }
+
+pub spec fn count_in(chains: [List<Node>], node: Node) -> Int {
+  chains.sum(chain => chain.count_of(node))
+}
+
+spec fn nodes_below(size: Size) -> [Node] {
+  claim result.size == size
+  claim every at, node in result { node == at }
+  claim every node: Node { result.count_of(node) == Int(node < size) }
+
+  if size == 0 { [] } else { nodes_below(size - 1) + [Node(size - 1)] }
+}
+
+pub proof fn picks_each_item<T: Exact>(nodes: [Node], items: [T]) {
+  require items.size <= 1 << 56
+  require every node: Node { nodes.count_of(node) == Int(node < items.size) }
+  claim every node in nodes { node < items.size }
+  claim is_permutation(nodes.map(node => items[node]), items)
+
+  prove every node in nodes { node < items.size } by { count_of_positive(nodes, node) }
+  prove is_permutation(nodes, nodes_below(items.size))
+
+  permutation_map(nodes, nodes_below(items.size), node => items[node])
+  prove identical(nodes_below(items.size).map(node => items[node]), items)
+}
+
+pub proof fn chains_pick_each_item<T: Exact>(chains: [List<Node>], items: [T]) {
+  require items.size <= 1 << 56
+  require every node: Node { count_in(chains, node) == Int(node < items.size) }
+  claim is_permutation(
+    chains.map(chain => chain.map(node => items[node])).flat_map(chain => chain),
+    items,
+  )
+
+  prove every node: Node {
+    chains.flat_map(chain => chain).count_of(node) == count_in(chains, node)
+  } by {
+    joining_keeps_counts(chains, node)
+  }
+
+  picks_each_item(chains.flat_map(chain => chain), items)
+  joining_commutes(chains, items)
+}
+
+proof fn joining_keeps_counts(chains: [List<Node>], node: Node) {
+  claim chains.flat_map(chain => chain).count_of(node) == count_in(chains, node)
+}
+
+proof fn joining_commutes<T: Exact>(chains: [List<Node>], items: [T]) {
+  require every chain in chains {
+    every node in chain { node < items.size }
+  }
+
+  claim identical(
+    chains.map(chain => chain.map(node => items[node])).flat_map(chain => chain),
+    chains.flat_map(chain => chain).map(node => items[node]),
+  )
+}
