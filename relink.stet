@@ -35,6 +35,7 @@ pub type Survey<Item: Copy + Owned, Id: Key + Copy + Owned> {
   claim @links.entries.size == @items.size
   claim every node: Node { count_in(@node_chains, node) == Int(node < @items.size) }
   claim every node: Node { @node_order.count_of(node) == Int(node < @items.size) }
+  claim every node in @node_order { node < @items.size }
 
 // Reads items that each name the item before them, or none if they're first.
 //
@@ -126,9 +127,22 @@ pub fn Survey.order(self) -> List<Item> {
 //
 // It fails if two items have the same identity. Remove or rename one, and survey them again.
 pub fn Survey.repairs(self) -> List<Repair<Id>> fails DuplicateIds<Id> {
+  claim fails == not @entries().all_distinct(entry => entry.id)
+  claim if succeeds { repairs.are_right(result, @entries_in_order(), @sides()) }
+
   duplicates = @links.duplicates()
   if not duplicates.is_empty() { fail DuplicateIds<Id> { ids: duplicates.keys() } }
   repairs.to_match(@node_order.map(node => @links.entries[node]), @links.sides)
 }
 
 fn Survey.items_at(self, nodes: [Node]) -> List<Item> { nodes.map(node => @items[node]) }
+
+// What the claims here and in proved.stet can say about a Survey.
+
+internal spec fn Survey.sides(self) -> [Side] { @links.sides }
+
+internal spec fn Survey.entries(self) -> [Entry<Id>] { @links.entries }
+
+internal spec fn Survey.entries_in_order(self) -> [Entry<Id>] {
+  @node_order.map(node => @links.entries[node])
+}

@@ -35,6 +35,8 @@ pub type Links<Id: Key + Copy + Owned> {
   claim @previous_targets.size == @entries.size and @next_targets.size == @entries.size
 
 pub fn Links.new(take entries: List<Entry<Id>>, take sides: List<Side>) -> Links<Id> {
+  claim result.entries == old entries and result.sides == old sides
+
   // A link to an identity that several items share leads to the first of them.
   var nodes = Map<Id, Node>()
   for node, entry in entries { _ = nodes.get_or_insert(entry.id, node) }
@@ -56,8 +58,21 @@ pub fn Links.ids(self, nodes: [Node]) -> List<Id> { nodes.map(node => @entries[n
 
 // How many items have each identity that isn't unique.
 pub fn Links.duplicates(self) -> Map<Id, Int> {
+  claim result.is_empty() == @entries.all_distinct(entry => entry.id)
+
   var counts = Map<Id, Int>()
-  for entry in @entries { counts.increment(entry.id) }
+  for at, entry in @entries {
+    invariant every id: Id {
+      counts.has(id) == any done in @entries[..at] { done.id == id }
+    }
+
+    invariant every _, count in counts { count >= 1 }
+    invariant (every _, count in counts { count == 1 })
+      == @entries[..at].all_distinct(done => done.id)
+
+    counts.increment(entry.id)
+  }
+
   counts.retain((_, count) => count > 1)
   counts
 }
