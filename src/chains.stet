@@ -70,10 +70,6 @@ fn Pieces.new(size: Size) -> Pieces {
 
   var members = List<Deque<Node>>()
   for node in 0..size {
-    invariant every other: Node {
-      members.sum(piece => piece.items().count_of(other)) == Int(other < node)
-    }
-
     var piece = Deque<Node>()
     piece.push_back(node)
     members.push(piece)
@@ -93,6 +89,7 @@ fn Pieces.join(edit self, pair: Pair) {
   // The smaller piece is the one that moves, so no node moves more than log n times.
   if @members[back].size <= @members[front].size {
     while @members[back].pop_front() is some(node) {
+      // Here and below, a node that leaves one piece goes into the other.
       invariant every other: Node { @count_of(other) == (old self).count_of(other) }
 
       @members[front].push_back(node)

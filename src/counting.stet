@@ -19,10 +19,8 @@ pub proof fn picks_each_item<T: Exact>(nodes: [Node], items: [T]) {
   claim every node in nodes { node < items.size }
   claim is_permutation(nodes.map(node => items[node]), items)
 
-  prove every node in nodes { node < items.size } by { count_of_positive(nodes, node) }
   prove is_permutation(nodes, nodes_below(items.size))
 
-  permutation_map(nodes, nodes_below(items.size), node => items[node])
   prove identical(nodes_below(items.size).map(node => items[node]), items)
 }
 

@@ -103,13 +103,7 @@ fn push_chain(edit steps: List<Step>, nodes: [Node], branches: [Branches]) {
       == (old steps).count_of(Step.place(node)) + nodes.count_of(node)
   }
 
-  for at, node in reverse nodes {
-    invariant (old steps).is_prefix_of(steps)
-    invariant every other: Node {
-      steps.count_of(Step.place(other))
-        == (old steps).count_of(Step.place(other)) + nodes[at..].count_of(other)
-    }
-
+  for node in reverse nodes {
     push_openings(edit steps, branches[node].after)
     steps.push(:place(node))
     push_openings(edit steps, branches[node].before)

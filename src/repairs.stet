@@ -27,11 +27,6 @@ pub fn to_match<Id: Key + Copy + Owned>(order: [Entry<Id>], sides: [Side]) -> Li
 
   var repairs = List<Repair<Id>>()
   for at, entry in order {
-    invariant every repair in repairs { is_called_for(repair, order, sides) }
-    invariant every done in 0..at {
-      every side in sides { is_mended(repairs, order, done, side) }
-    }
-
     for side_at, side in sides {
       invariant every repair in repairs { is_called_for(repair, order, sides) }
       invariant every done in 0..at {
