@@ -1,6 +1,6 @@
 // The package's rules, as a caller sees them. This file is only here for its proofs, and can't be
 // imported.
-import ./relink { Repair, Survey }
+import ./relink { Fault, Repair, Survey }
 import ./src/links { Entry }
 import ./src/repairs { repaired }
 
@@ -17,6 +17,13 @@ fn survey(stored: Stored, rows: [Row]) -> Survey<Row, Int> {
 }
 
 fn is_older(a: Row, b: Row) -> Bool { a.age < b.age }
+
+pub fn faults(stored: Stored, rows: [Row]) -> List<Fault<Int>> {
+  // No loop in the links can make a survey go on forever.
+  claim terminates
+
+  survey(stored, rows).faults()
+}
 
 pub fn order(stored: Stored, rows: [Row]) -> List<Row> {
   // Every row is in the order exactly once.

@@ -79,6 +79,7 @@ fn flatten(take waiting: List<List<Node>>, branches: [Branches], turns: [Size]) 
   var placed = List<Node>(), steps = List<Step>()
   push_openings(edit steps, turns)
   while steps.pop() is some(step) {
+    decreases (waiting.sum(nodes => nodes.size), steps.size)
     invariant every node: Node {
       placed.count_of(node) + steps.count_of(Step.place(node)) + count_in(waiting, node)
         == count_in(old waiting, node)
@@ -98,6 +99,7 @@ fn flatten(take waiting: List<List<Node>>, branches: [Branches], turns: [Size]) 
 // The steps are a stack, so everything is pushed backward.
 fn push_chain(edit steps: List<Step>, nodes: [Node], branches: [Branches]) {
   claim (old steps).is_prefix_of(steps)
+  claim if nodes.is_empty() { steps == old steps }
   claim every node: Node {
     steps.count_of(Step.place(node))
       == (old steps).count_of(Step.place(node)) + nodes.count_of(node)
