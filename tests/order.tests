@@ -36,6 +36,15 @@ test "the real start is first, and the real end is last" {
   expect order(:both, "y<z x<m>y a>x") == "a m z"
 }
 
+test "a branch with two possible places goes where a previous link puts it" {
+  expect order(:both, "a>b a<b>c b<c a<x>c") == "a x b c"
+  expect order(:both, "a>b a<b>c b<c>x c<d a<x") == "a x b c d"
+}
+
+test "a stray link between the insides of two chains moves neither" {
+  expect order(:both, "a>b a<b p>b p<q") == "a b p q"
+}
+
 test "of two chains that are branches of each other, the longer is the host" {
   expect order(:both, "b<x>y x<y x<a>b a<b>c b<c>d c<d") == "a b x y c d"
 }
