@@ -15,3 +15,19 @@
 4. If two items have the same identity, I'm told so first, and I get no repairs.
 5. Every fault is reported, and nothing is reported that isn't there.
 6. The order in which storage returns the rows makes no difference, unless the fallback ties.
+
+## Other rules
+- Items that tie in the fallback keep the order in which they were passed.
+- A link to a duplicated identity leads to the first such item by the fallback. The other faults,
+  the chains and the order are all still given.
+- Each side's faults are found separately, so a ring with both links is two loops, one for each side.
+- An item that names itself is a loop of one. Items that name the same missing item each have a
+  broken link, and aren't a fork.
+- Of equally large branches, the main line is the one that leaves them in fallback order: the last
+  after a shared previous item, and the first before a shared next item.
+- With both links, where neither of two rival links is named back, a previous link that's on its own
+  side's main line wins over a next link.
+- A chain that could be a branch in two places goes where a previous link puts it. If chains are
+  branches of each other, the longest is the host.
+- Repairs are listed in the order of their items. They're the changes that the chosen order needs,
+  which may be more than some other order would.

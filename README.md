@@ -1,3 +1,92 @@
 # relink
 
-Rebuilds ordered chains from loose items that each name their predecessor or successor.
+Rebuilds ordered chains from loose items that each name their predecessor, their successor or both.
+It reports every fault in the links, puts all of the items in one order, and says which links to
+change to make that order true.
+
+Add it to a Stet program with `stet add DIR scope/relink`, where DIR is this folder.
+
+```stet
+import scope/relink
+
+data Row { id: Text, follows: Text?, created: Int }
+
+fn main() {
+  rows: List<Row> = [
+    Row { id: "c", follows: "b", created: 3 },
+    Row { id: "x", follows: "a", created: 4 },
+    Row { id: "a", follows: none, created: 1 },
+    Row { id: "b", follows: "a", created: 2 },
+  ]
+
+  // The last function is the fallback, which says what goes first where the links don't.
+  found = relink.by_previous(rows, row => row.id, row => row.follows, (a, b) => a.created < b.created)
+
+  for fault in found.faults() { Console.print("{fault}") }
+  Console.print(found.order().map(row => row.id).join(" "))
+  for repair in found.repairs() { Console.print("{repair}") }
+}
+```
+```text
+several items have a as their previous item: b, x
+a x b c
+change b's previous item from a to x
+```
+demo/main.stet goes on to apply the repairs.
+
+## The calls
+| To read items that name | Call |
+|-|-|
+| the item before them | `by_previous(items, id, previous, fallback)` |
+| the item after them | `by_next(items, id, next, fallback)` |
+| both | `by_both(items, id, previous, next, fallback)` |
+
+An identity can be of any type that a Map takes as a key. Each call returns a Survey, and takes
+about n log n time, however the links are damaged.
+
+| A Survey's | Returns |
+|-|-|
+| `faults()` | Everything that's wrong, starting with duplicate identities. |
+| `chains()` | The items as chains, in which a stored link joins each item to the next. |
+| `order()` | All of the items in one order, with each side branch next to its fork. |
+| `repairs()` | A `Repair { item, side, was, to }` for each link that doesn't match that order. Apply them all together. It fails with `DuplicateIds { ids }` if two items have the same identity. |
+
+A `side` is `:previous` or `:next`, and says which of an item's links is meant.
+
+| Fault | Means |
+|-|-|
+| `:duplicate(id, count)` | Several items have this identity. |
+| `:broken_link(side, item, missing)` | A link names an identity that no item has. |
+| `:fork(side, at, branches)` | Several items name the same item. |
+| `:loop(side, items)` | The links lead back to where they started. |
+| `:disagreement(side, item, neighbor, instead)` | An item names a neighbor that doesn't name it back. Only `by_both` reports this. |
+| `:several_ends(side, items)` | Several items say that they're first, or last. If your items are meant to make several chains, ignore this and use `chains()`. |
+
+## How the order is chosen
+- At a fork, the branch with the most items is the main line. The others go directly after the item
+  that they follow, or directly before the one that they lead to, in fallback order.
+- A loop is opened where its largest branch leaves it. One with no branch starts at its first item
+  by the fallback.
+- With both links, two items that name each other are trusted over one that isn't named back. So
+  one bad link never changes the order.
+- Of separate chains, one with a real start goes before one whose start is broken, and one with a
+  real end goes after one whose end is broken. The fallback decides the rest.
+
+## What's proved
+These are proved for all three calls, on rows with Int identities (proved.stet). They cover every
+call that returns. That no call panics is only tested.
+- Every item is in the order exactly once, and in the chains exactly once.
+- Repairs are refused if two items have the same identity, and for no other reason.
+- Once the repairs are applied, each stored link names its item's neighbor in the order, or nothing
+  at an end. Each repair changes its link, and says truly what that link held.
+- No damage can make reading the items, or finding their faults, go on forever.
+
+## What's only tested
+- An intact chain comes back in its own order, with no faults and no repairs.
+- Repaired items are read back as one chain without faults.
+- The faults are the ones that a slow model finds, with duplicates first.
+- Which order is chosen, and that it doesn't depend on how the items arrived unless the fallback
+  ties.
+
+The tests try every way to link up to five items by one link, or three by both, as well as generated
+chains with bad writes, and tables of 300,000 items.
