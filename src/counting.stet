@@ -20,8 +20,6 @@ pub proof fn picks_each_item<T: Exact>(nodes: [Node], items: [T]) {
   claim is_permutation(nodes.map(node => items[node]), items)
 
   prove is_permutation(nodes, nodes_below(items.size))
-
-  prove identical(nodes_below(items.size).map(node => items[node]), items)
 }
 
 pub proof fn chains_pick_each_item<T: Exact>(chains: [List<Node>], items: [T]) {
