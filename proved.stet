@@ -49,6 +49,10 @@ pub fn link_changes(stored: Stored, rows: [Row]) -> List<Repair<Int>> {
 pub data Plan { order: List<Row>, repairs: List<Repair<Int>> }
 
 pub fn plan(stored: Stored, rows: [Row]) -> Plan {
+  // Rows with distinct ids always get a plan, and it covers all of them.
+  claim fails == not rows.all_distinct(row => row.id)
+  claim if succeeds { is_permutation(result.order, rows) }
+
   // After the repairs, each stored link names its row's neighbor in the order, or none at an end.
   claim if succeeds and stored is not :next {
     every at, row in result.order {
@@ -73,6 +77,10 @@ pub fn plan(stored: Stored, rows: [Row]) -> Plan {
   }
 
   found = survey(stored, rows)
+
+  // Sorting the rows neither makes a duplicate nor hides one.
+  prove found.entries().all_distinct(entry => entry.id) == rows.all_distinct(row => row.id)
+
   ordered = found.order()
   prove found.sides().has(:previous) == (stored is not :next)
   prove found.sides().has(:next) == (stored is not :previous)
