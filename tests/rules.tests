@@ -1,5 +1,5 @@
 // Tries the rules in NOTES.md on all tiny tables, and on generated larger ones.
-import relink { DuplicateIds, Survey }
+import relink { DuplicateIds, Side, Survey }
 import ./rows { Row, Stored, spell, survey }
 import ./worlds { Damage, Pick }
 
@@ -44,6 +44,22 @@ fn check_order(stored: Stored, rows: [Row], found: Survey<Row, Text>) {
   }
 
   expect backward_links == found.faults().count(fault => fault is :loop(_, _))
+  if backward_links > 0 { return }
+  if stored is :previous {
+    check_branches(order, :previous)
+  } else {
+    check_branches(order.reversed(), :next)
+  }
+}
+
+// Nothing comes between a row and the one that it names, except the other branches of that fork.
+fn check_branches(order: [Row], side: Side) {
+  for at, row in order {
+    fork = order.find_where(other => other.id == row.link(side)) else continue
+    for between in fork + 1..at {
+      expect order[fork..between].any(other => other.id == order[between].link(side))
+    }
+  }
 }
 
 fn check_repairs(stored: Stored, rows: [Row], found: Survey<Row, Text>) {
