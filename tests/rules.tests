@@ -1,5 +1,5 @@
 // Tries the rules in NOTES.md on all tiny tables, and on generated larger ones.
-import relink { DuplicateIds, Side, Survey }
+import relink { DuplicateIds, Repair, Side, Survey }
 import ./rows { Row, Stored, spell, survey }
 import ./worlds { Damage, Pick }
 
@@ -123,6 +123,23 @@ test "with both links stored, one bad link never changes the order" (
   write = each(Damage.point_previous(row, to), Damage.point_next(row, to))
   found = survey(:both, worlds.damaged(ages, [write]))
   expect spell(found.order()) == spell(worlds.intact(ages)) and found.repairs().size <= 1
+}
+
+test "with both links stored, one link to a missing row is put back as it was" (
+  ages: List<Pick>,
+  row: Pick,
+  side: Side,
+) {
+  if ages.is_empty() { return }
+  intact = worlds.intact(ages)
+  at = row % intact.size
+  var rows = copy intact
+  rows[at].set_link(side, "missing")
+
+  found = survey(:both, rows)
+  expect found.order() == rows
+  expect found.repairs()
+    == [Repair { item: intact[at].id, side, was: "missing", to: intact[at].link(side) }]
 }
 
 test "a deleted row doesn't change the order of the rest" (
