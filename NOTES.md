@@ -29,5 +29,7 @@
   side's main line wins over a next link.
 - A chain that could be a branch in two places goes where a previous link puts it. If chains are
   branches of each other, the longest is the host.
+- Among separate chains, the place where a loop was opened counts as a broken start or end. With
+  both links, the fallback decides between a whole chain and one that's broken at both ends.
 - Repairs are listed in the order of their items. They're the changes that the chosen order needs,
   which may be more than some other order would.

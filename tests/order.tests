@@ -36,6 +36,16 @@ test "the real start is first, and the real end is last" {
   expect order(:both, "y<z x<m>y a>x") == "a m z"
 }
 
+test "the fallback decides between a whole chain and one that's broken at both ends" {
+  expect order(:both, "a>b a<b x<m>y") == "a b m"
+  expect order(:both, "x<m>y a>b a<b") == "m a b"
+}
+
+test "an opened loop has no real start or end" {
+  expect order(:previous, "b<a a<b z") == "z a b"
+  expect order(:next, "z a>b b>a") == "a b z"
+}
+
 test "a branch with two possible places goes where a previous link puts it" {
   expect order(:both, "a>b a<b>c b<c a<x>c") == "a x b c"
   expect order(:both, "a>b a<b>c b<c>x c<d a<x") == "a x b c d"
