@@ -73,8 +73,9 @@ A `side` is `:previous` or `:next`, and says which of an item's links is meant.
   real end goes after one whose end is broken. The fallback decides the rest.
 
 ## What's proved
-These are proved for all three calls, on rows with Int identities (proved.stet). They cover every
-call that returns. That no call panics is only tested.
+These are proved for all three calls, on any rows with Int identities and a fallback that compares
+one number (proved.stet). They cover every call that returns. Other identities and fallbacks are
+only tested, and so is that no call panics.
 - Every item is in the order exactly once, and in the chains exactly once.
 - Repairs are refused if two items have the same identity, and for no other reason.
 - Once the repairs are applied, each stored link names its item's neighbor in the order, or nothing
