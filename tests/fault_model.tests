@@ -74,3 +74,8 @@ test "a damaged chain has the faults that the model finds" (
   rows = worlds.damaged(ages, writes)
   expect survey(stored, rows).faults() == model(stored, rows)
 }
+
+test "a tangled table has the faults that the model finds" (stored: Stored, seed: u32) {
+  rows = worlds.tangled(each(4..=12), seed)
+  expect survey(stored, rows).faults() == model(stored, rows)
+}

@@ -1,4 +1,5 @@
 // Damaged tables for the rules to be tried on: all of the tiny ones, and generated larger ones.
+import random
 import ./rows { Row, Stored }
 
 // Calls `check` with every table of `size` rows. Each stored link is empty, names one of the rows,
@@ -62,6 +63,43 @@ pub fn damaged(ages: [Pick], writes: [Damage]) -> List<Row> {
       :rename(row, to) => rows[row % size].id = "{to}"
     }
   }
+
+  rows
+}
+
+// A chain of `size` rows after up to twice as many bad writes, so that forks, loops and rival links
+// meet each other. The fallback has no ties, and has nothing to do with the links.
+pub fn tangled(size: Int, seed: u32) -> List<Row> {
+  var rng = random.new(seed), ages = List<Pick>()
+  for _ in 0..size { ages.push(rng.below(24)) }
+
+  var rows = intact(ages)
+  for _ in 0..=rng.below(2 * size) {
+    first = rng.below(size)
+    second = rng.below(size)
+    match rng.below(20) {
+      0..=5 => rows[first].previous = rows[second].id
+      6..=11 => rows[first].next = rows[second].id
+      12..=14 => {
+        rows[first].next = rows[second].id
+        rows[second].previous = rows[first].id
+      }
+      15 => rows[first].previous = none
+      16 => rows[first].next = none
+      17 | 18 => rows[first].id = "moved {first}"
+      else => rows[first].id = rows[second].id
+    }
+  }
+
+  rows
+}
+
+// The rows in another order, and with at most three ages among them.
+pub fn with_ties(take rows: List<Row>, seed: u32) -> List<Row> {
+  var rng = random.new(seed)
+  rng.shuffle(edit rows)
+  age_count = 1 + rng.below(3)
+  for edit row in rows { row.age = rng.below(age_count) }
 
   rows
 }
