@@ -25,10 +25,13 @@
   broken link, and aren't a fork.
 - Of equally large branches, the main line is the one that leaves them in fallback order: the last
   after a shared previous item, and the first before a shared next item.
-- With both links, where neither of two rival links is named back, a previous link that's on its own
-  side's main line wins over a next link.
-- A chain that could be a branch in two places goes where a previous link puts it. If chains are
-  branches of each other, the longest is the host.
+- With both links, of two links that can't both be kept, one that's named back wins, then one that's
+  on its own side's main line, and then a previous link. The fallback decides the rest: by the items
+  that they name if they're on a main line, and otherwise by the items that hold them.
+- A chain that could be a branch in two places goes where a previous link puts it. Between links of
+  one side, the one whose holder is first by the fallback decides.
+- If chains are branches of each other, the longest is the host. Of equally long ones, it's the one
+  whose first item is first by the fallback.
 - Among separate chains, the place where a loop was opened counts as a broken start or end. With
   both links, the fallback decides between a whole chain and one that's broken at both ends.
 - Repairs are listed in the order of their items. They're the changes that the chosen order needs,

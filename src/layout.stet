@@ -61,9 +61,11 @@ fn find_anchors(node_chains: [List<Node>], pairs: [Pair], size: Size) -> List<An
     }
   }
 
-  // Where the two sides disagree, chains can be branches of each other. The longest is set free.
+  // Where the two sides disagree, chains can be branches of each other. The longest is set free,
+  // or the first of several that are equally long.
   for ring in trails.loops(anchors.map(anchor => anchor?.host)) {
-    longest = ring.max_by(chain => node_chains[chain].size) else panic("a loop isn't empty")
+    longest =
+      ring.min_by(chain => (-node_chains[chain].size, chain)) else panic("a loop isn't empty")
     anchors[longest] = none
   }
 

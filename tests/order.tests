@@ -59,6 +59,11 @@ test "of two chains that are branches of each other, the longer is the host" {
   expect order(:both, "b<x>y x<y x<a>b a<b>c b<c>d c<d") == "a b x y c d"
 }
 
+test "of equally long chains that are branches of each other, the fallback picks the host" {
+  expect order(:both, "p<x>y x<y x<a>b a<b>c b<c a<p>q p<q>r q<r") == "a p x y q r b c"
+  expect order(:both, "p<x>y x<y a<p>q p<q>r q<r x<a>b a<b>c b<c") == "p x a b c y q r"
+}
+
 test "items that tie keep the order that they were passed in" {
   rows = parse("c a b")
   expect relink.by_previous(rows, row => row.id, row => row.previous, (_, _) => false).order()

@@ -1,0 +1,206 @@
+// Compares the chains and the order with a slow model of the choices that README.md and NOTES.md
+// describe. The model works on the rows themselves, sorted by the fallback.
+import relink { Side }
+import ./rows { Row, Stored, survey }
+import ./worlds { Damage, Pick }
+
+// A stored link that isn't broken: `holder`'s link on this side leads to `named`.
+data Link { side: Side, holder: Row, named: Row }
+
+fn Link.earlier(self) -> Row {
+  if @side is :previous { @named } else { @holder }
+}
+
+fn Link.later(self) -> Row {
+  if @side is :previous { @holder } else { @named }
+}
+
+// The previous links and then the next links, each in the fallback order of their holders.
+fn links_of(stored: Stored, rows: [Row]) -> List<Link> {
+  stored.sides().flat_map(side => rows.filter_map(holder => {
+    named = try rows.first_where(row => row.id == holder.link(side))
+    Link { side, holder, named }
+  }))
+}
+
+// The rows that one side's links lead through from `start`, up to an end or a repeat.
+fn trail(links: [Link], side: Side, start: Row) -> List<Row> {
+  var seen: List<Row> = [start]
+  while links.first_where(link => link.side == side and link.holder == seen.last()) is some(link) {
+    if seen.has(link.named) { break }
+    seen.push(link.named)
+  }
+
+  seen
+}
+
+fn is_in_loop(links: [Link], link: Link) -> Bool {
+  trail(links, link.side, link.named).has(link.holder)
+}
+
+// The link by which the most rows hang.
+fn largest(links: [Link], branches: [Link]) -> Link? {
+  side = (try branches.first()).side
+  trails = links.filter(link => link.side == side).map(link => trail(links, side, link.holder))
+  sizes = branches.map(branch => trails.count(rows => rows.has(branch.holder)))
+  most = try sizes.max()
+  if side is :previous {
+    return branches[try sizes.find_last_where(size => size == most)]
+  }
+
+  branches[try sizes.find(most)]
+}
+
+// Whether a link would be kept if its side were the only one.
+fn is_main_line(links: [Link], link: Link) -> Bool {
+  same_side = links.filter(other => other.side == link.side)
+  rivals = same_side.filter(other => other.named == link.named)
+  if not rivals.any(rival => is_in_loop(links, rival)) {
+    return rivals == [link] or largest(links, rivals) == link
+  }
+
+  ring = trail(links, link.side, link.named)
+  branches = same_side.filter(other => ring.has(other.named) and not ring.has(other.holder))
+  match largest(links, branches) {
+    some(exit) => if exit.named == link.named { exit == link } else { ring.has(link.holder) }
+    none => ring.any(row => row.age < link.later().age)
+  }
+}
+
+fn is_named_back(links: [Link], link: Link) -> Bool {
+  links.any(
+    back => back.side != link.side and back.holder == link.named and back.named == link.holder
+  )
+}
+
+// Links with a lower rank are trusted more.
+fn rank(links: [Link], link: Link) -> (Bool, Bool, Bool, Int) {
+  is_main = is_main_line(links, link)
+  age = if is_main { link.named.age } else { link.holder.age }
+  (not is_named_back(links, link), not is_main, link.side is :next, age)
+}
+
+fn model_chains(rows: [Row], links: [Link]) -> List<List<Row>> {
+  var chains = rows.map(row => List.filled(1, row))
+  for (_, link) in links.map(link => (rank(links, link), link)).sorted_by(ranked => ranked.0) {
+    front = chains.find_where(chain => chain.last() == link.earlier()) else continue
+    back = chains.find_where(chain => chain.first() == link.later()) else continue
+    if front == back { continue }
+    chains[front] = chains[front] + chains[back]
+    _ = chains.remove(back)
+  }
+
+  chains.sorted_by(chain => chain[0].age)
+}
+
+// A chain. If it's a side branch, it goes just after or just before a row of another chain.
+data Placed { rows: List<Row>, after: Row? = none, before: Row? = none }
+
+fn place(links: [Link], rows: [Row]) -> Placed {
+  for link in links {
+    if link.later() == rows.first() and not rows.has(link.earlier()) {
+      return Placed { rows, after: link.earlier() }
+    }
+
+    if link.earlier() == rows.last() and not rows.has(link.later()) {
+      return Placed { rows, before: link.later() }
+    }
+  }
+
+  Placed { rows }
+}
+
+// Whether a chain is the longest of some that are branches of each other.
+fn hosts_its_ring(chains: [Placed], start: Placed) -> Bool {
+  var chain = start
+  for _ in chains {
+    fork = chain.after else chain.before else return false
+    chain = chains.first_where(host => host.rows.has(fork)) else panic("every row is in a chain")
+    if chain == start { return true }
+    if (-chain.rows.size, chain.rows[0].age) < (-start.rows.size, start.rows[0].age) {
+      return false
+    }
+  }
+
+  false
+}
+
+fn with_branches(chains: [Placed], rows: [Row]) -> List<Row> {
+  var order = List<Row>()
+  for row in rows {
+    for branch in chains {
+      if branch.before == row { order += with_branches(chains, branch.rows) }
+    }
+
+    order.push(row)
+    for branch in chains {
+      if branch.after == row { order += with_branches(chains, branch.rows) }
+    }
+  }
+
+  order
+}
+
+table turn(is_start_broken: Bool, is_end_broken: Bool) -> Int {
+  false | true  => 1
+  true  | false => 3
+  _     | _     => 2
+}
+
+fn model_order(stored: Stored, links: [Link], row_chains: [List<Row>]) -> List<Row> {
+  linked = row_chains.map(rows => place(links, rows))
+  chains = linked.map(chain => if hosts_its_ring(linked, chain) {
+    Placed { rows: chain.rows }
+  } else {
+    chain
+  })
+
+  var separate = chains.filter(chain => chain.after is none and chain.before is none)
+  separate.sort_by(
+    chain => turn(
+      stored is not :next and chain.rows[0].previous is not none,
+      stored is not :previous and chain.rows[chain.rows.size - 1].next is not none,
+    )
+  )
+
+  separate.flat_map(chain => with_branches(chains, chain.rows))
+}
+
+fn check_against_model(stored: Stored, unsorted: [Row]) {
+  rows = unsorted.sorted_by(row => row.age)
+  links = links_of(stored, rows)
+  chains = model_chains(rows, links)
+  found = survey(stored, unsorted)
+  expect found.chains() == chains
+  expect found.order() == model_order(stored, links, chains)
+}
+
+test "every tiny table has the model's chains and order" {
+  set_time_limit(120s)
+  stored = each(Stored.all)
+  worlds.each_table(
+    stored,
+    each(0..=worlds.largest_size(stored)),
+    rows => check_against_model(stored, rows),
+  )
+}
+
+test "a damaged chain has the model's chains and order" (
+  stored: Stored,
+  ages: List<Pick>,
+  writes: List<Damage>,
+) {
+  check_against_model(stored, worlds.damaged(ages, writes))
+}
+
+test "a tangled table has the model's chains and order" (stored: Stored, seed: u32) {
+  check_against_model(stored, worlds.tangled(each(4..=20), seed))
+}
+
+// Most of the choices only arise where the two sides contradict each other, and some are rare.
+test "thousands of tangled tables with both links have the model's chains and order" {
+  set_time_limit(120s)
+  for seed in 0..20_000 {
+    check_against_model(:both, worlds.tangled(4 + seed % 9, u32(seed)))
+  }
+}
