@@ -23,8 +23,9 @@
 - Each side's faults are found separately, so a ring with both links is two loops, one for each side.
 - An item that names itself is a loop of one. Items that name the same missing item each have a
   broken link, and aren't a fork.
-- Of equally large branches, the main line is the one that leaves them in fallback order: the last
-  after a shared previous item, and the first before a shared next item.
+- Equally large branches are compared by the items that name the fork. The main line is the last by
+  the fallback after a shared previous item, and the first before a shared next item.
+- Side branches at one fork, and separate chains, are compared by their first items.
 - With both links, of two links that can't both be kept, one that's named back wins, then one that's
   on its own side's main line, and then a previous link. The fallback decides the rest: by the items
   that they name if they're on a main line, and otherwise by the items that hold them.

@@ -59,7 +59,18 @@ fn broken_rule(shape: Shape, stored: Stored) -> Text? {
   none
 }
 
+// Rows with no links at all are ordered by the fallback alone, and here most of them tie in it.
+fn keeps_tied_rows_in_order() -> Bool {
+  ids = List.filled_by(size, at => size - at)
+  found = relink.by_previous<Int, Int>(ids, id => id, _ => none, (a, b) => a % 2 < b % 2)
+  found.order() == ids.filter(id => id % 2 == 0) + ids.filter(id => id % 2 == 1)
+}
+
 fn main() {
+  if not keeps_tied_rows_in_order() {
+    fail Wrong { shape: :loose, stored: :previous, rule: "tied rows keep their order" }
+  }
+
   for shape in Shape.all {
     for stored in Stored.all {
       if broken_rule(shape, stored) is some(rule) { fail Wrong { shape, stored, rule } }

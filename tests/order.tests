@@ -22,6 +22,16 @@ test "equal branches are in fallback order" {
   expect order(:next, "x>a y>a z>a a") == "x y z a"
 }
 
+test "equal branches of several items go by the items that name the fork" {
+  expect order(:previous, "y<q z<r x<p a a<x a<y a<z") == "a x p y q z r"
+  expect order(:next, "q>y r>z p>x x>a y>a z>a a") == "p x q y r z a"
+}
+
+test "side branches are in the fallback order of their first items, whatever their sizes" {
+  expect order(:previous, "a a<b b<c c<d a<x a<y y<q a<z") == "a x y q z b c d"
+  expect order(:next, "q>y x>a y>a z>a b>c c>d d>a a") == "b c d q y x z a"
+}
+
 test "a branch of a branch goes after its own fork" {
   expect order(:previous, "a a<b b<c c<d d<e e<f a<x x<y y<z x<w") == "a x w y z b c d e f"
 }
