@@ -1,6 +1,7 @@
 // The package's rules, as a caller sees them. This file is only here for its proofs, and can't be
 // imported.
-import ./relink { Fault, Repair, Survey }
+import ./relink { Fault, Repair, Side, Survey }
+import ./src/fault_rules { has_duplicates_first, is_real }
 import ./src/links { Entry }
 import ./src/repairs { repaired }
 
@@ -9,11 +10,18 @@ pub data Row { id: Int, previous: Int?, next: Int?, age: Int }
 pub type Stored = previous | next | both
 
 fn survey(stored: Stored, rows: [Row]) -> Survey<Row, Int> {
-  match stored {
+  // The rows are read in fallback order, and those that tie stay as they were passed.
+  claim result.items_as_read() == by_age(rows)
+  claim result.entries() == entries_of(stored, rows) and result.sides() == sides_of(stored)
+
+  found = match stored {
     :previous => relink.by_previous(rows, row => row.id, row => row.previous, is_older)
     :next => relink.by_next(rows, row => row.id, row => row.next, is_older)
     :both => relink.by_both(rows, row => row.id, row => row.previous, row => row.next, is_older)
   }
+
+  proof stable_sorts_agree(found.items_as_read(), by_age(rows), rows, (a, b) => a.age < b.age)
+  found
 }
 
 fn is_older(a: Row, b: Row) -> Bool { a.age < b.age }
@@ -21,6 +29,16 @@ fn is_older(a: Row, b: Row) -> Bool { a.age < b.age }
 pub fn faults(stored: Stored, rows: [Row]) -> List<Fault<Int>> {
   // No loop in the links can make a survey go on forever.
   claim terminates
+
+  // Every fault is reported, and nothing is reported that isn't there.
+  claim every fault: Fault<Int> {
+    fault is :loop(_, _)
+      or result.has(fault) == is_real(fault, entries_of(stored, rows), sides_of(stored))
+  }
+
+  // Whoever reads only the first fault still learns that ids are duplicated.
+  claim (result.first() is some(:duplicate(_, _))) == not rows.all_distinct(row => row.id)
+  claim has_duplicates_first(result)
 
   survey(stored, rows).faults()
 }
@@ -91,6 +109,20 @@ pub fn plan(stored: Stored, rows: [Row]) -> Plan {
   Plan { order: ordered, repairs: changes }
 }
 
+spec fn by_age(rows: [Row]) -> [Row] { rows.sorted_by(row => row.age) }
+
+spec fn sides_of(stored: Stored) -> [Side] {
+  match stored {
+    :previous => [:previous]
+    :next => [:next]
+    :both => [:previous, :next]
+  }
+}
+
+spec fn entries_of(stored: Stored, rows: [Row]) -> [Entry<Int>] {
+  by_age(rows).map(row => entry_of(stored, row))
+}
+
 spec fn entry_of(stored: Stored, row: Row) -> Entry<Int> {
   Entry {
     id: row.id,
@@ -103,7 +135,7 @@ proof fn repairs_fit_rows(
   stored: Stored,
   rows: [Row],
   entries: [Entry<Int>],
-  sides: [relink.Side],
+  sides: [Side],
   changes: [Repair<Int>],
 ) {
   require entries.size == rows.size, every at, row in rows { entries[at] == entry_of(stored, row) }

@@ -139,6 +139,8 @@ fn Survey.items_at(self, nodes: [Node]) -> List<Item> { nodes.map(node => @items
 
 // What the claims here and in proved.stet can say about a Survey.
 
+internal spec fn Survey.items_as_read(self) -> [Item] { @items }
+
 internal spec fn Survey.sides(self) -> [Side] { @links.sides }
 
 internal spec fn Survey.entries(self) -> [Entry<Id>] { @links.entries }

@@ -1,6 +1,9 @@
 // Finds what's wrong with the links. Each kind of fault is judged from the links as they're stored,
 // so none depends on how the chains are then put together.
-import ./links { Links, Node, Side }
+import ./fault_rules {
+  are_ends, holders, is_broken, is_disagreement, is_fork, is_real, names, followers_of,
+}
+import ./links { Links, Node, Side, node_of }
 import ./trails
 import ./wording { listed, spelled }
 
@@ -19,8 +22,27 @@ pub type Fault<Id> =
   | several_ends(side: Side, items: List<Id>)
 
 pub fn find_all<Id: Key + Copy + Owned>(links: Links<Id>) -> List<Fault<Id>> {
-  var faults = links.duplicates().map((id, count) => Fault<Id>.duplicate(id, count))
-  for side in links.sides {
+  claim every fault: Fault<Id> {
+    fault is :loop(_, _) or result.has(fault) == is_real(fault, links.entries, links.sides)
+  }
+
+  claim fault_rules.has_duplicates_first(result)
+  claim (result.first() is some(:duplicate(_, _)))
+    == not links.entries.all_distinct(entry => entry.id)
+
+  var faults = duplicates(links)
+  for at, side in links.sides {
+    invariant every fault: Fault<Id> {
+      fault is :loop(_, _)
+        or faults.has(fault)
+          == (is_real(fault, links.entries, links.sides)
+            and fault_rules.is_on(fault, links.sides[..at]))
+    }
+
+    invariant fault_rules.has_duplicates_first(faults)
+    invariant (faults.first() is some(:duplicate(_, _)))
+      == not links.entries.all_distinct(entry => entry.id)
+
     faults += broken_links(links, side)
     faults += forks(links, side)
     faults += loops(links, side)
@@ -31,9 +53,32 @@ pub fn find_all<Id: Key + Copy + Owned>(links: Links<Id>) -> List<Fault<Id>> {
   faults
 }
 
+fn duplicates<Id: Key + Copy + Owned>(links: Links<Id>) -> List<Fault<Id>> {
+  claim every fault: Fault<Id> {
+    result.has(fault) == (fault is :duplicate(_, _) and is_real(fault, links.entries, links.sides))
+  }
+
+  links.duplicates().map((id, count) => Fault<Id>.duplicate(id, count))
+}
+
 fn broken_links<Id: Key + Copy + Owned>(links: Links<Id>, side: Side) -> List<Fault<Id>> {
+  claim every fault: Fault<Id> {
+    result.has(fault)
+      == (fault is :broken_link(on, item, missing)
+        and on == side
+        and is_broken(links.entries, side, item, missing))
+  }
+
   var faults = List<Fault<Id>>()
   for node, entry in links.entries {
+    invariant every fault: Fault<Id> {
+      faults.has(fault)
+        == (fault is :broken_link(on, item, missing)
+          and on == side
+          and names(links.entries[..node], side, item, missing)
+          and node_of(links.entries, missing) is none)
+    }
+
     if entry.link(side) is some(named) and links.targets(side)[node] is none {
       faults.push(:broken_link(side, entry.id, named))
     }
@@ -43,13 +88,48 @@ fn broken_links<Id: Key + Copy + Owned>(links: Links<Id>, side: Side) -> List<Fa
 }
 
 fn forks<Id: Key + Copy + Owned>(links: Links<Id>, side: Side) -> List<Fault<Id>> {
+  claim every fault: Fault<Id> {
+    result.has(fault)
+      == (fault is :fork(on, at, branches)
+        and on == side
+        and is_fork(links.entries, side, at, branches))
+  }
+
   var followers = List.filled(links.entries.size, List<Node>())
   for node, target in links.targets(side) {
+    invariant followers.size == links.entries.size
+    invariant every at, branches in followers {
+      branches == followers_of(links.targets(side)[..node], at)
+    }
+
     if target is some(at) { followers[at].push(node) }
+  }
+
+  prove every at, entry in links.entries {
+    if node_of(links.entries, entry.id) == at {
+      followers[at].map(node => links.entries[node].id) == holders(links.entries, side, entry.id)
+    }
+  } by {
+    fault_rules.followers_hold_the_link(links.entries, side, links.targets(side), at, entry.id)
+  }
+
+  prove every at, entry in links.entries {
+    if followers[at].size > 0 {
+      links.targets(side)[followers[at][0]] == at and node_of(links.entries, entry.id) == at
+    }
   }
 
   var faults = List<Fault<Id>>()
   for at, branches in followers {
+    invariant every fault: Fault<Id> {
+      faults.has(fault)
+        == (fault is :fork(on, id, ids)
+          and on == side
+          and is_fork(links.entries, side, id, ids)
+          and node_of(links.entries, id) is some(done)
+          and done < at)
+    }
+
     if branches.size > 1 {
       faults.push(:fork(side, links.entries[at].id, links.ids(branches)))
     }
@@ -63,8 +143,23 @@ fn loops<Id: Key + Copy + Owned>(links: Links<Id>, side: Side) -> List<Fault<Id>
 }
 
 fn disagreements<Id: Key + Copy + Owned>(links: Links<Id>, side: Side) -> List<Fault<Id>> {
+  claim every fault: Fault<Id> {
+    result.has(fault)
+      == (fault is :disagreement(on, item, neighbor, instead)
+        and on == side
+        and is_disagreement(links.entries, side, item, neighbor, instead))
+  }
+
   var faults = List<Fault<Id>>()
   for node, entry in links.entries {
+    invariant every fault: Fault<Id> {
+      faults.has(fault)
+        == (fault is :disagreement(on, item, named, instead)
+          and on == side
+          and names(links.entries[..node], side, item, named)
+          and is_disagreement(links.entries, side, item, named, instead))
+    }
+
     neighbor = links.entries[links.targets(side)[node] else continue]
     answer = neighbor.link(side.opposite())
     if answer != entry.id {
@@ -76,6 +171,11 @@ fn disagreements<Id: Key + Copy + Owned>(links: Links<Id>, side: Side) -> List<F
 }
 
 fn several_ends<Id: Key + Copy + Owned>(links: Links<Id>, side: Side) -> List<Fault<Id>> {
+  claim every fault: Fault<Id> {
+    result.has(fault)
+      == (fault is :several_ends(on, items) and on == side and are_ends(links.entries, side, items))
+  }
+
   ends = links.entries.filter(entry => entry.link(side) is none).map(entry => entry.id)
   if ends.size > 1 { [:several_ends(side, ends)] } else { [] }
 }

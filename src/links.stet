@@ -25,6 +25,30 @@ pub fn Entry.link(self, side: Side) -> read Id? {
   }
 }
 
+pub spec fn stored_link<Id: Copy>(entry: Entry<Id>, side: Side) -> Id? {
+  if side is :previous { entry.previous } else { entry.next }
+}
+
+// The first node with this identity.
+pub spec fn node_of<Id: Key + Copy>(entries: [Entry<Id>], id: Id) -> Int? {
+  entries.find_where(entry => entry.id == id)
+}
+
+// Whether each of one side's targets is the node that its link names.
+pub spec fn are_targets<Id: Key + Copy>(
+  targets: [Node?],
+  entries: [Entry<Id>],
+  side: Side,
+) -> Bool {
+  targets.size == entries.size and every node, entry in entries {
+    if stored_link(entry, side) is some(id) {
+      targets[node] == node_of(entries, id)
+    } else {
+      targets[node] is none
+    }
+  }
+}
+
 pub type Links<Id: Key + Copy + Owned> {
   pub readonly entries: List<Entry<Id>>,
   // The links that the items store.
@@ -33,13 +57,19 @@ pub type Links<Id: Key + Copy + Owned> {
   next_targets: List<Node?>,
 }
   claim @previous_targets.size == @entries.size and @next_targets.size == @entries.size
+  claim are_targets(@previous_targets, @entries, :previous)
+  claim are_targets(@next_targets, @entries, :next)
 
 pub fn Links.new(take entries: List<Entry<Id>>, take sides: List<Side>) -> Links<Id> {
   claim result.entries == old entries and result.sides == old sides
 
   // A link to an identity that several items share leads to the first of them.
   var nodes = Map<Id, Node>()
-  for node, entry in entries { _ = nodes.get_or_insert(entry.id, node) }
+  for node, entry in entries {
+    invariant every id: Id { nodes.get(id) == node_of(entries[..node], id) }
+
+    _ = nodes.get_or_insert(entry.id, node)
+  }
 
   previous_targets: List<Node?> = entries.map(entry => try nodes.get(try entry.previous))
   next_targets: List<Node?> = entries.map(entry => try nodes.get(try entry.next))
@@ -48,6 +78,8 @@ pub fn Links.new(take entries: List<Entry<Id>>, take sides: List<Side>) -> Links
 
 // Where each node's link leads. That's none for a broken link, as well as for an empty one.
 pub fn Links.targets(self, side: Side) -> [Node?] {
+  claim are_targets(result, @entries, side)
+
   match side {
     :previous => @previous_targets
     :next => @next_targets
@@ -59,11 +91,22 @@ pub fn Links.ids(self, nodes: [Node]) -> List<Id> { nodes.map(node => @entries[n
 // How many items have each identity that isn't unique.
 pub fn Links.duplicates(self) -> Map<Id, Int> {
   claim result.is_empty() == @entries.all_distinct(entry => entry.id)
+  claim every id, count in result {
+    count > 1 and count == @entries.count(entry => entry.id == id)
+  }
+
+  claim every id: Id {
+    result.has(id) == (@entries.count(entry => entry.id == id) > 1)
+  }
 
   var counts = Map<Id, Int>()
   for at, entry in @entries {
     invariant every id: Id {
       counts.has(id) == any done in @entries[..at] { done.id == id }
+    }
+
+    invariant every id: Id {
+      (counts.get(id) else 0) == @entries[..at].count(done => done.id == id)
     }
 
     invariant every _, count in counts { count >= 1 }

@@ -1,5 +1,5 @@
 // Works out the link changes that make an order true.
-import ./links { Entry, Side }
+import ./links { Entry, Side, stored_link }
 import ./wording { listed, spelled }
 
 // Change `item`'s link on this side to `to`. It holds `was` now, which a write can check first.
@@ -96,10 +96,6 @@ pub spec fn repaired<Id: Key + Copy>(repairs: [Repair<Id>], id: Id, side: Side, 
   last = repairs.last() else return link
   if last.item == id and last.side == side { return last.to }
   repaired(repairs[..repairs.size - 1], id, side, link)
-}
-
-pub spec fn stored_link<Id: Copy>(entry: Entry<Id>, side: Side) -> Id? {
-  if side is :previous { entry.previous } else { entry.next }
 }
 
 pub spec fn right_link<Id: Copy>(order: [Entry<Id>], at: Int, side: Side) -> Id? {
