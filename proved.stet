@@ -32,8 +32,7 @@ pub fn faults(stored: Stored, rows: [Row]) -> List<Fault<Int>> {
 
   // Every fault is reported, and nothing is reported that isn't there.
   claim every fault: Fault<Int> {
-    fault is :loop(_, _)
-      or result.has(fault) == is_real(fault, entries_of(stored, rows), sides_of(stored))
+    result.has(fault) == is_real(fault, entries_of(stored, rows), sides_of(stored))
   }
 
   // Whoever reads only the first fault still learns that ids are duplicated.

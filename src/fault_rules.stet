@@ -1,7 +1,8 @@
 // What it means for each fault to be there. The claims on `faults()` rest on these definitions,
 // which share no code with the search for faults. None of this is compiled.
 import ./faults { Fault }
-import ./links { Entry, Node, Side, node_of, stored_link }
+import ./links { Entry, Node, Side, node_of, stored_link, are_targets }
+import ./loop_rules
 
 // Whether some entries, in fallback order, have this fault in the links that they store.
 pub spec fn is_real<Id: Key + Copy>(fault: Fault<Id>, entries: [Entry<Id>], sides: [Side]) -> Bool {
@@ -9,7 +10,7 @@ pub spec fn is_real<Id: Key + Copy>(fault: Fault<Id>, entries: [Entry<Id>], side
     :duplicate(id, count) => count > 1 and count == entries.count(entry => entry.id == id)
     :broken_link(side, item, missing) => sides.has(side) and is_broken(entries, side, item, missing)
     :fork(side, at, branches) => sides.has(side) and is_fork(entries, side, at, branches)
-    :loop(side, _) => sides.has(side)
+    :loop(side, items) => sides.has(side) and is_loop(entries, side, items)
     :disagreement(side, item, neighbor, instead) => sides.has(:previous)
       and sides.has(:next)
       and is_disagreement(entries, side, item, neighbor, instead)
@@ -33,6 +34,19 @@ pub spec fn is_fork<Id: Key + Copy>(
   branches: [Id],
 ) -> Bool {
   branches.size > 1 and branches == holders(entries, side, at) and node_of(entries, at) is not none
+}
+
+// Each item names the one after it, and the last names the first. It starts at its first item by
+// the fallback, so there's only one way to list a loop.
+pub spec fn is_loop<Id: Key + Copy>(entries: [Entry<Id>], side: Side, items: [Id]) -> Bool {
+  items.size > 0
+    and items.all_distinct(id => id)
+    and node_of(entries, items[0]) is some(first)
+    and every at, id in items {
+      node_of(entries, id) is some(node)
+        and first <= node
+        and stored_link(entries[node], side) == items[if at + 1 < items.size { at + 1 } else { 0 }]
+    }
 }
 
 pub spec fn is_disagreement<Id: Key + Copy>(
@@ -104,4 +118,41 @@ pub spec fn is_on<Id: Key + Copy>(fault: Fault<Id>, sides: [Side]) -> Bool {
       | :disagreement(side, _, _, _)
       | :several_ends(side, _) => sides.has(side)
   }
+}
+
+pub proof fn loop_of_nodes_is_real<Id: Key + Copy>(
+  entries: [Entry<Id>],
+  side: Side,
+  targets: [Node?],
+  ring: [Node],
+) {
+  require are_targets(targets, entries, side), loop_rules.is_loop(targets, ring)
+  claim is_loop(entries, side, ring.map(node => entries[node].id))
+
+  prove every at, node in ring { node_of(entries, entries[node].id) == node } by {
+    prove targets[ring[if at > 0 { at - 1 } else { ring.size - 1 }]] == node
+  }
+
+  prove every at, node in ring {
+    targets[node] == ring[if at + 1 < ring.size { at + 1 } else { 0 }]
+  }
+}
+
+pub spec fn nodes_of<Id: Key + Copy>(entries: [Entry<Id>], items: [Id]) -> [Node] {
+  items.map(id => Node.of(node_of(entries, id) else 0) else 0)
+}
+
+pub proof fn real_loop_has_nodes<Id: Key + Copy>(
+  entries: [Entry<Id>],
+  side: Side,
+  targets: [Node?],
+  items: [Id],
+) {
+  require entries.size <= 1 << 56,
+    are_targets(targets, entries, side),
+    is_loop(entries, side, items)
+  claim loop_rules.is_loop(targets, nodes_of(entries, items))
+  claim nodes_of(entries, items).map(node => entries[node].id) == items
+
+  prove every at, id in items { node_of(entries, id) == nodes_of(entries, items)[at] }
 }

@@ -23,7 +23,7 @@ pub type Fault<Id> =
 
 pub fn find_all<Id: Key + Copy + Owned>(links: Links<Id>) -> List<Fault<Id>> {
   claim every fault: Fault<Id> {
-    fault is :loop(_, _) or result.has(fault) == is_real(fault, links.entries, links.sides)
+    result.has(fault) == is_real(fault, links.entries, links.sides)
   }
 
   claim fault_rules.has_duplicates_first(result)
@@ -33,10 +33,9 @@ pub fn find_all<Id: Key + Copy + Owned>(links: Links<Id>) -> List<Fault<Id>> {
   var faults = duplicates(links)
   for at, side in links.sides {
     invariant every fault: Fault<Id> {
-      fault is :loop(_, _)
-        or faults.has(fault)
-          == (is_real(fault, links.entries, links.sides)
-            and fault_rules.is_on(fault, links.sides[..at]))
+      faults.has(fault)
+        == (is_real(fault, links.entries, links.sides)
+          and fault_rules.is_on(fault, links.sides[..at]))
     }
 
     invariant fault_rules.has_duplicates_first(faults)
@@ -139,7 +138,30 @@ fn forks<Id: Key + Copy + Owned>(links: Links<Id>, side: Side) -> List<Fault<Id>
 }
 
 fn loops<Id: Key + Copy + Owned>(links: Links<Id>, side: Side) -> List<Fault<Id>> {
-  trails.loops(links.targets(side)).map(ring => Fault<Id>.loop(side, links.ids(ring)))
+  claim every fault: Fault<Id> {
+    result.has(fault)
+      == (fault is :loop(on, items)
+        and on == side
+        and fault_rules.is_loop(links.entries, side, items))
+  }
+
+  rings = trails.loops(links.targets(side))
+  prove every ring in rings {
+    fault_rules.is_loop(links.entries, side, ring.map(node => links.entries[node].id))
+  } by {
+    fault_rules.loop_of_nodes_is_real(links.entries, side, links.targets(side), ring)
+  }
+
+  prove every items: List<Id> {
+    if fault_rules.is_loop(links.entries, side, items) {
+      any ring in rings { ring.map(node => links.entries[node].id) == items }
+    }
+  } by {
+    fault_rules.real_loop_has_nodes(links.entries, side, links.targets(side), items)
+    prove rings.has(fault_rules.nodes_of(links.entries, items))
+  }
+
+  rings.map(ring => Fault<Id>.loop(side, links.ids(ring)))
 }
 
 fn disagreements<Id: Key + Copy + Owned>(links: Links<Id>, side: Side) -> List<Fault<Id>> {

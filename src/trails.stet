@@ -1,23 +1,65 @@
 // The shapes that one side's links make. Each node has at most one target, so the trail from a node
 // either comes to an end or runs into a loop.
 import ./links { Node, Side }
+import ./loop_rules { is_loop, is_trail }
 
 // Returns each loop in the order of its links, starting from its lowest node. The loops are in the
 // order of those nodes.
 pub fn loops(targets: [Node?]) -> List<List<Node>> {
+  claim every ring in result { is_loop(targets, ring) }
+  claim every ring: List<Node> {
+    if is_loop(targets, ring) { result.has(ring) }
+  }
+
   var found = List<List<Node>>(), reached_from = List<Node?>.filled(targets.size, none)
   for start in 0..targets.size {
+    invariant every node in 0..start { reached_from[node] is not none }
+    invariant every ring in found { is_loop(targets, ring) }
+    invariant every ring: List<Node> {
+      if is_loop(targets, ring) {
+        found.has(ring) or every node in ring { reached_from[node] is none }
+      }
+    }
+
+    spec before = reached_from
     var trail = List<Node>(), ahead: Node? = start
     while ahead is some(node) and reached_from[node] is none {
       decreases reached_from.count(origin => origin is none)
+      invariant is_trail(targets, trail)
+      invariant ahead == if trail.last() is some(last) { targets[last] } else { start }
+      invariant trail.is_empty() or trail[0] == start
+      invariant every other, origin in reached_from {
+        (origin is none) == (before[other] is none and not trail.has(other))
+      }
 
       reached_from[node] = start
       trail.push(node)
       ahead = targets[node]
     }
 
+    prove every ring: List<Node> {
+      if is_loop(targets, ring) and trail.any(node => ring.has(node)) {
+        ahead is some(node) and ring.has(node)
+      }
+    } by {
+      if trail.find_where(node => ring.has(node)) is some(at) {
+        loop_rules.stays_in_loop(targets, ring, trail, at)
+      }
+    }
+
     // A trail that runs into an earlier one has no new loop.
-    if ahead is some(node) and trail.find(node) is some(at) { found.push(from_lowest(trail[at..])) }
+    if ahead is some(node) and trail.find(node) is some(at) {
+      new_ring = from_lowest(trail[at..])
+      prove is_trail(targets, trail[at..])
+      proof loop_rules.turning_makes_a_loop(targets, trail[at..], new_ring)
+      prove every ring: List<Node> {
+        if is_loop(targets, ring) and ring.has(node) { ring == new_ring }
+      } by {
+        loop_rules.loops_never_cross(targets, ring, new_ring, node)
+      }
+
+      found.push(new_ring)
+    }
   }
 
   found.sort_by_int(ring => ring[0])
@@ -25,6 +67,8 @@ pub fn loops(targets: [Node?]) -> List<List<Node>> {
 }
 
 fn from_lowest(ring: [Node]) -> List<Node> {
+  claim loop_rules.is_turned_to_lowest(ring, result)
+
   at = ring.find_min_by(node => node) else panic("a loop has at least one node")
   ring[at..] + ring[..at]
 }

@@ -1,0 +1,70 @@
+// Definitions and lemmas for the proof that every loop is found. None of this is compiled.
+import ./links { Node }
+
+// Whether each node's link leads to the one after it, and no node comes twice.
+pub spec fn is_trail(targets: [Node?], nodes: [Node]) -> Bool {
+  (every node in nodes { node < targets.size })
+    and (every at in 1..nodes.size { targets[nodes[at - 1]] == nodes[at] })
+    and nodes.all_distinct(node => node)
+}
+
+// Whether a trail leads back to its first node, and that's its lowest.
+pub spec fn is_loop(targets: [Node?], ring: [Node]) -> Bool {
+  ring.size > 0
+    and is_trail(targets, ring)
+    and targets[ring[ring.size - 1]] == ring[0]
+    and every node in ring { ring[0] <= node }
+}
+
+// A trail that touches a loop never leaves it.
+pub proof fn stays_in_loop(targets: [Node?], ring: [Node], trail: [Node], at: Int) {
+  require is_loop(targets, ring),
+    is_trail(targets, trail),
+    0 <= at < trail.size,
+    ring.has(trail[at])
+  claim targets[trail[trail.size - 1]] is some(ahead) and ring.has(ahead)
+  decreases trail.size - at
+
+  if ring.find(trail[at]) is some(place) {
+    prove targets[trail[at]] == ring[if place + 1 < ring.size { place + 1 } else { 0 }]
+  }
+
+  if at + 1 < trail.size { stays_in_loop(targets, ring, trail, at + 1) }
+}
+
+pub proof fn loops_never_cross(targets: [Node?], a: [Node], b: [Node], shared: Node) {
+  require is_loop(targets, a), is_loop(targets, b), a.has(shared), b.has(shared)
+  claim a == b
+
+  if a.find(shared) is some(at) { stays_in_loop(targets, b, a, at) }
+  if b.find(shared) is some(at) { stays_in_loop(targets, a, b, at) }
+  prove a[0] == b[0]
+  size = min(a.size, b.size)
+  trails_agree(targets, a, b, size)
+  prove a[size - 1] == b[size - 1]
+  if size < a.size { prove a[size] == a[0] }
+  if size < b.size { prove b[size] == b[0] }
+}
+
+proof fn trails_agree(targets: [Node?], a: [Node], b: [Node], size: Int) {
+  require is_trail(targets, a), is_trail(targets, b), 1 <= size <= min(a.size, b.size), a[0] == b[0]
+  claim every at in 0..size { a[at] == b[at] }
+
+  if size > 1 {
+    trails_agree(targets, a, b, size - 1)
+    prove a[size - 2] == b[size - 2]
+    prove a[size - 1] == b[size - 1]
+  }
+}
+
+pub spec fn is_turned_to_lowest(ring: [Node], turned: [Node]) -> Bool {
+  any at, lowest in ring {
+    turned == ring[at..] + ring[..at] and every node in ring { lowest <= node }
+  }
+}
+
+pub proof fn turning_makes_a_loop(targets: [Node?], ring: [Node], turned: [Node]) {
+  require ring.size > 0, is_trail(targets, ring), targets[ring[ring.size - 1]] == ring[0]
+  require is_turned_to_lowest(ring, turned)
+  claim is_loop(targets, turned) and turned.has(ring[0])
+}
