@@ -1,8 +1,11 @@
 // The package's rules, as a caller sees them. This file is only here for its proofs, and can't be
 // imported.
+part proofs/rows
+
+import ./src/chains as assembly { are_assembled }
 import ./relink { Fault, Repair, Side, Survey }
 import ./src/fault_rules { has_duplicates_first, is_real }
-import ./src/links { Entry }
+import ./src/links { Entry, Node, are_targets }
 import ./src/repairs { repaired }
 
 pub data Row { id: Int, previous: Int?, next: Int?, age: Int }
@@ -53,7 +56,38 @@ pub fn chains(stored: Stored, rows: [Row]) -> List<List<Row>> {
   // Every row is in exactly one chain, once.
   claim is_permutation(result.flat_map(chain => chain), rows)
 
-  survey(stored, rows).chains()
+  // A stored link joins each row of a chain to the next, and no chain stops where it could go on.
+  claim every chain in result { is_chain(stored, chain) }
+  claim if rows.all_distinct(row => row.id) { none_can_be_joined(stored, result) }
+
+  found = survey(stored, rows)
+  row_chains = found.chains()
+  proof chains_fit_rows(
+    stored,
+    by_age(rows),
+    found.targets(:previous),
+    found.targets(:next),
+    found.chains_of_nodes(),
+    row_chains,
+  )
+  row_chains
+}
+
+spec fn is_chain(stored: Stored, chain: [Row]) -> Bool {
+  chain.size > 0 and every at in 1..chain.size { is_linked(stored, chain[at - 1], chain[at]) }
+}
+
+// Whether no link leads from the end of one chain to the start of another.
+spec fn none_can_be_joined(stored: Stored, row_chains: [List<Row>]) -> Bool {
+  every front in row_chains {
+    every back in row_chains {
+      if front.last() is some(end)
+          and back.first() is some(start)
+          and is_linked(stored, end, start) {
+        front[0] == start
+      }
+    }
+  }
 }
 
 pub fn link_changes(stored: Stored, rows: [Row]) -> List<Repair<Int>> {
@@ -108,6 +142,11 @@ pub fn plan(stored: Stored, rows: [Row]) -> Plan {
   Plan { order: ordered, repairs: changes }
 }
 
+spec fn is_linked(stored: Stored, earlier: Row, later: Row) -> Bool {
+  (stored is not :next and later.previous == earlier.id)
+    or (stored is not :previous and earlier.next == later.id)
+}
+
 spec fn by_age(rows: [Row]) -> [Row] { rows.sorted_by(row => row.age) }
 
 spec fn sides_of(stored: Stored) -> [Side] {
@@ -127,37 +166,6 @@ spec fn entry_of(stored: Stored, row: Row) -> Entry<Int> {
     id: row.id,
     previous: if stored is :next { none } else { row.previous },
     next: if stored is :previous { none } else { row.next },
-  }
-}
-
-proof fn repairs_fit_rows(
-  stored: Stored,
-  rows: [Row],
-  entries: [Entry<Int>],
-  sides: [Side],
-  changes: [Repair<Int>],
-) {
-  require entries.size == rows.size, every at, row in rows { entries[at] == entry_of(stored, row) }
-  require sides.has(:previous) == (stored is not :next),
-    sides.has(:next) == (stored is not :previous)
-  require repairs.are_right(changes, entries, sides)
-  claim if stored is not :next {
-    every at, row in rows {
-      repaired(changes, row.id, :previous, row.previous) == id_at(rows, at - 1)
-    }
-  }
-
-  claim if stored is not :previous {
-    every at, row in rows {
-      repaired(changes, row.id, :next, row.next) == id_at(rows, at + 1)
-    }
-  }
-
-  claim every repair in changes {
-    repair.was != repair.to and any row in rows {
-      row.id == repair.item
-        and repair.was == if repair.side is :previous { row.previous } else { row.next }
-    }
   }
 }
 

@@ -34,6 +34,7 @@ pub type Survey<Item: Copy + Owned, Id: Key + Copy + Owned> {
 }
   claim @links.entries.size == @items.size
   claim every node: Node { count_in(@node_chains, node) == Int(node < @items.size) }
+  claim chains.are_assembled(@links.targets(:previous), @links.targets(:next), @node_chains)
   claim every node: Node { @node_order.count_of(node) == Int(node < @items.size) }
   claim every node in @node_order { node < @items.size }
 
@@ -144,6 +145,10 @@ internal spec fn Survey.items_as_read(self) -> [Item] { @items }
 internal spec fn Survey.sides(self) -> [Side] { @links.sides }
 
 internal spec fn Survey.entries(self) -> [Entry<Id>] { @links.entries }
+
+internal spec fn Survey.targets(self, side: Side) -> [Node?] { @links.targets(side) }
+
+internal spec fn Survey.chains_of_nodes(self) -> [List<Node>] { @node_chains }
 
 internal spec fn Survey.entries_in_order(self) -> [Entry<Id>] {
   @node_order.map(node => @links.entries[node])

@@ -15,9 +15,31 @@ fn Pair.of(side: Side, node: Node, target: Node) -> Pair {
   }
 }
 
+pub spec fn is_linked(previous: [Node?], next: [Node?], earlier: Node, later: Node) -> Bool {
+  (later < previous.size and previous[later] == earlier)
+    or (earlier < next.size and next[earlier] == later)
+}
+
+// Whether a link joins each node of a chain to the one after it.
+pub spec fn follows_links(previous: [Node?], next: [Node?], chain: [Node]) -> Bool {
+  every at in 1..chain.size { is_linked(previous, next, chain[at - 1], chain[at]) }
+}
+
+// Whether the chains follow the links, and no link leads from the end of one to the start of
+// another.
+pub spec fn are_assembled(previous: [Node?], next: [Node?], chains: [List<Node>]) -> Bool {
+  (every chain in chains { chain.size > 0 and follows_links(previous, next, chain) })
+    and every front in chains {
+      every back in chains {
+        if is_linked(previous, next, front[front.size - 1], back[0]) { front[0] == back[0] }
+      }
+    }
+}
+
 // Takes where each node's two links lead, and returns the chains in the order of their first nodes.
 pub fn assemble(previous: [Node?], next: [Node?]) -> List<List<Node>> {
   claim every node: Node { count_in(result, node) == Int(node < previous.size) }
+  claim are_assembled(previous, next, result)
 
   var pairs = main_pairs(previous, :previous) + main_pairs(next, :next) + all_pairs(previous, next)
 
@@ -25,10 +47,28 @@ pub fn assemble(previous: [Node?], next: [Node?]) -> List<List<Node>> {
   pairs.sort_by(pair => previous[pair.later] != pair.earlier or next[pair.earlier] != pair.later)
 
   var pieces = Pieces.new(previous.size)
-  for pair in pairs {
+  prove every pair in pairs { is_linked(previous, next, pair.earlier, pair.later) }
+  prove every pair: Pair {
+    if is_linked(previous, next, pair.earlier, pair.later) { pairs.has(pair) }
+  }
+
+  for at, pair in pairs {
     invariant every node: Node { pieces.count_of(node) == Int(node < previous.size) }
+    invariant pieces.is_indexed()
+    invariant every piece in pieces.members { follows_links(previous, next, piece.items()) }
+    invariant every tried in pairs[..at] { not pieces.can_join(tried) }
 
     pieces.join(pair)
+  }
+
+  prove every front in pieces.members {
+    every back in pieces.members {
+      if front.items().last() is some(earlier)
+          and back.items().first() is some(later)
+          and is_linked(previous, next, earlier, later) {
+        not pieces.can_join(Pair { earlier, later }) and front.items()[0] == later
+      }
+    }
   }
 
   pieces.chains()
@@ -36,6 +76,8 @@ pub fn assemble(previous: [Node?], next: [Node?]) -> List<List<Node>> {
 
 // The links that one side would keep, if it were the only one.
 fn main_pairs(targets: [Node?], side: Side) -> List<Pair> {
+  claim every pair in result { is_stored(targets, side, pair) }
+
   var pairs = List<Pair>()
   for target, follower in trails.main_followers(targets, side) {
     if follower is some(node) { pairs.push(Pair.of(side, node, target)) }
@@ -49,9 +91,20 @@ pub fn all_pairs(previous: [Node?], next: [Node?]) -> List<Pair> {
   side_pairs(previous, :previous) + side_pairs(next, :next)
 }
 
+spec fn is_stored(targets: [Node?], side: Side, pair: Pair) -> Bool {
+  match side {
+    :previous => pair.later < targets.size and targets[pair.later] == pair.earlier
+    :next => pair.earlier < targets.size and targets[pair.earlier] == pair.later
+  }
+}
+
 fn side_pairs(targets: [Node?], side: Side) -> List<Pair> {
+  claim every pair: Pair { result.has(pair) == is_stored(targets, side, pair) }
+
   var pairs = List<Pair>()
   for node, target in targets {
+    invariant every pair: Pair { pairs.has(pair) == is_stored(targets[..node], side, pair) }
+
     if target is some(at) { pairs.push(Pair.of(side, node, at)) }
   }
 
@@ -65,7 +118,25 @@ spec fn Pieces.count_of(self, node: Node) -> Int {
   @members.sum(piece => piece.items().count_of(node))
 }
 
+// Whether each node is only where `piece_of` says, and is there only once.
+spec fn Pieces.is_indexed(self) -> Bool {
+  every at, piece in @members {
+    piece.items().all_distinct(node => node)
+      and every node in piece.items() { node < @piece_of.size and @piece_of[node] == at }
+  }
+}
+
+// Whether a pair leads from the end of one piece to the start of another.
+spec fn Pieces.can_join(self, pair: Pair) -> Bool {
+  any at, front in @members {
+    any other, back in @members {
+      at != other and front.items().last() == pair.earlier and back.items().first() == pair.later
+    }
+  }
+}
+
 fn Pieces.new(size: Size) -> Pieces {
+  claim result.is_indexed()
   claim every node: Node { result.count_of(node) == Int(node < size) }
 
   var members = List<Deque<Node>>()
@@ -79,18 +150,39 @@ fn Pieces.new(size: Size) -> Pieces {
 }
 
 fn Pieces.join(edit self, pair: Pair) {
+  proved require @is_indexed()
+  claim @is_indexed()
   claim every node: Node { @count_of(node) == (old self).count_of(node) }
+  claim every piece in @members {
+    piece.items().is_empty()
+      or (any was in old @members { piece.items() == was.items() })
+      or any front in old @members {
+        any back in old @members {
+          front.items().last() == pair.earlier
+            and back.items().first() == pair.later
+            and piece.items() == front.items() + back.items()
+        }
+      }
+  }
+
+  claim not @can_join(pair)
+  claim every other: Pair {
+    if @can_join(other) { (old self).can_join(other) }
+  }
 
   front = @piece_of[pair.earlier]
   back = @piece_of[pair.later]
   if front == back { return }
   if @members[front].last() != pair.earlier or @members[back].first() != pair.later { return }
 
+  spec joined = @members[front].items() + @members[back].items()
+
   // The smaller piece is the one that moves, so no node moves more than log n times.
   if @members[back].size <= @members[front].size {
     while @members[back].pop_front() is some(node) {
       // Here and below, a node that leaves one piece goes into the other.
       invariant every other: Node { @count_of(other) == (old self).count_of(other) }
+      invariant @is_moving(old self, front, back)
 
       @members[front].push_back(node)
       @piece_of[node] = front
@@ -98,15 +190,36 @@ fn Pieces.join(edit self, pair: Pair) {
   } else {
     while @members[front].pop_back() is some(node) {
       invariant every other: Node { @count_of(other) == (old self).count_of(other) }
+      invariant @is_moving(old self, front, back)
 
       @members[back].push_front(node)
       @piece_of[node] = back
     }
   }
+
+  prove @is_moving(old self, front, back)
+  prove (@members[front].items() == joined and @members[back].items().is_empty())
+    or (@members[back].items() == joined and @members[front].items().is_empty())
+}
+
+// Whether nothing has changed since `start` but the boundary between two pieces.
+spec fn Pieces.is_moving(self, start: Pieces, front: Size, back: Size) -> Bool {
+  @is_indexed()
+    and @members.size == start.members.size
+    and front < @members.size
+    and back < @members.size
+    and @members[front].items() + @members[back].items()
+      == start.members[front].items() + start.members[back].items()
+    and every at, piece in @members {
+      at == front or at == back or piece.items() == start.members[at].items()
+    }
 }
 
 fn Pieces.chains(self) -> List<List<Node>> {
   claim every node: Node { count_in(result, node) == @count_of(node) }
+  claim every chain in result {
+    chain.size > 0 and any piece in @members { chain == piece.items() }
+  }
 
   var chains = List<List<Node>>()
   for at, piece in @members {

@@ -76,15 +76,23 @@ fn from_lowest(ring: [Node]) -> List<Node> {
 // For each node, returns the one that carries on the main line, of those whose links name it. At a
 // fork, that's the branch with the most nodes. A loop is opened in one place, and kept whole.
 pub fn main_followers(targets: [Node?], side: Side) -> List<Node?> {
+  claim are_followers(result, targets)
+
   rings = loops(targets)
   var outside_loops = copy targets
   for ring in rings {
-    for node in ring { outside_loops[node] = none }
+    for node in ring {
+      invariant every other, target in outside_loops { target is none or target == targets[other] }
+
+      outside_loops[node] = none
+    }
   }
 
   sizes = branch_sizes(outside_loops)
   var followers = List<Node?>.filled(targets.size, none)
   for node, target in outside_loops {
+    invariant are_followers(followers, targets)
+
     at = target else continue
     if followers[at] is some(rival) and weight(sizes, side, rival) > weight(sizes, side, node) {
       continue
@@ -103,11 +111,19 @@ pub fn main_followers(targets: [Node?], side: Side) -> List<Node?> {
     }
 
     for node in ring {
+      invariant are_followers(followers, targets)
+
       if targets[node] is some(at) and at != exit { followers[at] = node }
     }
   }
 
   followers
+}
+
+spec fn are_followers(followers: [Node?], targets: [Node?]) -> Bool {
+  every at, follower in followers {
+    if follower is some(node) { node < targets.size and targets[node] == at }
+  }
 }
 
 // The heaviest branch is the main one. Side branches go between it and the fork, so ties are broken

@@ -1,0 +1,97 @@
+// Lemmas that carry what's proved of entries and nodes over to the caller's rows.
+part of proved
+
+proof fn chains_fit_rows(
+  stored: Stored,
+  rows: [Row],
+  previous: [Node?],
+  next: [Node?],
+  node_chains: [List<Node>],
+  row_chains: [List<Row>],
+) {
+  require are_targets(previous, rows.map(row => entry_of(stored, row)), :previous)
+  require are_targets(next, rows.map(row => entry_of(stored, row)), :next)
+  require are_assembled(previous, next, node_chains)
+  require every chain in node_chains {
+    every node in chain { node < rows.size }
+  }
+
+  require row_chains == node_chains.map(chain => chain.map(node => rows[node]))
+  claim every chain in row_chains { is_chain(stored, chain) }
+  claim if rows.all_distinct(row => row.id) { none_can_be_joined(stored, row_chains) }
+
+  prove every at, chain in row_chains { is_chain(stored, chain) } by {
+    nodes = node_chains[at]
+    prove every i in 1..chain.size { is_linked(stored, chain[i - 1], chain[i]) } by {
+      link_fits_rows(stored, rows, previous, next, nodes[i - 1], nodes[i])
+    }
+  }
+
+  if rows.all_distinct(row => row.id) {
+    prove every i, front in row_chains {
+      every j, back in row_chains {
+        if is_linked(stored, front[front.size - 1], back[0]) { front[0] == back[0] }
+      }
+    } by {
+      link_fits_rows(
+        stored,
+        rows,
+        previous,
+        next,
+        node_chains[i][front.size - 1],
+        node_chains[j][0],
+      )
+    }
+  }
+}
+
+proof fn link_fits_rows(
+  stored: Stored,
+  rows: [Row],
+  previous: [Node?],
+  next: [Node?],
+  earlier: Node,
+  later: Node,
+) {
+  require are_targets(previous, rows.map(row => entry_of(stored, row)), :previous)
+  require are_targets(next, rows.map(row => entry_of(stored, row)), :next)
+  require earlier < rows.size, later < rows.size
+  claim if previous[later] == earlier or next[earlier] == later {
+    is_linked(stored, rows[earlier], rows[later])
+  }
+
+  claim if rows.all_distinct(row => row.id) and is_linked(stored, rows[earlier], rows[later]) {
+    previous[later] == earlier or next[earlier] == later
+  }
+}
+
+proof fn repairs_fit_rows(
+  stored: Stored,
+  rows: [Row],
+  entries: [Entry<Int>],
+  sides: [Side],
+  changes: [Repair<Int>],
+) {
+  require entries.size == rows.size, every at, row in rows { entries[at] == entry_of(stored, row) }
+  require sides.has(:previous) == (stored is not :next),
+    sides.has(:next) == (stored is not :previous)
+  require repairs.are_right(changes, entries, sides)
+  claim if stored is not :next {
+    every at, row in rows {
+      repaired(changes, row.id, :previous, row.previous) == id_at(rows, at - 1)
+    }
+  }
+
+  claim if stored is not :previous {
+    every at, row in rows {
+      repaired(changes, row.id, :next, row.next) == id_at(rows, at + 1)
+    }
+  }
+
+  claim every repair in changes {
+    repair.was != repair.to and any row in rows {
+      row.id == repair.item
+        and repair.was == if repair.side is :previous { row.previous } else { row.next }
+    }
+  }
+}
