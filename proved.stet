@@ -5,6 +5,7 @@ part proofs/rows
 import ./src/chains as assembly { are_assembled }
 import ./relink { Fault, Repair, Side, Survey }
 import ./src/fault_rules { has_duplicates_first, is_real }
+import ./src/layout { only }
 import ./src/links { Entry, Node, are_targets }
 import ./src/repairs { repaired }
 
@@ -49,7 +50,22 @@ pub fn order(stored: Stored, rows: [Row]) -> List<Row> {
   // Every row is in the order exactly once.
   claim is_permutation(result, rows)
 
-  survey(stored, rows).order()
+  // Each chain keeps its own order.
+  claim if rows.all_distinct(row => row.id) {
+    every chain in chains(stored, rows) { result.filter(row => chain.has(row)) == chain }
+  }
+
+  found = survey(stored, rows)
+  spec row_chains = chains(stored, rows)
+  ordered = found.order()
+  proof order_fits_rows(
+    by_age(rows),
+    found.order_of_nodes(),
+    found.chains_of_nodes(),
+    ordered,
+    row_chains,
+  )
+  ordered
 }
 
 pub fn chains(stored: Stored, rows: [Row]) -> List<List<Row>> {

@@ -37,6 +37,7 @@ pub type Survey<Item: Copy + Owned, Id: Key + Copy + Owned> {
   claim chains.are_assembled(@links.targets(:previous), @links.targets(:next), @node_chains)
   claim every node: Node { @node_order.count_of(node) == Int(node < @items.size) }
   claim every node in @node_order { node < @items.size }
+  claim every chain in @node_chains { layout.only(@node_order, chain) == chain }
 
 // Reads items that each name the item before them, or none if they're first.
 //
@@ -149,6 +150,8 @@ internal spec fn Survey.entries(self) -> [Entry<Id>] { @links.entries }
 internal spec fn Survey.targets(self, side: Side) -> [Node?] { @links.targets(side) }
 
 internal spec fn Survey.chains_of_nodes(self) -> [List<Node>] { @node_chains }
+
+internal spec fn Survey.order_of_nodes(self) -> [Node] { @node_order }
 
 internal spec fn Survey.entries_in_order(self) -> [Entry<Id>] {
   @node_order.map(node => @links.entries[node])

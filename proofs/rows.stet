@@ -95,3 +95,42 @@ proof fn repairs_fit_rows(
     }
   }
 }
+
+proof fn order_fits_rows(
+  rows: [Row],
+  node_order: [Node],
+  node_chains: [List<Node>],
+  ordered: [Row],
+  row_chains: [List<Row>],
+) {
+  require every node in node_order { node < rows.size }
+  require every nodes in node_chains { only(node_order, nodes) == nodes }
+  require every nodes in node_chains {
+    every node in nodes { node < rows.size }
+  }
+
+  require ordered == node_order.map(node => rows[node])
+  require row_chains == node_chains.map(nodes => nodes.map(node => rows[node]))
+  claim if rows.all_distinct(row => row.id) {
+    every chain in row_chains { ordered.filter(row => chain.has(row)) == chain }
+  }
+
+  if rows.all_distinct(row => row.id) {
+    prove every at, chain in row_chains { ordered.filter(row => chain.has(row)) == chain } by {
+      picking_commutes(rows, node_order, node_chains[at], chain)
+    }
+  }
+}
+
+proof fn picking_commutes(rows: [Row], ordered: [Node], nodes: [Node], chain: [Row]) {
+  require every node in ordered {
+    node < rows.size and chain.has(rows[node]) == nodes.has(node)
+  }
+
+  claim ordered.map(node => rows[node]).filter(row => chain.has(row))
+    == only(ordered, nodes).map(node => rows[node])
+
+  if ordered.size > 0 {
+    picking_commutes(rows, ordered[..ordered.size - 1], nodes, chain)
+  }
+}

@@ -1,6 +1,6 @@
 // Lays the chains out in one order, with each side branch next to its fork.
 import ./chains { Pair }
-import ./counting { count_in }
+import ./counting { are_disjoint, count_in }
 import ./links { Links, Node, Side }
 import ./trails
 
@@ -12,8 +12,20 @@ data Branches { before: List<Size> = [], after: List<Size> = [] }
 
 type Step = open(chain: Size) | place(Node)
 
+// The nodes of one chain, in the order that `nodes` has them.
+pub spec fn only(nodes: [Node], chain: [Node]) -> [Node] { nodes.filter(node => chain.has(node)) }
+
+// The nodes that some steps are yet to place, in the order that they will be.
+spec fn pending(steps: [Step]) -> [Node] {
+  top = steps.last() else return []
+  below = pending(steps[..steps.size - 1])
+  if top is :place(node) { [node] + below } else { below }
+}
+
 pub fn order<Id: Key + Copy + Owned>(links: Links<Id>, node_chains: [List<Node>]) -> List<Node> {
+  proved require every node: Node { count_in(node_chains, node) <= 1 }
   claim every node: Node { result.count_of(node) == count_in(node_chains, node) }
+  claim every chain in node_chains { only(result, chain) == chain }
 
   pairs = chains.all_pairs(links.targets(:previous), links.targets(:next))
   anchors = find_anchors(node_chains, pairs, links.entries.size)
@@ -30,6 +42,7 @@ pub fn order<Id: Key + Copy + Owned>(links: Links<Id>, node_chains: [List<Node>]
   // The side branches are last, so each has been placed by the time that its own turn comes.
   var turns = List<Size>.filled_by(node_chains.size, chain => chain)
   turns.sort_by(chain => (anchors[chain] is not none, lateness(links, node_chains[chain])))
+  proof counting.single_counts_are_disjoint(node_chains)
   flatten(node_chains, branches, turns)
 }
 
@@ -76,7 +89,9 @@ fn find_anchors(node_chains: [List<Node>], pairs: [Pair], size: Size) -> List<An
 // recurse.
 fn flatten(take waiting: List<List<Node>>, branches: [Branches], turns: [Size]) -> List<Node> {
   proved require every chain in 0..waiting.size { turns.has(chain) }
+  proved require are_disjoint(waiting)
   claim every node: Node { result.count_of(node) == count_in(old waiting, node) }
+  claim every nodes in old waiting { only(result, nodes) == nodes }
 
   var placed = List<Node>(), steps = List<Step>()
   push_openings(edit steps, turns)
@@ -88,26 +103,83 @@ fn flatten(take waiting: List<List<Node>>, branches: [Branches], turns: [Size]) 
     }
 
     invariant every chain, nodes in waiting { nodes.is_empty() or steps.has(Step.open(chain)) }
+    invariant are_in_order(old waiting, placed, pending(steps), waiting)
 
     match step {
-      :place(node) => placed.push(node)
-      :open(chain) => push_chain(edit steps, replace(edit waiting[chain], []), branches)
+      :place(node) => {
+        proof placing_keeps_order(old waiting, placed, pending(steps), waiting, node)
+        placed.push(node)
+      }
+      :open(chain) => {
+        proof opening_keeps_order(old waiting, placed, pending(steps), waiting, chain)
+        push_chain(edit steps, replace(edit waiting[chain], []), branches)
+      }
     }
   }
 
   placed
 }
 
+// Whether each chain is either still waiting, or else placed and pending in its own order.
+spec fn are_in_order(
+  all: [List<Node>],
+  placed: [Node],
+  coming: [Node],
+  waiting: [List<Node>],
+) -> Bool {
+  waiting.size == all.size and every chain, nodes in all {
+    only(placed, nodes) + only(coming, nodes) + waiting[chain] == nodes
+      and (waiting[chain].is_empty() or waiting[chain] == nodes)
+  }
+}
+
+proof fn placing_keeps_order(
+  all: [List<Node>],
+  placed: [Node],
+  coming: [Node],
+  waiting: [List<Node>],
+  node: Node,
+) {
+  require are_in_order(all, placed, [node] + coming, waiting)
+  claim are_in_order(all, placed + [node], coming, waiting)
+}
+
+proof fn opening_keeps_order(
+  all: [List<Node>],
+  placed: [Node],
+  coming: [Node],
+  waiting: [List<Node>],
+  opened: Size,
+) {
+  require are_disjoint(all), are_in_order(all, placed, coming, waiting)
+  claim if opened < waiting.size {
+    are_in_order(all, placed, waiting[opened] + coming, waiting.with_item_at(opened, []))
+  }
+
+  if opened < waiting.size {
+    prove every chain, nodes in all {
+      only(waiting[opened], nodes) == if chain == opened { waiting[opened] } else { [] }
+    }
+
+    prove every nodes in all {
+      only(waiting[opened] + coming, nodes) == only(waiting[opened], nodes) + only(coming, nodes)
+    }
+  }
+}
+
 // The steps are a stack, so everything is pushed backward.
 fn push_chain(edit steps: List<Step>, nodes: [Node], branches: [Branches]) {
   claim (old steps).is_prefix_of(steps)
+  claim pending(steps) == nodes + pending(old steps)
   claim if nodes.is_empty() { steps == old steps }
   claim every node: Node {
     steps.count_of(Step.place(node))
       == (old steps).count_of(Step.place(node)) + nodes.count_of(node)
   }
 
-  for node in reverse nodes {
+  for at, node in reverse nodes {
+    invariant pending(steps) == nodes[at..] + pending(old steps)
+
     push_openings(edit steps, branches[node].after)
     steps.push(:place(node))
     push_openings(edit steps, branches[node].before)
@@ -120,6 +192,7 @@ fn push_openings(edit steps: List<Step>, to_open: [Size]) {
     steps.count_of(Step.place(node)) == (old steps).count_of(Step.place(node))
   }
 
+  claim pending(steps) == pending(old steps)
   claim every chain in to_open { steps.has(Step.open(chain)) }
 
   for chain in reverse to_open { steps.push(:open(chain)) }
