@@ -1,12 +1,12 @@
 // The package's rules, as a caller sees them. This file is only here for its proofs, and can't be
 // imported.
-part proofs/rows
+part proofs/intact, proofs/rows
 
 import ./src/chains as assembly { are_assembled }
 import ./relink { Fault, Repair, Side, Survey }
 import ./src/fault_rules { has_duplicates_first, is_real }
 import ./src/layout { only }
-import ./src/links { Entry, Node, are_targets }
+import ./src/links { Entry, Node, are_targets, stored_link }
 import ./src/repairs { repaired }
 
 pub data Row { id: Int, previous: Int?, next: Int?, age: Int }
@@ -51,8 +51,8 @@ pub fn order(stored: Stored, rows: [Row]) -> List<Row> {
   claim is_permutation(result, rows)
 
   // Each chain keeps its own order.
-  claim if rows.all_distinct(row => row.id) {
-    every chain in chains(stored, rows) { result.filter(row => chain.has(row)) == chain }
+  claim if rows.all_distinct(row => row.id) and chains(stored, rows) returns all {
+    every chain in all { result.filter(row => chain.has(row)) == chain }
   }
 
   found = survey(stored, rows)
@@ -119,6 +119,7 @@ pub fn plan(stored: Stored, rows: [Row]) -> Plan {
   // Rows with distinct ids always get a plan, and it covers all of them.
   claim fails == not rows.all_distinct(row => row.id)
   claim if succeeds { is_permutation(result.order, rows) }
+  claim if succeeds and order(stored, rows) returns shown { result.order == shown }
 
   // After the repairs, each stored link names its row's neighbor in the order, or none at an end.
   claim if succeeds and stored is not :next {
@@ -143,6 +144,15 @@ pub fn plan(stored: Stored, rows: [Row]) -> Plan {
     }
   }
 
+  // A repair only touches a link that's stored, and sets it to the row's neighbor.
+  claim if succeeds {
+    every repair in result.repairs {
+      sides_of(stored).has(repair.side) and any at, row in result.order {
+        row.id == repair.item and repair.to == id_at(result.order, at + step(repair.side))
+      }
+    }
+  }
+
   found = survey(stored, rows)
 
   // Sorting the rows neither makes a duplicate nor hides one.
@@ -156,6 +166,61 @@ pub fn plan(stored: Stored, rows: [Row]) -> Plan {
   changes = found.repairs()
   proof repairs_fit_rows(stored, ordered, found.entries_in_order(), found.sides(), changes)
   Plan { order: ordered, repairs: changes }
+}
+
+// Whether the ids differ, and each stored link names its row's neighbor, or none at an end.
+spec fn is_intact(stored: Stored, chain: [Row]) -> Bool {
+  chain.all_distinct(row => row.id) and every at, row in chain {
+    (stored is :next or row.previous == id_at(chain, at - 1))
+      and (stored is :previous or row.next == id_at(chain, at + 1))
+  }
+}
+
+pub data Answers {
+  faults: List<Fault<Int>>,
+  chains: List<List<Row>>,
+  order: List<Row>,
+  repairs: List<Repair<Int>>,
+}
+
+// Whether the answers show just this chain, in its own order, with no faults and no repairs.
+spec fn Answers.show_only(self, chain: [Row]) -> Bool {
+  @order == chain
+    and @faults.is_empty()
+    and @repairs.is_empty()
+    and @chains == if chain.is_empty() { [] } else { [chain] }
+}
+
+pub fn read_back(stored: Stored, rows: [Row], chain: ProofOnly<List<Row>>) -> Answers {
+  // An intact chain comes back as it is, however its rows arrive and whatever their ages.
+  claim if is_intact(stored, chain) and is_permutation(rows, chain) {
+    succeeds and result.show_only(chain)
+  }
+
+  spec is_whole = is_intact(stored, chain) and is_permutation(rows, chain)
+  prove if is_whole { rows.all_distinct(row => row.id) }
+  found = Answers {
+    faults: faults(stored, rows),
+    chains: chains(stored, rows),
+    order: order(stored, rows),
+    repairs: plan(stored, rows).repairs,
+  }
+
+  prove if is_whole { found.show_only(chain) } by {
+    intact_rows_make_one_chain(stored, chain, found.chains)
+    prove every row in found.order { chain.has(row) }
+    filter_all(found.order, row => chain.has(row))
+    prove found.order == chain
+    if found.faults.first() is some(fault) {
+      intact_rows_have_no_fault(stored, chain, by_age(rows), fault)
+    }
+
+    prove found.faults.is_empty()
+    prove every repair in found.repairs { repair.was == repair.to }
+    if found.repairs.first() is some(repair) { prove repair.was != repair.to }
+  }
+
+  found
 }
 
 spec fn is_linked(stored: Stored, earlier: Row, later: Row) -> Bool {
