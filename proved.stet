@@ -223,6 +223,31 @@ pub fn read_back(stored: Stored, rows: [Row], chain: ProofOnly<List<Row>>) -> An
   found
 }
 
+// A row once the repairs have been applied, one after another.
+spec fn mended(row: Row, changes: [Repair<Int>]) -> Row {
+  Row {
+    ..row,
+    previous: repaired(changes, row.id, :previous, row.previous),
+    next: repaired(changes, row.id, :next, row.next),
+  }
+}
+
+// `reread` is what storage returns after the repairs, in any order.
+pub fn repair_and_read_back(stored: Stored, rows: [Row], reread: [Row]) -> Answers {
+  // The repaired rows are one chain without faults, in the order that the plan showed.
+  claim if plan(stored, rows) returns first
+      and is_permutation(reread, rows.map(row => mended(row, first.repairs))) {
+    succeeds and result.show_only(first.order.map(row => mended(row, first.repairs)))
+  }
+
+  made = plan(stored, rows)
+  spec chain = made.order.map(row => mended(row, made.repairs))
+  prove made.order.all_distinct(row => row.id)
+  prove is_intact(stored, chain)
+  proof permutation_map(rows, made.order, row => mended(row, made.repairs))
+  read_back(stored, reread, proof_only(chain))
+}
+
 spec fn is_linked(stored: Stored, earlier: Row, later: Row) -> Bool {
   (stored is not :next and later.previous == earlier.id)
     or (stored is not :previous and earlier.next == later.id)
