@@ -248,6 +248,29 @@ pub fn repair_and_read_back(stored: Stored, rows: [Row], reread: [Row]) -> Answe
   read_back(stored, reread, proof_only(chain))
 }
 
+pub fn read_two_ways(
+  stored: Stored,
+  rows: [Row],
+  shuffled: [Row],
+) -> (Survey<Row, Int>, Survey<Row, Int>) {
+  // The order in which storage returns the rows makes no difference, unless the fallback ties.
+  claim if is_permutation(rows, shuffled) and rows.all_distinct(row => row.age) {
+    identical(result.0, result.1)
+  }
+
+  // With ties, all that matters is the order in which the tied rows are passed.
+  claim if by_age(rows) == by_age(shuffled) { identical(result.0, result.1) }
+
+  prove if is_permutation(rows, shuffled) and rows.all_distinct(row => row.age) {
+    by_age(rows) == by_age(shuffled)
+  } by {
+    prove by_age(rows).all_distinct(row => row.age)
+    permutation_sorted(by_age(shuffled), by_age(rows), (a, b) => a.age < b.age)
+  }
+
+  (survey(stored, rows), survey(stored, shuffled))
+}
+
 spec fn is_linked(stored: Stored, earlier: Row, later: Row) -> Bool {
   (stored is not :next and later.previous == earlier.id)
     or (stored is not :previous and earlier.next == later.id)
