@@ -271,6 +271,23 @@ pub fn read_two_ways(
   (survey(stored, rows), survey(stored, shuffled))
 }
 
+pub fn ask_everything(stored: Stored, rows: [Row]) -> Answers {
+  // That's as many keys as a Map can hold.
+  require rows.size < 1 << 32
+
+  // No damage can keep a call from returning.
+  claim never panics
+  claim terminates
+
+  found = survey(stored, rows)
+  Answers {
+    faults: found.faults(),
+    chains: found.chains(),
+    order: found.order(),
+    repairs: found.repairs(),
+  }
+}
+
 spec fn is_linked(stored: Stored, earlier: Row, later: Row) -> Bool {
   (stored is not :next and later.previous == earlier.id)
     or (stored is not :previous and earlier.next == later.id)

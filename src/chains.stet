@@ -2,7 +2,7 @@
 // the most trusted to the least, and one is used if it leads from the end of a chain to the start
 // of another.
 import ./counting { count_in }
-import ./links { Node, Side }
+import ./links { Node, Side, are_in_range }
 import ./trails
 
 // What a link says, whichever of the two items it's stored in.
@@ -38,6 +38,7 @@ pub spec fn are_assembled(previous: [Node?], next: [Node?], chains: [List<Node>]
 
 // Takes where each node's two links lead, and returns the chains in the order of their first nodes.
 pub fn assemble(previous: [Node?], next: [Node?]) -> List<List<Node>> {
+  proved require previous.size == next.size, are_in_range(previous), are_in_range(next)
   claim every node: Node { count_in(result, node) == Int(node < previous.size) }
   claim are_assembled(previous, next, result)
 
@@ -54,7 +55,7 @@ pub fn assemble(previous: [Node?], next: [Node?]) -> List<List<Node>> {
 
   for at, pair in pairs {
     invariant every node: Node { pieces.count_of(node) == Int(node < previous.size) }
-    invariant pieces.is_indexed()
+    invariant pieces.is_indexed() and pieces.piece_of.size == previous.size
     invariant every piece in pieces.members { follows_links(previous, next, piece.items()) }
     invariant every tried in pairs[..at] { not pieces.can_join(tried) }
 
@@ -76,6 +77,7 @@ pub fn assemble(previous: [Node?], next: [Node?]) -> List<List<Node>> {
 
 // The links that one side would keep, if it were the only one.
 fn main_pairs(targets: [Node?], side: Side) -> List<Pair> {
+  proved require are_in_range(targets)
   claim every pair in result { is_stored(targets, side, pair) }
 
   var pairs = List<Pair>()
@@ -88,6 +90,10 @@ fn main_pairs(targets: [Node?], side: Side) -> List<Pair> {
 
 // Every link that isn't broken, starting with the previous links.
 pub fn all_pairs(previous: [Node?], next: [Node?]) -> List<Pair> {
+  claim every pair: Pair {
+    result.has(pair) == is_linked(previous, next, pair.earlier, pair.later)
+  }
+
   side_pairs(previous, :previous) + side_pairs(next, :next)
 }
 
@@ -120,7 +126,7 @@ spec fn Pieces.count_of(self, node: Node) -> Int {
 
 // Whether each node is only where `piece_of` says, and is there only once.
 spec fn Pieces.is_indexed(self) -> Bool {
-  every at, piece in @members {
+  (every piece in @piece_of { piece < @members.size }) and every at, piece in @members {
     piece.items().all_distinct(node => node)
       and every node in piece.items() { node < @piece_of.size and @piece_of[node] == at }
   }
@@ -136,7 +142,7 @@ spec fn Pieces.can_join(self, pair: Pair) -> Bool {
 }
 
 fn Pieces.new(size: Size) -> Pieces {
-  claim result.is_indexed()
+  claim result.is_indexed() and result.piece_of.size == size
   claim every node: Node { result.count_of(node) == Int(node < size) }
 
   var members = List<Deque<Node>>()
@@ -150,8 +156,8 @@ fn Pieces.new(size: Size) -> Pieces {
 }
 
 fn Pieces.join(edit self, pair: Pair) {
-  proved require @is_indexed()
-  claim @is_indexed()
+  proved require @is_indexed(), pair.earlier < @piece_of.size, pair.later < @piece_of.size
+  claim @is_indexed() and @piece_of.size == old @piece_of.size
   claim every node: Node { @count_of(node) == (old self).count_of(node) }
   claim every piece in @members {
     piece.items().is_empty()

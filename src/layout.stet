@@ -12,6 +12,31 @@ data Branches { before: List<Size> = [], after: List<Size> = [] }
 
 type Step = open(chain: Size) | place(Node)
 
+spec fn are_below(node_chains: [List<Node>], size: Int) -> Bool {
+  every chain in node_chains {
+    every node in chain { node < size }
+  }
+}
+
+spec fn are_among(branches: [Branches], chain_count: Int) -> Bool {
+  every beside in branches {
+    (every chain in beside.before { chain < chain_count })
+      and every chain in beside.after { chain < chain_count }
+  }
+}
+
+spec fn open_among(steps: [Step], chain_count: Int) -> Bool {
+  every step in steps {
+    if step is :open(chain) { chain < chain_count }
+  }
+}
+
+spec fn are_anchored_within(anchors: [Anchor?], size: Int) -> Bool {
+  every anchor in anchors {
+    if anchor is some(to) { to.host < anchors.size and to.node < size }
+  }
+}
+
 // The nodes of one chain, in the order that `nodes` has them.
 pub spec fn only(nodes: [Node], chain: [Node]) -> [Node] { nodes.filter(node => chain.has(node)) }
 
@@ -23,7 +48,12 @@ spec fn pending(steps: [Step]) -> [Node] {
 }
 
 pub fn order<Id: Key + Copy + Owned>(links: Links<Id>, node_chains: [List<Node>]) -> List<Node> {
-  proved require every node: Node { count_in(node_chains, node) <= 1 }
+  proved require every node: Node {
+    count_in(node_chains, node) == Int(node < links.entries.size)
+  }
+
+  proved require are_below(node_chains, links.entries.size),
+    every chain in node_chains { chain.size > 0 }
   claim every node: Node { result.count_of(node) == count_in(node_chains, node) }
   claim every chain in node_chains { only(result, chain) == chain }
 
@@ -32,6 +62,8 @@ pub fn order<Id: Key + Copy + Owned>(links: Links<Id>, node_chains: [List<Node>]
 
   var branches = List.filled(links.entries.size, Branches {})
   for chain, anchor in anchors {
+    invariant are_among(branches, node_chains.size)
+
     match anchor {
       some(Anchor { node, side: :previous, .. }) => branches[node].before.push(chain)
       some(Anchor { node, side: :next, .. }) => branches[node].after.push(chain)
@@ -57,13 +89,23 @@ fn lateness<Id: Key + Copy + Owned>(links: Links<Id>, chain: [Node]) -> Int {
 
 // Anchors each chain by the first link that joins one of its ends to another chain.
 fn find_anchors(node_chains: [List<Node>], pairs: [Pair], size: Size) -> List<Anchor?> {
+  proved require are_below(node_chains, size), size == 0 or node_chains.size > 0
+  proved require every pair in pairs { pair.earlier < size and pair.later < size }
+  claim result.size == node_chains.size and are_anchored_within(result, size)
+
   var chain_of = List<Size>.filled(size, 0)
   for chain, nodes in node_chains {
-    for node in nodes { chain_of[node] = chain }
+    for node in nodes {
+      invariant every host in chain_of { host < node_chains.size }
+
+      chain_of[node] = chain
+    }
   }
 
   var anchors = List<Anchor?>.filled(node_chains.size, none)
   for pair in pairs {
+    invariant are_anchored_within(anchors, size)
+
     front = chain_of[pair.earlier]
     back = chain_of[pair.later]
     if front == back { continue }
@@ -77,6 +119,8 @@ fn find_anchors(node_chains: [List<Node>], pairs: [Pair], size: Size) -> List<An
   // Where the two sides disagree, chains can be branches of each other. The longest is set free,
   // or the first of several that are equally long.
   for ring in trails.loops(anchors.map(anchor => anchor?.host)) {
+    invariant are_anchored_within(anchors, size)
+
     longest =
       ring.min_by(chain => (-node_chains[chain].size, chain)) else panic("a loop isn't empty")
     anchors[longest] = none
@@ -89,7 +133,10 @@ fn find_anchors(node_chains: [List<Node>], pairs: [Pair], size: Size) -> List<An
 // recurse.
 fn flatten(take waiting: List<List<Node>>, branches: [Branches], turns: [Size]) -> List<Node> {
   proved require every chain in 0..waiting.size { turns.has(chain) }
-  proved require are_disjoint(waiting)
+  proved require every chain in turns { chain < waiting.size }
+  proved require are_disjoint(waiting),
+    are_below(waiting, branches.size),
+    are_among(branches, waiting.size)
   claim every node: Node { result.count_of(node) == count_in(old waiting, node) }
   claim every nodes in old waiting { only(result, nodes) == nodes }
 
@@ -103,6 +150,7 @@ fn flatten(take waiting: List<List<Node>>, branches: [Branches], turns: [Size]) 
     }
 
     invariant every chain, nodes in waiting { nodes.is_empty() or steps.has(Step.open(chain)) }
+    invariant open_among(steps, waiting.size)
     invariant are_in_order(old waiting, placed, pending(steps), waiting)
 
     match step {
@@ -169,7 +217,12 @@ proof fn opening_keeps_order(
 
 // The steps are a stack, so everything is pushed backward.
 fn push_chain(edit steps: List<Step>, nodes: [Node], branches: [Branches]) {
+  proved require every node in nodes { node < branches.size }
   claim (old steps).is_prefix_of(steps)
+  claim every count: Size {
+    if open_among(old steps, count) and are_among(branches, count) { open_among(steps, count) }
+  }
+
   claim pending(steps) == nodes + pending(old steps)
   claim if nodes.is_empty() { steps == old steps }
   claim every node: Node {
@@ -190,6 +243,10 @@ fn push_openings(edit steps: List<Step>, to_open: [Size]) {
   claim (old steps).is_prefix_of(steps)
   claim every node: Node {
     steps.count_of(Step.place(node)) == (old steps).count_of(Step.place(node))
+  }
+
+  claim every step in steps {
+    (old steps).has(step) or (step is :open(chain) and to_open.has(chain))
   }
 
   claim pending(steps) == pending(old steps)

@@ -49,6 +49,13 @@ pub spec fn are_targets<Id: Key + Copy>(
   }
 }
 
+// Whether every target is one of the nodes.
+pub spec fn are_in_range(targets: [Node?]) -> Bool {
+  every target in targets {
+    if target is some(node) { node < targets.size }
+  }
+}
+
 pub type Links<Id: Key + Copy + Owned> {
   pub readonly entries: List<Entry<Id>>,
   // The links that the items store.
@@ -78,7 +85,7 @@ pub fn Links.new(take entries: List<Entry<Id>>, take sides: List<Side>) -> Links
 
 // Where each node's link leads. That's none for a broken link, as well as for an empty one.
 pub fn Links.targets(self, side: Side) -> [Node?] {
-  claim are_targets(result, @entries, side)
+  claim are_targets(result, @entries, side) and are_in_range(result)
 
   match side {
     :previous => @previous_targets

@@ -68,3 +68,36 @@ pub proof fn turning_makes_a_loop(targets: [Node?], ring: [Node], turned: [Node]
   require is_turned_to_lowest(ring, turned)
   claim is_loop(targets, turned) and turned.has(ring[0])
 }
+
+pub spec fn has_no_loop(targets: [Node?]) -> Bool {
+  every ring: List<Node> { not is_loop(targets, ring) }
+}
+
+// Whether `fewer` is `targets` with some of its links emptied.
+pub spec fn is_part_of(fewer: [Node?], targets: [Node?]) -> Bool {
+  fewer.size == targets.size
+    and every node, target in fewer { target is none or target == targets[node] }
+}
+
+// Without a loop, going backward from any link comes to a node that has a link but no follower.
+pub proof fn some_link_comes_first(targets: [Node?], left: [Node?], trail: [Node]) {
+  require targets.size <= Size.max_items(), has_no_loop(targets), is_part_of(left, targets)
+  require trail.size > 0, is_trail(targets, trail), left[trail[0]] is not none
+  claim any node, target in left {
+    target is not none and every other in left { other != node }
+  }
+
+  decreases targets.size - trail.size
+
+  pigeonhole_in_range(trail, node => node, 0, targets.size)
+  if left.find_where(target => target == trail[0]) is some(follower) {
+    if trail.find_where(node => node == follower) is some(at) {
+      ring = trail[..at + 1]
+      lowest = ring.find_min_by(node => node) else 0
+      turning_makes_a_loop(targets, ring, ring[lowest..] + ring[..lowest])
+    } else {
+      pigeonhole_in_range([Node(follower)] + trail, node => node, 0, targets.size)
+      some_link_comes_first(targets, left, [Node(follower)] + trail)
+    }
+  }
+}

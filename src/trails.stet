@@ -1,11 +1,12 @@
 // The shapes that one side's links make. Each node has at most one target, so the trail from a node
 // either comes to an end or runs into a loop.
-import ./links { Node, Side }
-import ./loop_rules { is_loop, is_trail }
+import ./links { Node, Side, are_in_range }
+import ./loop_rules { has_no_loop, is_loop, is_part_of, is_trail }
 
 // Returns each loop in the order of its links, starting from its lowest node. The loops are in the
 // order of those nodes.
 pub fn loops(targets: [Node?]) -> List<List<Node>> {
+  proved require are_in_range(targets)
   claim every ring in result { is_loop(targets, ring) }
   claim every ring: List<Node> {
     if is_loop(targets, ring) { result.has(ring) }
@@ -67,6 +68,7 @@ pub fn loops(targets: [Node?]) -> List<List<Node>> {
 }
 
 fn from_lowest(ring: [Node]) -> List<Node> {
+  proved require ring.size > 0
   claim loop_rules.is_turned_to_lowest(ring, result)
 
   at = ring.find_min_by(node => node) else panic("a loop has at least one node")
@@ -76,15 +78,25 @@ fn from_lowest(ring: [Node]) -> List<Node> {
 // For each node, returns the one that carries on the main line, of those whose links name it. At a
 // fork, that's the branch with the most nodes. A loop is opened in one place, and kept whole.
 pub fn main_followers(targets: [Node?], side: Side) -> List<Node?> {
+  proved require are_in_range(targets)
   claim are_followers(result, targets)
 
   rings = loops(targets)
   var outside_loops = copy targets
-  for ring in rings {
-    for node in ring {
-      invariant every other, target in outside_loops { target is none or target == targets[other] }
+  for done, ring in rings {
+    for at, node in ring {
+      invariant is_part_of(outside_loops, targets)
+      invariant every opened in rings[..done] { outside_loops[opened[0]] is none }
+      invariant at == 0 or outside_loops[ring[0]] is none
 
       outside_loops[node] = none
+    }
+  }
+
+  prove every ring: List<Node> { not is_loop(outside_loops, ring) } by {
+    if is_loop(outside_loops, ring) {
+      prove is_loop(targets, ring)
+      prove outside_loops[ring[0]] == ring[if ring.size > 1 { 1 } else { 0 }]
     }
   }
 
@@ -121,7 +133,7 @@ pub fn main_followers(targets: [Node?], side: Side) -> List<Node?> {
 }
 
 spec fn are_followers(followers: [Node?], targets: [Node?]) -> Bool {
-  every at, follower in followers {
+  followers.size == targets.size and every at, follower in followers {
     if follower is some(node) { node < targets.size and targets[node] == at }
   }
 }
@@ -143,25 +155,82 @@ fn exit_for_lowest_first(ring: [Node], side: Side) -> Node {
   }
 }
 
-// Counts the nodes whose trails pass through each node, including itself. There mustn't be a loop.
+// Counts the nodes whose trails pass through each node, including itself.
 fn branch_sizes(targets: [Node?]) -> List<Int> {
+  proved require are_in_range(targets), has_no_loop(targets)
+  claim result.size == targets.size
+
   var uncounted_followers = List.filled(targets.size, 0)
-  for target in targets {
+  for done, target in targets {
+    invariant are_follower_counts(uncounted_followers, targets[..done])
+
     if target is some(at) { uncounted_followers[at] += 1 }
   }
 
   var sizes = List.filled(targets.size, 1), ready = List<Node>()
   for node, count in uncounted_followers {
+    invariant every other: Node {
+      ready.count_of(other) == Int(other < node and uncounted_followers[other] == 0)
+    }
+
     if count == 0 { ready.push(node) }
   }
 
-  for _ in targets {
+  // These are the links and the sizes of the nodes that haven't had their turn.
+  spec var links_left = targets
+  spec var sizes_left = sizes
+  for turn in 0..targets.size {
+    invariant is_part_of(links_left, targets) and sizes_left.size == targets.size
+    invariant are_follower_counts(uncounted_followers, links_left)
+    invariant every node, size in sizes_left {
+      if size == 0 {
+        links_left[node] is none
+      } else {
+        size > 0 and size == sizes[node] and links_left[node] == targets[node]
+      }
+    }
+
+    invariant every target in links_left {
+      if target is some(at) { sizes_left[at] > 0 }
+    }
+
+    invariant sizes_left.count(size => size > 0) == targets.size - turn
+    invariant sizes_left.sum() <= targets.size
+    invariant every node: Node {
+      ready.count_of(node)
+        == Int(node < targets.size and sizes_left[node] > 0 and uncounted_followers[node] == 0)
+    }
+
+    prove not ready.is_empty() by {
+      if links_left.find_where(target => target is not none) is some(linked) {
+        loop_rules.some_link_comes_first(targets, links_left, [Node(linked)])
+      }
+
+      prove any node, size in sizes_left {
+        size > 0 and every target in links_left { target != node }
+      }
+
+      prove any node, size in sizes_left {
+        size > 0 and uncounted_followers[node] == 0 and ready.count_of(node) == 1
+      }
+    }
+
     node = ready.pop() else panic("without a loop, every node becomes ready once")
+    prove node < targets.size and sizes_left[node] > 0 and uncounted_followers[node] == 0
+    prove every target in links_left { target != node }
+    spec links_left = links_left.with_item_at(node, none)
+    spec sizes_left = sizes_left.with_item_at(node, 0)
     at = targets[node] else continue
+    prove sizes[at] == sizes_left[at] and sizes_left[at] <= sizes_left.sum()
     sizes[at] += sizes[node]
+    spec sizes_left = sizes_left.with_item_at(at, sizes[at])
     uncounted_followers[at] -= 1
     if uncounted_followers[at] == 0 { ready.push(at) }
   }
 
   sizes
+}
+
+spec fn are_follower_counts(counts: [Int], targets: [Node?]) -> Bool {
+  every node, count in counts { count == targets.count(target => target == node) }
 }
