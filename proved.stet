@@ -210,13 +210,11 @@ pub fn read_back(stored: Stored, rows: [Row], chain: ProofOnly<List<Row>>) -> An
     intact_rows_make_one_chain(stored, chain, found.chains)
     prove every row in found.order { chain.has(row) }
     filter_all(found.order, row => chain.has(row))
-    prove found.order == chain
     if found.faults.first() is some(fault) {
       intact_rows_have_no_fault(stored, chain, by_age(rows), fault)
     }
 
     prove found.faults.is_empty()
-    prove every repair in found.repairs { repair.was == repair.to }
     if found.repairs.first() is some(repair) { prove repair.was != repair.to }
   }
 
@@ -242,9 +240,7 @@ pub fn repair_and_read_back(stored: Stored, rows: [Row], reread: [Row]) -> Answe
 
   made = plan(stored, rows)
   spec chain = made.order.map(row => mended(row, made.repairs))
-  prove made.order.all_distinct(row => row.id)
   prove is_intact(stored, chain)
-  proof permutation_map(rows, made.order, row => mended(row, made.repairs))
   read_back(stored, reread, proof_only(chain))
 }
 

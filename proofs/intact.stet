@@ -3,34 +3,19 @@ part of proved
 
 spec fn place_of(chain: [Row], id: Int) -> Int { chain.find_where(row => row.id == id) else -1 }
 
-// The chain that has the first row starts with it, and can't stop before the last.
+// Each piece that's found is a stretch of the chain. If one stopped short at either end, a link
+// would join it to the piece beside it.
 proof fn intact_rows_make_one_chain(stored: Stored, chain: [Row], found: [List<Row>]) {
   require is_intact(stored, chain), is_permutation(found.flat_map(piece => piece), chain)
   require every piece in found { is_chain(stored, piece) }, none_can_be_joined(stored, found)
   claim found == if chain.is_empty() { [] } else { [chain] }
 
   joined_has_each_piece(found)
-  prove every piece in found {
-    every row in piece { chain.has(row) }
-  }
-
-  prove every row in chain {
-    any piece in found { piece.has(row) }
-  }
 
   if chain.size > 0 {
     prove every piece in found { piece.size == chain.size and piece == chain } by {
-      piece_is_a_run(stored, chain, piece)
       piece_is_whole(stored, chain, found, piece)
     }
-
-    prove found.size >= 1
-    prove found.flat_map(piece => piece).size == chain.size
-    if found.size > 1 {
-      prove found.flat_map(piece => piece).size >= found[0].size + found[1].size
-    }
-  } else if found.size > 0 {
-    prove chain.has(found[0][0])
   }
 }
 
@@ -52,11 +37,9 @@ proof fn piece_is_a_run(stored: Stored, chain: [Row], piece: [Row]) {
   claim is_run(chain, piece)
 
   last = piece.size - 1
-  prove chain[place_of(chain, piece[last].id)] == piece[last]
   if last > 0 {
     piece_is_a_run(stored, chain, piece[..last])
     prove piece[last - 1] == chain[place_of(chain, piece[0].id) + last - 1]
-    prove place_of(chain, piece[last].id) == place_of(chain, piece[0].id) + last
   }
 }
 
@@ -71,7 +54,6 @@ proof fn pieces_are_apart(found: [List<Row>], row: Row) {
   if found.size > 0 {
     rest = found[..found.size - 1]
     prove found.flat_map(piece => piece) == rest.flat_map(piece => piece) + found[found.size - 1]
-    joined_has_each_piece(rest)
     pieces_are_apart(rest, row)
   }
 }
@@ -95,20 +77,7 @@ proof fn neighbors_share_a_piece(
   pieces_are_apart(found, chain[at])
   pieces_are_apart(found, chain[at - 1])
   if not front.has(chain[at]) and not back.has(chain[at - 1]) {
-    prove place_of(chain, front[0].id) <= at - 1 < place_of(chain, front[0].id) + front.size
-    prove if at < place_of(chain, front[0].id) + front.size {
-      front[at - place_of(chain, front[0].id)] == chain[at]
-    }
-
-    prove front.last() == chain[at - 1]
-    prove place_of(chain, back[0].id) <= at < place_of(chain, back[0].id) + back.size
-    prove if place_of(chain, back[0].id) < at {
-      back[at - 1 - place_of(chain, back[0].id)] == chain[at - 1]
-    }
-
-    prove back.first() == chain[at]
     prove is_linked(stored, chain[at - 1], chain[at])
-    prove front[0] == chain[at]
   }
 }
 
@@ -133,15 +102,9 @@ proof fn piece_is_whole(stored: Stored, chain: [Row], found: [List<Row>], piece:
     neighbors_share_a_piece(stored, chain, found, start, front, piece)
   }
 
-  prove start == 0
-
   if end < chain.size and found.first_where(other => other.has(chain[end])) is some(back) {
-    piece_is_a_run(stored, chain, back)
-    prove piece[piece.size - 1] == chain[end - 1]
     neighbors_share_a_piece(stored, chain, found, end, piece, back)
   }
-
-  prove end == chain.size
 }
 
 spec fn step(side: Side) -> Int {
@@ -170,9 +133,6 @@ proof fn intact_rows_have_no_fault(stored: Stored, chain: [Row], rows: [Row], fa
   }
 
   prove every side in sides_of(stored) { are_in_line(chain, entries, side) }
-  prove every row in chain {
-    any entry in entries { entry.id == row.id }
-  }
 
   match fault {
     :duplicate(id, _) => { prove entries.count(entry => entry.id == id) <= 1 }
@@ -211,7 +171,6 @@ proof fn no_link_is_shared(chain: [Row], entries: [Entry<Int>], side: Side, link
   claim fault_rules.holders(entries, side, link).size <= 1
 
   prove entries.all_distinct(entry => stored_link(entry, side))
-  prove entries.count(entry => stored_link(entry, side) == link) <= 1
 }
 
 proof fn no_link_leads_back(chain: [Row], entries: [Entry<Int>], side: Side, items: [Int]) {

@@ -48,13 +48,11 @@ pub fn assemble(previous: [Node?], next: [Node?]) -> List<List<Node>> {
   pairs.sort_by(pair => previous[pair.later] != pair.earlier or next[pair.earlier] != pair.later)
 
   var pieces = Pieces.new(previous.size)
-  prove every pair in pairs { is_linked(previous, next, pair.earlier, pair.later) }
   prove every pair: Pair {
     if is_linked(previous, next, pair.earlier, pair.later) { pairs.has(pair) }
   }
 
   for at, pair in pairs {
-    invariant every node: Node { pieces.count_of(node) == Int(node < previous.size) }
     invariant pieces.is_indexed() and pieces.piece_of.size == previous.size
     invariant every piece in pieces.members { follows_links(previous, next, piece.items()) }
     invariant every tried in pairs[..at] { not pieces.can_join(tried) }
@@ -109,8 +107,6 @@ fn side_pairs(targets: [Node?], side: Side) -> List<Pair> {
 
   var pairs = List<Pair>()
   for node, target in targets {
-    invariant every pair: Pair { pairs.has(pair) == is_stored(targets[..node], side, pair) }
-
     if target is some(at) { pairs.push(Pair.of(side, node, at)) }
   }
 
@@ -187,7 +183,6 @@ fn Pieces.join(edit self, pair: Pair) {
   if @members[back].size <= @members[front].size {
     while @members[back].pop_front() is some(node) {
       // Here and below, a node that leaves one piece goes into the other.
-      invariant every other: Node { @count_of(other) == (old self).count_of(other) }
       invariant @is_moving(old self, front, back)
 
       @members[front].push_back(node)
@@ -195,7 +190,6 @@ fn Pieces.join(edit self, pair: Pair) {
     }
   } else {
     while @members[front].pop_back() is some(node) {
-      invariant every other: Node { @count_of(other) == (old self).count_of(other) }
       invariant @is_moving(old self, front, back)
 
       @members[back].push_front(node)
@@ -203,7 +197,6 @@ fn Pieces.join(edit self, pair: Pair) {
     }
   }
 
-  prove @is_moving(old self, front, back)
   prove (@members[front].items() == joined and @members[back].items().is_empty())
     or (@members[back].items() == joined and @members[front].items().is_empty())
 }

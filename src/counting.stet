@@ -66,14 +66,4 @@ pub spec fn are_disjoint(chains: [List<Node>]) -> Bool {
 pub proof fn single_counts_are_disjoint(chains: [List<Node>]) {
   require every node: Node { count_in(chains, node) <= 1 }
   claim are_disjoint(chains)
-
-  prove every at, chain in chains {
-    every other in 0..chains.size {
-      every node in chain { at == other or not chains[other].has(node) }
-    }
-  } by {
-    rest = chains.with_item_at(at, [])
-    prove count_in(rest, node) == count_in(chains, node) - chain.count_of(node)
-    prove rest[other].count_of(node) <= count_in(rest, node)
-  }
 }

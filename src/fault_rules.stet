@@ -132,10 +132,6 @@ pub proof fn loop_of_nodes_is_real<Id: Key + Copy>(
   prove every at, node in ring { node_of(entries, entries[node].id) == node } by {
     prove targets[ring[if at > 0 { at - 1 } else { ring.size - 1 }]] == node
   }
-
-  prove every at, node in ring {
-    targets[node] == ring[if at + 1 < ring.size { at + 1 } else { 0 }]
-  }
 }
 
 pub spec fn nodes_of<Id: Key + Copy>(entries: [Entry<Id>], items: [Id]) -> [Node] {
@@ -153,6 +149,4 @@ pub proof fn real_loop_has_nodes<Id: Key + Copy>(
     is_loop(entries, side, items)
   claim loop_rules.is_loop(targets, nodes_of(entries, items))
   claim nodes_of(entries, items).map(node => entries[node].id) == items
-
-  prove every at, id in items { node_of(entries, id) == nodes_of(entries, items)[at] }
 }

@@ -39,8 +39,6 @@ pub fn find_all<Id: Key + Copy + Owned>(links: Links<Id>) -> List<Fault<Id>> {
     }
 
     invariant fault_rules.has_duplicates_first(faults)
-    invariant (faults.first() is some(:duplicate(_, _)))
-      == not links.entries.all_distinct(entry => entry.id)
 
     faults += broken_links(links, side)
     faults += forks(links, side)

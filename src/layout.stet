@@ -62,8 +62,6 @@ pub fn order<Id: Key + Copy + Owned>(links: Links<Id>, node_chains: [List<Node>]
 
   var branches = List.filled(links.entries.size, Branches {})
   for chain, anchor in anchors {
-    invariant are_among(branches, node_chains.size)
-
     match anchor {
       some(Anchor { node, side: :previous, .. }) => branches[node].before.push(chain)
       some(Anchor { node, side: :next, .. }) => branches[node].after.push(chain)
@@ -74,7 +72,6 @@ pub fn order<Id: Key + Copy + Owned>(links: Links<Id>, node_chains: [List<Node>]
   // The side branches are last, so each has been placed by the time that its own turn comes.
   var turns = List<Size>.filled_by(node_chains.size, chain => chain)
   turns.sort_by(chain => (anchors[chain] is not none, lateness(links, node_chains[chain])))
-  proof counting.single_counts_are_disjoint(node_chains)
   flatten(node_chains, branches, turns)
 }
 
@@ -104,8 +101,6 @@ fn find_anchors(node_chains: [List<Node>], pairs: [Pair], size: Size) -> List<An
 
   var anchors = List<Anchor?>.filled(node_chains.size, none)
   for pair in pairs {
-    invariant are_anchored_within(anchors, size)
-
     front = chain_of[pair.earlier]
     back = chain_of[pair.later]
     if front == back { continue }
@@ -119,8 +114,6 @@ fn find_anchors(node_chains: [List<Node>], pairs: [Pair], size: Size) -> List<An
   // Where the two sides disagree, chains can be branches of each other. The longest is set free,
   // or the first of several that are equally long.
   for ring in trails.loops(anchors.map(anchor => anchor?.host)) {
-    invariant are_anchored_within(anchors, size)
-
     longest =
       ring.min_by(chain => (-node_chains[chain].size, chain)) else panic("a loop isn't empty")
     anchors[longest] = none
@@ -207,10 +200,6 @@ proof fn opening_keeps_order(
   if opened < waiting.size {
     prove every chain, nodes in all {
       only(waiting[opened], nodes) == if chain == opened { waiting[opened] } else { [] }
-    }
-
-    prove every nodes in all {
-      only(waiting[opened] + coming, nodes) == only(waiting[opened], nodes) + only(coming, nodes)
     }
   }
 }

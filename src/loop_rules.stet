@@ -25,10 +25,6 @@ pub proof fn stays_in_loop(targets: [Node?], ring: [Node], trail: [Node], at: In
   claim targets[trail[trail.size - 1]] is some(ahead) and ring.has(ahead)
   decreases trail.size - at
 
-  if ring.find(trail[at]) is some(place) {
-    prove targets[trail[at]] == ring[if place + 1 < ring.size { place + 1 } else { 0 }]
-  }
-
   if at + 1 < trail.size { stays_in_loop(targets, ring, trail, at + 1) }
 }
 
@@ -41,20 +37,13 @@ pub proof fn loops_never_cross(targets: [Node?], a: [Node], b: [Node], shared: N
   prove a[0] == b[0]
   size = min(a.size, b.size)
   trails_agree(targets, a, b, size)
-  prove a[size - 1] == b[size - 1]
-  if size < a.size { prove a[size] == a[0] }
-  if size < b.size { prove b[size] == b[0] }
 }
 
 proof fn trails_agree(targets: [Node?], a: [Node], b: [Node], size: Int) {
   require is_trail(targets, a), is_trail(targets, b), 1 <= size <= min(a.size, b.size), a[0] == b[0]
   claim every at in 0..size { a[at] == b[at] }
 
-  if size > 1 {
-    trails_agree(targets, a, b, size - 1)
-    prove a[size - 2] == b[size - 2]
-    prove a[size - 1] == b[size - 1]
-  }
+  if size > 1 { trails_agree(targets, a, b, size - 1) }
 }
 
 pub spec fn is_turned_to_lowest(ring: [Node], turned: [Node]) -> Bool {
@@ -96,7 +85,6 @@ pub proof fn some_link_comes_first(targets: [Node?], left: [Node?], trail: [Node
       lowest = ring.find_min_by(node => node) else 0
       turning_makes_a_loop(targets, ring, ring[lowest..] + ring[..lowest])
     } else {
-      pigeonhole_in_range([Node(follower)] + trail, node => node, 0, targets.size)
       some_link_comes_first(targets, left, [Node(follower)] + trail)
     }
   }

@@ -15,7 +15,6 @@ pub fn loops(targets: [Node?]) -> List<List<Node>> {
   var found = List<List<Node>>(), reached_from = List<Node?>.filled(targets.size, none)
   for start in 0..targets.size {
     invariant every node in 0..start { reached_from[node] is not none }
-    invariant every ring in found { is_loop(targets, ring) }
     invariant every ring: List<Node> {
       if is_loop(targets, ring) {
         found.has(ring) or every node in ring { reached_from[node] is none }
@@ -51,7 +50,6 @@ pub fn loops(targets: [Node?]) -> List<List<Node>> {
     // A trail that runs into an earlier one has no new loop.
     if ahead is some(node) and trail.find(node) is some(at) {
       new_ring = from_lowest(trail[at..])
-      prove is_trail(targets, trail[at..])
       proof loop_rules.turning_makes_a_loop(targets, trail[at..], new_ring)
       prove every ring: List<Node> {
         if is_loop(targets, ring) and ring.has(node) { ring == new_ring }
@@ -93,18 +91,9 @@ pub fn main_followers(targets: [Node?], side: Side) -> List<Node?> {
     }
   }
 
-  prove every ring: List<Node> { not is_loop(outside_loops, ring) } by {
-    if is_loop(outside_loops, ring) {
-      prove is_loop(targets, ring)
-      prove outside_loops[ring[0]] == ring[if ring.size > 1 { 1 } else { 0 }]
-    }
-  }
-
   sizes = branch_sizes(outside_loops)
   var followers = List<Node?>.filled(targets.size, none)
   for node, target in outside_loops {
-    invariant are_followers(followers, targets)
-
     at = target else continue
     if followers[at] is some(rival) and weight(sizes, side, rival) > weight(sizes, side, node) {
       continue
@@ -217,7 +206,6 @@ fn branch_sizes(targets: [Node?]) -> List<Int> {
 
     node = ready.pop() else panic("without a loop, every node becomes ready once")
     prove node < targets.size and sizes_left[node] > 0 and uncounted_followers[node] == 0
-    prove every target in links_left { target != node }
     spec links_left = links_left.with_item_at(node, none)
     spec sizes_left = sizes_left.with_item_at(node, 0)
     at = targets[node] else continue
