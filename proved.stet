@@ -2,8 +2,8 @@
 // imported.
 part proofs/intact, proofs/rows
 
-import ./src/chains as assembly { are_assembled }
 import ./relink { Fault, Repair, Side, Survey }
+import ./src/chains as assembly { are_assembled }
 import ./src/fault_rules { has_duplicates_first, is_real }
 import ./src/layout { only }
 import ./src/links { Entry, Node, are_targets, stored_link }
@@ -313,4 +313,8 @@ spec fn entry_of(stored: Stored, row: Row) -> Entry<Int> {
 
 spec fn id_at(rows: [Row], at: Int) -> Int? {
   if 0 <= at < rows.size { rows[at].id } else { none }
+}
+
+spec fn step(side: Side) -> Int {
+  if side is :previous { -1 } else { 1 }
 }

@@ -107,10 +107,6 @@ proof fn piece_is_whole(stored: Stored, chain: [Row], found: [List<Row>], piece:
   }
 }
 
-spec fn step(side: Side) -> Int {
-  if side is :previous { -1 } else { 1 }
-}
-
 // Whether some entries, in any order, have one side's links from an intact chain.
 spec fn are_in_line(chain: [Row], entries: [Entry<Int>], side: Side) -> Bool {
   chain.all_distinct(row => row.id)

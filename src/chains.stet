@@ -1,6 +1,8 @@
 // Joins nodes into chains. Every node starts as a chain of its own. The links are then tried from
 // the most trusted to the least, and one is used if it leads from the end of a chain to the start
 // of another.
+part proofs/chains
+
 import ./counting { count_in }
 import ./links { Node, Side, are_in_range }
 import ./trails
@@ -95,13 +97,6 @@ pub fn all_pairs(previous: [Node?], next: [Node?]) -> List<Pair> {
   side_pairs(previous, :previous) + side_pairs(next, :next)
 }
 
-spec fn is_stored(targets: [Node?], side: Side, pair: Pair) -> Bool {
-  match side {
-    :previous => pair.later < targets.size and targets[pair.later] == pair.earlier
-    :next => pair.earlier < targets.size and targets[pair.earlier] == pair.later
-  }
-}
-
 fn side_pairs(targets: [Node?], side: Side) -> List<Pair> {
   claim every pair: Pair { result.has(pair) == is_stored(targets, side, pair) }
 
@@ -115,27 +110,6 @@ fn side_pairs(targets: [Node?], side: Side) -> List<Pair> {
 
 // The chains so far. A piece that has been joined to another is left empty.
 type Pieces { members: List<Deque<Node>>, piece_of: List<Size> }
-
-spec fn Pieces.count_of(self, node: Node) -> Int {
-  @members.sum(piece => piece.items().count_of(node))
-}
-
-// Whether each node is only where `piece_of` says, and is there only once.
-spec fn Pieces.is_indexed(self) -> Bool {
-  (every piece in @piece_of { piece < @members.size }) and every at, piece in @members {
-    piece.items().all_distinct(node => node)
-      and every node in piece.items() { node < @piece_of.size and @piece_of[node] == at }
-  }
-}
-
-// Whether a pair leads from the end of one piece to the start of another.
-spec fn Pieces.can_join(self, pair: Pair) -> Bool {
-  any at, front in @members {
-    any other, back in @members {
-      at != other and front.items().last() == pair.earlier and back.items().first() == pair.later
-    }
-  }
-}
 
 fn Pieces.new(size: Size) -> Pieces {
   claim result.is_indexed() and result.piece_of.size == size
@@ -199,19 +173,6 @@ fn Pieces.join(edit self, pair: Pair) {
 
   prove (@members[front].items() == joined and @members[back].items().is_empty())
     or (@members[back].items() == joined and @members[front].items().is_empty())
-}
-
-// Whether nothing has changed since `start` but the boundary between two pieces.
-spec fn Pieces.is_moving(self, start: Pieces, front: Size, back: Size) -> Bool {
-  @is_indexed()
-    and @members.size == start.members.size
-    and front < @members.size
-    and back < @members.size
-    and @members[front].items() + @members[back].items()
-      == start.members[front].items() + start.members[back].items()
-    and every at, piece in @members {
-      at == front or at == back or piece.items() == start.members[at].items()
-    }
 }
 
 fn Pieces.chains(self) -> List<List<Node>> {

@@ -1,9 +1,13 @@
 // Finds what's wrong with the links. Each kind of fault is judged from the links as they're stored,
 // so none depends on how the chains are then put together.
+part proofs/faults
+
 import ./fault_rules {
-  are_ends, holders, is_broken, is_disagreement, is_fork, is_real, names, followers_of,
+  are_ends, has_duplicates_first, holders, is_broken, is_disagreement, is_fork, is_loop, is_real,
+  names,
 }
-import ./links { Links, Node, Side, node_of }
+import ./links { Entry, Links, Node, Side, are_targets, node_of, stored_link }
+import ./loop_rules
 import ./trails
 import ./wording { listed, spelled }
 
@@ -26,7 +30,7 @@ pub fn find_all<Id: Key + Copy + Owned>(links: Links<Id>) -> List<Fault<Id>> {
     result.has(fault) == is_real(fault, links.entries, links.sides)
   }
 
-  claim fault_rules.has_duplicates_first(result)
+  claim has_duplicates_first(result)
   claim (result.first() is some(:duplicate(_, _)))
     == not links.entries.all_distinct(entry => entry.id)
 
@@ -34,11 +38,10 @@ pub fn find_all<Id: Key + Copy + Owned>(links: Links<Id>) -> List<Fault<Id>> {
   for at, side in links.sides {
     invariant every fault: Fault<Id> {
       faults.has(fault)
-        == (is_real(fault, links.entries, links.sides)
-          and fault_rules.is_on(fault, links.sides[..at]))
+        == (is_real(fault, links.entries, links.sides) and is_on(fault, links.sides[..at]))
     }
 
-    invariant fault_rules.has_duplicates_first(faults)
+    invariant has_duplicates_first(faults)
 
     faults += broken_links(links, side)
     faults += forks(links, side)
@@ -107,7 +110,7 @@ fn forks<Id: Key + Copy + Owned>(links: Links<Id>, side: Side) -> List<Fault<Id>
       followers[at].map(node => links.entries[node].id) == holders(links.entries, side, entry.id)
     }
   } by {
-    fault_rules.followers_hold_the_link(links.entries, side, links.targets(side), at, entry.id)
+    followers_hold_the_link(links.entries, side, links.targets(side), at, entry.id)
   }
 
   prove every at, entry in links.entries {
@@ -138,25 +141,23 @@ fn forks<Id: Key + Copy + Owned>(links: Links<Id>, side: Side) -> List<Fault<Id>
 fn loops<Id: Key + Copy + Owned>(links: Links<Id>, side: Side) -> List<Fault<Id>> {
   claim every fault: Fault<Id> {
     result.has(fault)
-      == (fault is :loop(on, items)
-        and on == side
-        and fault_rules.is_loop(links.entries, side, items))
+      == (fault is :loop(on, items) and on == side and is_loop(links.entries, side, items))
   }
 
   rings = trails.loops(links.targets(side))
   prove every ring in rings {
-    fault_rules.is_loop(links.entries, side, ring.map(node => links.entries[node].id))
+    is_loop(links.entries, side, ring.map(node => links.entries[node].id))
   } by {
-    fault_rules.loop_of_nodes_is_real(links.entries, side, links.targets(side), ring)
+    loop_of_nodes_is_real(links.entries, side, links.targets(side), ring)
   }
 
   prove every items: List<Id> {
-    if fault_rules.is_loop(links.entries, side, items) {
+    if is_loop(links.entries, side, items) {
       any ring in rings { ring.map(node => links.entries[node].id) == items }
     }
   } by {
-    fault_rules.real_loop_has_nodes(links.entries, side, links.targets(side), items)
-    prove rings.has(fault_rules.nodes_of(links.entries, items))
+    real_loop_has_nodes(links.entries, side, links.targets(side), items)
+    prove rings.has(nodes_of(links.entries, items))
   }
 
   rings.map(ring => Fault<Id>.loop(side, links.ids(ring)))

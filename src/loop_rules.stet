@@ -1,4 +1,5 @@
-// Definitions and lemmas for the proof that every loop is found. None of this is compiled.
+// Definitions and lemmas for the proofs that every loop is found, and that a count of branch sizes
+// can finish once the loops are opened. None of this is compiled.
 import ./links { Node }
 
 // Whether each node's link leads to the one after it, and no node comes twice.
