@@ -2,7 +2,7 @@
 // imported.
 part proofs/intact, proofs/rows
 
-import ./relink { Fault, Repair, Side, Survey }
+import ./relink { DuplicateIds, Fault, Repair, Side, Survey }
 import ./src/chains as assembly { are_assembled }
 import ./src/fault_rules { has_duplicates_first, is_real }
 import ./src/layout { only }
@@ -106,11 +106,25 @@ spec fn none_can_be_joined(stored: Stored, row_chains: [List<Row>]) -> Bool {
   }
 }
 
+pub type Refusal = DuplicateIds<Int>
+
 pub fn link_changes(stored: Stored, rows: [Row]) -> List<Repair<Int>> {
   // Repairs are refused if two rows have the same id, and for no other reason.
   claim fails == not rows.all_distinct(row => row.id)
 
-  survey(stored, rows).repairs()
+  // The refusal names every duplicated id, and no other.
+  claim if fails Refusal(refusal) {
+    every id: Int { refusal.ids.has(id) == (rows.count(row => row.id == id) > 1) }
+  }
+
+  found = survey(stored, rows)
+  prove every id: Int {
+    found.entries().count(entry => entry.id == id) == rows.count(row => row.id == id)
+  } by {
+    ids_fit_rows(stored, rows, by_age(rows), id)
+  }
+
+  found.repairs()
 }
 
 pub data Plan { order: List<Row>, repairs: List<Repair<Int>> }

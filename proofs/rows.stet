@@ -134,3 +134,11 @@ proof fn picking_commutes(rows: [Row], ordered: [Node], nodes: [Node], chain: [R
     picking_commutes(rows, ordered[..ordered.size - 1], nodes, chain)
   }
 }
+
+proof fn ids_fit_rows(stored: Stored, rows: [Row], sorted: [Row], id: Int) {
+  require is_permutation(sorted, rows)
+  claim sorted.map(row => entry_of(stored, row)).count(entry => entry.id == id)
+    == rows.count(row => row.id == id)
+
+  prove sorted.count(row => row.id == id) == rows.count(row => row.id == id)
+}

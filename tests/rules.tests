@@ -65,7 +65,9 @@ fn check_branches(order: [Row], side: Side) {
 fn check_repairs(stored: Stored, rows: [Row], found: Survey<Row, Text>) {
   if has_duplicates(rows) {
     expect found.faults()[0] is :duplicate(_, _)
-    expect found.repairs() fails DuplicateIds { .. }
+    ids = by_age(rows).map(row => row.id)
+    repeated = Set.of(ids.filter(id => ids.count(other => other == id) > 1)).keys()
+    expect found.repairs() fails DuplicateIds { ids: repeated }
     return
   }
 
