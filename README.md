@@ -74,20 +74,35 @@ A `side` is `:previous` or `:next`, and says which of an item's links is meant.
 
 ## What's proved
 These are proved for all three calls, on any rows with Int identities and a fallback that compares
-one number (proved.stet). They cover every call that returns. Other identities and fallbacks are
-only tested, and so is that no call panics.
+one number (proved.stet). The proofs take Stet's standard library at its word.
 - Every item is in the order exactly once, and in the chains exactly once.
-- Repairs are refused if two items have the same identity, and for no other reason.
-- Once the repairs are applied, each stored link names its item's neighbor in the order, or nothing
-  at an end. Each repair changes its link, and says truly what that link held.
-- No damage can make reading the items, or finding their faults, go on forever.
+- An intact chain comes back as one chain in its own order, with no faults and no repairs, however
+  its items arrive and whatever the fallback says.
+- Once the repairs are applied, the items read back as one chain without faults, in the order that
+  was shown. Each repair changes a stored link, and says truly what that link held.
+- Every fault is reported, and nothing is reported that isn't there. src/fault_rules.stet defines
+  each kind. Duplicate identities come before all other faults.
+- Repairs are refused if two items have the same identity, and for no other reason. The refusal
+  names every duplicated identity, and no other.
+- A stored link joins each item of a chain to the next.
+- If no identity is duplicated, no link leads from the end of one chain to the start of another, and
+  each chain keeps its own order within the whole order.
+- The order in which items arrive makes no difference, except among those that tie in the fallback.
+  There, the one that was passed first counts as first.
+- No damage can make a call panic or go on forever, given fewer than 2^32 items and enough memory.
+  The guards and `panic` calls that `stet add` counts are still in the built code.
 
 ## What's only tested
-- An intact chain comes back in its own order, with no faults and no repairs.
-- Repaired items are read back as one chain without faults.
-- The faults are the ones that a slow model finds, with duplicates first.
-- Which order is chosen, and that it doesn't depend on how the items arrived unless the fallback
-  ties.
+- Which chains and which order are chosen where the links are damaged: all of "How the order is
+  chosen", including that a side branch goes next to its fork. The tests compare them with a slow
+  model (tests/order_model.tests).
+- The order of the faults after the duplicates, and how many times each is listed, against another
+  model (tests/fault_model.tests).
+- The order of the repairs, and the wording of faults and repairs.
+- The proved rules with Text identities, and that chains keep their order when identities are
+  duplicated. One example shows that a fallback which contradicts itself loses no item.
+- That large tables are handled quickly. The n log n bound isn't proved.
 
-The tests try every way to link up to five items by one link, or three by both, as well as generated
-chains with bad writes, and tables of 300,000 items.
+The tests try every way to link up to five items by one link, or three by both. They also try
+generated chains with a few bad writes or with many, the same with ties in the fallback, and tables
+of 300,000 items.
