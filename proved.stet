@@ -212,7 +212,6 @@ pub fn read_back(stored: Stored, rows: [Row], chain: ProofOnly<List<Row>>) -> An
   }
 
   spec is_whole = is_intact(stored, chain) and is_permutation(rows, chain)
-  prove if is_whole { rows.all_distinct(row => row.id) }
   found = Answers {
     faults: faults(stored, rows),
     chains: chains(stored, rows),

@@ -98,7 +98,6 @@ proof fn piece_is_whole(stored: Stored, chain: [Row], found: [List<Row>], piece:
   start = place_of(chain, piece[0].id)
   end = start + piece.size
   if start > 0 and found.first_where(other => other.has(chain[start - 1])) is some(front) {
-    piece_is_a_run(stored, chain, front)
     neighbors_share_a_piece(stored, chain, found, start, front, piece)
   }
 

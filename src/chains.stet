@@ -55,6 +55,7 @@ pub fn assemble(previous: [Node?], next: [Node?]) -> List<List<Node>> {
   }
 
   for at, pair in pairs {
+    // The pieces only use stored links, and a link that was refused never becomes usable later.
     invariant pieces.is_indexed() and pieces.piece_of.size == previous.size
     invariant every piece in pieces.members { follows_links(previous, next, piece.items()) }
     invariant every tried in pairs[..at] { not pieces.can_join(tried) }
