@@ -17,6 +17,12 @@ test "a row whose neighbors were never updated goes between them" {
   expect order(:both, "a>b a<b a<x>b") == "a x b"
 }
 
+test "two rows that were inserted at one place both stay there" {
+  stored = each(Stored.all)
+  expect order(stored, "p>a p<a>x y<b>c b<c>d c<d a<x>b a<y>b") == "p a x y b c d"
+  expect order(stored, "p>q p<q>a q<a>x y<b>c b<c a<x>b a<y>b") == "p q a x y b c"
+}
+
 test "equal branches are in fallback order" {
   expect order(:previous, "a a<x a<y a<z") == "a x y z"
   expect order(:next, "x>a y>a z>a a") == "x y z a"
