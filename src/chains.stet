@@ -1,25 +1,21 @@
 // Joins nodes into chains. Every node starts as a chain of its own. The links are then tried from
 // the most trusted to the least, and one is used if it leads from the end of a chain to the start
 // of another.
-part proofs/chains
-
 import ./counting { count_in }
-import ./links { Node, Side, are_in_range }
+import ./links { Node, Pair, Side, are_in_range }
+import ./pieces { Pieces }
 import ./trails
-
-// What a link says, whichever of the two items it's stored in.
-pub data Pair { earlier: Node, later: Node }
-
-fn Pair.of(side: Side, node: Node, target: Node) -> Pair {
-  match side {
-    :previous => Pair { earlier: target, later: node }
-    :next => Pair { earlier: node, later: target }
-  }
-}
 
 pub spec fn is_linked(previous: [Node?], next: [Node?], earlier: Node, later: Node) -> Bool {
   (later < previous.size and previous[later] == earlier)
     or (earlier < next.size and next[earlier] == later)
+}
+
+spec fn is_stored(targets: [Node?], side: Side, pair: Pair) -> Bool {
+  match side {
+    :previous => pair.later < targets.size and targets[pair.later] == pair.earlier
+    :next => pair.earlier < targets.size and targets[pair.earlier] == pair.later
+  }
 }
 
 // Whether a link joins each node of a chain to the one after it.
@@ -107,90 +103,4 @@ fn side_pairs(targets: [Node?], side: Side) -> List<Pair> {
   }
 
   pairs
-}
-
-// The chains so far. A piece that has been joined to another is left empty.
-type Pieces { members: List<Deque<Node>>, piece_of: List<Size> }
-
-fn Pieces.new(size: Size) -> Pieces {
-  claim result.is_indexed() and result.piece_of.size == size
-  claim every node: Node { result.count_of(node) == Int(node < size) }
-
-  var members = List<Deque<Node>>()
-  for node in 0..size {
-    var piece = Deque<Node>()
-    piece.push_back(node)
-    members.push(piece)
-  }
-
-  Pieces { members, piece_of: List<Size>.filled_by(size, node => node) }
-}
-
-fn Pieces.join(edit self, pair: Pair) {
-  proved require @is_indexed(), pair.earlier < @piece_of.size, pair.later < @piece_of.size
-  claim @is_indexed() and @piece_of.size == old @piece_of.size
-  claim every node: Node { @count_of(node) == (old self).count_of(node) }
-  claim every piece in @members {
-    piece.items().is_empty()
-      or (any was in old @members { piece.items() == was.items() })
-      or any front in old @members {
-        any back in old @members {
-          front.items().last() == pair.earlier
-            and back.items().first() == pair.later
-            and piece.items() == front.items() + back.items()
-        }
-      }
-  }
-
-  claim not @can_join(pair)
-  claim every other: Pair {
-    if @can_join(other) { (old self).can_join(other) }
-  }
-
-  front = @piece_of[pair.earlier]
-  back = @piece_of[pair.later]
-  if front == back { return }
-  if @members[front].last() != pair.earlier or @members[back].first() != pair.later { return }
-
-  spec joined = @members[front].items() + @members[back].items()
-
-  // The smaller piece is the one that moves, so no node moves more than log n times.
-  if @members[back].size <= @members[front].size {
-    while @members[back].pop_front() is some(node) {
-      // Here and below, a node that leaves one piece goes into the other.
-      invariant @is_moving(old self, front, back)
-
-      @members[front].push_back(node)
-      @piece_of[node] = front
-    }
-  } else {
-    while @members[front].pop_back() is some(node) {
-      invariant @is_moving(old self, front, back)
-
-      @members[back].push_front(node)
-      @piece_of[node] = back
-    }
-  }
-
-  prove (@members[front].items() == joined and @members[back].items().is_empty())
-    or (@members[back].items() == joined and @members[front].items().is_empty())
-}
-
-fn Pieces.chains(self) -> List<List<Node>> {
-  claim every node: Node { count_in(result, node) == @count_of(node) }
-  claim every chain in result {
-    chain.size > 0 and any piece in @members { chain == piece.items() }
-  }
-
-  var chains = List<List<Node>>()
-  for at, piece in @members {
-    invariant every node: Node {
-      count_in(chains, node) == @members[..at].sum(done => done.items().count_of(node))
-    }
-
-    if not piece.is_empty() { chains.push(piece.map(node => node)) }
-  }
-
-  chains.sort_by_int(chain => chain[0])
-  chains
 }

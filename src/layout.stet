@@ -1,9 +1,9 @@
 // Lays the chains out in one order, with each side branch next to its fork.
 part proofs/layout
 
-import ./chains { Pair }
+import ./chains
 import ./counting { are_disjoint, count_in }
-import ./links { Links, Node, Side }
+import ./links { Links, Node, Pair, Side }
 import ./trails
 
 // Where a side branch goes: directly on one side of a node in another chain, its host.

@@ -15,6 +15,16 @@ pub fn Side.opposite(self) -> Side {
 
 pub type Node = Size
 
+// What a link says, whichever of the two items it's stored in.
+pub data Pair { earlier: Node, later: Node }
+
+pub fn Pair.of(side: Side, node: Node, target: Node) -> Pair {
+  match side {
+    :previous => Pair { earlier: target, later: node }
+    :next => Pair { earlier: node, later: target }
+  }
+}
+
 // An item's identity and its links. A link that the items don't store is none.
 pub data Entry<Id> { id: Id, previous: Id?, next: Id? }
 
