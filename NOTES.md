@@ -31,8 +31,10 @@
   that they name if they're on a main line, and otherwise by the items that hold them.
 - A chain that could be a branch in two places goes where a previous link puts it. Between links of
   one side, the one whose holder is first by the fallback decides.
-- If chains are branches of each other, the longest is the host. Of equally long ones, it's the one
-  whose first item is first by the fallback.
+- Chains that overlap are placed as one chain, though `chains()` still lists each. An end with
+  several links goes by the same one that would place a branch.
+- If other chains are branches of each other, the longest is the host. Of equally long ones, it's
+  the one whose first item is first by the fallback.
 - Among separate chains, the place where a loop was opened counts as a broken start or end. With
   both links, the fallback decides between a whole chain and one that's broken at both ends.
 - Repairs are listed in the order of their items. They're the changes that the chosen order needs,

@@ -69,6 +69,8 @@ A `side` is `:previous` or `:next`, and says which of an item's links is meant.
   by the fallback.
 - With both links, two items that name each other are trusted over one that isn't named back. So
   one bad link never changes the order.
+- If one chain's end leads into another, whose start follows an item of the first, they *overlap*,
+  and go one after the other. So items that were inserted at one place at the same time stay there.
 - Of separate chains, one with a real start goes before one whose start is broken, and one with a
   real end goes after one whose end is broken. The fallback decides the rest.
 

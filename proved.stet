@@ -4,8 +4,8 @@ part proofs/intact, proofs/rows
 
 import ./relink { DuplicateIds, Fault, Repair, Side, Survey }
 import ./src/chains as assembly { are_assembled }
+import ./src/counting { only }
 import ./src/fault_rules { has_duplicates_first, is_real }
-import ./src/layout { only }
 import ./src/links { Entry, Node, are_targets, stored_link }
 import ./src/repairs { repaired }
 

@@ -6,7 +6,7 @@
 pub module
 
 import ./src/chains
-import ./src/counting { count_in }
+import ./src/counting { count_in, only }
 import ./src/faults
 import ./src/layout
 import ./src/links { Entry, Links, Node }
@@ -37,7 +37,7 @@ pub type Survey<Item: Copy + Owned, Id: Key + Copy + Owned> {
   claim chains.are_assembled(@links.targets(:previous), @links.targets(:next), @node_chains)
   claim every node: Node { @node_order.count_of(node) == Int(node < @items.size) }
   claim every node in @node_order { node < @items.size }
-  claim every chain in @node_chains { layout.only(@node_order, chain) == chain }
+  claim every chain in @node_chains { only(@node_order, chain) == chain }
 
 // Reads items that each name the item before them, or none if they're first.
 //
@@ -116,7 +116,8 @@ pub fn Survey.chains(self) -> List<List<Item>> {
 }
 
 // Returns all of the items in one order. Each chain keeps its own order, and a side branch goes
-// directly after the item that it follows, or directly before the item that it leads to.
+// directly after the item that it follows, or directly before the item that it leads to. If one
+// chain's end leads into another, whose start follows an item of the first, they go end to end.
 pub fn Survey.order(self) -> List<Item> {
   claim is_permutation(result, @items)
 

@@ -1,7 +1,7 @@
 // Joins nodes into chains. Every node starts as a chain of its own. The links are then tried from
 // the most trusted to the least, and one is used if it leads from the end of a chain to the start
 // of another.
-import ./counting { count_in }
+import ./counting { are_below, count_in }
 import ./links { Node, Pair, Side, are_in_range }
 import ./pieces { Pieces }
 import ./trails
@@ -103,4 +103,21 @@ fn side_pairs(targets: [Node?], side: Side) -> List<Pair> {
   }
 
   pairs
+}
+
+// For each node below `size`, returns the position of the chain that has it.
+pub fn index_by_node(node_chains: [List<Node>], size: Size) -> List<Size> {
+  proved require are_below(node_chains, size), size == 0 or node_chains.size > 0
+  claim result.size == size and every chain in result { chain < node_chains.size }
+
+  var chain_of = List<Size>.filled(size, 0)
+  for chain, nodes in node_chains {
+    for node in nodes {
+      invariant every host in chain_of { host < node_chains.size }
+
+      chain_of[node] = chain
+    }
+  }
+
+  chain_of
 }

@@ -5,6 +5,15 @@ pub spec fn count_in(chains: [List<Node>], node: Node) -> Int {
   chains.sum(chain => chain.count_of(node))
 }
 
+pub spec fn are_below(node_chains: [List<Node>], size: Int) -> Bool {
+  every chain in node_chains {
+    every node in chain { node < size }
+  }
+}
+
+// The nodes of one chain, in the order that `nodes` has them.
+pub spec fn only(nodes: [Node], chain: [Node]) -> [Node] { nodes.filter(node => chain.has(node)) }
+
 spec fn nodes_below(size: Size) -> [Node] {
   claim result.size == size
   claim every at, node in result { node == at }
@@ -40,7 +49,7 @@ pub proof fn chains_pick_each_item<T: Exact>(chains: [List<Node>], items: [T]) {
   joining_commutes(chains, items)
 }
 
-proof fn joining_keeps_counts(chains: [List<Node>], node: Node) {
+pub proof fn joining_keeps_counts(chains: [List<Node>], node: Node) {
   claim chains.flat_map(chain => chain).count_of(node) == count_in(chains, node)
 }
 

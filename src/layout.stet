@@ -2,8 +2,9 @@
 part proofs/layout
 
 import ./chains
-import ./counting { are_disjoint, count_in }
+import ./counting { are_below, are_disjoint, count_in, only }
 import ./links { Links, Node, Pair, Side }
+import ./overlaps
 import ./trails
 
 // Where a side branch goes: directly on one side of a node in another chain, its host.
@@ -13,9 +14,6 @@ data Anchor { host: Size, node: Node, side: Side }
 data Branches { before: List<Size> = [], after: List<Size> = [] }
 
 type Step = open(chain: Size) | place(Node)
-
-// The nodes of one chain, in the order that `nodes` has them.
-pub spec fn only(nodes: [Node], chain: [Node]) -> [Node] { nodes.filter(node => chain.has(node)) }
 
 pub fn order<Id: Key + Copy + Owned>(links: Links<Id>, node_chains: [List<Node>]) -> List<Node> {
   proved require every node: Node {
@@ -28,7 +26,10 @@ pub fn order<Id: Key + Copy + Owned>(links: Links<Id>, node_chains: [List<Node>]
   claim every chain in node_chains { only(result, chain) == chain }
 
   pairs = chains.all_pairs(links.targets(:previous), links.targets(:next))
-  anchors = find_anchors(node_chains, pairs, links.entries.size)
+
+  // From here on, chains that overlap count as one.
+  runs = overlaps.join(node_chains, pairs, links.entries.size)
+  anchors = find_anchors(runs, pairs, links.entries.size)
 
   var branches = List.filled(links.entries.size, Branches {})
   for chain, anchor in anchors {
@@ -40,9 +41,17 @@ pub fn order<Id: Key + Copy + Owned>(links: Links<Id>, node_chains: [List<Node>]
   }
 
   // The side branches are last, so each has been placed by the time that its own turn comes.
-  var turns = List<Size>.filled_by(node_chains.size, chain => chain)
-  turns.sort_by(chain => (anchors[chain] is not none, lateness(links, node_chains[chain])))
-  flatten(node_chains, branches, turns)
+  var turns = List<Size>.filled_by(runs.size, chain => chain)
+  turns.sort_by(chain => (anchors[chain] is not none, lateness(links, runs[chain])))
+  spec all_runs = runs
+  placed = flatten(runs, branches, turns)
+  prove every chain in node_chains { only(placed, chain) == chain } by {
+    if all_runs.first_where(run => only(run, chain) == chain) is some(run) {
+      narrowing_twice(placed, run, chain)
+    }
+  }
+
+  placed
 }
 
 // A chain whose first item names something before it belongs later than one that doesn't, and one
@@ -60,15 +69,7 @@ fn find_anchors(node_chains: [List<Node>], pairs: [Pair], size: Size) -> List<An
   proved require every pair in pairs { pair.earlier < size and pair.later < size }
   claim result.size == node_chains.size and are_anchored_within(result, size)
 
-  var chain_of = List<Size>.filled(size, 0)
-  for chain, nodes in node_chains {
-    for node in nodes {
-      invariant every host in chain_of { host < node_chains.size }
-
-      chain_of[node] = chain
-    }
-  }
-
+  chain_of = chains.index_by_node(node_chains, size)
   var anchors = List<Anchor?>.filled(node_chains.size, none)
   for pair in pairs {
     front = chain_of[pair.earlier]

@@ -21,6 +21,23 @@ pub fn Pieces.new(size: Size) -> Pieces {
   Pieces { members, piece_of: List<Size>.filled_by(size, node => node) }
 }
 
+pub fn Pieces.are_together(self, a: Node, b: Node) -> Bool { @piece_of[a] == @piece_of[b] }
+
+// The first node of the piece that has this one.
+pub fn Pieces.first_of(self, node: Node) -> Node { @piece_with(node)[0] }
+
+// The last node of the piece that has this one.
+pub fn Pieces.last_of(self, node: Node) -> Node {
+  piece = @piece_with(node)
+  piece[piece.size - 1]
+}
+
+fn Pieces.piece_with(self, node: Node) -> read Deque<Node> {
+  claim if @is_indexed() and @count_of(node) > 0 { result.items().has(node) }
+
+  @members[@piece_of[node]]
+}
+
 pub fn Pieces.join(edit self, pair: Pair) {
   proved require @is_indexed(), pair.earlier < @piece_of.size, pair.later < @piece_of.size
   claim @is_indexed() and @piece_of.size == old @piece_of.size
@@ -37,6 +54,7 @@ pub fn Pieces.join(edit self, pair: Pair) {
       }
   }
 
+  claim if (old self).can_join(pair) { @count() < (old self).count() }
   claim not @can_join(pair)
   claim every other: Pair {
     if @can_join(other) { (old self).can_join(other) }

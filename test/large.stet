@@ -5,7 +5,7 @@ const size = 300_000
 
 data Row { id: Int, previous: Int?, next: Int? }
 
-type Shape = intact | ring | star | comb | tree | loose | small_loops | scrambled
+type Shape = intact | ring | star | comb | tree | loose | small_loops | races | scrambled
 
 type Stored = previous | next | both
 
@@ -13,7 +13,9 @@ data Wrong { shape: Shape, stored: Stored, rule: Text }
 
 fn link(shape: Shape, id: Int, step: Int) -> Int? {
   match shape {
-    :intact => if 0 <= id + step < size { id + step } else { none }
+    // Two inserts raced between each multiple of 3 and the next, and each won one neighbor.
+    :races if id % 3 == step.floor_mod(3) and id.round_up(3) < size => id + 2 * step
+    :intact | :races => if 0 <= id + step < size { id + step } else { none }
     :ring => (id + step).floor_mod(size)
     :star => 0
     // Each even row has an odd one hanging from it, and the next links all disagree.
@@ -45,6 +47,9 @@ fn broken_rule(shape: Shape, stored: Stored) -> Text? {
   if order.sorted() != rows.map(row => row.id) { return "every row appears once" }
   if found.faults().is_empty() != (shape is :intact) { return "only damage is reported" }
   if shape is :intact and found.order() != rows { return "an intact chain keeps its order" }
+  if shape is :races and stored is :both and found.order() != rows {
+    return "rows stay where they were inserted"
+  }
 
   for repair in found.repairs() {
     match repair.side {

@@ -23,6 +23,15 @@ test "two rows that were inserted at one place both stay there" {
   expect order(stored, "p>q p<q>a q<a>x y<b>c b<c a<x>b a<y>b") == "p q a x y b c"
 }
 
+test "chains that overlap go one after the other, whichever items hold the links" {
+  expect order(:both, "y>b y<b>c b<c>d c<d p>a p<a>y a<x>b") == "p a x y b c d"
+}
+
+test "a ring of overlapping chains starts with the first by the fallback" {
+  expect order(:both, "b<v>a v<a>x a<x>b a<y>b y<b>u b<u>a") == "v a x y b u"
+  expect order(:both, "a<y>b y<b>u b<u>a b<v>a v<a>x a<x>b") == "y b u v a x"
+}
+
 test "equal branches are in fallback order" {
   expect order(:previous, "a a<x a<y a<z") == "a x y z"
   expect order(:next, "x>a y>a z>a a") == "x y z a"

@@ -93,6 +93,38 @@ fn model_chains(rows: [Row], links: [Link]) -> List<List<Row>> {
   chains.sorted_by(chain => chain[0].age)
 }
 
+// Whether one run of chains has its end lead into another, whose start follows from it.
+fn overlaps(links: [Link], front: [List<Row>], back: [List<Row>]) -> Bool {
+  end = front[front.size - 1]
+  onward = links.first_where(link => link.earlier() == end.last() and not end.has(link.later()))
+    else return false
+  start = back[0]
+  inward = links.first_where(
+    link => link.later() == start.first() and not start.has(link.earlier())
+  ) else return false
+  front != back
+    and back.any(rows => rows.has(onward.later()))
+    and front.any(rows => rows.has(inward.earlier()))
+}
+
+fn with_overlaps_joined(links: [Link], row_chains: [List<Row>]) -> List<List<Row>> {
+  var runs = row_chains.map(rows => List.filled(1, rows))
+  for rows in row_chains {
+    var run = runs.remove(runs.find_where(other => other.has(rows)) else panic("it's in a run"))
+    loop {
+      if runs.find_where(back => overlaps(links, run, back)) is some(at) {
+        run += runs.remove(at)
+      } else {
+        run = runs.remove(runs.find_where(front => overlaps(links, front, run)) else break) + run
+      }
+    }
+
+    runs.push(run)
+  }
+
+  runs.map(run => run.flat_map(rows => rows)).sorted_by(rows => rows[0].age)
+}
+
 // A chain. If it's a side branch, it goes just after or just before a row of another chain.
 data Placed { rows: List<Row>, after: Row? = none, before: Row? = none }
 
@@ -148,7 +180,7 @@ table turn(is_start_broken: Bool, is_end_broken: Bool) -> Int {
 }
 
 fn model_order(stored: Stored, links: [Link], row_chains: [List<Row>]) -> List<Row> {
-  linked = row_chains.map(rows => place(links, rows))
+  linked = with_overlaps_joined(links, row_chains).map(rows => place(links, rows))
   chains = linked.map(chain => if hosts_its_ring(linked, chain) {
     Placed { rows: chain.rows }
   } else {

@@ -2,12 +2,6 @@
 // range.
 part of layout
 
-spec fn are_below(node_chains: [List<Node>], size: Int) -> Bool {
-  every chain in node_chains {
-    every node in chain { node < size }
-  }
-}
-
 spec fn are_among(branches: [Branches], chain_count: Int) -> Bool {
   every beside in branches {
     (every chain in beside.before { chain < chain_count })
@@ -75,4 +69,11 @@ proof fn opening_keeps_order(
       only(waiting[opened], nodes) == if chain == opened { waiting[opened] } else { [] }
     }
   }
+}
+
+proof fn narrowing_twice(order: [Node], run: [Node], chain: [Node]) {
+  require every node in chain { run.has(node) }
+  claim only(only(order, run), chain) == only(order, chain)
+
+  if order.size > 0 { narrowing_twice(order[..order.size - 1], run, chain) }
 }

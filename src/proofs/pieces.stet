@@ -13,6 +13,14 @@ pub spec fn Pieces.is_indexed(self) -> Bool {
   }
 }
 
+pub spec fn Pieces.has_each_below(self, size: Int) -> Bool {
+  @is_indexed()
+    and @piece_of.size == size
+    and every node: Node { @count_of(node) == Int(node < size) }
+}
+
+pub spec fn Pieces.count(self) -> Int { @members.count(piece => piece.items().size > 0) }
+
 // Whether a pair leads from the end of one piece to the start of another.
 pub spec fn Pieces.can_join(self, pair: Pair) -> Bool {
   any at, front in @members {
