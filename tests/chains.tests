@@ -35,6 +35,11 @@ test "a loop is opened where its largest branch leaves it" {
   expect chains(:both, "a<b>c c<a>b b<c>a c<d") == ["a b c d"]
 }
 
+test "a loop is opened at a branch that joins it by the other link" {
+  expect chains(:both, "a<b>c c<a>b b<c>a d>a") == ["d a b c"]
+  expect chains(:both, "a<b>c c<a b<c d>a") == ["d a b c"]
+}
+
 test "a pair that both items agree on outweighs a larger branch" {
   expect chains(:both, "a>b a<b a<x>y x<y") == ["a b", "x y"]
 }
