@@ -25,6 +25,9 @@
   broken link, and aren't a fork.
 - Equally large branches are compared by the items that name the fork. The main line is the last by
   the fallback after a shared previous item, and the first before a shared next item.
+- A branch's size is counted along the side that it joins by, and not around any loop. Of a loop's
+  equally large branches, one that joins by the loop's own side wins, or by the previous side if the
+  loop has both links.
 - Side branches at one fork, and separate chains, are compared by their first items.
 - With both links, of two links that can't both be kept, one that's named back wins, then one that's
   on its own side's main line, and then a previous link. The fallback decides the rest: by the items

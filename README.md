@@ -65,8 +65,8 @@ A `side` is `:previous` or `:next`, and says which of an item's links is meant.
 ## How the order is chosen
 - At a fork, the branch with the most items is the main line. The others go directly after the item
   that they follow, or directly before the one that they lead to, in fallback order.
-- A loop is opened where its largest branch leaves it. One with no branch starts at its first item
-  by the fallback.
+- A loop is opened where its largest branch joins it, by either link. One with no branch starts at
+  its first item by the fallback.
 - With both links, two items that name each other are trusted over one that isn't named back. So
   one bad link never changes the order.
 - If one chain's end leads into another, whose start follows an item of the first, they *overlap*,

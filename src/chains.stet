@@ -4,7 +4,7 @@
 import ./counting { are_below, count_in }
 import ./links { Node, Pair, Side, are_in_range }
 import ./pieces { Pieces }
-import ./trails
+import ./trails { Trails }
 
 pub spec fn is_linked(previous: [Node?], next: [Node?], earlier: Node, later: Node) -> Bool {
   (later < previous.size and previous[later] == earlier)
@@ -40,7 +40,10 @@ pub fn assemble(previous: [Node?], next: [Node?]) -> List<List<Node>> {
   claim every node: Node { count_in(result, node) == Int(node < previous.size) }
   claim are_assembled(previous, next, result)
 
-  var pairs = main_pairs(previous, :previous) + main_pairs(next, :next) + all_pairs(previous, next)
+  backward = Trails.new(previous, :previous)
+  forward = Trails.new(next, :next)
+  var pairs =
+    main_pairs(backward, forward) + main_pairs(forward, backward) + all_pairs(previous, next)
 
   // It takes two bad writes to forge a pair that both items agree on, so those are trusted most.
   pairs.sort_by(pair => previous[pair.later] != pair.earlier or next[pair.earlier] != pair.later)
@@ -72,14 +75,14 @@ pub fn assemble(previous: [Node?], next: [Node?]) -> List<List<Node>> {
   pieces.chains()
 }
 
-// The links that one side would keep, if it were the only one.
-fn main_pairs(targets: [Node?], side: Side) -> List<Pair> {
-  proved require are_in_range(targets)
-  claim every pair in result { is_stored(targets, side, pair) }
+// The links on one side's main lines.
+fn main_pairs(own: Trails, opposite: Trails) -> List<Pair> {
+  proved require opposite.targets.size == own.targets.size
+  claim every pair in result { is_stored(own.targets, own.side, pair) }
 
   var pairs = List<Pair>()
-  for target, follower in trails.main_followers(targets, side) {
-    if follower is some(node) { pairs.push(Pair.of(side, node, target)) }
+  for target, follower in own.main_followers(opposite) {
+    if follower is some(node) { pairs.push(Pair.of(own.side, node, target)) }
   }
 
   pairs

@@ -1,5 +1,6 @@
 // The shapes that one side's links make. Each node has at most one target, so the trail from a node
 // either comes to an end or runs into a loop.
+import ./counting { are_below }
 import ./links { Node, Side, are_in_range }
 import ./loop_rules { has_no_loop, is_loop, is_part_of, is_trail }
 
@@ -73,11 +74,21 @@ fn from_lowest(ring: [Node]) -> List<Node> {
   ring[at..] + ring[..at]
 }
 
-// For each node, returns the one that carries on the main line, of those whose links name it. At a
-// fork, that's the branch with the most nodes. A loop is opened in one place, and kept whole.
-pub fn main_followers(targets: [Node?], side: Side) -> List<Node?> {
+// One side's links, with their loops and the sizes of their branches.
+pub type Trails {
+  pub readonly side: Side,
+  pub readonly targets: List<Node?>,
+  rings: List<List<Node>>,
+  outside_loops: List<Node?>,
+  sizes: List<Int>,
+}
+  claim are_in_range(@targets) and @sizes.size == @targets.size
+  claim every ring in @rings { is_loop(@targets, ring) }
+  claim is_part_of(@outside_loops, @targets)
+
+pub fn Trails.new(take targets: List<Node?>, side: Side) -> Trails {
   proved require are_in_range(targets)
-  claim are_followers(result, targets)
+  claim result.targets == old targets and result.side == side
 
   rings = loops(targets)
   var outside_loops = copy targets
@@ -92,29 +103,30 @@ pub fn main_followers(targets: [Node?], side: Side) -> List<Node?> {
   }
 
   sizes = branch_sizes(outside_loops)
-  var followers = List<Node?>.filled(targets.size, none)
-  for node, target in outside_loops {
-    at = target else continue
-    if followers[at] is some(rival) and weight(sizes, side, rival) > weight(sizes, side, node) {
-      continue
-    }
+  Trails { side, targets, rings, outside_loops, sizes }
+}
 
-    followers[at] = node
+// For each node, returns the one that carries on the main line, of those whose links name it. At a
+// fork, that's the branch with the most nodes. A loop is opened in one place, and kept whole.
+pub fn Trails.main_followers(self, opposite: Trails) -> List<Node?> {
+  proved require opposite.targets.size == @targets.size
+  claim are_followers(result, @targets)
+
+  var followers = List<Node?>.filled(@targets.size, none)
+  for node, target in @outside_loops {
+    invariant are_followers(followers, @targets)
+
+    if target is some(at) and @outweighs(node, followers[at]) { followers[at] = node }
   }
 
-  for ring in rings {
-    // A link that points back into its own chain makes a loop with the rest of that chain hanging
-    // from it. So leaving the loop by its largest branch undoes that write.
-    branches = ring.filter_map(node => followers[node])
-    exit = match branches.max_by(branch => weight(sizes, side, branch)) {
-      some(largest) => targets[largest]
-      none => exit_for_lowest_first(ring, side)
-    }
-
+  own_branches = @largest_branches(@rings)
+  opposite_branches = opposite.largest_branches(@rings)
+  for ring_at, ring in @rings {
+    exit = @exit(ring, own_branches[ring_at], opposite_branches[ring_at])
     for node in ring {
-      invariant are_followers(followers, targets)
+      invariant are_followers(followers, @targets)
 
-      if targets[node] is some(at) and at != exit { followers[at] = node }
+      if @targets[node] is some(at) and at != exit { followers[at] = node }
     }
   }
 
@@ -127,12 +139,62 @@ spec fn are_followers(followers: [Node?], targets: [Node?]) -> Bool {
   }
 }
 
+// A branch of a loop: `node` is outside the loop, and its link names `fork`, which is in it.
+data Branch { node: Node, fork: Node, size: Int }
+
+// For each loop, which may be the other side's, returns its largest branch among this side's links.
+fn Trails.largest_branches(self, rings: [List<Node>]) -> List<Branch?> {
+  proved require are_below(rings, @targets.size)
+  claim result.size == rings.size
+  claim every largest in result {
+    if largest is some(branch) { branch.fork < @targets.size }
+  }
+
+  var ring_of = List<Size?>.filled(@targets.size, none)
+  for at, ring in rings {
+    for node in ring {
+      invariant every place in ring_of {
+        if place is some(other) { other < rings.size }
+      }
+
+      ring_of[node] = at
+    }
+  }
+
+  var largest = List<Branch?>.filled(rings.size, none)
+  for node, target in @targets {
+    invariant every found in largest {
+      if found is some(branch) { branch.node < @targets.size and branch.fork < @targets.size }
+    }
+
+    fork = target else continue
+    at = ring_of[fork] else continue
+    if ring_of[node] != at and @outweighs(node, largest[at]?.node) {
+      largest[at] = Branch { node, fork, size: @sizes[node] }
+    }
+  }
+
+  largest
+}
+
+// The node of a loop that loses its follower there. A link that points back into its own chain
+// makes a loop with the rest of that chain hanging from it, by one side's link or the other's. So
+// opening the loop at its largest branch undoes that write.
+fn Trails.exit(self, ring: [Node], own: Branch?, opposite: Branch?) -> Node? {
+  if opposite is some(branch) and branch.size > (own?.size else 0) { return @targets[branch.fork] }
+  own?.fork else exit_for_lowest_first(ring, @side)
+}
+
+fn Trails.outweighs(self, branch: Node, rival: Node?) -> Bool {
+  @weight(branch) > @weight(rival else return true)
+}
+
 // The heaviest branch is the main one. Side branches go between it and the fork, so ties are broken
 // in the direction that leaves equal branches in fallback order.
-fn weight(sizes: [Int], side: Side, branch: Node) -> (Int, Int) {
-  match side {
-    :previous => (sizes[branch], branch)
-    :next => (sizes[branch], -branch)
+fn Trails.weight(self, branch: Node) -> (Int, Int) {
+  match @side {
+    :previous => (@sizes[branch], branch)
+    :next => (@sizes[branch], -branch)
   }
 }
 

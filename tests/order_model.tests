@@ -38,11 +38,17 @@ fn is_in_loop(links: [Link], link: Link) -> Bool {
   trail(links, link.side, link.named).has(link.holder)
 }
 
+// How many rows hang by a link, without going around any loop.
+fn size_of(links: [Link], branch: Link) -> Int {
+  same_side = links.filter(link => link.side == branch.side)
+  outside_loops = same_side.filter(link => not is_in_loop(links, link))
+  same_side.count(link => trail(outside_loops, branch.side, link.holder).has(branch.holder))
+}
+
 // The link by which the most rows hang.
 fn largest(links: [Link], branches: [Link]) -> Link? {
   side = (try branches.first()).side
-  trails = links.filter(link => link.side == side).map(link => trail(links, side, link.holder))
-  sizes = branches.map(branch => trails.count(rows => rows.has(branch.holder)))
+  sizes = branches.map(branch => size_of(links, branch))
   most = try sizes.max()
   if side is :previous {
     return branches[try sizes.find_last_where(size => size == most)]
@@ -51,7 +57,7 @@ fn largest(links: [Link], branches: [Link]) -> Link? {
   branches[try sizes.find(most)]
 }
 
-// Whether a link would be kept if its side were the only one.
+// Whether a link is on one of its own side's main lines.
 fn is_main_line(links: [Link], link: Link) -> Bool {
   same_side = links.filter(other => other.side == link.side)
   rivals = same_side.filter(other => other.named == link.named)
@@ -60,11 +66,19 @@ fn is_main_line(links: [Link], link: Link) -> Bool {
   }
 
   ring = trail(links, link.side, link.named)
-  branches = same_side.filter(other => ring.has(other.named) and not ring.has(other.holder))
-  match largest(links, branches) {
-    some(exit) => if exit.named == link.named { exit == link } else { ring.has(link.holder) }
-    none => ring.any(row => row.age < link.later().age)
-  }
+  branches = links.filter(other => ring.has(other.named) and not ring.has(other.holder))
+  exit = [link.side, link.side.opposite()]
+      .filter_map(side => largest(links, branches.filter(branch => branch.side == side)))
+      .max_by(branch => (size_of(links, branch), branch.side == link.side))
+    else return ring.any(row => row.age < link.later().age)
+
+  // The loop loses the link that's in its largest branch's way.
+  is_opened_here = rivals.any(
+    rival => ring.has(rival.holder)
+      and (rival.earlier() == exit.earlier() or rival.later() == exit.later())
+  )
+  if not is_opened_here { return ring.has(link.holder) }
+  largest(links, rivals.filter(rival => not ring.has(rival.holder))) == link
 }
 
 fn is_named_back(links: [Link], link: Link) -> Bool {
