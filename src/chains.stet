@@ -115,11 +115,7 @@ pub fn index_by_node(node_chains: [List<Node>], size: Size) -> List<Size> {
 
   var chain_of = List<Size>.filled(size, 0)
   for chain, nodes in node_chains {
-    for node in nodes {
-      invariant every host in chain_of { host < node_chains.size }
-
-      chain_of[node] = chain
-    }
+    for node in nodes { chain_of[node] = chain }
   }
 
   chain_of

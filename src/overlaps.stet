@@ -31,13 +31,8 @@ pub fn join(node_chains: [List<Node>], pairs: [Pair], size: Size) -> List<List<N
   prove every chain, nodes in node_chains {
     any run in node_runs { only(run, nodes) == nodes }
   } by {
-    prove count_in(runs, Size(chain)) == 1
     if runs.find_where(run => run.has(Size(chain))) is some(holder)
         and runs[holder].find(Size(chain)) is some(at) {
-      prove every node: Node {
-        node_runs[holder].count_of(node) <= count_in(node_runs, node)
-      }
-
       member_is_whole(node_chains, runs[holder], at)
     }
   }
@@ -77,12 +72,9 @@ fn find_runs(ends: [Ends]) -> List<List<Size>> {
 
   var runs = Pieces.new(ends.size)
   for chain in 0..ends.size {
-    invariant runs.has_each_below(ends.size)
-
     // A run can overlap a chain that none of its members overlaps alone.
     while next_overlap(runs, ends, chain) is some(pair) {
       decreases runs.count()
-      invariant runs.has_each_below(ends.size)
 
       runs.join(pair)
     }

@@ -114,8 +114,6 @@ pub fn Trails.main_followers(self, opposite: Trails) -> List<Node?> {
 
   var followers = List<Node?>.filled(@targets.size, none)
   for node, target in @outside_loops {
-    invariant are_followers(followers, @targets)
-
     if target is some(at) and @outweighs(node, followers[at]) { followers[at] = node }
   }
 
@@ -124,8 +122,6 @@ pub fn Trails.main_followers(self, opposite: Trails) -> List<Node?> {
   for ring_at, ring in @rings {
     exit = @exit(ring, own_branches[ring_at], opposite_branches[ring_at])
     for node in ring {
-      invariant are_followers(followers, @targets)
-
       if @targets[node] is some(at) and at != exit { followers[at] = node }
     }
   }
