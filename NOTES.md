@@ -7,6 +7,9 @@
 - **Are two healthy chains a fault?** SPEC.md doesn't list it, but a write that blanks a link leaves
   just that, and no other trace. So it's reported, as `several_ends`. A caller who keeps many chains
   in one list can ignore that case.
+- **Should `by_both` read more from damaged links?** For example, it leaves the pieces between
+  deleted rows to the fallback, though they name the same missing rows. REVIEWS.md has six such
+  questions, each with an example and the alternative.
 
 ## Rules that always hold
 1. Every item comes back exactly once, however damaged the links are.

@@ -11,6 +11,7 @@ NaN; and that program's release. Eleven shapes of a million rows, with Int and T
 with and without ties, each took under 4 s by `by_both`.
 
 ### Bugs
+Both are now fixed.
 1. **Two inserts at one place send a row to the far end of the list.** `by_both` on
    `p>a p<a>x y<b>c b<c>d c<d a<x>b a<y>b` gave `y p a x b c d`, and repairs to make that true.
    Both x and y say that they're between a and b, and no link says otherwise. So the answer is
@@ -33,9 +34,13 @@ are first.
    `a b c d x y`. Counting all three would give `a x y b c d`.
 4. **Should the order agree with every link, when some order does?** `by_both` gives `a b p q` for
    `a>b a<b p>b p<q`, though p says that it's before b, and `m n a x b` for `m>n m<n a>b a<b a<x>n`,
-   though x says that it's before n. If it did, one stray link could move a whole healthy chain.
+   though x says that it's before n. Three or more racing inserts can likewise be out of order among
+   themselves. If the order always agreed, one stray link could move a whole healthy chain.
 5. **Should the repairs be as few as possible?** The rows in question 2 get four, where two would
-   do. Choosing the order that needs the fewest would overrule the fallback and the rules on branches.
-6. **NOTES.md's two open questions stand.** `by_next` on `a>b b>c c>d d x>c` gives `a b x c d`,
+   do. Choosing the order that needs the fewest would overrule the other rules.
+6. **Should chains overlap even where a third link disagrees?** Since bug 1 was fixed, `by_both` on
+   `b<a>d a<b>c b<c>d a<d>e d<e` gives `b c a d e`. Taking `b c` for a side branch would give
+   `a b c d e`, but then one stray link from the first or last row could bring bug 1 back.
+7. **NOTES.md's first two questions stand.** `by_next` on `a>b b>c c>d d x>c` gives `a b x c d`,
    with the branch before its fork where SPEC.md says "after". Two healthy chains are a fault, and
    their repairs join them into one.
