@@ -82,22 +82,24 @@ one number (proved.stet). The proofs take Stet's standard library at its word.
   its items arrive and whatever the fallback says.
 - Once the repairs are applied, the items read back as one chain without faults, in the order that
   was shown. Each repair changes a stored link, and says truly what that link held.
-- Every fault is reported, and nothing is reported that isn't there. src/fault_rules.stet defines
-  each kind. Duplicate identities come before all other faults.
+- Every fault of the six kinds above is reported, with duplicate identities first, and nothing is
+  reported that isn't there. A fork or a loop is made of one side's links, and a link to a
+  duplicated identity leads to the first such item by the fallback (src/fault_rules.stet).
 - Repairs are refused if two items have the same identity, and for no other reason. The refusal
   names every duplicated identity, and no other.
 - A stored link joins each item of a chain to the next.
 - If no identity is duplicated, no link leads from the end of one chain to the start of another, and
   each chain keeps its own order within the whole order.
 - The order in which items arrive makes no difference, except among those that tie in the fallback.
-  There, the one that was passed first counts as first.
 - No damage can make a call panic or go on forever, given fewer than 2^32 items and enough memory.
-  The guards and `panic` calls that `stet add` counts are still in the built code.
+  `stet add` still warns of possible panics, since it doesn't count this proof.
 
 ## What's only tested
 - Which chains and which order are chosen where the links are damaged: all of "How the order is
-  chosen", including that a side branch goes next to its fork. The tests compare them with a slow
-  model (tests/order_model.tests).
+  chosen", including that a side branch goes next to its fork, and that items which tie in the
+  fallback keep the order that they were passed in. The tests compare these with a slow model
+  (tests/order_model.tests), and with the known order after racing inserts or a link that points
+  back.
 - The order of the faults after the duplicates, and how many times each is listed, against another
   model (tests/fault_model.tests).
 - The order of the repairs, and the wording of faults and repairs.
