@@ -41,6 +41,19 @@ proof fn member_is_whole(node_chains: [List<Node>], run: [Size], at: Int) {
   after = joined(node_chains, run[at + 1..])
   prove run == run[..at] + [run[at]] + run[at + 1..]
   prove joined(node_chains, run) == before + member + after
+  middle_is_whole(before, member, after)
+}
+
+// Keep these steps, even if they can be pruned. A user's release has to prove this again, without
+// the help of proofs/found.
+proof fn middle_is_whole(before: [Node], member: [Node], after: [Node]) {
+  require every node: Node { (before + member + after).count_of(node) <= 1 }
+  claim only(before + member + after, member) == member
+
+  prove every node in member { not before.has(node) and not after.has(node) } by {
+    prove before.count_of(node) + member.count_of(node) + after.count_of(node) <= 1
+  }
+
   filter_none(before, node => member.has(node))
   filter_all(member, node => member.has(node))
   filter_none(after, node => member.has(node))
