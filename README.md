@@ -106,6 +106,8 @@ one number (proved.stet). The proofs take Stet's standard library at its word.
 - The proved rules with Text identities, and that chains keep their order when identities are
   duplicated. One example shows that a fallback which contradicts itself loses no item.
 - That large tables are handled quickly. The n log n bound isn't proved.
+- That a new program can add this package, release the example above, and print what's shown there
+  (test/release.sh).
 
 The tests try every way to link up to five items by one link, or three by both. They also try
 generated chains with a few bad writes or with many, the same with ties in the fallback, and tables

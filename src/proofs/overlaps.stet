@@ -45,7 +45,7 @@ proof fn member_is_whole(node_chains: [List<Node>], run: [Size], at: Int) {
 }
 
 // Keep these steps, even if they can be pruned. A user's release has to prove this again, without
-// the help of proofs/found.
+// the help of proofs/found, and test/release.sh checks that it can.
 proof fn middle_is_whole(before: [Node], member: [Node], after: [Node]) {
   require every node: Node { (before + member + after).count_of(node) <= 1 }
   claim only(before + member + after, member) == member
