@@ -1,15 +1,7 @@
 # Notes
 
 ## Open questions
-- **Where does a side branch go when the links name the next item?** SPEC.md says "after their
-  fork". Rows that share a *next* item all say that they come before it, so their side branches go
-  just before that item. Putting them after it would contradict links that nothing is wrong with.
-- **Are two healthy chains a fault?** SPEC.md doesn't list it, but a write that blanks a link leaves
-  just that, and no other trace. So it's reported, as `several_ends`. A caller who keeps many chains
-  in one list can ignore that case.
-- **Should `by_both` read more from damaged links?** For example, it leaves the pieces between
-  deleted rows to the fallback, though they name the same missing rows. REVIEWS.md has six such
-  questions, each with an example and the alternative.
+None. The owner has answered all seven in REVIEWS.md.
 
 ## Rules that always hold
 1. Every item comes back exactly once, however damaged the links are.
@@ -23,6 +15,8 @@
 - Items that tie in the fallback keep the order in which they were passed.
 - A link to a duplicated identity leads to the first such item by the fallback. The other faults,
   the chains and the order are all still given.
+- Two healthy chains are a fault, `several_ends`, and their repairs join them into one.
+- Branches that share a next item go before it, though SPEC.md says "after their fork".
 - Each side's faults are found separately, so a ring with both links is two loops, one for each side.
 - An item that names itself is a loop of one. Items that name the same missing item each have a
   broken link, and aren't a fork.
@@ -30,7 +24,7 @@
   the fallback after a shared previous item, and the first before a shared next item.
 - A branch's size is counted along the side that it joins by, and not around any loop. Of a loop's
   equally large branches, one that joins by the loop's own side wins, or by the previous side if the
-  loop has both links.
+  loop has both links. Items that only the other side joins to a branch don't count.
 - Side branches at one fork, and separate chains, are compared by their first items.
 - With both links, of two links that can't both be kept, one that's named back wins, then one that's
   on its own side's main line, and then a previous link. The fallback decides the rest: by the items
@@ -38,7 +32,10 @@
 - A chain that could be a branch in two places goes where a previous link puts it. Between links of
   one side, the one whose holder is first by the fallback decides.
 - Chains that overlap are placed as one chain, though `chains()` still lists each. An end with
-  several links goes by the same one that would place a branch.
+  several links goes by the same one that would place a branch. They overlap even if a third link
+  disagrees.
+- The order needn't agree with every link, even where some order would. A stray link between the
+  insides of two chains moves neither.
 - If other chains are branches of each other, the longest is the host. Of equally long ones, it's
   the one whose first item is first by the fallback.
 - Among separate chains, the place where a loop was opened counts as a broken start or end. With

@@ -21,7 +21,9 @@ Both are now fixed.
    that a loop is opened at its largest branch, which gives `d a b c`, as `by_next` does.
 
 ### For the owner to decide
-Each of these follows README.md and NOTES.md, and SPEC.md doesn't settle it. The likeliest to hurt
+The owner has since said yes to 1 and 2, and kept the behavior that 3 to 7 describe.
+
+Each of these followed README.md and NOTES.md, and SPEC.md doesn't settle it. The likeliest to hurt
 are first.
 1. **Should a missing row's identity join the pieces on both sides of it?** `by_both` on
    `a>x y<c>z x<b>y z<d`, where three rows were deleted, gives `a c b d` by the fallback. Matching
