@@ -11,8 +11,22 @@ pub spec fn are_below(node_chains: [List<Node>], size: Int) -> Bool {
   }
 }
 
+// Whether each node below `size` is in exactly one chain, once, and no chain is empty.
+pub spec fn is_partition(node_chains: [List<Node>], size: Int) -> Bool {
+  are_below(node_chains, size)
+    and (every chain in node_chains { chain.size > 0 })
+    and every node: Node { count_in(node_chains, node) == Int(node < size) }
+}
+
 // The nodes of one chain, in the order that `nodes` has them.
 pub spec fn only(nodes: [Node], chain: [Node]) -> [Node] { nodes.filter(node => chain.has(node)) }
+
+// Whether each chain is all in one of the runs, in its own order.
+pub spec fn keep_whole(runs: [List<Node>], node_chains: [List<Node>]) -> Bool {
+  every chain in node_chains {
+    any run in runs { only(run, chain) == chain }
+  }
+}
 
 spec fn nodes_below(size: Size) -> [Node] {
   claim result.size == size

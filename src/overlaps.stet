@@ -4,7 +4,7 @@
 part proofs/overlaps
 
 import ./chains
-import ./counting { are_below, count_in, only }
+import ./counting { are_below, count_in, is_partition, keep_whole, only }
 import ./links { Node, Pair }
 import ./pieces { Pieces }
 
@@ -13,16 +13,20 @@ data Ends { follows: Size? = none, leads_into: Size? = none }
 
 // Returns the chains with those that overlap joined end to end, in the order of their first nodes.
 pub fn join(node_chains: [List<Node>], pairs: [Pair], size: Size) -> List<List<Node>> {
-  proved require are_below(node_chains, size), every chain in node_chains { chain.size > 0 }
-  proved require every node: Node { count_in(node_chains, node) == Int(node < size) }
+  proved require is_partition(node_chains, size)
   proved require every pair in pairs { pair.earlier < size and pair.later < size }
-  claim every node: Node { count_in(result, node) == count_in(node_chains, node) }
-  claim are_below(result, size) and every run in result { run.size > 0 }
-  claim every chain in node_chains {
-    any run in result { only(run, chain) == chain }
-  }
+  claim is_partition(result, size) and keep_whole(result, node_chains)
 
-  runs = find_runs(find_ends(node_chains, pairs, size))
+  end_to_end(node_chains, find_runs(find_ends(node_chains, pairs, size)))
+}
+
+// Makes one chain of each run, which lists its chains by their positions.
+pub fn end_to_end(node_chains: [List<Node>], runs: [List<Size>]) -> List<List<Node>> {
+  proved require is_partition(runs, node_chains.size), every chain in node_chains { chain.size > 0 }
+  proved require every node: Node { count_in(node_chains, node) <= 1 }
+  claim every node: Node { count_in(result, node) == count_in(node_chains, node) }
+  claim keep_whole(result, node_chains) and every run in result { run.size > 0 }
+
   node_runs = runs.map(run => run.flat_map(chain => node_chains[chain]))
   prove every node: Node { count_in(node_runs, node) == count_in(node_chains, node) } by {
     runs_keep_counts(node_chains, runs, node)
@@ -67,8 +71,7 @@ fn find_ends(node_chains: [List<Node>], pairs: [Pair], size: Size) -> List<Ends>
 // Groups the chains into runs that go end to end. Here a piece's members are whole chains.
 fn find_runs(ends: [Ends]) -> List<List<Size>> {
   proved require are_among(ends)
-  claim every chain: Size { count_in(result, chain) == Int(chain < ends.size) }
-  claim are_below(result, ends.size) and every run in result { run.size > 0 }
+  claim is_partition(result, ends.size)
 
   var runs = Pieces.new(ends.size)
   for chain in 0..ends.size {
