@@ -10,6 +10,8 @@ None. The owner has answered all seven in REVIEWS.md.
 4. If two items have the same identity, I'm told so first, and I get no repairs.
 5. Every fault is reported, and nothing is reported that isn't there.
 6. The order in which storage returns the rows makes no difference, unless the fallback ties.
+7. With both links, if rows are simply removed from an intact chain, and no two were neighbors, the
+   rest come back in their true order, whatever the fallback says.
 
 ## Other rules
 - Items that tie in the fallback keep the order in which they were passed.

@@ -69,6 +69,9 @@ A `side` is `:previous` or `:next`, and says which of an item's links is meant.
   its first item by the fallback.
 - With both links, two items that name each other are trusted over one that isn't named back. So
   one bad link never changes the order.
+- If one chain's last item names a missing identity as next, another's first item names it as
+  previous, and no other link names it, the two go end to end, and count as one chain below. So with
+  both links, removing rows that weren't neighbors never changes the order of the rest.
 - If one chain's end leads into another, whose start follows an item of the first, they *overlap*,
   and go one after the other. So items that were inserted at one place at the same time stay there.
 - Of separate chains, one with a real start goes before one whose start is broken, and one with a

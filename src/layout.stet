@@ -2,7 +2,8 @@
 part proofs/layout
 
 import ./chains
-import ./counting { are_below, are_disjoint, count_in, only }
+import ./counting { are_below, are_disjoint, count_in, is_partition, keep_whole, only }
+import ./gaps
 import ./links { Links, Node, Pair, Side }
 import ./overlaps
 import ./trails
@@ -27,8 +28,8 @@ pub fn order<Id: Key + Copy + Owned>(links: Links<Id>, node_chains: [List<Node>]
 
   pairs = chains.all_pairs(links.targets(:previous), links.targets(:next))
 
-  // From here on, chains that overlap count as one.
-  runs = overlaps.join(node_chains, pairs, links.entries.size)
+  // From here on, chains that go end to end count as one.
+  runs = join_runs(links, node_chains, pairs)
   anchors = find_anchors(runs, pairs, links.entries.size)
 
   var branches = List.filled(links.entries.size, Branches {})
@@ -52,6 +53,26 @@ pub fn order<Id: Key + Copy + Owned>(links: Links<Id>, node_chains: [List<Node>]
   }
 
   placed
+}
+
+// Joins the chains that go end to end. Each rule takes what those before it joined as one chain.
+fn join_runs<Id: Key + Copy + Owned>(
+  links: Links<Id>,
+  node_chains: [List<Node>],
+  pairs: [Pair],
+) -> List<List<Node>> {
+  proved require is_partition(node_chains, links.entries.size)
+  proved require every pair in pairs {
+    pair.earlier < links.entries.size and pair.later < links.entries.size
+  }
+
+  claim is_partition(result, links.entries.size) and keep_whole(result, node_chains)
+
+  // Each of these rules needs a link from both sides.
+  if links.sides.size == 1 { return node_chains }
+
+  bridged = gaps.bridge(links, node_chains)
+  overlaps.join(bridged, pairs, links.entries.size)
 }
 
 // A chain whose first item names something before it belongs later than one that doesn't, and one

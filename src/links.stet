@@ -103,6 +103,12 @@ pub fn Links.targets(self, side: Side) -> [Node?] {
   }
 }
 
+// The identity that a node's link names, if that link is broken.
+pub fn Links.missing(self, node: Node, side: Side) -> read Id? {
+  if @targets(side)[node] is not none { return none }
+  @entries[node].link(side)
+}
+
 pub fn Links.ids(self, nodes: [Node]) -> List<Id> { nodes.map(node => @entries[node].id) }
 
 // How many items have each identity that isn't unique.

@@ -107,6 +107,40 @@ fn model_chains(rows: [Row], links: [Link]) -> List<List<Row>> {
   chains.sorted_by(chain => chain[0].age)
 }
 
+// Two chains that go end to end.
+data Join { front: List<Row>, back: List<Row> }
+
+fn with_joins(row_chains: [List<Row>], joins: [Join]) -> List<List<Row>> {
+  var left = copy row_chains, runs = List<List<Row>>()
+  while not left.is_empty() {
+    // If only rings are left, one starts at the first chain by the fallback.
+    var at = left.find_where(rows => not joins.any(join => join.back == rows)) else 0
+    var run = List<Row>()
+    loop {
+      front = left.remove(at)
+      run += front
+      at = left.find_where(back => joins.has(Join { front, back })) else break
+    }
+
+    runs.push(run)
+  }
+
+  runs.sorted_by(rows => rows[0].age)
+}
+
+fn with_gaps_bridged(row_chains: [List<Row>]) -> List<List<Row>> {
+  rows = row_chains.flat_map(chain => chain)
+  joins = row_chains.filter_map(front => {
+    id = try front[front.size - 1].next
+    back = try row_chains.first_where(other => other != front and other[0].previous == id)
+    mentions = rows.count(row => row.previous == id) + rows.count(row => row.next == id)
+    if mentions > 2 or rows.any(row => row.id == id) { return none }
+    Join { front, back }
+  })
+
+  with_joins(row_chains, joins)
+}
+
 // Whether one run of chains has its end lead into another, whose start follows from it.
 fn overlaps(links: [Link], front: [List<Row>], back: [List<Row>]) -> Bool {
   end = front[front.size - 1]
@@ -194,7 +228,8 @@ table turn(is_start_broken: Bool, is_end_broken: Bool) -> Int {
 }
 
 fn model_order(stored: Stored, links: [Link], row_chains: [List<Row>]) -> List<Row> {
-  linked = with_overlaps_joined(links, row_chains).map(rows => place(links, rows))
+  bridged = if stored is :both { with_gaps_bridged(row_chains) } else { row_chains }
+  linked = with_overlaps_joined(links, bridged).map(rows => place(links, rows))
   chains = linked.map(chain => if hosts_its_ring(linked, chain) {
     Placed { rows: chain.rows }
   } else {
@@ -248,5 +283,13 @@ test "thousands of tangled tables with both links have the model's chains and or
   set_time_limit(120s)
   for seed in 0..20_000 {
     check_against_model(:both, worlds.tangled(4 + seed % 9, u32(seed)))
+  }
+}
+
+test "thousands of shattered tables have the model's chains and order" {
+  set_time_limit(120s)
+  stored = each(Stored.all)
+  for seed in 0..10_000 {
+    check_against_model(stored, worlds.shattered(4 + seed % 11, u32(seed)))
   }
 }

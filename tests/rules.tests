@@ -114,6 +114,10 @@ test "the rules hold for a tangled table" (stored: Stored, seed: u32) {
   check_rules(stored, worlds.tangled(each(4..=12), seed))
 }
 
+test "the rules hold for a shattered table" (stored: Stored, seed: u32) {
+  check_rules(stored, worlds.shattered(each(4..=12), seed))
+}
+
 test "an intact chain comes back in its own order" (stored: Stored, ages: List<Pick>) {
   rows = worlds.intact(ages)
   found = survey(stored, by_age(rows))

@@ -1,5 +1,5 @@
 // Damaged tables for the rules to be tried on: all of the tiny ones, and generated larger ones.
-import random
+import random { Rng }
 import ./rows { Row, Stored }
 
 // Calls `check` with every table of `size` rows. Each stored link is empty, names one of the rows,
@@ -92,6 +92,28 @@ pub fn tangled(size: Int, seed: u32) -> List<Row> {
   }
 
   rows
+}
+
+// `size` rows in short pieces. Each end of a piece is empty, names any row, or names one of a few
+// missing rows. The fallback has no ties.
+pub fn shattered(size: Int, seed: u32) -> List<Row> {
+  var rng = random.new(seed)
+  var rows = intact(List<Pick>.filled_by(size, _ => rng.below(24)))
+  for cut in 0..size {
+    if cut > 0 and rng.below(2) == 0 { continue }
+    rows[cut].previous = stray_link(edit rng, size)
+    rows[(cut - 1).floor_mod(size)].next = stray_link(edit rng, size)
+  }
+
+  rows
+}
+
+fn stray_link(edit rng: Rng, size: Int) -> Text? {
+  match rng.below(9) {
+    0 => none
+    1..=4 => "{rng.below(size)}"
+    else => "missing {rng.below(size / 3 + 1)}"
+  }
 }
 
 // The rows in another order, and with at most three ages among them.
