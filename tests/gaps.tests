@@ -1,4 +1,5 @@
 // Examples of the order around deleted rows, with both links stored.
+import relink { Repair }
 import ./rows { read, spell }
 
 fn order(text: Str) -> Text { spell(read(:both, text).order()) }
@@ -33,4 +34,22 @@ test "neighbors that were both deleted leave their gap to the fallback" {
 test "pieces count as one chain when branches and overlaps are placed" {
   expect order("a>b a<b>c b<c a<x>g g<y") == "a x y b c"
   expect order("p>a p<a>x y<b>c b<c>d c<d a<x>g g<z>b a<y>b") == "p a x z y b c d"
+}
+
+test "a row that's inserted while the next one is deleted stays in its gap" {
+  found = read(:both, "p>a p<a>x a<c>d c<d>e d<e a<x>b")
+  expect spell(found.order()) == "p a x c d e"
+  expect found.repairs() == [
+    Repair { item: "x", side: :next, was: "b", to: "c" },
+    Repair { item: "c", side: :previous, was: "a", to: "x" },
+  ]
+}
+
+test "a row that's inserted while the previous one is deleted stays in its gap" {
+  found = read(:both, "a>b a<b>c b<c>e x<e>f e<f d<x>e")
+  expect spell(found.order()) == "a b c x e f"
+  expect found.repairs() == [
+    Repair { item: "c", side: :next, was: "e", to: "x" },
+    Repair { item: "x", side: :previous, was: "d", to: "c" },
+  ]
 }
