@@ -12,6 +12,8 @@ None. The owner has answered all seven in REVIEWS.md.
 6. The order in which storage returns the rows makes no difference, unless the fallback ties.
 7. With both links, if rows are simply removed from an intact chain, and no two were neighbors, the
    rest come back in their true order, whatever the fallback says.
+8. With both links, if one insert and one delete race on an intact chain, the old rows keep their
+   order and the new one stays in its gap.
 
 ## Other rules
 - Items that tie in the fallback keep the order in which they were passed.

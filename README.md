@@ -74,8 +74,23 @@ A `side` is `:previous` or `:next`, and says which of an item's links is meant.
   both links, removing rows that weren't neighbors never changes the order of the rest.
 - If one chain's end leads into another, whose start follows an item of the first, they *overlap*,
   and go one after the other. So items that were inserted at one place at the same time stay there.
+- If a chain's last item has a broken next link, a branch whose first item's previous link names an
+  item of that *host* goes after the host's end, and they're placed as one chain. So an item that's
+  inserted while its neighbor is deleted stays in its gap.
+  - The host must have no more items after the named one than the branch has, and the branch's last
+    item mustn't name an item of the host as next. Items are counted after the two kinds of join
+    above, before any of this kind, and without side branches.
+  - Of several such branches, the longest is taken, and of those the last by the fallback of the
+    items that name the host. The rest stay side branches.
+  - The mirror image holds for a host whose start is broken and a branch that leads into it, with
+    ties going to the first by the fallback.
+- If the joins across missing identities, or those at broken ends, would close a ring, it starts at
+  the chain whose first item is first by the fallback.
 - Of separate chains, one with a real start goes before one whose start is broken, and one with a
   real end goes after one whose end is broken. The fallback decides the rest.
+
+The two rules for deleted items have a limit: they don't settle neighbors that were both deleted, or
+a missing identity that three or more links name.
 
 ## What's proved
 These are proved for all three calls, on any rows with Int identities and a fallback that compares

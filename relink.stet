@@ -116,8 +116,9 @@ pub fn Survey.chains(self) -> List<List<Item>> {
 }
 
 // Returns all of the items in one order. Each chain keeps its own order, and a side branch goes
-// directly after the item that it follows, or directly before the item that it leads to. If one
-// chain's end leads into another, whose start follows an item of the first, they go end to end.
+// directly after the item that it follows, or directly before the item that it leads to. With both
+// links, chains that were parted by racing inserts or a deleted item go end to end. README.md has
+// the rules.
 pub fn Survey.order(self) -> List<Item> {
   claim is_permutation(result, @items)
 

@@ -1,13 +1,16 @@
 // Closes the gaps that deleted items leave. Each rule here finds *seams*, which are pairs of chains
 // that go end to end although no link joins them there. A seam names its chains by their positions.
 import ./chains
-import ./counting { count_in, is_partition, keep_whole }
+import ./counting { are_below, count_in, is_partition, keep_whole }
 import ./links { Links, Node, Pair, Side }
 import ./overlaps
 import ./pieces { Pieces }
+import ./trails
 
 // The nodes whose links on one side name a missing identity.
 type Holders = one(Node) | several
+
+data Branch { chain: Size, weight: (Int, Int) }
 
 spec fn are_among(seams: [Pair], chain_count: Int) -> Bool {
   every seam in seams { seam.earlier < chain_count and seam.later < chain_count }
@@ -50,6 +53,79 @@ fn holders_of_missing<Id: Key + Copy + Owned>(links: Links<Id>, side: Side) -> M
   }
 
   found
+}
+
+// Carries on from each chain's broken end with a branch that's at least as long as the stretch from
+// its fork to that end.
+pub fn extend<Id: Key + Copy + Owned>(
+  links: Links<Id>,
+  node_chains: [List<Node>],
+) -> List<List<Node>> {
+  proved require is_partition(node_chains, links.entries.size)
+  claim is_partition(result, links.entries.size) and keep_whole(result, node_chains)
+
+  seams = extensions(links, node_chains, :previous) + extensions(links, node_chains, :next)
+  join_at(seams, node_chains)
+}
+
+// A seam for each host that's extended by a branch whose link on this side names it.
+fn extensions<Id: Key + Copy + Owned>(
+  links: Links<Id>,
+  node_chains: [List<Node>],
+  side: Side,
+) -> List<Pair> {
+  proved require is_partition(node_chains, links.entries.size)
+  claim are_among(result, node_chains.size)
+
+  chain_of = chains.index_by_node(node_chains, links.entries.size)
+  onward = side.opposite()
+  beyond = counts_beyond(node_chains, onward, links.entries.size)
+  var heaviest = List<Branch?>.filled(node_chains.size, none)
+  for chain, nodes in node_chains {
+    holder = end_of(nodes, side)
+    fork = links.targets(side)[holder] else continue
+    host = chain_of[fork]
+    if host == chain or beyond[fork] > nodes.size { continue }
+    if links.missing(end_of(node_chains[host], onward), onward) is none { continue }
+
+    // A branch that leads back into its host belongs inside it.
+    if links.targets(onward)[end_of(nodes, onward)] is some(node) and chain_of[node] == host {
+      continue
+    }
+
+    weight = trails.branch_weight(side, holder, nodes.size)
+    if heaviest[host] is some(rival) and rival.weight > weight { continue }
+    heaviest[host] = Branch { chain, weight }
+  }
+
+  var seams = List<Pair>()
+  for host, found in heaviest {
+    if found is some(branch) { seams.push(Pair.of(side, branch.chain, host)) }
+  }
+
+  seams
+}
+
+// For each node below `size`, how many nodes its chain has on this side of it.
+fn counts_beyond(node_chains: [List<Node>], side: Side, size: Size) -> List<Int> {
+  proved require are_below(node_chains, size)
+  claim result.size == size
+
+  var counts = List.filled(size, 0)
+  for nodes in node_chains {
+    for at, node in nodes {
+      counts[node] = if side is :previous { at } else { nodes.size - 1 - at }
+    }
+  }
+
+  counts
+}
+
+fn end_of(nodes: [Node], side: Side) -> Node {
+  match side {
+    :previous => nodes[0]
+    :next => nodes[nodes.size - 1]
+  }
 }
 
 // Returns the chains joined at the seams, in the order of their first nodes.

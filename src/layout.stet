@@ -72,7 +72,8 @@ fn join_runs<Id: Key + Copy + Owned>(
   if links.sides.size == 1 { return node_chains }
 
   bridged = gaps.bridge(links, node_chains)
-  overlaps.join(bridged, pairs, links.entries.size)
+  overlapped = overlaps.join(bridged, pairs, links.entries.size)
+  gaps.extend(links, overlapped)
 }
 
 // A chain whose first item names something before it belongs later than one that doesn't, and one

@@ -185,12 +185,15 @@ fn Trails.outweighs(self, branch: Node, rival: Node?) -> Bool {
   @weight(branch) > @weight(rival else return true)
 }
 
-// The heaviest branch is the main one. Side branches go between it and the fork, so ties are broken
-// in the direction that leaves equal branches in fallback order.
-fn Trails.weight(self, branch: Node) -> (Int, Int) {
-  match @side {
-    :previous => (@sizes[branch], branch)
-    :next => (@sizes[branch], -branch)
+fn Trails.weight(self, branch: Node) -> (Int, Int) { branch_weight(@side, branch, @sizes[branch]) }
+
+// Weighs a branch that joins its fork by `holder`'s link on this side. The heaviest is the main
+// one. Side branches go between it and the fork, so ties are broken in the direction that leaves
+// equal branches in fallback order.
+pub fn branch_weight(side: Side, holder: Node, size: Int) -> (Int, Int) {
+  match side {
+    :previous => (size, holder)
+    :next => (size, -holder)
   }
 }
 

@@ -53,3 +53,32 @@ test "a row that's inserted while the previous one is deleted stays in its gap" 
     Repair { item: "x", side: :previous, was: "d", to: "c" },
   ]
 }
+
+test "a branch carries on from a broken end if it's as long as the rest of its host" {
+  expect order("a>b a<b>x b<d b<x>c") == "a b x d"
+  expect order("p>a p<a>x a<x>y x<y>b a<c>g g<e") == "p a x y c e"
+}
+
+test "a branch stays at its fork if it's shorter, or if it rejoins its host" {
+  expect order("a>b a<b>c b<c>g a<x") == "a x b c"
+  expect order("g<a>b a<b>c b<c x>c") == "a b x c"
+  expect order("a>b a<b>g a<x>b") == "a x b"
+  expect order("g<a>b a<b a<x>b") == "a x b"
+}
+
+test "side branches aren't counted, and nor is what carries on from a branch's own broken end" {
+  expect order("a>b a<b>c b<c>d c<d>g a<x>y x<y x<s") == "a x s y b c d"
+  expect order("a>b a<b>c b<c>d c<d>g a<x>y x<y>h x<s") == "a x y s b c d"
+}
+
+test "of several branches, the longest carries on, and equal ones are left in fallback order" {
+  expect order("a>b a<b>g a<x>y x<y a<z") == "a z b x y"
+  expect order("a>b a<b>g z<q a<x>y x<y a<z>q") == "a x y b z q"
+  expect order("g<b>a b<a z>a y>x y<x>a") == "y x b z a"
+  expect order("g<b>a b<a q>z y>x y<x>a q<z>a") == "y x b q z a"
+}
+
+test "a ring of chains that carry on from each other starts with the first by the fallback" {
+  expect order("c<a>b a<b>g a<c>d c<d>h") == "a b c d"
+  expect order("a<c>d c<d>h c<a>b a<b>g") == "c d a b"
+}

@@ -173,6 +173,42 @@ fn with_overlaps_joined(links: [Link], row_chains: [List<Row>]) -> List<List<Row
   runs.map(run => run.flat_map(rows => rows)).sorted_by(rows => rows[0].age)
 }
 
+// Where in `host` a row's link leads, if it leads there.
+fn named_in(links: [Link], host: [Row], holder: Row, side: Side) -> Int? {
+  host.find_where(named => links.has(Link { side, holder, named }))
+}
+
+fn with_ends_extended(links: [Link], row_chains: [List<Row>]) -> List<List<Row>> {
+  ids = row_chains.flat_map(rows => rows.map(row => row.id))
+  var joins = List<Join>()
+  for host in row_chains {
+    var after = List<List<Row>>(), before = List<List<Row>>()
+    for branch in row_chains.filter(other => other != host) {
+      follows = named_in(links, host, branch[0], :previous)
+      leads_to = named_in(links, host, branch[branch.size - 1], :next)
+      match (follows, leads_to) {
+        (some(at), none) if host[at + 1..].size <= branch.size => after.push(branch)
+        (none, some(at)) if host[..at].size <= branch.size => before.push(branch)
+        else => {}
+      }
+    }
+
+    if host[host.size - 1].next is some(id)
+        and not ids.has(id)
+        and after.max_by(rows => (rows.size, rows[0].age)) is some(back) {
+      joins.push(Join { front: host, back })
+    }
+
+    if host[0].previous is some(id)
+        and not ids.has(id)
+        and before.min_by(rows => (-rows.size, rows[rows.size - 1].age)) is some(front) {
+      joins.push(Join { front, back: host })
+    }
+  }
+
+  with_joins(row_chains, joins)
+}
+
 // A chain. If it's a side branch, it goes just after or just before a row of another chain.
 data Placed { rows: List<Row>, after: Row? = none, before: Row? = none }
 
@@ -229,7 +265,9 @@ table turn(is_start_broken: Bool, is_end_broken: Bool) -> Int {
 
 fn model_order(stored: Stored, links: [Link], row_chains: [List<Row>]) -> List<Row> {
   bridged = if stored is :both { with_gaps_bridged(row_chains) } else { row_chains }
-  linked = with_overlaps_joined(links, bridged).map(rows => place(links, rows))
+  overlapped = with_overlaps_joined(links, bridged)
+  extended = if stored is :both { with_ends_extended(links, overlapped) } else { overlapped }
+  linked = extended.map(rows => place(links, rows))
   chains = linked.map(chain => if hosts_its_ring(linked, chain) {
     Placed { rows: chain.rows }
   } else {
