@@ -1,4 +1,4 @@
-import relink
+import relink { Repair }
 import ./rows { Stored, parse, read, spell }
 
 fn order(stored: Stored, text: Str) -> Text { spell(read(stored, text).order()) }
@@ -40,6 +40,15 @@ test "equal branches are in fallback order" {
 test "equal branches of several items go by the items that name the fork" {
   expect order(:previous, "y<q z<r x<p a a<x a<y a<z") == "a x p y q z r"
   expect order(:next, "q>y r>z p>x x>a y>a z>a a") == "p x q y r z a"
+}
+
+test "equal branches that lead to a fork are in fallback order, whatever their first items" {
+  found = read(:next, "b>a c>z e>z a>z d>c f>e z")
+  expect spell(found.order()) == "d c f e b a z"
+  expect found.repairs() == [
+    Repair { item: "c", side: :next, was: "z", to: "f" },
+    Repair { item: "e", side: :next, was: "z", to: "b" },
+  ]
 }
 
 test "side branches are in the fallback order of their first items, whatever their sizes" {
