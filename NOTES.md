@@ -14,6 +14,9 @@ None. The owner has answered all seven in REVIEWS.md.
    rest come back in their true order, whatever the fallback says.
 8. With both links, if one insert and one delete race on an intact chain, the old rows keep their
    order and the new one stays in its gap.
+9. Equally large branches come back in fallback order, compared by the items that join them to their
+   fork. With both links, that's unless the other side's links decide, as when the fork names one of
+   them back, or one goes after the other's broken end.
 
 ## Other rules
 - Items that tie in the fallback keep the order in which they were passed.
@@ -24,12 +27,12 @@ None. The owner has answered all seven in REVIEWS.md.
 - Each side's faults are found separately, so a ring with both links is two loops, one for each side.
 - An item that names itself is a loop of one. Items that name the same missing item each have a
   broken link, and aren't a fork.
-- Equally large branches are compared by the items that name the fork. The main line is the last by
-  the fallback after a shared previous item, and the first before a shared next item.
+- Of equally large branches, the main line is the one that leaves them in fallback order: the last
+  after a shared previous item, and the first before a shared next item.
 - A branch's size is counted along the side that it joins by, and not around any loop. Of a loop's
   equally large branches, one that joins by the loop's own side wins, or by the previous side if the
   loop has both links. Items that only the other side joins to a branch don't count.
-- Side branches at one fork, and separate chains, are compared by their first items.
+- Separate chains are compared by their first items.
 - With both links, of two links that can't both be kept, one that's named back wins, then one that's
   on its own side's main line, and then a previous link. The fallback decides the rest: by the items
   that they name if they're on a main line, and otherwise by the items that hold them.

@@ -64,7 +64,8 @@ A `side` is `:previous` or `:next`, and says which of an item's links is meant.
 
 ## How the order is chosen
 - At a fork, the branch with the most items is the main line. The others go directly after the item
-  that they follow, or directly before the one that they lead to, in fallback order.
+  that they follow, or directly before the one that they lead to. Side branches, and equally large
+  branches, are in the fallback order of the items that join them to the fork.
 - A loop is opened where its largest branch joins it, by either link. One with no branch starts at
   its first item by the fallback.
 - With both links, two items that name each other are trusted over one that isn't named back. So

@@ -120,3 +120,11 @@ pub fn index_by_node(node_chains: [List<Node>], size: Size) -> List<Size> {
 
   chain_of
 }
+
+// A chain's first node for `:previous`, and its last for `:next`.
+pub fn end_of(nodes: [Node], side: Side) -> Node {
+  match side {
+    :previous => nodes[0]
+    :next => nodes[nodes.size - 1]
+  }
+}

@@ -1,6 +1,6 @@
 // Closes the gaps that deleted items leave. Each rule here finds *seams*, which are pairs of chains
 // that go end to end although no link joins them there. A seam names its chains by their positions.
-import ./chains
+import ./chains { end_of }
 import ./counting { are_below, count_in, is_partition, keep_whole }
 import ./links { Links, Node, Pair, Side }
 import ./overlaps
@@ -119,13 +119,6 @@ fn counts_beyond(node_chains: [List<Node>], side: Side, size: Size) -> List<Int>
   }
 
   counts
-}
-
-fn end_of(nodes: [Node], side: Side) -> Node {
-  match side {
-    :previous => nodes[0]
-    :next => nodes[nodes.size - 1]
-  }
 }
 
 // Returns the chains joined at the seams, in the order of their first nodes.

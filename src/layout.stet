@@ -31,15 +31,7 @@ pub fn order<Id: Key + Copy + Owned>(links: Links<Id>, node_chains: [List<Node>]
   // From here on, chains that go end to end count as one.
   runs = join_runs(links, node_chains, pairs)
   anchors = find_anchors(runs, pairs, links.entries.size)
-
-  var branches = List.filled(links.entries.size, Branches {})
-  for chain, anchor in anchors {
-    match anchor {
-      some(Anchor { node, side: :previous, .. }) => branches[node].before.push(chain)
-      some(Anchor { node, side: :next, .. }) => branches[node].after.push(chain)
-      none => {}
-    }
-  }
+  branches = find_branches(runs, anchors, links.entries.size)
 
   // The side branches are last, so each has been placed by the time that its own turn comes.
   var turns = List<Size>.filled_by(runs.size, chain => chain)
@@ -113,6 +105,28 @@ fn find_anchors(node_chains: [List<Node>], pairs: [Pair], size: Size) -> List<An
   }
 
   anchors
+}
+
+// Returns each node's side branches, in the order of the nodes that join them to it.
+fn find_branches(node_chains: [List<Node>], anchors: [Anchor?], size: Size) -> List<Branches> {
+  proved require anchors.size == node_chains.size, are_anchored_within(anchors, size)
+  claim result.size == size and are_among(result, anchors.size)
+
+  var branches = List.filled(size, Branches {})
+  for chain, anchor in anchors {
+    match anchor {
+      some(Anchor { node, side: :previous, .. }) => branches[node].before.push(chain)
+      some(Anchor { node, side: :next, .. }) => branches[node].after.push(chain)
+      none => {}
+    }
+  }
+
+  // The chains come in the order of their first nodes, which is right for those that go after.
+  for edit beside in branches {
+    beside.before.sort_by_int(chain => chains.end_of(node_chains[chain], :next))
+  }
+
+  branches
 }
 
 // Places each chain in turn, along with its branches. They can nest deeply, so this doesn't

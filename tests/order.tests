@@ -51,9 +51,9 @@ test "equal branches that lead to a fork are in fallback order, whatever their f
   ]
 }
 
-test "side branches are in the fallback order of their first items, whatever their sizes" {
+test "side branches are in the fallback order of the items that join them, whatever their sizes" {
   expect order(:previous, "a a<b b<c c<d a<x a<y y<q a<z") == "a x y q z b c d"
-  expect order(:next, "q>y x>a y>a z>a b>c c>d d>a a") == "b c d q y x z a"
+  expect order(:next, "q>y x>a y>a z>a b>c c>d d>a a") == "b c d x q y z a"
 }
 
 test "a branch of a branch goes after its own fork" {

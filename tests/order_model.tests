@@ -244,7 +244,7 @@ fn hosts_its_ring(chains: [Placed], start: Placed) -> Bool {
 fn with_branches(chains: [Placed], rows: [Row]) -> List<Row> {
   var order = List<Row>()
   for row in rows {
-    for branch in chains {
+    for branch in chains.sorted_by(chain => chain.rows[chain.rows.size - 1].age) {
       if branch.before == row { order += with_branches(chains, branch.rows) }
     }
 
