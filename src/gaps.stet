@@ -128,6 +128,8 @@ fn join_at(take seams: List<Pair>, node_chains: [List<Node>]) -> List<List<Node>
   claim every node: Node { count_in(result, node) == count_in(node_chains, node) }
   claim keep_whole(result, node_chains) and every run in result { run.size > 0 }
 
+  if seams.is_empty() { return node_chains }
+
   // The last seam of a ring is refused, so this starts the ring at its first chain by the fallback.
   seams.sort_by_int(seam => -seam.later)
 

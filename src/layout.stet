@@ -60,8 +60,9 @@ fn join_runs<Id: Key + Copy + Owned>(
 
   claim is_partition(result, links.entries.size) and keep_whole(result, node_chains)
 
-  // Each of these rules needs a link from both sides.
+  // These only save time. Every rule needs links from both sides, and a gap needs a broken one.
   if links.sides.size == 1 { return node_chains }
+  if not links.has_broken_link() { return overlaps.join(node_chains, pairs, links.entries.size) }
 
   bridged = gaps.bridge(links, node_chains)
   overlapped = overlaps.join(bridged, pairs, links.entries.size)

@@ -109,6 +109,14 @@ pub fn Links.missing(self, node: Node, side: Side) -> read Id? {
   @entries[node].link(side)
 }
 
+pub fn Links.has_broken_link(self) -> Bool {
+  for node in 0..@entries.size {
+    if Side.all.any(side => @missing(node, side) is not none) { return true }
+  }
+
+  false
+}
+
 pub fn Links.ids(self, nodes: [Node]) -> List<Id> { nodes.map(node => @entries[node].id) }
 
 // How many items have each identity that isn't unique.
