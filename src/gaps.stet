@@ -82,6 +82,10 @@ fn extensions<Id: Key + Copy + Owned>(
   beyond = counts_beyond(node_chains, onward, links.entries.size)
   var heaviest = List<Branch?>.filled(node_chains.size, none)
   for chain, nodes in node_chains {
+    invariant heaviest.size == node_chains.size and every found in heaviest {
+      if found is some(branch) { branch.chain < node_chains.size }
+    }
+
     holder = end_of(nodes, side)
     fork = links.targets(side)[holder] else continue
     host = chain_of[fork]

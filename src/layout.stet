@@ -66,7 +66,10 @@ fn join_runs<Id: Key + Copy + Owned>(
 
   bridged = gaps.bridge(links, node_chains)
   overlapped = overlaps.join(bridged, pairs, links.entries.size)
-  gaps.extend(links, overlapped)
+  extended = gaps.extend(links, overlapped)
+  proof joining_twice(overlapped, bridged, node_chains)
+  proof joining_twice(extended, overlapped, node_chains)
+  extended
 }
 
 // A chain whose first item names something before it belongs later than one that doesn't, and one

@@ -77,3 +77,17 @@ proof fn narrowing_twice(order: [Node], run: [Node], chain: [Node]) {
 
   if order.size > 0 { narrowing_twice(order[..order.size - 1], run, chain) }
 }
+
+proof fn joining_twice(longer: [List<Node>], runs: [List<Node>], node_chains: [List<Node>]) {
+  require keep_whole(longer, runs), keep_whole(runs, node_chains)
+  claim keep_whole(longer, node_chains)
+
+  prove every chain in node_chains {
+    any whole in longer { only(whole, chain) == chain }
+  } by {
+    if runs.first_where(run => only(run, chain) == chain) is some(run)
+        and longer.first_where(whole => only(whole, run) == run) is some(whole) {
+      narrowing_twice(whole, run, chain)
+    }
+  }
+}
