@@ -221,8 +221,6 @@ pub fn read_back(stored: Stored, rows: [Row], chain: ProofOnly<List<Row>>) -> An
 
   prove if is_whole { found.show_only(chain) } by {
     intact_rows_make_one_chain(stored, chain, found.chains)
-    prove every row in found.order { chain.has(row) }
-    filter_all(found.order, row => chain.has(row))
     if found.faults.first() is some(fault) {
       intact_rows_have_no_fault(stored, chain, by_age(rows), fault)
     }

@@ -67,7 +67,11 @@ fn join_runs<Id: Key + Copy + Owned>(
   bridged = gaps.bridge(links, node_chains)
   overlapped = overlaps.join(bridged, pairs, links.entries.size)
   extended = gaps.extend(links, overlapped)
+
+  // Each chain is still whole after the second rule,
   proof joining_twice(overlapped, bridged, node_chains)
+
+  // and so after the third.
   proof joining_twice(extended, overlapped, node_chains)
   extended
 }

@@ -39,22 +39,32 @@ proof fn member_is_whole(node_chains: [List<Node>], run: [Size], at: Int) {
   member = node_chains[run[at]]
   before = joined(node_chains, run[..at])
   after = joined(node_chains, run[at + 1..])
+
+  // Cutting the run around one member cuts its nodes in the same places.
   prove run == run[..at] + [run[at]] + run[at + 1..]
   prove joined(node_chains, run) == before + member + after
   middle_is_whole(before, member, after)
 }
 
 // Keep these steps, even if they can be pruned. A user's release has to prove this again, without
-// the help of proofs/found, and test/release.sh checks that it can.
+// the help of proofs/found, and test/release.sh checks that it can. Each step has a comment, so
+// that `stet prove --prune` leaves it alone.
 proof fn middle_is_whole(before: [Node], member: [Node], after: [Node]) {
   require every node: Node { (before + member + after).count_of(node) <= 1 }
   claim only(before + member + after, member) == member
 
+  // The member's nodes are nowhere else.
   prove every node in member { not before.has(node) and not after.has(node) } by {
+    // The three parts' counts add up to the whole's.
     prove before.count_of(node) + member.count_of(node) + after.count_of(node) <= 1
   }
 
+  // So the filter keeps nothing before the member,
   filter_none(before, node => member.has(node))
+
+  // all of the member,
   filter_all(member, node => member.has(node))
+
+  // and nothing after it.
   filter_none(after, node => member.has(node))
 }
