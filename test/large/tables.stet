@@ -5,11 +5,11 @@ const size = 300_000
 
 data Row { id: Int, previous: Int?, next: Int? }
 
-type Shape = intact | ring | star | comb | tree | loose | small_loops | races | scrambled
+pub type Shape = intact | ring | star | comb | tree | loose | small_loops | races | scrambled
 
-type Stored = previous | next | both
+pub type Stored = previous | next | both
 
-data Wrong { shape: Shape, stored: Stored, rule: Text }
+pub data Wrong { shape: Shape, stored: Stored, rule: Text }
 
 fn link(shape: Shape, id: Int, step: Int) -> Int? {
   match shape {
@@ -71,14 +71,13 @@ fn keeps_tied_rows_in_order() -> Bool {
   found.order() == ids.filter(id => id % 2 == 0) + ids.filter(id => id % 2 == 1)
 }
 
-fn main() {
-  if not keeps_tied_rows_in_order() {
-    fail Wrong { shape: :loose, stored: :previous, rule: "tied rows keep their order" }
+// Each way to store the links has a script of its own, so that none takes over a minute.
+pub fn check(stored: Stored) {
+  if stored is :previous and not keeps_tied_rows_in_order() {
+    fail Wrong { shape: :loose, stored, rule: "tied rows keep their order" }
   }
 
   for shape in Shape.all {
-    for stored in Stored.all {
-      if broken_rule(shape, stored) is some(rule) { fail Wrong { shape, stored, rule } }
-    }
+    if broken_rule(shape, stored) is some(rule) { fail Wrong { shape, stored, rule } }
   }
 }

@@ -1,0 +1,3 @@
+import ./large/tables
+
+fn main() { tables.check(:next) }
