@@ -5,7 +5,18 @@ const size = 300_000
 
 data Row { id: Int, previous: Int?, next: Int? }
 
-pub type Shape = intact | ring | star | comb | tree | loose | small_loops | races | scrambled
+pub type Shape =
+  | intact
+  | ring
+  | star
+  | comb
+  | tree
+  | loose
+  | small_loops
+  | races
+  | deletes
+  | delete_races
+  | scrambled
 
 pub type Stored = previous | next | both
 
@@ -15,7 +26,12 @@ fn link(shape: Shape, id: Int, step: Int) -> Int? {
   match shape {
     // Two inserts raced between each multiple of 3 and the next, and each won one neighbor.
     :races if id % 3 == step.floor_mod(3) and id.round_up(3) < size => id + 2 * step
-    :intact | :races => if 0 <= id + step < size { id + step } else { none }
+    // A row was deleted between each two, and the missing ids start at `size`.
+    :deletes => size + id + max(step, 0)
+    // Each odd row was inserted after an even one, while the row that had been there was deleted.
+    :delete_races if id % 2 == 1 and step > 0 => size + id
+    :delete_races if id % 2 == 0 and step < 0 and id > 0 => id - 2
+    :intact | :races | :delete_races => if 0 <= id + step < size { id + step } else { none }
     :ring => (id + step).floor_mod(size)
     :star => 0
     // Each even row has an odd one hanging from it, and the next links all disagree.
@@ -47,7 +63,7 @@ fn broken_rule(shape: Shape, stored: Stored) -> Text? {
   if order.sorted() != rows.map(row => row.id) { return "every row appears once" }
   if found.faults().is_empty() != (shape is :intact) { return "only damage is reported" }
   if shape is :intact and found.order() != rows { return "an intact chain keeps its order" }
-  if shape is :races and stored is :both and found.order() != rows {
+  if shape is :races | :deletes | :delete_races and stored is :both and found.order() != rows {
     return "rows stay where they were inserted"
   }
 
