@@ -43,6 +43,9 @@ None. The owner has answered all seven in REVIEWS.md.
   disagrees.
 - The order needn't agree with every link, even where some order would. A stray link between the
   insides of two chains moves neither.
+- A chain goes after a host's broken end by its own first item's link alone, even if another link
+  would have placed it elsewhere, or made it the host. The same goes for a broken start. Only a link
+  to a missing identity is broken here, and not the place where a loop was opened.
 - If other chains are branches of each other, the longest is the host. Of equally long ones, it's
   the one whose first item is first by the fallback.
 - Among separate chains, the place where a loop was opened counts as a broken start or end. With

@@ -65,7 +65,8 @@ A `side` is `:previous` or `:next`, and says which of an item's links is meant.
 ## How the order is chosen
 - At a fork, the branch with the most items is the main line. The others go directly after the item
   that they follow, or directly before the one that they lead to. Side branches, and equally large
-  branches, are in the fallback order of the items that join them to the fork.
+  branches, are in the fallback order of the items that join them to the fork, unless a rule below
+  for both links decides.
 - A loop is opened where its largest branch joins it, by either link. One with no branch starts at
   its first item by the fallback.
 - With both links, two items that name each other are trusted over one that isn't named back. So
@@ -119,6 +120,10 @@ one number (proved.stet). The proofs take Stet's standard library at its word.
   fallback keep the order that they were passed in. The tests compare these with a slow model
   (tests/order_model.tests), and with the known order after racing inserts or a link that points
   back.
+- That removing rows which weren't neighbors keeps the order of the rest, for every such set in
+  chains of up to ten. That an insert and a delete leave every row in its place, for every way that
+  they can race in chains of up to seven. That equally large branches are in fallback order, at
+  every fork of generated trees.
 - The order of the faults after the duplicates, and how many times each is listed, against another
   model (tests/fault_model.tests).
 - The order of the repairs, and the wording of faults and repairs.
@@ -129,5 +134,5 @@ one number (proved.stet). The proofs take Stet's standard library at its word.
   (test/release.sh).
 
 The tests try every way to link up to five items by one link, or three by both. They also try
-generated chains with a few bad writes or with many, the same with ties in the fallback, and tables
-of 300,000 items.
+generated chains with a few bad writes or with many, the same with ties in the fallback, chains cut
+into many pieces, and tables of 300,000 items.
