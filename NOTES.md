@@ -4,10 +4,12 @@
 None. The owner has answered all seven in REVIEWS.md.
 
 ## Rules that always hold
+Rules 2, 7, 8 and 9 are for uncorrected surveys. The others hold after corrections too.
 1. Every item comes back exactly once, however damaged the links are.
 2. An intact chain comes back in its own order, with no faults and no repairs.
 3. Once I apply the repairs, I have one chain without faults, in the order that I was shown.
-4. If two items have the same identity, I'm told so first, and I get no repairs.
+4. If two items have the same identity, I'm told so first, and I get no repairs, guesses or
+   corrected survey.
 5. Every fault is reported, and nothing is reported that isn't there.
 6. The order in which storage returns the rows makes no difference, unless the fallback ties.
 7. With both links, if rows are simply removed from an intact chain, and no two were neighbors, the
@@ -17,6 +19,12 @@ None. The owner has answered all seven in REVIEWS.md.
 9. Equally large branches come back in fallback order, compared by the items that join them to their
    fork. With both links, that's unless the other side's links decide, as when the fork names one of
    them back, or one goes after the other's broken end.
+10. If some order meets all of my corrections, and no identity is duplicated, I get an order that
+    meets them all. Otherwise I'm refused. No correction is ever silently dropped.
+11. Corrections that the shown order already meets never change it, and confirming every guess
+    leaves none.
+12. Repeating a correction is harmless, and the order of an accepted list doesn't matter. Correcting
+    a corrected survey is the same as giving both lists at once.
 
 ## Other rules
 - Items that tie in the fallback keep the order in which they were passed.
@@ -52,3 +60,9 @@ None. The owner has answered all seven in REVIEWS.md.
   both links, the fallback decides between a whole chain and one that's broken at both ends.
 - Repairs are listed in the order of their items. They're the changes that the chosen order needs,
   which may be more than some other order would.
+- A refusal holds the correction and not its position, so it's the same whether the corrections came
+  in one list or in several. If a list repeats that correction, the first was the one refused.
+- If "b follows a" is refused and neither identity exists, the refusal names b.
+- Guesses and corrections are refused for duplicates in the same words as repairs are.
+- Only "x is first" or "x is last" gives the first or the last item. So a ring still has the guess
+  "x is first" if all of its corrections are "b follows a", even if they leave only one order.
