@@ -6,8 +6,10 @@
 pub module
 
 import ./src/chains
+import ./src/corrections
 import ./src/counting { count_in, only }
 import ./src/faults
+import ./src/guesses
 import ./src/layout
 import ./src/links { Entry, Links, Node }
 import ./src/repairs
@@ -21,7 +23,11 @@ pub type Fault<Id> = faults.Fault<Id>
 // A change to one link of one item.
 pub type Repair<Id> = repairs.Repair<Id>
 
-// What `Survey.repairs` fails with.
+// A statement about the order: `:first(x)`, `:last(x)`, or `:follows(b, a)` if b is directly after
+// a.
+pub type Correction<Id> = corrections.Correction<Id>
+
+// What `Survey.repairs` and `Survey.guesses` fail with.
 pub type DuplicateIds<Id> = repairs.DuplicateIds<Id>
 
 // Some items, along with what their links said when they were read.
@@ -134,9 +140,19 @@ pub fn Survey.repairs(self) -> List<Repair<Id>> fails DuplicateIds<Id> {
   claim fails == not @entries().all_distinct(entry => entry.id)
   claim if succeeds { repairs.are_right(result, @entries_in_order(), @sides()) }
 
+  @refuse_duplicates()
+  repairs.to_match(@node_order.map(node => @links.entries[node]), @links.sides)
+}
+
+// Returns the places where `order` had to guess, in that order. It fails as `repairs` does.
+pub fn Survey.guesses(self) -> List<Correction<Id>> fails DuplicateIds<Id> {
+  @refuse_duplicates()
+  guesses.find_all(@links, @node_order)
+}
+
+fn Survey.refuse_duplicates(self) fails DuplicateIds<Id> {
   duplicates = @links.duplicates()
   if not duplicates.is_empty() { fail DuplicateIds<Id> { ids: duplicates.keys() } }
-  repairs.to_match(@node_order.map(node => @links.entries[node]), @links.sides)
 }
 
 fn Survey.items_at(self, nodes: [Node]) -> List<Item> { nodes.map(node => @items[node]) }

@@ -26,19 +26,29 @@ pub fn bridge<Id: Key + Copy + Owned>(
   claim is_partition(result, links.entries.size) and keep_whole(result, node_chains)
 
   chain_of = chains.index_by_node(node_chains, links.entries.size)
-  followers = holders_of_missing(links, :previous)
   var seams = List<Pair>()
-  for missing, leaders in holders_of_missing(links, :next) {
-    :one(earlier) = leaders else continue
-    some(:one(later)) = followers.get(missing) else continue
-    front = chain_of[earlier]
-    back = chain_of[later]
-    if node_chains[front].last() == earlier and node_chains[back].first() == later {
+  for pair in pairs_across(links) {
+    front = chain_of[pair.earlier]
+    back = chain_of[pair.later]
+    if node_chains[front].last() == pair.earlier and node_chains[back].first() == pair.later {
       seams.push(Pair { earlier: front, later: back })
     }
   }
 
   join_at(seams, node_chains)
+}
+
+// The nodes on both sides of each missing identity that just one link of each side names.
+pub fn pairs_across<Id: Key + Copy + Owned>(links: Links<Id>) -> List<Pair> {
+  followers = holders_of_missing(links, :previous)
+  var pairs = List<Pair>()
+  for missing, leaders in holders_of_missing(links, :next) {
+    :one(earlier) = leaders else continue
+    some(:one(later)) = followers.get(missing) else continue
+    pairs.push(Pair { earlier, later })
+  }
+
+  pairs
 }
 
 fn holders_of_missing<Id: Key + Copy + Owned>(links: Links<Id>, side: Side) -> Map<Id, Holders> {

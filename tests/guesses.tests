@@ -1,0 +1,39 @@
+import relink { DuplicateIds }
+import ./rows { Stored, read }
+
+fn guessed(stored: Stored, text: Str) -> Text {
+  read(stored, text).guesses().map(guess => "{guess}").join(", ")
+}
+
+test "neighbors that no link joins are guesses, listed in order" {
+  expect guessed(:previous, "a a<b b<c c<d a<e e<f") == "b follows f"
+  expect guessed(:previous, "a y<e e<f x<c c<d z<g") == "e follows a, c follows f, g follows d"
+  expect read(:next, "a b").guesses() == [:follows("b", "a")]
+}
+
+test "either link is enough to join two rows" {
+  expect guessed(each(Stored.all), each("", "a", "a>b a<b>c b<c")) == ""
+  expect guessed(:both, "a>b b b<c") == ""
+}
+
+test "a missing identity joins two rows, unless a third link names it" {
+  expect guessed(:both, "a>x y<c>z x<b>y z<d") == ""
+  expect guessed(:both, "a>x x<b x<c") == "b follows a, c follows b"
+  expect guessed(:both, "a>x x<b>x") == "b follows a"
+  expect guessed(:both, "a>x y<b") == "b follows a"
+
+  // A link that isn't stored doesn't count.
+  expect guessed(each(Stored.previous, Stored.next), "a>x x<b") == "b follows a"
+}
+
+test "where a ring starts is a guess, and comes first" {
+  expect guessed(:next, "a>b b>c c>d d>a") == "a is first"
+  expect guessed(:both, "y<a>x x<b>y") == "a is first"
+  expect guessed(:both, "c<a>b a<b>c b<c>a") == "a is first"
+  expect guessed(:both, "y<a>b a<b>c b<c>y a<x") == "a is first, b follows x"
+  expect guessed(:both, each("a<a>a", "x<a>x")) == ""
+}
+
+test "there are no guesses while an identity is duplicated" {
+  expect read(each(Stored.all), "a a<b a<b").guesses() fails DuplicateIds { ids: ["b"] }
+}
