@@ -32,6 +32,9 @@ pub fn Pieces.last_of(self, node: Node) -> Node {
   piece[piece.size - 1]
 }
 
+// The size of the piece that has this node.
+pub fn Pieces.size_of(self, node: Node) -> Int { @piece_with(node).size }
+
 fn Pieces.piece_with(self, node: Node) -> read Deque<Node> {
   claim if @is_indexed() and @count_of(node) > 0 { result.items().has(node) }
 
