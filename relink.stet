@@ -12,6 +12,7 @@ import ./src/faults
 import ./src/guesses
 import ./src/layout
 import ./src/links { Entry, Links, Node }
+import ./src/reorder
 import ./src/repairs
 
 // One of an item's two links, `:previous` or `:next`.
@@ -27,15 +28,23 @@ pub type Repair<Id> = repairs.Repair<Id>
 // a.
 pub type Correction<Id> = corrections.Correction<Id>
 
-// What `Survey.repairs` and `Survey.guesses` fail with.
+// The correction that `Survey.corrected` refused, and the reason.
+pub type RefusedCorrection<Id> = corrections.RefusedCorrection<Id>
+
+// Why a correction was refused, `:missing(id)` or `:cannot_be_met`.
+pub type Reason<Id> = corrections.Reason<Id>
+
+// What a Survey's `repairs`, `guesses` and `corrected` fail with if identities are duplicated.
 pub type DuplicateIds<Id> = repairs.DuplicateIds<Id>
 
-// Some items, along with what their links said when they were read.
+// Some items, along with what their links said when they were read, and any corrections since.
 pub type Survey<Item: Copy + Owned, Id: Key + Copy + Owned> {
   // These are in fallback order, as the links' entries are.
   items: List<Item>,
   links: Links<Id>,
   node_chains: List<List<Node>>,
+  uncorrected_order: List<Node>,
+  corrections: List<Correction<Id>>,
   node_order: List<Node>,
 }
   claim @links.entries.size == @items.size
@@ -43,7 +52,7 @@ pub type Survey<Item: Copy + Owned, Id: Key + Copy + Owned> {
   claim chains.are_assembled(@links.targets(:previous), @links.targets(:next), @node_chains)
   claim every node: Node { @node_order.count_of(node) == Int(node < @items.size) }
   claim every node in @node_order { node < @items.size }
-  claim every chain in @node_chains { only(@node_order, chain) == chain }
+  claim every chain in @node_chains { only(@uncorrected_order, chain) == chain }
 
 // Reads items that each name the item before them, or none if they're first.
 //
@@ -104,7 +113,14 @@ fn Survey.of(
   stored = Links<Id>.new(items.map(entry_of), sides)
   node_chains = chains.assemble(stored.targets(:previous), stored.targets(:next))
   node_order = layout.order(stored, node_chains)
-  Survey { items, links: stored, node_chains, node_order }
+  Survey {
+    items,
+    links: stored,
+    node_chains,
+    uncorrected_order: node_order,
+    corrections: [],
+    node_order,
+  }
 }
 
 // Returns everything that's wrong. Duplicate identities come first, then the faults of the previous
@@ -124,7 +140,7 @@ pub fn Survey.chains(self) -> List<List<Item>> {
 // Returns all of the items in one order. Each chain keeps its own order, and a side branch goes
 // directly after the item that it follows, or directly before the item that it leads to. With both
 // links, chains that were parted by racing inserts or a deleted item go end to end. README.md has
-// the rules.
+// the rules. Corrections overrule all of them.
 pub fn Survey.order(self) -> List<Item> {
   claim is_permutation(result, @items)
 
@@ -144,10 +160,24 @@ pub fn Survey.repairs(self) -> List<Repair<Id>> fails DuplicateIds<Id> {
   repairs.to_match(@node_order.map(node => @links.entries[node]), @links.sides)
 }
 
-// Returns the places where `order` had to guess, in that order. It fails as `repairs` does.
+// Returns the places where `order` had to guess, in that order. To confirm one, pass it to
+// `corrected`. It fails as `repairs` does.
 pub fn Survey.guesses(self) -> List<Correction<Id>> fails DuplicateIds<Id> {
   @refuse_duplicates()
-  guesses.find_all(@links, @node_order)
+  guesses.find_all(@links, @node_order, @corrections)
+}
+
+// Returns a survey whose order meets these corrections and any earlier ones, whatever the links
+// say. Its guesses and repairs go by that order, and its faults and chains are unchanged. Each call
+// goes through all of the items, so pass many corrections at once.
+//
+// It fails as `repairs` does, or else at the first correction that can't be accepted.
+pub fn Survey.corrected(take self, corrections: [Correction<Id>]) -> Survey<Item, Id>
+    fails DuplicateIds<Id> | RefusedCorrection<Id> {
+  @refuse_duplicates()
+  all = @corrections + corrections
+  node_order = reorder.to_meet(all, @links, @uncorrected_order)
+  Survey { ..self, corrections: all, node_order }
 }
 
 fn Survey.refuse_duplicates(self) fails DuplicateIds<Id> {

@@ -15,3 +15,23 @@ Correction<Id: Shown> is Shown {
     }
   }
 }
+
+pub type Reason<Id> =
+  // No item has this identity.
+  | missing(id: Id)
+  // No order meets the correction along with those before it.
+  | cannot_be_met
+
+// The first correction of a list that couldn't be accepted.
+pub data RefusedCorrection<Id> { correction: Correction<Id>, reason: Reason<Id> }
+
+RefusedCorrection<Id: Shown> is Shown {
+  fn text(self) -> Text {
+    why: Text = match @reason {
+      :missing(id) => "no item has the identity {id}"
+      :cannot_be_met => "no order meets it along with any corrections before it"
+    }
+
+    "can't accept that {@correction}: {why}"
+  }
+}

@@ -1,4 +1,4 @@
-// Finds the places in an order that the links don't vouch for.
+// Finds the places in an order that neither the links nor the corrections vouch for.
 import ./chains
 import ./corrections { Correction }
 import ./gaps
@@ -12,20 +12,26 @@ pub fn joined_pairs<Id: Key + Copy + Owned>(links: Links<Id>) -> Set<Pair> {
 }
 
 // Returns each guess as the correction that would confirm it.
-pub fn find_all<Id: Key + Copy + Owned>(links: Links<Id>, order: [Node]) -> List<Correction<Id>> {
+pub fn find_all<Id: Key + Copy + Owned>(
+  links: Links<Id>,
+  order: [Node],
+  corrections: [Correction<Id>],
+) -> List<Correction<Id>> {
   joined = joined_pairs(links)
+  given = Set.of(corrections)
   ids = links.ids(order)
   var guesses = List<Correction<Id>>()
 
   // A ring could have been opened anywhere.
-  if order.size > 1 and joined.has(Pair { earlier: order[order.size - 1], later: order[0] }) {
+  is_ring = order.size > 1 and joined.has(Pair { earlier: order[order.size - 1], later: order[0] })
+  if is_ring and not corrections.any(correction => correction is :first(_) | :last(_)) {
     guesses.push(:first(ids[0]))
   }
 
   for at in 1..order.size {
-    if not joined.has(Pair { earlier: order[at - 1], later: order[at] }) {
-      guesses.push(:follows(ids[at], ids[at - 1]))
-    }
+    if joined.has(Pair { earlier: order[at - 1], later: order[at] }) { continue }
+    guess = Correction<Id>.follows(ids[at], ids[at - 1])
+    if not given.has(guess) { guesses.push(guess) }
   }
 
   guesses

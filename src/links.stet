@@ -80,7 +80,16 @@ pub type Links<Id: Key + Copy + Owned> {
 pub fn Links.new(take entries: List<Entry<Id>>, take sides: List<Side>) -> Links<Id> {
   claim result.entries == old entries and result.sides == old sides
 
-  // A link to an identity that several items share leads to the first of them.
+  nodes = index_by_id(entries)
+  previous_targets: List<Node?> = entries.map(entry => try nodes.get(try entry.previous))
+  next_targets: List<Node?> = entries.map(entry => try nodes.get(try entry.next))
+  Links { entries, sides, previous_targets, next_targets }
+}
+
+// The node of each identity. One that several items share leads to the first of them.
+pub fn index_by_id<Id: Key + Copy + Owned>(entries: [Entry<Id>]) -> Map<Id, Node> {
+  claim every id: Id { result.get(id) == node_of(entries, id) }
+
   var nodes = Map<Id, Node>()
   for node, entry in entries {
     invariant every id: Id { nodes.get(id) == node_of(entries[..node], id) }
@@ -88,9 +97,7 @@ pub fn Links.new(take entries: List<Entry<Id>>, take sides: List<Side>) -> Links
     _ = nodes.get_or_insert(entry.id, node)
   }
 
-  previous_targets: List<Node?> = entries.map(entry => try nodes.get(try entry.previous))
-  next_targets: List<Node?> = entries.map(entry => try nodes.get(try entry.next))
-  Links { entries, sides, previous_targets, next_targets }
+  nodes
 }
 
 // Where each node's link leads. That's none for a broken link, as well as for an empty one.

@@ -1,9 +1,7 @@
 import relink { DuplicateIds }
-import ./rows { Stored, read }
+import ./rows { Stored, read, spell_guesses }
 
-fn guessed(stored: Stored, text: Str) -> Text {
-  read(stored, text).guesses().map(guess => "{guess}").join(", ")
-}
+fn guessed(stored: Stored, text: Str) -> Text { spell_guesses(read(stored, text)) }
 
 test "neighbors that no link joins are guesses, listed in order" {
   expect guessed(:previous, "a a<b b<c c<d a<e e<f") == "b follows f"

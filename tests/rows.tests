@@ -1,5 +1,5 @@
 // Rows for the other tests, with a short way to write them.
-import relink { Side, Survey }
+import relink { Correction, DuplicateIds, RefusedCorrection, Side, Survey }
 
 // The fallback compares `age`.
 pub data Row { id: Text, previous: Text?, next: Text?, age: Int }
@@ -59,3 +59,26 @@ fn is_older(a: Row, b: Row) -> Bool { a.age < b.age }
 
 // The rows' ids, as in "a b c".
 pub fn spell(rows: [Row]) -> Text { rows.map(row => row.id).join(" ") }
+
+// Reads corrections such as "a is first, c follows a".
+pub fn say(text: Str) -> List<Correction<Text>> {
+  text.split(',').map(sentence => match sentence.words().list() {
+    [item, "is", "first"] => Correction<Text>.first(item)
+    [item, "is", "last"] => Correction<Text>.last(item)
+    [item, "follows", previous] => Correction<Text>.follows(item, previous)
+    else => panic("that isn't a correction")
+  })
+}
+
+// A survey's guesses, as `say` reads them.
+pub fn spell_guesses(found: Survey<Row, Text>) -> Text {
+  found.guesses().map(guess => "{guess}").join(", ")
+}
+
+pub type Refused = RefusedCorrection<Text>
+pub type Duplicated = DuplicateIds<Text>
+
+pub fn refusal_of(found: Survey<Row, Text>, corrections: [Correction<Text>]) -> Refused? {
+  _ = found.corrected(corrections) catch Refused(refusal) { return refusal }
+  none
+}

@@ -1,4 +1,4 @@
-import ./rows { read }
+import ./rows { read, say }
 
 test "each kind of fault reads as a sentence" {
   expect read(:previous, "a a<b a<b x<c d<d e").faults().map(fault => "{fault}") == [
@@ -18,4 +18,20 @@ test "a repair says what to change, and a refusal says why" {
   var reason = ""
   _ = read(:next, "a a").repairs() catch e { reason = "{e}" }
   expect reason == "can't repair links while identities are duplicated: a"
+}
+
+test "each kind of correction reads as a sentence" {
+  sentence = each("a is first", "a is last", "b follows a")
+  expect "{say(sentence)[0]}" == sentence
+}
+
+fn refusal(corrections: Str) -> Text {
+  _ = read(:next, "a>b b").corrected(say(corrections)) catch e { return "{e}" }
+  "accepted"
+}
+
+test "a refused correction is named, along with the reason" {
+  expect refusal("b follows q") == "can't accept that b follows q: no item has the identity q"
+  expect refusal("a is last, b is last")
+    == "can't accept that b is last: no order meets it along with any corrections before it"
 }

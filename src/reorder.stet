@@ -1,0 +1,56 @@
+// Changes an order so that it meets a user's corrections.
+import ./corrections { Correction, RefusedCorrection }
+import ./guesses
+import ./links { Entry, Links, Node, Pair }
+import ./runs { Runs }
+
+pub fn to_meet<Id: Key + Copy + Owned>(
+  corrections: [Correction<Id>],
+  links: Links<Id>,
+  uncorrected: [Node],
+) -> List<Node> fails RefusedCorrection<Id> {
+  var runs = accept(corrections, links.entries)
+  keep_neighbors(edit runs, uncorrected, guesses.joined_pairs(links))
+  runs.in_order(uncorrected)
+}
+
+fn accept<Id: Key + Copy + Owned>(corrections: [Correction<Id>], entries: [Entry<Id>]) -> Runs
+    fails RefusedCorrection<Id> {
+  nodes = links.index_by_id(entries)
+  var runs = Runs.new(entries.size)
+  for correction in corrections {
+    if not runs.add(locate(correction, nodes)) {
+      fail RefusedCorrection<Id> { correction, reason: :cannot_be_met }
+    }
+  }
+
+  runs
+}
+
+fn locate<Id: Key + Copy + Owned>(
+  correction: Correction<Id>,
+  nodes: Map<Id, Node>,
+) -> Correction<Node> fails RefusedCorrection<Id> {
+  match correction {
+    :first(item) => :first(look_up(item, nodes, correction))
+    :last(item) => :last(look_up(item, nodes, correction))
+    :follows(item, previous) =>
+      :follows(look_up(item, nodes, correction), look_up(previous, nodes, correction))
+  }
+}
+
+fn look_up<Id: Key + Copy + Owned>(id: Id, nodes: Map<Id, Node>, correction: Correction<Id>) -> Node
+    fails RefusedCorrection<Id> {
+  nodes.get(id) else fail RefusedCorrection<Id> { correction, reason: :missing(id) }
+}
+
+// Keeps joined neighbors together wherever the corrections leave room, so that one correction moves
+// a whole piece.
+fn keep_neighbors(edit runs: Runs, uncorrected: [Node], joined: Set<Pair>) {
+  // A run that would close a ring, or lead from the first node to the last too soon, is cut at the
+  // pair that's tried last. Going backward makes that its earliest.
+  for at in reverse 1..uncorrected.size {
+    pair = Pair { earlier: uncorrected[at - 1], later: uncorrected[at] }
+    if joined.has(pair) { _ = runs.add(:follows(pair.later, pair.earlier)) }
+  }
+}
