@@ -8,6 +8,7 @@ fn check_rules(stored: Stored, rows: [Row]) {
   check_chains(stored, rows, found)
   check_order(stored, rows, found)
   check_repairs(stored, rows, found)
+  expect has_duplicates(rows) or found.repairs().is_empty() == found.faults().is_empty()
 
   // Storage may return the rows in any order.
   backward = survey(stored, rows.reversed())
@@ -62,7 +63,7 @@ fn check_branches(order: [Row], side: Side) {
   }
 }
 
-fn check_repairs(stored: Stored, rows: [Row], found: Survey<Row, Text>) {
+pub fn check_repairs(stored: Stored, rows: [Row], found: Survey<Row, Text>) {
   if has_duplicates(rows) {
     expect found.faults()[0] is :duplicate(_, _)
     ids = by_age(rows).map(row => row.id)
@@ -71,11 +72,8 @@ fn check_repairs(stored: Stored, rows: [Row], found: Survey<Row, Text>) {
     return
   }
 
-  repairs = found.repairs()
-  expect repairs.is_empty() == found.faults().is_empty()
-
   var mended = copy rows
-  for repair in repairs {
+  for repair in found.repairs() {
     edit row = mended.first_where(row => row.id == repair.item) else panic("no such row")
     expect stored.sides().has(repair.side)
     expect row.link(repair.side) == repair.was and repair.was != repair.to
@@ -92,7 +90,7 @@ fn is_linked(stored: Stored, earlier: Row, later: Row) -> Bool {
     or (stored is not :previous and earlier.next == later.id)
 }
 
-fn has_duplicates(rows: [Row]) -> Bool { Set.of(rows.map(row => row.id)).size < rows.size }
+pub fn has_duplicates(rows: [Row]) -> Bool { Set.of(rows.map(row => row.id)).size < rows.size }
 
 fn by_age(rows: [Row]) -> List<Row> { rows.sorted_by(row => row.age) }
 
