@@ -1,9 +1,9 @@
 // Restores large tables, in the shapes that would expose a deep recursion or quadratic work.
 import relink { Survey }
 
-const size = 300_000
+pub const size = 300_000
 
-data Row { id: Int, previous: Int?, next: Int? }
+pub data Row { id: Int, previous: Int?, next: Int? }
 
 pub type Shape =
   | intact
@@ -43,7 +43,11 @@ fn link(shape: Shape, id: Int, step: Int) -> Int? {
   }
 }
 
-fn survey(stored: Stored, rows: [Row]) -> Survey<Row, Int> {
+pub fn rows_of(shape: Shape) -> List<Row> {
+  List.filled_by(size, id => Row { id, previous: link(shape, id, -1), next: link(shape, id, 1) })
+}
+
+pub fn survey(stored: Stored, rows: [Row]) -> Survey<Row, Int> {
   match stored {
     :previous => relink.by_previous(rows, row => row.id, row => row.previous, is_before)
     :next => relink.by_next(rows, row => row.id, row => row.next, is_before)
@@ -55,9 +59,7 @@ fn survey(stored: Stored, rows: [Row]) -> Survey<Row, Int> {
 fn is_before(a: Row, b: Row) -> Bool { a.id * 7919 % size < b.id * 7919 % size }
 
 fn broken_rule(shape: Shape, stored: Stored) -> Text? {
-  var rows =
-    List.filled_by(size, id => Row { id, previous: link(shape, id, -1), next: link(shape, id, 1) })
-
+  var rows = rows_of(shape)
   found = survey(stored, rows)
   order = found.order().map(row => row.id)
   if order.sorted() != rows.map(row => row.id) { return "every row appears once" }
