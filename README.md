@@ -2,7 +2,7 @@
 
 Rebuilds ordered chains from loose items that each name their predecessor, their successor or both.
 It reports every fault in the links, puts all of the items in one order, and says which links to
-change to make that order true.
+change to make that order true. It also says where it had to guess, and lets you correct it.
 
 Add it to a Stet program with `stet add DIR scope/relink`, where DIR is this folder.
 
@@ -24,15 +24,22 @@ fn main() {
 
   for fault in found.faults() { Console.print("{fault}") }
   Console.print(found.order().map(row => row.id).join(" "))
-  for repair in found.repairs() { Console.print("{repair}") }
+  for guess in found.guesses() { Console.print("guessed that {guess}") }
+
+  // That guess was wrong, so say where x really goes before making any repairs.
+  corrected = found.corrected([:follows("x", "c")])
+  Console.print(corrected.order().map(row => row.id).join(" "))
+  for repair in corrected.repairs() { Console.print("{repair}") }
 }
 ```
 ```text
 several items have a as their previous item: b, x
 a x b c
-change b's previous item from a to x
+guessed that b follows x
+a b c x
+change x's previous item from a to c
 ```
-demo/main.stet goes on to apply the repairs.
+demo/main.stet shows how to apply repairs.
 
 ## The calls
 | To read items that name | Call |
@@ -50,6 +57,8 @@ about n log n time, however the links are damaged.
 | `chains()` | The items as chains, in which a stored link joins each item to the next. |
 | `order()` | All of the items in one order, with each side branch next to its fork. |
 | `repairs()` | A `Repair { item, side, was, to }` for each link that doesn't match that order. Apply them all together. It fails with `DuplicateIds { ids }` if two items have the same identity. |
+| `guesses()` | The places where that order was guessed, each as the correction that would confirm it. It fails as `repairs()` does. |
+| `corrected(corrections)` | A Survey whose order, guesses and repairs reflect the corrections. It fails as `repairs()` does, even for an empty list, or else with `RefusedCorrection { correction, reason }`. |
 
 A `side` is `:previous` or `:next`, and says which of an item's links is meant.
 
@@ -63,6 +72,7 @@ A `side` is `:previous` or `:next`, and says which of an item's links is meant.
 | `:several_ends(side, items)` | Several items say that they're first, or last. If your items are meant to make several chains, ignore this and use `chains()`. |
 
 ## How the order is chosen
+These rules give the *uncorrected* order.
 - At a fork, the branch with the most items is the main line. The others go directly after the item
   that they follow, or directly before the one that they lead to. Side branches, and equally large
   branches, are in the fallback order of the items that join them to the fork, unless a rule below
@@ -93,6 +103,45 @@ A `side` is `:previous` or `:next`, and says which of an item's links is meant.
 
 The two rules for deleted items have a limit: they don't settle neighbors that were both deleted, or
 a missing identity that three or more links name.
+
+## Guesses and corrections
+| Correction | Prints as |
+|-|-|
+| `:first(x)` | x is first |
+| `:last(x)` | x is last |
+| `:follows(b, a)`, meaning directly | b follows a |
+
+An item b is *joined* after a if b's previous link names a, or a's next link names b, or those two
+links name the same missing identity and no other link does. The guesses are "b follows a" for each
+pair of neighbors in the order that's neither joined nor given as a correction. If there are two or
+more items and the first is joined after the last, they start with "x is first", unless a correction
+says which item is first or last.
+
+Corrections overrule the links, even intact ones. The faults and chains don't change, and each
+repair still says what the stored link holds now. To confirm guesses, hand them back, as in
+`found.corrected(found.guesses())`. Repeats are harmless, the order of an accepted list doesn't
+matter, and correcting a corrected survey is the same as giving both lists at once. Each call takes
+about n log n time, with one correction or with one for every item, so pass many at once.
+
+One correction moves a whole piece:
+1. The uncorrected order is cut between neighbors that aren't joined, before an item that's to be
+   first or to follow another, and after an item that's to be last or to be followed.
+2. The pieces go end to end as the corrections say, making *runs*.
+3. A run may close into a ring, or go from the given first item to the given last while leaving
+   items out. It's cut once more, between neighbors that no correction ties together: the pair that
+   came earliest in the uncorrected order.
+4. The run with the given first item goes first, and the one with the given last item goes last. The
+   rest go in the order that their first items had in the uncorrected order.
+
+A list is refused whole, at its first correction that has one of these reasons.
+
+| Reason | Means |
+|-|-|
+| `:missing(id)` | No item has this identity. This is the reason if both apply. |
+| `:cannot_be_met` | No order meets the correction along with those before it. |
+
+To catch a refusal, give its type a name, such as `type Refused = relink.RefusedCorrection<Text>`,
+and write `found.corrected(corrections) catch Refused(refusal) { … }`.
 
 ## What's proved
 These are proved for all three calls, on any rows with Int identities and a fallback that compares
