@@ -172,7 +172,7 @@ pub fn Survey.guesses(self) -> List<Correction<Id>> fails DuplicateIds<Id> {
 // goes through all of the items, so pass many corrections at once.
 //
 // It fails as `repairs` does, or else at the first correction that can't be accepted.
-pub fn Survey.corrected(take self, corrections: [Correction<Id>]) -> Survey<Item, Id>
+pub fn Survey.corrected(self, corrections: [Correction<Id>]) -> Survey<Item, Id>
     fails DuplicateIds<Id> | RefusedCorrection<Id> {
   @refuse_duplicates()
   all = @corrections + corrections
