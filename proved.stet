@@ -17,6 +17,7 @@ fn survey(stored: Stored, rows: [Row]) -> Survey<Row, Int> {
   // The rows are read in fallback order, and those that tie stay as they were passed.
   claim result.items_as_read() == by_age(rows)
   claim result.entries() == entries_of(stored, rows) and result.sides() == sides_of(stored)
+  claim result.is_uncorrected()
 
   found = match stored {
     :previous => relink.by_previous(rows, row => row.id, row => row.previous, is_older)

@@ -52,6 +52,7 @@ pub type Survey<Item: Copy + Owned, Id: Key + Copy + Owned> {
   claim chains.are_assembled(@links.targets(:previous), @links.targets(:next), @node_chains)
   claim every node: Node { @node_order.count_of(node) == Int(node < @items.size) }
   claim every node in @node_order { node < @items.size }
+  claim every node in @uncorrected_order { node < @items.size }
   claim every chain in @node_chains { only(@uncorrected_order, chain) == chain }
 
 // Reads items that each name the item before them, or none if they're first.
@@ -108,6 +109,7 @@ fn Survey.of(
   entry_of: fn(Item) -> Entry<Id>,
 ) -> Survey<Item, Id> {
   claim is_permutation(result.items, old items)
+  claim result.is_uncorrected()
 
   items.sort_with(fallback)
   stored = Links<Id>.new(items.map(entry_of), sides)
@@ -200,6 +202,10 @@ internal spec fn Survey.targets(self, side: Side) -> [Node?] { @links.targets(si
 internal spec fn Survey.chains_of_nodes(self) -> [List<Node>] { @node_chains }
 
 internal spec fn Survey.order_of_nodes(self) -> [Node] { @node_order }
+
+internal spec fn Survey.is_uncorrected(self) -> Bool {
+  @corrections.is_empty() and @node_order == @uncorrected_order
+}
 
 internal spec fn Survey.entries_in_order(self) -> [Entry<Id>] {
   @node_order.map(node => @links.entries[node])

@@ -1,10 +1,18 @@
 // What a user can say about the order.
+import ./links { Node }
 
 pub type Correction<Id> =
   | first(item: Id)
   | last(item: Id)
   // `item` comes directly after `previous`.
   | follows(item: Id, previous: Id)
+
+pub spec fn is_within(correction: Correction<Node>, size: Int) -> Bool {
+  match correction {
+    :first(node) | :last(node) => node < size
+    :follows(later, earlier) => later < size and earlier < size
+  }
+}
 
 Correction<Id: Shown> is Shown {
   fn text(self) -> Text {

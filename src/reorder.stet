@@ -9,6 +9,11 @@ pub fn to_meet<Id: Key + Copy + Owned>(
   links: Links<Id>,
   uncorrected: [Node],
 ) -> List<Node> fails RefusedCorrection<Id> {
+  proved require every node in uncorrected { node < links.entries.size }
+  claim if succeeds {
+    every node: Node { result.count_of(node) == Int(node < links.entries.size) }
+  }
+
   var runs = accept(corrections, links.entries)
   keep_neighbors(edit runs, uncorrected, guesses.joined_pairs(links))
   runs.in_order(uncorrected)
@@ -16,6 +21,8 @@ pub fn to_meet<Id: Key + Copy + Owned>(
 
 fn accept<Id: Key + Copy + Owned>(corrections: [Correction<Id>], entries: [Entry<Id>]) -> Runs
     fails RefusedCorrection<Id> {
+  claim if succeeds { result.size() == entries.size }
+
   nodes = links.index_by_id(entries)
   var runs = Runs.new(entries.size)
   for correction in corrections {
@@ -47,6 +54,9 @@ fn look_up<Id: Key + Copy + Owned>(id: Id, nodes: Map<Id, Node>, correction: Cor
 // Keeps joined neighbors together wherever the corrections leave room, so that one correction moves
 // a whole piece.
 fn keep_neighbors(edit runs: Runs, uncorrected: [Node], joined: Set<Pair>) {
+  proved require every node in uncorrected { node < runs.size() }
+  claim runs.size() == (old runs).size()
+
   // A run that would close a ring, or lead from the first node to the last too soon, is cut at the
   // pair that's tried last. Going backward makes that its earliest.
   for at in reverse 1..uncorrected.size {

@@ -1,6 +1,7 @@
 // Collects corrections, for as long as some order meets them all. A *run* is some nodes that have
 // to come directly after each other.
-import ./corrections { Correction }
+import ./corrections { Correction, is_within }
+import ./counting { count_in }
 import ./links { Node, Pair }
 import ./pieces { Pieces }
 
@@ -11,13 +12,21 @@ pub type Runs {
   first: Node? = none,
   last: Node? = none,
 }
+  claim @pieces.has_each_below(@followers.size)
+
+pub spec fn Runs.size(self) -> Int { @followers.size }
 
 pub fn Runs.new(size: Size) -> Runs {
+  claim result.size() == size
+
   Runs { pieces: Pieces.new(size), followers: List<Node?>.filled(size, none) }
 }
 
 // Adds a correction, unless no order meets it along with the others. Returns whether it did.
 pub fn Runs.add(edit self, correction: Correction<Node>) -> Bool {
+  proved require is_within(correction, @size())
+  claim @size() == (old self).size()
+
   if @has(correction) { return true }
   if not @has_room_for(correction) { return false }
 
@@ -73,11 +82,19 @@ fn Runs.would_leave_nodes_out(self, earlier: Node, later: Node) -> Bool {
 // Puts the runs end to end. Those that aren't first or last go in the order that `uncorrected` has
 // their first nodes.
 pub fn Runs.in_order(self, uncorrected: [Node]) -> List<Node> {
+  claim every node: Node { result.count_of(node) == Int(node < @size()) }
+
   var place_of = List.filled(uncorrected.size, 0)
   for place, node in uncorrected { place_of[node] = place }
 
   var runs = @pieces.chains()
   runs.sort_by_int(run => @turn_of(run, place_of))
+  prove every node: Node {
+    runs.flat_map(run => run).count_of(node) == count_in(runs, node)
+  } by {
+    counting.joining_keeps_counts(runs, node)
+  }
+
   runs.flat_map(run => run)
 }
 
