@@ -2,9 +2,10 @@
 // imported.
 part proofs/intact, proofs/rows
 
-import ./relink { DuplicateIds, Fault, Repair, Side, Survey }
+import ./relink { Correction, DuplicateIds, Fault, Repair, Side, Survey }
 import ./src/chains as assembly { are_assembled }
-import ./src/counting { only }
+import ./src/corrections { meets, meets_all }
+import ./src/counting { is_order, only }
 import ./src/fault_rules { has_duplicates_first, is_real }
 import ./src/links { Entry, Node, are_targets, stored_link }
 import ./src/repairs { repaired }
@@ -294,6 +295,77 @@ pub fn ask_everything(stored: Stored, rows: [Row]) -> Answers {
     order: found.order(),
     repairs: found.repairs(),
   }
+}
+
+spec fn obeys(ordered: [Row], given: [Correction<Int>]) -> Bool {
+  every correction in given { meets(ordered.map(row => row.id), correction) }
+}
+
+pub fn corrected_plan(stored: Stored, rows: [Row], given: [Correction<Int>]) -> Plan {
+  // An accepted list gives an order that has every row once, and meets every correction.
+  claim if succeeds {
+    is_permutation(result.order, rows) and obeys(result.order, given)
+  }
+
+  // A list is refused if ids are duplicated, and otherwise only if no order meets it.
+  claim if not rows.all_distinct(row => row.id) { fails }
+  claim if fails and rows.all_distinct(row => row.id) {
+    every wanted: List<Row> { not (is_permutation(wanted, rows) and obeys(wanted, given)) }
+  }
+
+  // The repairs make that order true. None is idle, and each says truly what the link holds now.
+  claim if succeeds {
+    is_intact(stored, result.order.map(row => mended(row, result.repairs)))
+  }
+
+  claim if succeeds {
+    every repair in result.repairs {
+      repair.was != repair.to and sides_of(stored).has(repair.side) and any row in result.order {
+        row.id == repair.item
+          and repair.was == if repair.side is :previous { row.previous } else { row.next }
+      }
+    }
+  }
+
+  found = survey(stored, rows)
+  prove found.entries().all_distinct(entry => entry.id) == rows.all_distinct(row => row.id)
+  prove found.corrections_given() + given == given
+  prove every wanted: List<Row> {
+    if rows.all_distinct(row => row.id) and is_permutation(wanted, rows) and obeys(wanted, given) {
+      meets_all(nodes_of(wanted, by_age(rows)), given, found.entries())
+    }
+  } by {
+    wanted_fits_nodes(stored, by_age(rows), wanted)
+  }
+
+  corrected = found.corrected(given)
+  ordered = corrected.order()
+  prove ordered.map(row => row.id)
+    == corrected.order_of_nodes().map(node => found.entries()[node].id)
+  prove corrected.sides().has(:previous) == (stored is not :next)
+  prove corrected.sides().has(:next) == (stored is not :previous)
+  prove corrected.entries_in_order().size == ordered.size
+  prove every at, row in ordered { corrected.entries_in_order()[at] == entry_of(stored, row) }
+  changes = corrected.repairs()
+  proof repairs_fit_rows(stored, ordered, corrected.entries_in_order(), corrected.sides(), changes)
+  proof permutation_distinct(ordered, rows, row => row.id)
+  Plan { order: ordered, repairs: changes }
+}
+
+pub fn correct_and_read_back(
+  stored: Stored,
+  rows: [Row],
+  given: [Correction<Int>],
+  reread: [Row],
+) -> Answers {
+  // The repaired rows are one chain without faults, in the corrected order.
+  claim if corrected_plan(stored, rows, given) returns first
+      and is_permutation(reread, rows.map(row => mended(row, first.repairs))) {
+    succeeds and result.show_only(first.order.map(row => mended(row, first.repairs)))
+  }
+
+  made = corrected_plan(stored, rows, given)
+  read_back(stored, reread, proof_only(made.order.map(row => mended(row, made.repairs))))
 }
 
 spec fn is_linked(stored: Stored, earlier: Row, later: Row) -> Bool {

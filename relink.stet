@@ -6,7 +6,7 @@
 pub module
 
 import ./src/chains
-import ./src/corrections
+import ./src/corrections { meets_all }
 import ./src/counting { count_in, only }
 import ./src/faults
 import ./src/guesses
@@ -52,7 +52,7 @@ pub type Survey<Item: Copy + Owned, Id: Key + Copy + Owned> {
   claim chains.are_assembled(@links.targets(:previous), @links.targets(:next), @node_chains)
   claim every node: Node { @node_order.count_of(node) == Int(node < @items.size) }
   claim every node in @node_order { node < @items.size }
-  claim every node in @uncorrected_order { node < @items.size }
+  claim every node: Node { @uncorrected_order.count_of(node) == Int(node < @items.size) }
   claim every chain in @node_chains { only(@uncorrected_order, chain) == chain }
 
 // Reads items that each name the item before them, or none if they're first.
@@ -176,9 +176,25 @@ pub fn Survey.guesses(self) -> List<Correction<Id>> fails DuplicateIds<Id> {
 // It fails as `repairs` does, or else at the first correction that can't be accepted.
 pub fn Survey.corrected(self, corrections: [Correction<Id>]) -> Survey<Item, Id>
     fails DuplicateIds<Id> | RefusedCorrection<Id> {
+  spec is_distinct = @entries().all_distinct(entry => entry.id)
+  claim if succeeds {
+    is_distinct
+      and result.has_same_reading(self)
+      and identical(result.corrections_given(), @corrections_given() + corrections)
+      and meets_all(result.order_of_nodes(), result.corrections_given(), @entries())
+  }
+
+  claim if fails and is_distinct {
+    every order: List<Node> {
+      not meets_all(order, @corrections_given() + corrections, @entries())
+    }
+  }
+
   @refuse_duplicates()
   all = @corrections + corrections
+  proof counting.orders_by_counts(@uncorrected_order, @items.size)
   node_order = reorder.to_meet(all, @links, @uncorrected_order)
+  proof counting.orders_by_counts(node_order, @items.size)
   Survey { ..self, corrections: all, node_order }
 }
 
@@ -202,6 +218,16 @@ internal spec fn Survey.targets(self, side: Side) -> [Node?] { @links.targets(si
 internal spec fn Survey.chains_of_nodes(self) -> [List<Node>] { @node_chains }
 
 internal spec fn Survey.order_of_nodes(self) -> [Node] { @node_order }
+
+internal spec fn Survey.corrections_given(self) -> [Correction<Id>] { @corrections }
+
+// Whether two surveys differ only in their corrections, and in the order that those give.
+internal spec fn Survey.has_same_reading(self, other: Survey<Item, Id>) -> Bool {
+  identical(@items, other.items)
+    and identical(@links, other.links)
+    and @node_chains == other.node_chains
+    and @uncorrected_order == other.uncorrected_order
+}
 
 internal spec fn Survey.is_uncorrected(self) -> Bool {
   @corrections.is_empty() and @node_order == @uncorrected_order

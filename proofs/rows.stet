@@ -142,3 +142,25 @@ proof fn ids_fit_rows(stored: Stored, rows: [Row], sorted: [Row], id: Int) {
 
   prove sorted.count(row => row.id == id) == rows.count(row => row.id == id)
 }
+
+// The position that each wanted row has in `rows`.
+spec fn nodes_of(wanted: [Row], rows: [Row]) -> [Node] {
+  require rows.size <= Size.max_items()
+
+  wanted.map(row => Node(rows.find(row) else rows.size))
+}
+
+proof fn wanted_fits_nodes(stored: Stored, rows: [Row], wanted: [Row]) {
+  require rows.size <= Size.max_items(),
+    rows.all_distinct(row => row.id),
+    is_permutation(wanted, rows)
+
+  spec nodes = nodes_of(wanted, rows)
+  claim is_order(nodes, rows.size)
+  claim nodes.map(node => rows.map(row => entry_of(stored, row))[node].id)
+    == wanted.map(row => row.id)
+
+  permutation_distinct(wanted, rows, row => row.id)
+  prove every at, node in nodes { node < rows.size and rows[node] == wanted[at] }
+  prove every node, row in rows { wanted.find(row) is some(at) and nodes[at] == node }
+}

@@ -1,11 +1,39 @@
 // What a user can say about the order.
-import ./links { Node }
+import ./counting { is_order }
+import ./links { Entry, Node, node_of }
 
 pub type Correction<Id> =
   | first(item: Id)
   | last(item: Id)
   // `item` comes directly after `previous`.
   | follows(item: Id, previous: Id)
+
+pub spec fn meets<Id: Key + Copy>(order: [Id], correction: Correction<Id>) -> Bool {
+  match correction {
+    :first(item) => order.size > 0 and order[0] == item
+    :last(item) => order.size > 0 and order[order.size - 1] == item
+    :follows(item, previous) => any at in 1..order.size {
+      order[at - 1] == previous and order[at] == item
+    }
+  }
+}
+
+// Whether `order` has each entry's node once, and meets all of the corrections.
+pub spec fn meets_all<Id: Key + Copy>(
+  order: [Node],
+  corrections: [Correction<Id>],
+  entries: [Entry<Id>],
+) -> Bool {
+  is_order(order, entries.size)
+    and every correction in corrections { meets(order.map(node => entries[node].id), correction) }
+}
+
+pub spec fn names<Id: Key + Copy>(correction: Correction<Id>, id: Id) -> Bool {
+  match correction {
+    :first(item) | :last(item) => item == id
+    :follows(item, previous) => item == id or previous == id
+  }
+}
 
 pub spec fn is_within(correction: Correction<Node>, size: Int) -> Bool {
   match correction {
@@ -32,6 +60,19 @@ pub type Reason<Id> =
 
 // The first correction of a list that couldn't be accepted.
 pub data RefusedCorrection<Id> { correction: Correction<Id>, reason: Reason<Id> }
+
+// Whether a refusal gives a missing identity that its correction names, if there is one.
+pub spec fn has_right_reason<Id: Key + Copy>(
+  refusal: RefusedCorrection<Id>,
+  entries: [Entry<Id>],
+) -> Bool {
+  match refusal.reason {
+    :missing(id) => names(refusal.correction, id) and node_of(entries, id) is none
+    :cannot_be_met => every id: Id {
+      if names(refusal.correction, id) { node_of(entries, id) is not none }
+    }
+  }
+}
 
 RefusedCorrection<Id: Shown> is Shown {
   fn text(self) -> Text {

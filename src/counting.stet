@@ -18,6 +18,15 @@ pub spec fn is_partition(node_chains: [List<Node>], size: Int) -> Bool {
     and every node: Node { count_in(node_chains, node) == Int(node < size) }
 }
 
+// Whether these are the nodes below `size`, once each.
+pub spec fn is_order(nodes: [Node], size: Int) -> Bool {
+  nodes.size == size
+    and nodes.all_distinct(node => node)
+    and every node: Node { nodes.has(node) == (node < size) }
+}
+
+pub spec fn place_in(order: [Node], node: Node) -> Int { order.find(node) else -1 }
+
 // The nodes of one chain, in the order that `nodes` has them.
 pub spec fn only(nodes: [Node], chain: [Node]) -> [Node] { nodes.filter(node => chain.has(node)) }
 
@@ -34,6 +43,15 @@ spec fn nodes_below(size: Size) -> [Node] {
   claim every node: Node { result.count_of(node) == Int(node < size) }
 
   if size == 0 { [] } else { nodes_below(size - 1) + [Node(size - 1)] }
+}
+
+pub proof fn orders_by_counts(nodes: [Node], size: Size) {
+  claim is_order(nodes, size) == every node: Node { nodes.count_of(node) == Int(node < size) }
+
+  if every node: Node { nodes.count_of(node) == Int(node < size) } {
+    prove is_permutation(nodes, nodes_below(size))
+    permutation_distinct(nodes, nodes_below(size), node => node)
+  }
 }
 
 pub proof fn picks_each_item<T: Exact>(nodes: [Node], items: [T]) {

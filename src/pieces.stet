@@ -58,6 +58,10 @@ pub fn Pieces.join(edit self, pair: Pair) {
   }
 
   claim if (old self).can_join(pair) { @count() < (old self).count() }
+  claim if (old self).can_join(pair) {
+    every piece in @members { piece.items().last() != pair.earlier }
+  }
+
   claim not @can_join(pair)
   claim every other: Pair {
     if @can_join(other) { (old self).can_join(other) }

@@ -1,7 +1,10 @@
 // Changes an order so that it meets a user's corrections.
-import ./corrections { Correction, RefusedCorrection }
+part proofs/reorder
+
+import ./corrections { Correction, RefusedCorrection, is_within, meets, meets_all }
+import ./counting { is_order }
 import ./guesses
-import ./links { Entry, Links, Node, Pair }
+import ./links { Entry, Links, Node, Pair, node_of }
 import ./runs { Runs }
 
 pub fn to_meet<Id: Key + Copy + Owned>(
@@ -9,9 +12,11 @@ pub fn to_meet<Id: Key + Copy + Owned>(
   links: Links<Id>,
   uncorrected: [Node],
 ) -> List<Node> fails RefusedCorrection<Id> {
-  proved require every node in uncorrected { node < links.entries.size }
-  claim if succeeds {
-    every node: Node { result.count_of(node) == Int(node < links.entries.size) }
+  proved require is_order(uncorrected, links.entries.size),
+    links.entries.all_distinct(entry => entry.id)
+  claim if succeeds { meets_all(result, corrections, links.entries) }
+  claim if fails {
+    every order: List<Node> { not meets_all(order, corrections, links.entries) }
   }
 
   var runs = accept(corrections, links.entries)
@@ -21,11 +26,29 @@ pub fn to_meet<Id: Key + Copy + Owned>(
 
 fn accept<Id: Key + Copy + Owned>(corrections: [Correction<Id>], entries: [Entry<Id>]) -> Runs
     fails RefusedCorrection<Id> {
+  proved require entries.all_distinct(entry => entry.id)
   claim if succeeds { result.size() == entries.size }
+  claim every order: List<Node> {
+    meets_all(order, corrections, entries) == (succeeds and result.allows(order))
+  }
 
   nodes = links.index_by_id(entries)
   var runs = Runs.new(entries.size)
-  for correction in corrections {
+  for at, correction in corrections {
+    invariant runs.size() == entries.size
+    invariant every order: List<Node> {
+      runs.allows(order) == meets_all(order, corrections[..at], entries)
+    }
+
+    prove every order: List<Node> {
+      meets_all(order, corrections[..at + 1], entries)
+        == (runs.allows(order)
+          and located(correction, entries) is some(found)
+          and meets(order, found))
+    } by {
+      if is_order(order, entries.size) { locating_keeps_meaning(order, correction, entries) }
+    }
+
     if not runs.add(locate(correction, nodes)) {
       fail RefusedCorrection<Id> { correction, reason: :cannot_be_met }
     }
@@ -56,6 +79,9 @@ fn look_up<Id: Key + Copy + Owned>(id: Id, nodes: Map<Id, Node>, correction: Cor
 fn keep_neighbors(edit runs: Runs, uncorrected: [Node], joined: Set<Pair>) {
   proved require every node in uncorrected { node < runs.size() }
   claim runs.size() == (old runs).size()
+  claim every order: List<Node> {
+    if runs.allows(order) { (old runs).allows(order) }
+  }
 
   // A run that would close a ring, or lead from the first node to the last too soon, is cut at the
   // pair that's tried last. Going backward makes that its earliest.

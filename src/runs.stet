@@ -1,7 +1,9 @@
 // Collects corrections, for as long as some order meets them all. A *run* is some nodes that have
 // to come directly after each other.
-import ./corrections { Correction, is_within }
-import ./counting { count_in }
+part proofs/runs
+
+import ./corrections { Correction, is_within, meets }
+import ./counting { count_in, is_order, place_in }
 import ./links { Node, Pair }
 import ./pieces { Pieces }
 
@@ -13,11 +15,25 @@ pub type Runs {
   last: Node? = none,
 }
   claim @pieces.has_each_below(@followers.size)
+  claim every piece in @pieces.members { is_run(piece.items(), @followers, @first, @last) }
+  claim if @first is some(node) { node < @followers.size }
+  claim if @last is some(node) { node < @followers.size }
 
 pub spec fn Runs.size(self) -> Int { @followers.size }
 
+// Whether an order meets every correction that has been added.
+pub spec fn Runs.allows(self, order: [Node]) -> Bool {
+  is_order(order, @size())
+    and (if @first is some(node) { meets(order, :first(node)) })
+    and (if @last is some(node) { meets(order, :last(node)) })
+    and every earlier, follower in @followers {
+      if follower is some(later) { meets(order, :follows(later, Node(earlier))) }
+    }
+}
+
 pub fn Runs.new(size: Size) -> Runs {
   claim result.size() == size
+  claim every order: List<Node> { result.allows(order) == is_order(order, size) }
 
   Runs { pieces: Pieces.new(size), followers: List<Node?>.filled(size, none) }
 }
@@ -26,6 +42,14 @@ pub fn Runs.new(size: Size) -> Runs {
 pub fn Runs.add(edit self, correction: Correction<Node>) -> Bool {
   proved require is_within(correction, @size())
   claim @size() == (old self).size()
+  claim if result {
+    every order: List<Node> {
+      @allows(order) == ((old self).allows(order) and meets(order, correction))
+    }
+  } else {
+    identical(self, old self)
+      and every order: List<Node> { not (@allows(order) and meets(order, correction)) }
+  }
 
   if @has(correction) { return true }
   if not @has_room_for(correction) { return false }
@@ -52,6 +76,19 @@ fn Runs.has(self, correction: Correction<Node>) -> Bool {
 
 // Whether some order meets a new correction along with the others.
 fn Runs.has_room_for(self, correction: Correction<Node>) -> Bool {
+  proved require is_within(correction, @size()), not @has(correction)
+  claim every order: List<Node> {
+    if @allows(order) and meets(order, correction) { result }
+  } by {
+    match correction {
+      :first(node) | :last(node) => ends_are_placed(self, order, node)
+      :follows(later, earlier) => {
+        ends_are_placed(self, order, earlier)
+        ends_are_placed(self, order, later)
+      }
+    }
+  }
+
   match correction {
     :first(node) => @first is none
       and @has_room_before(node)
@@ -82,19 +119,23 @@ fn Runs.would_leave_nodes_out(self, earlier: Node, later: Node) -> Bool {
 // Puts the runs end to end. Those that aren't first or last go in the order that `uncorrected` has
 // their first nodes.
 pub fn Runs.in_order(self, uncorrected: [Node]) -> List<Node> {
-  claim every node: Node { result.count_of(node) == Int(node < @size()) }
+  proved require is_order(uncorrected, @size())
+  claim @allows(result)
 
   var place_of = List.filled(uncorrected.size, 0)
-  for place, node in uncorrected { place_of[node] = place }
+  for place, node in uncorrected {
+    invariant every done in 0..place { place_of[uncorrected[done]] == done }
+
+    place_of[node] = place
+  }
+
+  prove every node, place in place_of { place == place_in(uncorrected, Node(node)) }
 
   var runs = @pieces.chains()
   runs.sort_by_int(run => @turn_of(run, place_of))
-  prove every node: Node {
-    runs.flat_map(run => run).count_of(node) == count_in(runs, node)
-  } by {
-    counting.joining_keeps_counts(runs, node)
-  }
-
+  prove every run in runs { run.size > 0 and is_run(run, @followers, @first, @last) }
+  prove every run in runs { @turn_of(run, place_of) == turn(self, run, uncorrected) }
+  proof turns_are_allowed(self, runs, uncorrected)
   runs.flat_map(run => run)
 }
 

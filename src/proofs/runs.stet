@@ -1,0 +1,140 @@
+// Definitions and lemmas on the orders that some runs allow.
+part of runs
+
+// Whether a run follows `followers` to the end, and can be part of an order with these ends.
+spec fn is_run(run: [Node], followers: [Node?], first: Node?, last: Node?) -> Bool {
+  (every at, node in run {
+    node < followers.size
+      and followers[node] == run.get(at + 1)
+      and (first != node or at == 0)
+      and (last != node or at == run.size - 1)
+  })
+    and if run.size > 0 and first == run[0] and last == run[run.size - 1] {
+      run.size >= followers.size
+    }
+}
+
+// An allowed order has each run in one stretch.
+proof fn run_is_placed(runs: Runs, order: [Node], run: [Node], at: Int) {
+  require runs.allows(order), is_run(run, runs.followers, runs.first, runs.last), 0 <= at < run.size
+  claim place_in(order, run[at]) == place_in(order, run[0]) + at
+
+  if at > 0 {
+    run_is_placed(runs, order, run, at - 1)
+    prove runs.followers[run[at - 1]] == run[at]
+    prove meets(order, :follows(run[at], run[at - 1]))
+  }
+}
+
+// Where an allowed order has a node, and the ends of its run.
+proof fn ends_are_placed(runs: Runs, order: [Node], node: Node) {
+  require runs.allows(order), node < runs.size()
+
+  spec run = runs.pieces.members[runs.pieces.piece_of[node]].items()
+  claim run.size > 0
+  spec start = place_in(order, run[0])
+  claim 0 <= start <= place_in(order, node) < start + run.size <= order.size
+  claim order[start] == run[0] and order[start + run.size - 1] == run[run.size - 1]
+  claim run[run.size - 1] == node or runs.followers[node] == order[place_in(order, node) + 1]
+
+  prove runs.pieces.count_of(node) > 0
+  prove run.has(node)
+  run_is_placed(runs, order, run, run.size - 1)
+  run_is_placed(runs, order, run, place_in(run, node))
+  if run[run.size - 1] != node { run_is_placed(runs, order, run, place_in(run, node) + 1) }
+}
+
+spec fn turn(runs: Runs, run: [Node], uncorrected: [Node]) -> Int {
+  if run.is_empty() or runs.first == run[0] { return -1 }
+  if runs.last == run[run.size - 1] { uncorrected.size } else { place_in(uncorrected, run[0]) }
+}
+
+// Whether these are all of the runs, sorted by their turns.
+spec fn are_in_turn(runs: Runs, listed: [List<Node>], uncorrected: [Node]) -> Bool {
+  is_order(uncorrected, runs.size())
+    and (every run in listed {
+      run.size > 0 and is_run(run, runs.followers, runs.first, runs.last)
+    })
+    and (every node: Node { count_in(listed, node) == Int(node < runs.size()) })
+    and every later, run in listed {
+      every earlier in 0..later {
+        turn(runs, listed[earlier], uncorrected) <= turn(runs, run, uncorrected)
+      }
+    }
+}
+
+spec fn joined(listed: [List<Node>]) -> [Node] { listed.flat_map(run => run) }
+
+// Where a run starts, once they're all joined.
+spec fn start_of(listed: [List<Node>], index: Int) -> Int {
+  require 0 <= index <= listed.size
+
+  joined(listed[..index]).size
+}
+
+proof fn run_is_joined(listed: [List<Node>], index: Int) {
+  require 0 <= index < listed.size
+
+  spec start = start_of(listed, index)
+  claim start + listed[index].size <= joined(listed).size
+  claim every at, node in listed[index] { joined(listed)[start + at] == node }
+  claim if index == listed.size - 1 { start + listed[index].size == joined(listed).size }
+
+  prove listed == listed[..index] + [listed[index]] + listed[index + 1..]
+  prove joined(listed) == joined(listed[..index]) + listed[index] + joined(listed[index + 1..])
+}
+
+// The position of the run that has a node.
+spec fn holder_of(listed: [List<Node>], node: Node) -> Int {
+  claim if count_in(listed, node) > 0 { 0 <= result < listed.size and listed[result].has(node) }
+
+  listed.find_where(run => run.has(node)) else -1
+}
+
+proof fn turns_are_allowed(runs: Runs, listed: [List<Node>], uncorrected: [Node]) {
+  require are_in_turn(runs, listed, uncorrected)
+  claim runs.allows(joined(listed))
+
+  order = joined(listed)
+  prove is_order(order, runs.size()) by {
+    prove every node: Node { order.count_of(node) == count_in(listed, node) } by {
+      counting.joining_keeps_counts(listed, node)
+    }
+
+    counting.orders_by_counts(order, runs.followers.size)
+  }
+
+  if runs.first is some(node) {
+    prove turn(runs, listed[holder_of(listed, node)], uncorrected) == -1
+    prove listed[0][0] == node
+    run_is_joined(listed, 0)
+    prove meets(order, :first(node))
+  }
+
+  if runs.last is some(node) {
+    index = holder_of(listed, node)
+    run = listed[index]
+    prove run[run.size - 1] == node
+    if runs.first == run[0] {
+      run_is_joined(listed, index)
+    } else {
+      final_run = listed[listed.size - 1]
+      prove turn(runs, run, uncorrected) <= turn(runs, final_run, uncorrected)
+      prove final_run[final_run.size - 1] == node
+      run_is_joined(listed, listed.size - 1)
+    }
+
+    prove meets(order, :last(node))
+  }
+
+  prove every earlier, follower in runs.followers {
+    if follower is some(later) { meets(order, :follows(later, Node(earlier))) }
+  } by {
+    index = holder_of(listed, Node(earlier))
+    at = place_in(listed[index], Node(earlier))
+    run_is_joined(listed, index)
+    prove listed[index][at] == earlier and listed[index].get(at + 1) == follower
+    prove order[start_of(listed, index) + at] == earlier
+    prove follower is none or order[start_of(listed, index) + at + 1] == follower
+  }
+}
