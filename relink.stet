@@ -165,6 +165,14 @@ pub fn Survey.repairs(self) -> List<Repair<Id>> fails DuplicateIds<Id> {
 // Returns the places where `order` had to guess, in that order. To confirm one, pass it to
 // `corrected`. It fails as `repairs` does.
 pub fn Survey.guesses(self) -> List<Correction<Id>> fails DuplicateIds<Id> {
+  claim fails == not @entries().all_distinct(entry => entry.id)
+  claim if succeeds {
+    every guess: Correction<Id> {
+      result.has(guess)
+        == guesses.is_guess(guess, @entries(), @order_of_nodes(), @corrections_given())
+    }
+  }
+
   @refuse_duplicates()
   guesses.find_all(@links, @node_order, @corrections)
 }

@@ -2,7 +2,7 @@
 // that go end to end although no link joins them there. A seam names its chains by their positions.
 import ./chains { end_of }
 import ./counting { are_below, count_in, is_partition, keep_whole }
-import ./links { Links, Node, Pair, Side }
+import ./links { Entry, Links, Node, Pair, Side, node_of, stored_link }
 import ./overlaps
 import ./pieces { Pieces }
 import ./trails
@@ -38,12 +38,46 @@ pub fn bridge<Id: Key + Copy + Owned>(
   join_at(seams, node_chains)
 }
 
+spec fn is_only_holder<Id: Key + Copy>(
+  entries: [Entry<Id>],
+  node: Node,
+  side: Side,
+  id: Id,
+) -> Bool {
+  node < entries.size
+    and every other, entry in entries { (stored_link(entry, side) == id) == (other == node) }
+}
+
+pub spec fn is_across<Id: Key + Copy>(entries: [Entry<Id>], pair: Pair) -> Bool {
+  pair.earlier < entries.size
+    and entries[pair.earlier].next is some(id)
+    and node_of(entries, id) is none
+    and is_only_holder(entries, pair.earlier, :next, id)
+    and is_only_holder(entries, pair.later, :previous, id)
+}
+
 // The nodes on both sides of each missing identity that just one link of each side names.
 pub fn pairs_across<Id: Key + Copy + Owned>(links: Links<Id>) -> List<Pair> {
+  claim every pair: Pair { result.has(pair) == is_across(links.entries, pair) }
+
   followers = holders_of_missing(links, :previous)
+  leaders = holders_of_missing(links, :next)
   var pairs = List<Pair>()
-  for missing, leaders in holders_of_missing(links, :next) {
-    :one(earlier) = leaders else continue
+  for missing, holders in leaders {
+    invariant every pair: Pair {
+      pairs.has(pair)
+        == (is_across(links.entries, pair)
+          and links.entries[pair.earlier].next is some(id)
+          and not _rest.has(id))
+    }
+
+    prove every pair: Pair {
+      (is_across(links.entries, pair) and links.entries[pair.earlier].next == missing)
+        == (holders == Holders.one(pair.earlier)
+          and followers.get(missing) == Holders.one(pair.later))
+    }
+
+    :one(earlier) = holders else continue
     some(:one(later)) = followers.get(missing) else continue
     pairs.push(Pair { earlier, later })
   }
@@ -51,13 +85,43 @@ pub fn pairs_across<Id: Key + Copy + Owned>(links: Links<Id>) -> List<Pair> {
   pairs
 }
 
+// Whether `found` has the holders of each missing identity, among the nodes below `done`.
+spec fn are_holders<Id: Key + Copy + Owned>(
+  found: Map<Id, Holders>,
+  entries: [Entry<Id>],
+  side: Side,
+  done: Int,
+) -> Bool {
+  0 <= done <= entries.size
+    and (every id: Id {
+      found.has(id)
+        == (node_of(entries, id) is none
+          and any entry in entries[..done] { stored_link(entry, side) == id })
+    })
+    and every id: Id {
+      every node: Node {
+        (found.get(id) == Holders.one(node))
+          == (found.has(id) and is_only_holder(entries[..done], node, side, id))
+      }
+    }
+}
+
 fn holders_of_missing<Id: Key + Copy + Owned>(links: Links<Id>, side: Side) -> Map<Id, Holders> {
   claim every _, holders in result {
     if holders is :one(node) { node < links.entries.size }
   }
 
+  claim every id: Id {
+    every node: Node {
+      (result.get(id) == Holders.one(node))
+        == (node_of(links.entries, id) is none and is_only_holder(links.entries, node, side, id))
+    }
+  }
+
   var found = Map<Id, Holders>()
   for node in 0..links.entries.size {
+    invariant are_holders(found, links.entries, side, node)
+
     missing = links.missing(node, side) else continue
     found[missing] = if found.has(missing) { :several } else { :one(node) }
   }

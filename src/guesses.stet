@@ -2,13 +2,48 @@
 import ./chains
 import ./corrections { Correction }
 import ./gaps
-import ./links { Links, Node, Pair }
+import ./links { Entry, Links, Node, Pair }
 
 // Two nodes are *joined* if a link of either names the other, or if only a deleted item was between
 // them.
+pub spec fn is_joined<Id: Key + Copy>(entries: [Entry<Id>], earlier: Node, later: Node) -> Bool {
+  earlier < entries.size
+    and later < entries.size
+    and (entries[later].previous == entries[earlier].id
+      or entries[earlier].next == entries[later].id
+      or gaps.is_across(entries, Pair { earlier, later }))
+}
+
 pub fn joined_pairs<Id: Key + Copy + Owned>(links: Links<Id>) -> Set<Pair> {
+  proved require links.entries.all_distinct(entry => entry.id)
+  claim every pair: Pair {
+    result.has(pair) == is_joined(links.entries, pair.earlier, pair.later)
+  }
+
   linked = chains.all_pairs(links.targets(:previous), links.targets(:next))
   Set.of(linked + gaps.pairs_across(links))
+}
+
+pub spec fn is_guess<Id: Key + Copy>(
+  guess: Correction<Id>,
+  entries: [Entry<Id>],
+  order: [Node],
+  corrections: [Correction<Id>],
+) -> Bool {
+  require every node in order { node < entries.size }
+
+  match guess {
+    :first(item) => order.size > 1
+      and entries[order[0]].id == item
+      and is_joined(entries, order[order.size - 1], order[0])
+      and every correction in corrections { correction is :follows(_, _) }
+    :last(_) => false
+    :follows(item, previous) => not corrections.has(guess) and any at in 1..order.size {
+      entries[order[at - 1]].id == previous
+        and entries[order[at]].id == item
+        and not is_joined(entries, order[at - 1], order[at])
+    }
+  }
 }
 
 // Returns each guess as the correction that would confirm it.
@@ -17,6 +52,12 @@ pub fn find_all<Id: Key + Copy + Owned>(
   order: [Node],
   corrections: [Correction<Id>],
 ) -> List<Correction<Id>> {
+  proved require links.entries.all_distinct(entry => entry.id)
+  proved require every node in order { node < links.entries.size }
+  claim every guess: Correction<Id> {
+    result.has(guess) == is_guess(guess, links.entries, order, corrections)
+  }
+
   joined = joined_pairs(links)
   given = Set.of(corrections)
   ids = links.ids(order)
@@ -29,6 +70,15 @@ pub fn find_all<Id: Key + Copy + Owned>(
   }
 
   for at in 1..order.size {
+    invariant every guess: Correction<Id> {
+      guesses.has(guess) == is_guess(
+        guess,
+        links.entries,
+        if guess is :first(_) { order } else { order[..min(at, order.size)] },
+        corrections,
+      )
+    }
+
     if joined.has(Pair { earlier: order[at - 1], later: order[at] }) { continue }
     guess = Correction<Id>.follows(ids[at], ids[at - 1])
     if not given.has(guess) { guesses.push(guess) }
