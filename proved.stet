@@ -4,6 +4,7 @@ part proofs/intact, proofs/rows
 
 import ./relink { Correction, DuplicateIds, Fault, Repair, Side, Survey }
 import ./src/chains as assembly { are_assembled }
+import ./src/closeness
 import ./src/corrections { meets, meets_all }
 import ./src/counting { is_order, only }
 import ./src/fault_rules { has_duplicates_first, is_real }
@@ -366,6 +367,104 @@ pub fn correct_and_read_back(
 
   made = corrected_plan(stored, rows, given)
   read_back(stored, reread, proof_only(made.order.map(row => mended(row, made.repairs))))
+}
+
+// The order at first, after one list of corrections, and after another.
+pub fn orders_shown(
+  stored: Stored,
+  rows: [Row],
+  given: [Correction<Int>],
+  more: [Correction<Int>],
+) -> (List<Row>, List<Row>, List<Row>) {
+  // Corrections that the shown order already meets never change it.
+  claim if succeeds and obeys(result.0, given) { result.1 == result.0 }
+  claim if succeeds and obeys(result.1, more) { result.2 == result.1 }
+
+  found = survey(stored, rows)
+  corrected = found.corrected(given)
+  before = found.order()
+  after = corrected.order()
+  prove before.map(row => row.id) == found.order_of_nodes().map(node => found.entries()[node].id)
+  prove after.map(row => row.id)
+    == corrected.order_of_nodes().map(node => corrected.entries()[node].id)
+  (before, after, corrected.corrected(more).order())
+}
+
+// This function and the next two take any survey, whether or not it's already corrected.
+pub fn confirm_every_guess(found: Survey<Row, Int>) -> Bool {
+  // The guesses are always accepted as corrections. They keep the order, and leave no guesses.
+  claim if found.entries().all_distinct(entry => entry.id) { succeeds and result }
+
+  guessed = found.guesses()
+  prove meets_all(found.order_of_nodes(), guessed, found.entries())
+  confirmed = found.corrected(guessed)
+  prove confirmed.order_of_nodes() == found.order_of_nodes()
+  left = confirmed.guesses()
+  prove every guess in left {
+    guessed.has(guess) and confirmed.corrections_given().has(guess)
+  }
+
+  prove left.is_empty() by {
+    if left.first() is some(guess) { prove left.has(guess) }
+  }
+
+  confirmed.order() == found.order() and left.is_empty()
+}
+
+pub fn list_two_ways(
+  found: Survey<Row, Int>,
+  given: [Correction<Int>],
+  relisted: [Correction<Int>],
+) -> (List<Row>, List<Row>) {
+  // Neither repeats nor the order of a list make any difference.
+  spec is_same_list = every correction: Correction<Int> {
+    given.has(correction) == relisted.has(correction)
+  }
+
+  claim if succeeds and is_same_list { result.0 == result.1 }
+
+  one = found.corrected(given)
+  other = found.corrected(relisted)
+  prove if is_same_list { one.order_of_nodes() == other.order_of_nodes() } by {
+    counting.orders_by_counts(found.uncorrected_nodes(), found.entries().size)
+    prove every correction: Correction<Int> {
+      one.corrections_given().has(correction) == other.corrections_given().has(correction)
+    }
+
+    closeness.closest_orders_agree(
+      one.order_of_nodes(),
+      one.corrections_given(),
+      other.order_of_nodes(),
+      other.corrections_given(),
+      found.entries(),
+      found.uncorrected_nodes(),
+    )
+  }
+
+  (one.order(), other.order())
+}
+
+pub fn correct_twice_and_once(
+  found: Survey<Row, Int>,
+  given: [Correction<Int>],
+  more: [Correction<Int>],
+) -> (Survey<Row, Int>, Survey<Row, Int>) {
+  // Correcting a corrected survey is the same as giving both lists at once.
+  claim if succeeds { identical(result.0, result.1) }
+
+  twice = found.corrected(given).corrected(more)
+  once = found.corrected(given + more)
+  prove twice.corrections_given() == once.corrections_given()
+  proof counting.orders_by_counts(found.uncorrected_nodes(), found.entries().size)
+  proof closeness.closest_orders_agree(
+    twice.order_of_nodes(),
+    twice.corrections_given(),
+    once.order_of_nodes(),
+    once.corrections_given(),
+    found.entries(),
+    found.uncorrected_nodes(),
+  )
+  (twice, once)
 }
 
 spec fn is_linked(stored: Stored, earlier: Row, later: Row) -> Bool {

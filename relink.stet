@@ -6,6 +6,7 @@
 pub module
 
 import ./src/chains
+import ./src/closeness { is_closest }
 import ./src/corrections { meets_all }
 import ./src/counting { count_in, only }
 import ./src/faults
@@ -54,6 +55,7 @@ pub type Survey<Item: Copy + Owned, Id: Key + Copy + Owned> {
   claim every node in @node_order { node < @items.size }
   claim every node: Node { @uncorrected_order.count_of(node) == Int(node < @items.size) }
   claim every chain in @node_chains { only(@uncorrected_order, chain) == chain }
+  claim is_closest(@node_order, @corrections, @links.entries, @uncorrected_order)
 
 // Reads items that each name the item before them, or none if they're first.
 //
@@ -115,6 +117,8 @@ fn Survey.of(
   stored = Links<Id>.new(items.map(entry_of), sides)
   node_chains = chains.assemble(stored.targets(:previous), stored.targets(:next))
   node_order = layout.order(stored, node_chains)
+  proof counting.orders_by_counts(node_order, items.size)
+  proof closeness.uncorrected_is_closest(node_order, stored.entries)
   Survey {
     items,
     links: stored,
@@ -192,6 +196,11 @@ pub fn Survey.corrected(self, corrections: [Correction<Id>]) -> Survey<Item, Id>
       and meets_all(result.order_of_nodes(), result.corrections_given(), @entries())
   }
 
+  // Corrections that the order already meets never change it.
+  claim if is_distinct and meets_all(@order_of_nodes(), corrections, @entries()) {
+    succeeds and result.order_of_nodes() == @order_of_nodes()
+  }
+
   claim if fails and is_distinct {
     every order: List<Node> {
       not meets_all(order, @corrections_given() + corrections, @entries())
@@ -200,9 +209,22 @@ pub fn Survey.corrected(self, corrections: [Correction<Id>]) -> Survey<Item, Id>
 
   @refuse_duplicates()
   all = @corrections + corrections
+  spec is_already_met = meets_all(@node_order, corrections, @entries())
+  prove if is_already_met { meets_all(@node_order, all, @entries()) }
   proof counting.orders_by_counts(@uncorrected_order, @items.size)
   node_order = reorder.to_meet(all, @links, @uncorrected_order)
   proof counting.orders_by_counts(node_order, @items.size)
+  prove if is_already_met { node_order == @node_order } by {
+    closeness.closest_orders_agree(
+      node_order,
+      all,
+      @node_order,
+      @corrections,
+      @entries(),
+      @uncorrected_order,
+    )
+  }
+
   Survey { ..self, corrections: all, node_order }
 }
 
@@ -226,6 +248,8 @@ internal spec fn Survey.targets(self, side: Side) -> [Node?] { @links.targets(si
 internal spec fn Survey.chains_of_nodes(self) -> [List<Node>] { @node_chains }
 
 internal spec fn Survey.order_of_nodes(self) -> [Node] { @node_order }
+
+internal spec fn Survey.uncorrected_nodes(self) -> [Node] { @uncorrected_order }
 
 internal spec fn Survey.corrections_given(self) -> [Correction<Id>] { @corrections }
 

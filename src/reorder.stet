@@ -1,6 +1,7 @@
 // Changes an order so that it meets a user's corrections.
 part proofs/reorder
 
+import ./closeness { is_closest, joins_in, keep_same_pairs, keeps_later_pair, keeps_pair }
 import ./corrections { Correction, RefusedCorrection, is_within, meets, meets_all }
 import ./counting { is_order }
 import ./guesses
@@ -15,12 +16,13 @@ pub fn to_meet<Id: Key + Copy + Owned>(
   proved require is_order(uncorrected, links.entries.size),
     links.entries.all_distinct(entry => entry.id)
   claim if succeeds { meets_all(result, corrections, links.entries) }
+  claim if succeeds { is_closest(result, corrections, links.entries, uncorrected) }
   claim if fails {
     every order: List<Node> { not meets_all(order, corrections, links.entries) }
   }
 
   var runs = accept(corrections, links.entries)
-  keep_neighbors(edit runs, uncorrected, guesses.joined_pairs(links))
+  keep_neighbors(edit runs, uncorrected, links)
   runs.in_order(uncorrected)
 }
 
@@ -76,17 +78,29 @@ fn look_up<Id: Key + Copy + Owned>(id: Id, nodes: Map<Id, Node>, correction: Cor
 
 // Keeps joined neighbors together wherever the corrections leave room, so that one correction moves
 // a whole piece.
-fn keep_neighbors(edit runs: Runs, uncorrected: [Node], joined: Set<Pair>) {
+fn keep_neighbors<Id: Key + Copy + Owned>(edit runs: Runs, uncorrected: [Node], links: Links<Id>) {
+  proved require links.entries.all_distinct(entry => entry.id)
   proved require every node in uncorrected { node < runs.size() }
   claim runs.size() == (old runs).size()
-  claim every order: List<Node> {
-    if runs.allows(order) { (old runs).allows(order) }
-  }
+  spec joins = joins_in(uncorrected, links.entries)
+  claim keeps_latest_pairs(runs, old runs, uncorrected, joins, 1)
+
+  joined = guesses.joined_pairs(links)
 
   // A run that would close a ring, or lead from the first node to the last too soon, is cut at the
   // pair that's tried last. Going backward makes that its earliest.
   for at in reverse 1..uncorrected.size {
+    invariant runs.size() == (old runs).size()
+    invariant keeps_latest_pairs(runs, old runs, uncorrected, joins, at)
+
+    spec before = runs
     pair = Pair { earlier: uncorrected[at - 1], later: uncorrected[at] }
     if joined.has(pair) { _ = runs.add(:follows(pair.later, pair.earlier)) }
+    prove every order: List<Node> {
+      keeps_pair(order, uncorrected, joins, at)
+        == (joined.has(pair) and meets(order, :follows(pair.later, pair.earlier)))
+    }
+
+    proof trying_a_pair(runs, before, old runs, uncorrected, joins, at)
   }
 }

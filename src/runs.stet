@@ -2,6 +2,7 @@
 // to come directly after each other.
 part proofs/runs
 
+import ./closeness { has_earlier_node }
 import ./corrections { Correction, is_within, meets }
 import ./counting { count_in, is_order, place_in }
 import ./links { Node, Pair }
@@ -121,6 +122,9 @@ fn Runs.would_leave_nodes_out(self, earlier: Node, later: Node) -> Bool {
 pub fn Runs.in_order(self, uncorrected: [Node]) -> List<Node> {
   proved require is_order(uncorrected, @size())
   claim @allows(result)
+  claim every other: List<Node> {
+    if @allows(other) { not has_earlier_node(other, result, uncorrected) }
+  }
 
   var place_of = List.filled(uncorrected.size, 0)
   for place, node in uncorrected {
@@ -136,6 +140,12 @@ pub fn Runs.in_order(self, uncorrected: [Node]) -> List<Node> {
   prove every run in runs { run.size > 0 and is_run(run, @followers, @first, @last) }
   prove every run in runs { @turn_of(run, place_of) == turn(self, run, uncorrected) }
   proof turns_are_allowed(self, runs, uncorrected)
+  prove every other: List<Node> {
+    if @allows(other) { not has_earlier_node(other, joined(runs), uncorrected) }
+  } by {
+    turns_are_earliest(self, runs, uncorrected, other)
+  }
+
   runs.flat_map(run => run)
 }
 

@@ -27,3 +27,42 @@ proof fn locating_keeps_meaning<Id: Key + Copy>(
 
   prove every node in order { node_of(entries, entries[node].id) == node }
 }
+
+// Whether `runs` allows just those of `start`'s orders that keep the latest pairs from `from` on.
+spec fn keeps_latest_pairs(
+  runs: Runs,
+  start: Runs,
+  uncorrected: [Node],
+  joins: [Bool],
+  from: Int,
+) -> Bool {
+  every order: List<Node> {
+    if runs.allows(order) {
+      start.allows(order) and every other: List<Node> {
+        if start.allows(other) {
+          not keeps_later_pair(other, order, uncorrected, joins, from)
+            and if keep_same_pairs(other, order, uncorrected, joins, from) { runs.allows(other) }
+        }
+      }
+    }
+  }
+}
+
+proof fn trying_a_pair(
+  after: Runs,
+  before: Runs,
+  start: Runs,
+  uncorrected: [Node],
+  joins: [Bool],
+  at: Int,
+) {
+  require 0 < at < uncorrected.size, keeps_latest_pairs(before, start, uncorrected, joins, at + 1)
+  require (every order: List<Node> {
+    after.allows(order) == (before.allows(order) and keeps_pair(order, uncorrected, joins, at))
+  })
+    or (identical(after, before) and every order: List<Node> {
+      not (before.allows(order) and keeps_pair(order, uncorrected, joins, at))
+    })
+
+  claim keeps_latest_pairs(after, start, uncorrected, joins, at)
+}

@@ -138,3 +138,53 @@ proof fn turns_are_allowed(runs: Runs, listed: [List<Node>], uncorrected: [Node]
     prove follower is none or order[start_of(listed, index) + at + 1] == follower
   }
 }
+
+proof fn runs_are_apart(listed: [List<Node>], earlier: Int, later: Int) {
+  require 0 <= earlier < later < listed.size
+  claim start_of(listed, earlier) + listed[earlier].size <= start_of(listed, later)
+
+  prove listed[..later][..earlier] == listed[..earlier]
+
+  run_is_joined(listed[..later], earlier)
+}
+
+// Where two allowed orders first differ, each starts a run, and it isn't the given first.
+proof fn orders_part_between_runs(runs: Runs, a: [Node], b: [Node], at: Int, run: [Node]) {
+  require runs.allows(a), runs.allows(b), 0 <= at < a.size, a[..at] == b[..at], a[at] != b[at]
+  require is_run(run, runs.followers, runs.first, runs.last), run.has(a[at])
+  claim run[0] == a[at] and runs.first != a[at]
+
+  inside = place_in(run, a[at])
+  run_is_placed(runs, a, run, inside)
+  run_is_placed(runs, b, run, inside)
+  if inside > 0 { prove b[at - inside] == run[0] }
+}
+
+proof fn turns_are_earliest(runs: Runs, listed: [List<Node>], uncorrected: [Node], other: [Node]) {
+  require are_in_turn(runs, listed, uncorrected), runs.allows(joined(listed)), runs.allows(other)
+  claim not has_earlier_node(other, joined(listed), uncorrected)
+
+  order = joined(listed)
+  prove every at in 0..order.size {
+    if other[..at] == order[..at] and other[at] != order[at] {
+      place_in(uncorrected, order[at]) <= place_in(uncorrected, other[at])
+    }
+  } by {
+    ours = holder_of(listed, order[at])
+    theirs = holder_of(listed, other[at])
+    orders_part_between_runs(runs, order, other, at, listed[ours])
+    orders_part_between_runs(runs, other, order, at, listed[theirs])
+    run_is_joined(listed, ours)
+    run_is_joined(listed, theirs)
+    prove start_of(listed, ours) == at
+    prove order[start_of(listed, theirs)] == other[at]
+    prove start_of(listed, theirs) > at
+    if theirs < ours { runs_are_apart(listed, theirs, ours) }
+    runs_are_apart(listed, ours, theirs)
+
+    // Their run is too short to reach the end from here, so it isn't the given last.
+    run_is_placed(runs, other, listed[theirs], listed[theirs].size - 1)
+    prove runs.last != listed[theirs][listed[theirs].size - 1]
+    prove turn(runs, listed[ours], uncorrected) <= turn(runs, listed[theirs], uncorrected)
+  }
+}
