@@ -7,7 +7,7 @@ pub module
 
 import ./src/chains
 import ./src/closeness { is_closest }
-import ./src/corrections { meets_all }
+import ./src/corrections { is_right, meets_all }
 import ./src/counting { count_in, only }
 import ./src/faults
 import ./src/guesses
@@ -199,6 +199,11 @@ pub fn Survey.corrected(self, corrections: [Correction<Id>]) -> Survey<Item, Id>
   // Corrections that the order already meets never change it.
   claim if is_distinct and meets_all(@order_of_nodes(), corrections, @entries()) {
     succeeds and result.order_of_nodes() == @order_of_nodes()
+  }
+
+  claim (fails repairs.DuplicateIds(_)) == not is_distinct
+  claim if fails corrections.RefusedCorrection(refusal) {
+    is_right(refusal, @corrections_given() + corrections, @entries())
   }
 
   claim if fails and is_distinct {

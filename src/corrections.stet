@@ -28,7 +28,7 @@ pub spec fn meets_all<Id: Key + Copy>(
     and every correction in corrections { meets(order.map(node => entries[node].id), correction) }
 }
 
-pub spec fn names<Id: Key + Copy>(correction: Correction<Id>, id: Id) -> Bool {
+spec fn names<Id: Key + Copy>(correction: Correction<Id>, id: Id) -> Bool {
   match correction {
     :first(item) | :last(item) => item == id
     :follows(item, previous) => item == id or previous == id
@@ -62,7 +62,7 @@ pub type Reason<Id> =
 pub data RefusedCorrection<Id> { correction: Correction<Id>, reason: Reason<Id> }
 
 // Whether a refusal gives a missing identity that its correction names, if there is one.
-pub spec fn has_right_reason<Id: Key + Copy>(
+spec fn has_right_reason<Id: Key + Copy>(
   refusal: RefusedCorrection<Id>,
   entries: [Entry<Id>],
 ) -> Bool {
@@ -71,6 +71,19 @@ pub spec fn has_right_reason<Id: Key + Copy>(
     :cannot_be_met => every id: Id {
       if names(refusal.correction, id) { node_of(entries, id) is not none }
     }
+  }
+}
+
+// Whether a refusal has the first correction that no order meets along with those before it.
+pub spec fn is_right<Id: Key + Copy>(
+  refusal: RefusedCorrection<Id>,
+  corrections: [Correction<Id>],
+  entries: [Entry<Id>],
+) -> Bool {
+  has_right_reason(refusal, entries) and any at, correction in corrections {
+    correction == refusal.correction
+      and (any order: List<Node> { meets_all(order, corrections[..at], entries) })
+      and every order: List<Node> { not meets_all(order, corrections[..at + 1], entries) }
   }
 }
 

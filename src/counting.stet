@@ -37,7 +37,7 @@ pub spec fn keep_whole(runs: [List<Node>], node_chains: [List<Node>]) -> Bool {
   }
 }
 
-spec fn nodes_below(size: Size) -> [Node] {
+pub spec fn nodes_below(size: Size) -> [Node] {
   claim result.size == size
   claim every at, node in result { node == at }
   claim every node: Node { result.count_of(node) == Int(node < size) }

@@ -2,11 +2,11 @@
 part proofs/reorder
 
 import ./closeness { is_closest, joins_in, keep_same_pairs, keeps_later_pair, keeps_pair }
-import ./corrections { Correction, RefusedCorrection, is_within, meets, meets_all }
+import ./corrections { Correction, RefusedCorrection, is_right, meets, meets_all }
 import ./counting { is_order }
 import ./guesses
 import ./links { Entry, Links, Node, Pair, node_of }
-import ./runs { Runs }
+import ./runs { Runs, some_order_is_allowed }
 
 pub fn to_meet<Id: Key + Copy + Owned>(
   corrections: [Correction<Id>],
@@ -17,6 +17,7 @@ pub fn to_meet<Id: Key + Copy + Owned>(
     links.entries.all_distinct(entry => entry.id)
   claim if succeeds { meets_all(result, corrections, links.entries) }
   claim if succeeds { is_closest(result, corrections, links.entries, uncorrected) }
+  claim if fails RefusedCorrection(refusal) { is_right(refusal, corrections, links.entries) }
   claim if fails {
     every order: List<Node> { not meets_all(order, corrections, links.entries) }
   }
@@ -30,6 +31,7 @@ fn accept<Id: Key + Copy + Owned>(corrections: [Correction<Id>], entries: [Entry
     fails RefusedCorrection<Id> {
   proved require entries.all_distinct(entry => entry.id)
   claim if succeeds { result.size() == entries.size }
+  claim if fails RefusedCorrection(refusal) { is_right(refusal, corrections, entries) }
   claim every order: List<Node> {
     meets_all(order, corrections, entries) == (succeeds and result.allows(order))
   }
@@ -51,6 +53,8 @@ fn accept<Id: Key + Copy + Owned>(corrections: [Correction<Id>], entries: [Entry
       if is_order(order, entries.size) { locating_keeps_meaning(order, correction, entries) }
     }
 
+    proof some_order_is_allowed(runs)
+    prove any order: List<Node> { meets_all(order, corrections[..at], entries) }
     if not runs.add(locate(correction, nodes)) {
       fail RefusedCorrection<Id> { correction, reason: :cannot_be_met }
     }

@@ -188,3 +188,31 @@ proof fn turns_are_earliest(runs: Runs, listed: [List<Node>], uncorrected: [Node
     prove turn(runs, listed[ours], uncorrected) <= turn(runs, listed[theirs], uncorrected)
   }
 }
+
+// The pieces that aren't empty, sorted by their turns.
+spec fn by_turn(runs: Runs, pieces: [List<Node>], uncorrected: [Node]) -> [List<Node>] {
+  claim every run in result { run.size > 0 and pieces.has(run) }
+  claim every node: Node { count_in(result, node) == count_in(pieces, node) }
+  claim every later, run in result {
+    every earlier in 0..later {
+      turn(runs, result[earlier], uncorrected) <= turn(runs, run, uncorrected)
+    }
+  }
+
+  last = pieces.last() else return []
+  rest = by_turn(runs, pieces[..pieces.size - 1], uncorrected)
+  if last.is_empty() { return rest }
+  at = rest.find_where(run => turn(runs, run, uncorrected) > turn(runs, last, uncorrected))
+    else rest.size
+  rest[..at] + [last] + rest[at..]
+}
+
+pub proof fn some_order_is_allowed(runs: Runs) {
+  claim any order: List<Node> { runs.allows(order) }
+
+  nodes = counting.nodes_below(runs.followers.size)
+  counting.orders_by_counts(nodes, runs.followers.size)
+  pieces: [List<Node>] = runs.pieces.members.map(piece => piece.items())
+  prove every node: Node { count_in(pieces, node) == runs.pieces.count_of(node) }
+  turns_are_allowed(runs, by_turn(runs, pieces, nodes), nodes)
+}
