@@ -390,7 +390,7 @@ pub fn orders_shown(
   (before, after, corrected.corrected(more).order())
 }
 
-// This function and the next two take any survey, whether or not it's already corrected.
+// This function and the next three take any survey, whether or not it's already corrected.
 pub fn confirm_every_guess(found: Survey<Row, Int>) -> Bool {
   // The guesses are always accepted as corrections. They keep the order, and leave no guesses.
   claim if found.entries().all_distinct(entry => entry.id) { succeeds and result }
@@ -465,6 +465,36 @@ pub fn correct_twice_and_once(
     found.uncorrected_nodes(),
   )
   (twice, once)
+}
+
+pub fn keeps_faults_and_chains(found: Survey<Row, Int>, given: [Correction<Int>]) -> Bool {
+  claim if succeeds { result }
+
+  corrected = found.corrected(given)
+  corrected.faults() == found.faults() and corrected.chains() == found.chains()
+}
+
+pub fn ask_after_correcting(
+  stored: Stored,
+  rows: [Row],
+  given: [Correction<Int>],
+) -> (Answers, List<Correction<Int>>) {
+  // A Set holds fewer than 2^32 keys, and there can be three joined pairs for each row.
+  require rows.size < 1 << 30, given.size < 1 << 30
+
+  // No damage and no corrections can keep a call from returning.
+  claim never panics
+  claim terminates
+
+  corrected = survey(stored, rows).corrected(given)
+  answers = Answers {
+    faults: corrected.faults(),
+    chains: corrected.chains(),
+    order: corrected.order(),
+    repairs: corrected.repairs(),
+  }
+
+  (answers, corrected.guesses())
 }
 
 spec fn is_linked(stored: Stored, earlier: Row, later: Row) -> Bool {

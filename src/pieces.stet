@@ -24,19 +24,30 @@ pub fn Pieces.new(size: Size) -> Pieces {
 pub fn Pieces.are_together(self, a: Node, b: Node) -> Bool { @piece_of[a] == @piece_of[b] }
 
 // The first node of the piece that has this one.
-pub fn Pieces.first_of(self, node: Node) -> Node { @piece_with(node)[0] }
+pub fn Pieces.first_of(self, node: Node) -> Node {
+  proved require @has(node)
+
+  @piece_with(node)[0]
+}
 
 // The last node of the piece that has this one.
 pub fn Pieces.last_of(self, node: Node) -> Node {
+  proved require @has(node)
+
   piece = @piece_with(node)
   piece[piece.size - 1]
 }
 
 // The size of the piece that has this node.
-pub fn Pieces.size_of(self, node: Node) -> Int { @piece_with(node).size }
+pub fn Pieces.size_of(self, node: Node) -> Int {
+  proved require @has(node)
+
+  @piece_with(node).size
+}
 
 fn Pieces.piece_with(self, node: Node) -> read Deque<Node> {
-  claim if @is_indexed() and @count_of(node) > 0 { result.items().has(node) }
+  proved require @has(node)
+  claim result.items().has(node)
 
   @members[@piece_of[node]]
 }

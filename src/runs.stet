@@ -68,6 +68,8 @@ pub fn Runs.add(edit self, correction: Correction<Node>) -> Bool {
 }
 
 fn Runs.has(self, correction: Correction<Node>) -> Bool {
+  proved require is_within(correction, @size())
+
   match correction {
     :first(node) => @first == node
     :last(node) => @last == node
@@ -105,13 +107,21 @@ fn Runs.has_room_for(self, correction: Correction<Node>) -> Bool {
 }
 
 fn Runs.has_room_before(self, node: Node) -> Bool {
+  proved require node < @size()
+
   @pieces.first_of(node) == node and @first != node
 }
 
-fn Runs.has_room_after(self, node: Node) -> Bool { @pieces.last_of(node) == node and @last != node }
+fn Runs.has_room_after(self, node: Node) -> Bool {
+  proved require node < @size()
+
+  @pieces.last_of(node) == node and @last != node
+}
 
 // Whether joining these nodes' runs would lead from the first node to the last too soon.
 fn Runs.would_leave_nodes_out(self, earlier: Node, later: Node) -> Bool {
+  proved require earlier < @size(), later < @size()
+
   @first == @pieces.first_of(earlier)
     and @last == @pieces.last_of(later)
     and @pieces.size_of(earlier) + @pieces.size_of(later) < @followers.size

@@ -13,6 +13,8 @@ pub spec fn Pieces.is_indexed(self) -> Bool {
   }
 }
 
+pub spec fn Pieces.has(self, node: Node) -> Bool { @is_indexed() and @count_of(node) > 0 }
+
 pub spec fn Pieces.has_each_below(self, size: Int) -> Bool {
   @is_indexed()
     and @piece_of.size == size
