@@ -146,6 +146,8 @@ and write `found.corrected(corrections) catch Refused(refusal) { … }`.
 ## What's proved
 These are proved for all three calls, on any rows with Int identities and a fallback that compares
 one number (proved.stet). The proofs take Stet's standard library at its word.
+
+Without corrections:
 - Every item is in the order exactly once, and in the chains exactly once.
 - An intact chain comes back as one chain in its own order, with no faults and no repairs, however
   its items arrive and whatever the fallback says.
@@ -163,6 +165,22 @@ one number (proved.stet). The proofs take Stet's standard library at its word.
 - No damage can make a call panic or go on forever, given fewer than 2^32 items and enough memory.
   `stet add` still warns of possible panics, since it doesn't count this proof.
 
+With guesses and corrections:
+- If some order meets all of the corrections and no identity is duplicated, the corrected order
+  meets them all. Otherwise they're refused.
+- Duplicate identities are refused first, for guesses too. Any other refusal has the first correction
+  that no order meets along with those before it, and a missing identity if it names one.
+- Every item is in the corrected order exactly once, and the faults and chains are unchanged. Once
+  the repairs are applied, the items read back as one chain without faults, in that order. Each
+  repair changes a stored link, and says truly what that link held.
+- Every guess is listed, and nothing else is (src/guesses.stet). The guesses are always accepted as
+  corrections, and then there are none.
+- Corrections that the shown order already meets never change it, even in a corrected survey.
+- Repeating corrections or rearranging an accepted list gives the same order. Two accepted lists,
+  one after the other, give the same survey as both at once. The order in which items arrive still
+  makes no difference, except for ties.
+- No call panics or goes on forever, given fewer than 2^30 items and corrections, and enough memory.
+
 ## What's only tested
 - Which chains and which order are chosen where the links are damaged: all of "How the order is
   chosen", including that a side branch goes next to its fork, and that items which tie in the
@@ -173,9 +191,11 @@ one number (proved.stet). The proofs take Stet's standard library at its word.
   chains of up to ten. That an insert and a delete leave every row in its place, for every way that
   they can race in chains of up to seven. That equally large branches are in fallback order, at
   every fork of generated trees.
+- Which order the corrections give when several meet them: the four steps above. The tests compare
+  it, and the order of the guesses, with a model of those steps (tests/correction_model.tests).
 - The order of the faults after the duplicates, and how many times each is listed, against another
   model (tests/fault_model.tests).
-- The order of the repairs, and the wording of faults and repairs.
+- The order of the repairs, and the wording of faults, repairs, guesses and refusals.
 - The proved rules with Text identities, and that chains keep their order when identities are
   duplicated. One example shows that a fallback which contradicts itself loses no item.
 - That large tables are handled quickly. The n log n bound isn't proved.
@@ -184,4 +204,5 @@ one number (proved.stet). The proofs take Stet's standard library at its word.
 
 The tests try every way to link up to five items by one link, or three by both. They also try
 generated chains with a few bad writes or with many, the same with ties in the fallback, chains cut
-into many pieces, and tables of 300,000 items.
+into many pieces, and tables of 300,000 items. Corrections are tried on the generated chains without
+ties, in every list of up to three on four items, and with one for each of 300,000 items.
