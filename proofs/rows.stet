@@ -161,6 +161,4 @@ proof fn wanted_fits_nodes(stored: Stored, rows: [Row], wanted: [Row]) {
     == wanted.map(row => row.id)
 
   permutation_distinct(wanted, rows, row => row.id)
-  prove every at, node in nodes { node < rows.size and rows[node] == wanted[at] }
-  prove every node, row in rows { wanted.find(row) is some(at) and nodes[at] == node }
 }

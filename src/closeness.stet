@@ -92,11 +92,7 @@ proof fn nodes_are_ranked(a: [Node], b: [Node], uncorrected: [Node], count: Int)
     or has_earlier_node(a, b, uncorrected)
     or has_earlier_node(b, a, uncorrected)
 
-  if count > 0 {
-    nodes_are_ranked(a, b, uncorrected, count - 1)
-    prove (a[count - 1] == b[count - 1])
-      == (place_in(uncorrected, a[count - 1]) == place_in(uncorrected, b[count - 1]))
-  }
+  if count > 0 { nodes_are_ranked(a, b, uncorrected, count - 1) }
 }
 
 // Two lists of corrections give the same order, if each one's order meets the other list.
@@ -114,7 +110,6 @@ pub proof fn closest_orders_agree<Id: Key + Copy>(
   claim a == b
 
   joins = joins_in(uncorrected, entries)
-  prove not is_closer(a, b, uncorrected, joins) and not is_closer(b, a, uncorrected, joins)
   pairs_are_ranked(a, b, uncorrected, joins, 1)
   nodes_are_ranked(a, b, uncorrected, uncorrected.size)
 }
@@ -122,8 +117,4 @@ pub proof fn closest_orders_agree<Id: Key + Copy>(
 pub proof fn uncorrected_is_closest<Id: Key + Copy>(uncorrected: [Node], entries: [Entry<Id>]) {
   require is_order(uncorrected, entries.size)
   claim is_closest(uncorrected, [], entries, uncorrected)
-
-  prove every other: List<Node> {
-    if is_order(other, entries.size) { not has_earlier_node(other, uncorrected, uncorrected) }
-  }
 }

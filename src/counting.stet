@@ -50,7 +50,6 @@ pub proof fn orders_by_counts(nodes: [Node], size: Size) {
 
   if every node: Node { nodes.count_of(node) == Int(node < size) } {
     prove is_permutation(nodes, nodes_below(size))
-    permutation_distinct(nodes, nodes_below(size), node => node)
   }
 }
 

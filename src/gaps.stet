@@ -71,12 +71,6 @@ pub fn pairs_across<Id: Key + Copy + Owned>(links: Links<Id>) -> List<Pair> {
           and not _rest.has(id))
     }
 
-    prove every pair: Pair {
-      (is_across(links.entries, pair) and links.entries[pair.earlier].next == missing)
-        == (holders == Holders.one(pair.earlier)
-          and followers.get(missing) == Holders.one(pair.later))
-    }
-
     :one(earlier) = holders else continue
     some(:one(later)) = followers.get(missing) else continue
     pairs.push(Pair { earlier, later })

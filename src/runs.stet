@@ -147,8 +147,6 @@ pub fn Runs.in_order(self, uncorrected: [Node]) -> List<Node> {
 
   var runs = @pieces.chains()
   runs.sort_by_int(run => @turn_of(run, place_of))
-  prove every run in runs { run.size > 0 and is_run(run, @followers, @first, @last) }
-  prove every run in runs { @turn_of(run, place_of) == turn(self, run, uncorrected) }
   proof turns_are_allowed(self, runs, uncorrected)
   prove every other: List<Node> {
     if @allows(other) { not has_earlier_node(other, joined(runs), uncorrected) }

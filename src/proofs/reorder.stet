@@ -24,8 +24,6 @@ proof fn locating_keeps_meaning<Id: Key + Copy>(
     is_order(order, entries.size)
   claim meets(order.map(node => entries[node].id), correction)
     == (located(correction, entries) is some(found) and meets(order, found))
-
-  prove every node in order { node_of(entries, entries[node].id) == node }
 }
 
 // Whether `runs` allows just those of `start`'s orders that keep the latest pairs from `from` on.

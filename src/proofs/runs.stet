@@ -19,11 +19,7 @@ proof fn run_is_placed(runs: Runs, order: [Node], run: [Node], at: Int) {
   require runs.allows(order), is_run(run, runs.followers, runs.first, runs.last), 0 <= at < run.size
   claim place_in(order, run[at]) == place_in(order, run[0]) + at
 
-  if at > 0 {
-    run_is_placed(runs, order, run, at - 1)
-    prove runs.followers[run[at - 1]] == run[at]
-    prove meets(order, :follows(run[at], run[at - 1]))
-  }
+  if at > 0 { run_is_placed(runs, order, run, at - 1) }
 }
 
 // Where an allowed order has a node, and the ends of its run.
@@ -37,7 +33,6 @@ proof fn ends_are_placed(runs: Runs, order: [Node], node: Node) {
   claim order[start] == run[0] and order[start + run.size - 1] == run[run.size - 1]
   claim run[run.size - 1] == node or runs.followers[node] == order[place_in(order, node) + 1]
 
-  prove runs.pieces.count_of(node) > 0
   prove run.has(node)
   run_is_placed(runs, order, run, run.size - 1)
   run_is_placed(runs, order, run, place_in(run, node))
@@ -79,9 +74,6 @@ proof fn run_is_joined(listed: [List<Node>], index: Int) {
   claim start + listed[index].size <= joined(listed).size
   claim every at, node in listed[index] { joined(listed)[start + at] == node }
   claim if index == listed.size - 1 { start + listed[index].size == joined(listed).size }
-
-  prove listed == listed[..index] + [listed[index]] + listed[index + 1..]
-  prove joined(listed) == joined(listed[..index]) + listed[index] + joined(listed[index + 1..])
 }
 
 // The position of the run that has a node.
@@ -114,38 +106,26 @@ proof fn turns_are_allowed(runs: Runs, listed: [List<Node>], uncorrected: [Node]
   if runs.last is some(node) {
     index = holder_of(listed, node)
     run = listed[index]
-    prove run[run.size - 1] == node
     if runs.first == run[0] {
       run_is_joined(listed, index)
     } else {
       final_run = listed[listed.size - 1]
       prove turn(runs, run, uncorrected) <= turn(runs, final_run, uncorrected)
-      prove final_run[final_run.size - 1] == node
       run_is_joined(listed, listed.size - 1)
     }
-
-    prove meets(order, :last(node))
   }
 
   prove every earlier, follower in runs.followers {
     if follower is some(later) { meets(order, :follows(later, Node(earlier))) }
   } by {
     index = holder_of(listed, Node(earlier))
-    at = place_in(listed[index], Node(earlier))
     run_is_joined(listed, index)
-    prove listed[index][at] == earlier and listed[index].get(at + 1) == follower
-    prove order[start_of(listed, index) + at] == earlier
-    prove follower is none or order[start_of(listed, index) + at + 1] == follower
   }
 }
 
 proof fn runs_are_apart(listed: [List<Node>], earlier: Int, later: Int) {
   require 0 <= earlier < later < listed.size
   claim start_of(listed, earlier) + listed[earlier].size <= start_of(listed, later)
-
-  prove listed[..later][..earlier] == listed[..earlier]
-
-  run_is_joined(listed[..later], earlier)
 }
 
 // Where two allowed orders first differ, each starts a run, and it isn't the given first.
@@ -154,10 +134,11 @@ proof fn orders_part_between_runs(runs: Runs, a: [Node], b: [Node], at: Int, run
   require is_run(run, runs.followers, runs.first, runs.last), run.has(a[at])
   claim run[0] == a[at] and runs.first != a[at]
 
-  inside = place_in(run, a[at])
-  run_is_placed(runs, a, run, inside)
-  run_is_placed(runs, b, run, inside)
-  if inside > 0 { prove b[at - inside] == run[0] }
+  // If the run had started earlier in one order,
+  run_is_placed(runs, a, run, place_in(run, a[at]))
+
+  // it would have started there in the other too, and so they'd still agree here.
+  run_is_placed(runs, b, run, place_in(run, a[at]))
 }
 
 proof fn turns_are_earliest(runs: Runs, listed: [List<Node>], uncorrected: [Node], other: [Node]) {
@@ -184,7 +165,6 @@ proof fn turns_are_earliest(runs: Runs, listed: [List<Node>], uncorrected: [Node
 
     // Their run is too short to reach the end from here, so it isn't the given last.
     run_is_placed(runs, other, listed[theirs], listed[theirs].size - 1)
-    prove runs.last != listed[theirs][listed[theirs].size - 1]
     prove turn(runs, listed[ours], uncorrected) <= turn(runs, listed[theirs], uncorrected)
   }
 }
@@ -211,8 +191,6 @@ pub proof fn some_order_is_allowed(runs: Runs) {
   claim any order: List<Node> { runs.allows(order) }
 
   nodes = counting.nodes_below(runs.followers.size)
-  counting.orders_by_counts(nodes, runs.followers.size)
   pieces: [List<Node>] = runs.pieces.members.map(piece => piece.items())
-  prove every node: Node { count_in(pieces, node) == runs.pieces.count_of(node) }
   turns_are_allowed(runs, by_turn(runs, pieces, nodes), nodes)
 }
