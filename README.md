@@ -147,7 +147,7 @@ and write `found.corrected(corrections) catch Refused(refusal) { … }`.
 These are proved for all three calls, on any rows with Int identities and a fallback that compares
 one number (proved.stet). The proofs take Stet's standard library at its word.
 
-Without corrections:
+Of an uncorrected survey's faults, chains, order and repairs:
 - Every item is in the order exactly once, and in the chains exactly once.
 - An intact chain comes back as one chain in its own order, with no faults and no repairs, however
   its items arrive and whatever the fallback says.
@@ -162,14 +162,14 @@ Without corrections:
 - If no identity is duplicated, no link leads from the end of one chain to the start of another, and
   each chain keeps its own order within the whole order.
 - The order in which items arrive makes no difference, except among those that tie in the fallback.
-- No damage can make a call panic or go on forever, given fewer than 2^32 items and enough memory.
-  `stet add` still warns of possible panics, since it doesn't count this proof.
+- No damage can make these calls panic or go on forever, given fewer than 2^32 items and enough
+  memory. `stet add` still warns of possible panics, since it doesn't count this proof.
 
-With guesses and corrections:
+Of guesses and corrections:
 - If some order meets all of the corrections and no identity is duplicated, the corrected order
   meets them all. Otherwise they're refused.
-- Duplicate identities are refused first, for guesses too. Any other refusal has the first correction
-  that no order meets along with those before it, and a missing identity if it names one.
+- Duplicate identities are refused first, for guesses too. Any other refusal has the first
+  correction that no order meets along with those before it, and a missing identity if it names one.
 - Every item is in the corrected order exactly once, and the faults and chains are unchanged. Once
   the repairs are applied, the items read back as one chain without faults, in that order. Each
   repair changes a stored link, and says truly what that link held.

@@ -481,7 +481,9 @@ pub fn ask_after_correcting(
   claim never panics
   claim terminates
 
-  corrected = survey(stored, rows).corrected(given)
+  found = survey(stored, rows)
+  _ = found.guesses() catch _ {}
+  corrected = found.corrected(given)
   answers = Answers {
     faults: corrected.faults(),
     chains: corrected.chains(),

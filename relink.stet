@@ -25,8 +25,7 @@ pub type Fault<Id> = faults.Fault<Id>
 // A change to one link of one item.
 pub type Repair<Id> = repairs.Repair<Id>
 
-// A statement about the order: `:first(x)`, `:last(x)`, or `:follows(b, a)` if b is directly after
-// a.
+// A guess or a correction: `:first(x)`, `:last(x)`, or `:follows(b, a)` if b is directly after a.
 pub type Correction<Id> = corrections.Correction<Id>
 
 // The correction that `Survey.corrected` refused, and the reason.
