@@ -1,15 +1,22 @@
 # Notes
 
 ## Open questions
-None. The owner has answered all seven in REVIEWS.md.
+The owner has answered all seven in REVIEWS.md. These two came with read-only items.
+1. **Should a mark be refused if its item's links can't stay as they are?** The ticket doesn't say.
+   It happens if a link names a missing identity, as b's does in `a q<b`, or if no order fits it, as
+   with b and c both read-only in `a a<b a<c`. Accepting such a mark would break rule 3 or rule 13,
+   so it's refused. So a read-only row that names a deleted row gets no repairs for its table.
+2. **Should a correction that clashes with a mark have a reason of its own?** It's refused as
+   `:cannot_be_met`, in the usual words about "any corrections before it", which count the marks. A
+   new reason could name the read-only item, but would break callers that match on the two there are.
 
 ## Rules that always hold
-Rules 2, 7, 8 and 9 are for uncorrected surveys. The others hold after corrections too.
+Rules 2, 7, 8 and 9 are for surveys with no corrections or marks. The others hold after those too.
 1. Every item comes back exactly once, however damaged the links are.
 2. An intact chain comes back in its own order, with no faults and no repairs.
 3. Once I apply the repairs, I have one chain without faults, in the order that I was shown.
-4. If two items have the same identity, I'm told so first, and I get no repairs, guesses or
-   corrected survey.
+4. If two items have the same identity, I'm told so first, and I get no repairs, no guesses and
+   no corrected or marked survey.
 5. Every fault is reported, and nothing is reported that isn't there.
 6. The order in which storage returns the rows makes no difference, unless the fallback ties.
 7. With both links, if rows are simply removed from an intact chain, and no two were neighbors, the
@@ -19,12 +26,17 @@ Rules 2, 7, 8 and 9 are for uncorrected surveys. The others hold after correctio
 9. Equally large branches come back in fallback order, compared by the items that join them to their
    fork. With both links, that's unless the other side's links decide, as when the fork names one of
    them back, or one goes after the other's broken end.
-10. If some order meets all of my corrections, and no identity is duplicated, I get an order that
-    meets them all. Otherwise I'm refused. No correction is ever silently dropped.
+10. If some order meets all of my corrections and marks, and no identity is duplicated, I get an
+    order that meets them all. Otherwise I'm refused. None of them is ever silently dropped.
 11. Corrections that the shown order already meets never change it, and confirming every guess
     leaves none.
 12. Repeating a correction is harmless, and the order of an accepted list doesn't matter. Correcting
     a corrected survey is the same as giving both lists at once.
+13. No repair ever changes a link that a read-only item holds.
+14. The order and the guesses are as if I had given a read-only item's links as corrections. Only
+    the links that the survey reads count. The faults and chains are unchanged.
+15. Marks add up. Repeating one is harmless, their order doesn't matter, and an empty list changes
+    nothing. I can mark a corrected survey or correct a marked one, and it keeps both.
 
 ## Other rules
 - Items that tie in the fallback keep the order in which they were passed.
@@ -63,6 +75,8 @@ Rules 2, 7, 8 and 9 are for uncorrected surveys. The others hold after correctio
 - A refusal holds the correction and not its position, so it's the same whether the corrections came
   in one list or in several. If a list repeats that correction, the first was the one refused.
 - If "b follows a" is refused and neither identity exists, the refusal names b.
-- Guesses and corrections are refused for duplicates in the same words as repairs are.
+- Guesses, corrections and marks are refused for duplicates in the same words as repairs are.
 - Only "x is first" or "x is last" gives the first or the last item. So a ring still has the guess
   "x is first" if all of its corrections are "b follows a", even if they leave only one order.
+- Of two marks that clash, or a mark and a correction, the later one is refused.
+- If neither of an item's links can stay as it is, its mark's refusal is about the previous link.
