@@ -13,6 +13,7 @@ import ./src/faults
 import ./src/guesses
 import ./src/layout
 import ./src/links { Entry, Links, Node }
+import ./src/marks
 import ./src/reorder
 import ./src/repairs
 
@@ -34,7 +35,14 @@ pub type RefusedCorrection<Id> = corrections.RefusedCorrection<Id>
 // Why a correction was refused, `:missing(id)` or `:cannot_be_met`.
 pub type Reason<Id> = corrections.Reason<Id>
 
-// What a Survey's `repairs`, `guesses` and `corrected` fail with if identities are duplicated.
+// The identity that `Survey.with_read_only` refused, and the reason.
+pub type RefusedMark<Id> = marks.RefusedMark<Id>
+
+// Why a mark was refused: `:missing`, `:broken_link(missing)` or `:cannot_be_met(link)`.
+pub type MarkReason<Id> = marks.MarkReason<Id>
+
+// What a Survey's `repairs`, `guesses`, `corrected` and `with_read_only` fail with if identities
+// are duplicated.
 pub type DuplicateIds<Id> = repairs.DuplicateIds<Id>
 
 // Some items, along with what their links said when they were read, and any corrections since.
@@ -44,6 +52,7 @@ pub type Survey<Item: Copy + Owned, Id: Key + Copy + Owned> {
   links: Links<Id>,
   node_chains: List<List<Node>>,
   uncorrected_order: List<Node>,
+  // These include the corrections that read-only items stand for.
   corrections: List<Correction<Id>>,
   node_order: List<Node>,
 }
@@ -184,7 +193,8 @@ pub fn Survey.guesses(self) -> List<Correction<Id>> fails DuplicateIds<Id> {
 // say. Its guesses and repairs go by that order, and its faults and chains are unchanged. Each call
 // goes through all of the items, so pass many corrections at once.
 //
-// It fails as `repairs` does, or else at the first correction that can't be accepted.
+// It fails as `repairs` does, or else at the first correction that can't be accepted. That includes
+// one that would change a read-only item's link.
 pub fn Survey.corrected(self, corrections: [Correction<Id>]) -> Survey<Item, Id>
     fails DuplicateIds<Id> | RefusedCorrection<Id> {
   spec is_distinct = @entries().all_distinct(entry => entry.id)
@@ -230,6 +240,23 @@ pub fn Survey.corrected(self, corrections: [Correction<Id>]) -> Survey<Item, Id>
   }
 
   Survey { ..self, corrections: all, node_order }
+}
+
+// Returns a survey whose repairs leave these items' links as they are, and those of any items that
+// were marked earlier. Its order and guesses are as if those links had been given as corrections.
+// Each call goes through all of the items, so pass many identities at once.
+//
+// It fails as `repairs` does, or else at the first identity that no item has, or else at the first
+// item with a link that has to change for the items to become one chain.
+pub fn Survey.with_read_only(self, ids: [Id]) -> Survey<Item, Id>
+    fails DuplicateIds<Id> | RefusedMark<Id> {
+  @refuse_duplicates()
+  marked = marks.look_up(ids, @links.entries)
+  @corrected(
+    marks.as_corrections(marked, @links.sides)
+  ) catch corrections.RefusedCorrection(refusal) {
+    fail marks.refusal_for(refusal, marked, @links.sides)
+  }
 }
 
 fn Survey.refuse_duplicates(self) fails DuplicateIds<Id> {

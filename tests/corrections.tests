@@ -1,8 +1,5 @@
-import relink { RefusedCorrection, Repair, Survey }
-import ./rows { Duplicated, Row, Stored, read, refusal_of, say, spell, spell_guesses }
-
-// The order and the guesses.
-fn shown(found: Survey<Row, Text>) -> (Text, Text) { (spell(found.order()), spell_guesses(found)) }
+import relink { RefusedCorrection, Repair }
+import ./rows { Duplicated, Stored, read, refusal_of, say, shown, spell }
 
 test "a side branch is moved to the end, and its fork is still reported" {
   found = read(:previous, "a a<b b<c c<d a<e e<f")

@@ -1,5 +1,5 @@
 // Rows for the other tests, with a short way to write them.
-import relink { Correction, DuplicateIds, RefusedCorrection, Side, Survey }
+import relink { Correction, DuplicateIds, RefusedCorrection, RefusedMark, Side, Survey }
 
 // The fallback compares `age`.
 pub data Row { id: Text, previous: Text?, next: Text?, age: Int }
@@ -75,10 +75,21 @@ pub fn spell_guesses(found: Survey<Row, Text>) -> Text {
   found.guesses().map(guess => "{guess}").join(", ")
 }
 
+// The order and the guesses.
+pub fn shown(found: Survey<Row, Text>) -> (Text, Text) {
+  (spell(found.order()), spell_guesses(found))
+}
+
 pub type Refused = RefusedCorrection<Text>
+pub type Unmarked = RefusedMark<Text>
 pub type Duplicated = DuplicateIds<Text>
 
 pub fn refusal_of(found: Survey<Row, Text>, corrections: [Correction<Text>]) -> Refused? {
   _ = found.corrected(corrections) catch Refused(refusal) { return refusal }
+  none
+}
+
+pub fn mark_refusal_of(found: Survey<Row, Text>, ids: [Text]) -> Unmarked? {
+  _ = found.with_read_only(ids) catch Unmarked(refusal) { return refusal }
   none
 }

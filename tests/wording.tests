@@ -35,3 +35,17 @@ test "a refused correction is named, along with the reason" {
   expect refusal("a is last, b is last")
     == "can't accept that b is last: no order meets it along with any corrections before it"
 }
+
+fn mark_refusal(ids: [Text]) -> Text {
+  _ = read(:previous, "a a<b a<c x<d").with_read_only(ids) catch e { return "{e}" }
+  "accepted"
+}
+
+test "a refused mark is named, along with the reason" {
+  expect mark_refusal(["q"]) == "can't make q read-only: no item has that identity"
+  expect mark_refusal(["d"])
+    == "can't make d read-only: its link to x has to change, as no item has that identity"
+  expect mark_refusal(["b", "c"])
+    == "can't make c read-only: its link says that c follows a, "
+      + "and no order meets that along with any other read-only links and corrections"
+}
