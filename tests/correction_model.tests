@@ -1,4 +1,4 @@
-// A slow model of guesses and corrections, which follows README.md's steps one by one.
+// A slow model of guesses, corrections and marks, which follows README.md's steps one by one.
 import relink { Correction }
 import ./rows { Row, Stored }
 
@@ -28,6 +28,20 @@ pub fn guesses(stored: Stored, order: [Row], given: [Correction<Text>]) -> List<
   }
 
   found
+}
+
+// The corrections that a read-only row stands for.
+pub fn said_by(stored: Stored, x: Row) -> List<Correction<Text>> {
+  var said = List<Correction<Text>>()
+  if stored is not :next {
+    said.push(if x.previous is some(a) { :follows(x.id, a) } else { :first(x.id) })
+  }
+
+  if stored is not :previous {
+    said.push(if x.next is some(b) { :follows(b, x.id) } else { :last(x.id) })
+  }
+
+  said
 }
 
 // Some order has to meet all of the corrections.

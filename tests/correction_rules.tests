@@ -49,19 +49,19 @@ fn check_some_corrections(stored: Stored, rows: [Row], seed: u32) {
   }
 }
 
-fn check_same(a: Survey<Row, Text>, b: Survey<Row, Text>) {
+pub fn check_same(a: Survey<Row, Text>, b: Survey<Row, Text>) {
   expect a.order() == b.order() and a.guesses() == b.guesses() and a.repairs() == b.repairs()
 }
 
 // Usually just a few, since those leave pieces to be moved and cut.
-fn some_facts_about(order: [Text], edit rng: Rng) -> List<Correction<Text>> {
+pub fn some_facts_about(order: [Text], edit rng: Rng) -> List<Correction<Text>> {
   var facts = all_corrections(order).filter(correction => meets(order, correction))
   rng.shuffle(edit facts)
   facts.truncate(if rng.below(3) == 0 { rng.below(facts.size + 1) } else { 1 + rng.below(3) })
   facts
 }
 
-fn ids_of(rows: [Row]) -> List<Text> { rows.map(row => row.id) }
+pub fn ids_of(rows: [Row]) -> List<Text> { rows.map(row => row.id) }
 
 test "every tiny table has the model's guesses, and no corrections change nothing" {
   set_time_limit(120s)
