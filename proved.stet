@@ -1,6 +1,6 @@
 // The package's rules, as a caller sees them. This file is only here for its proofs, and can't be
 // imported.
-part proofs/intact, proofs/rows
+part proofs/intact, proofs/marks, proofs/rows
 
 import ./relink { Correction, DuplicateIds, Fault, Repair, Side, Survey }
 import ./src/chains as assembly { are_assembled }
@@ -9,6 +9,7 @@ import ./src/corrections { meets, meets_all }
 import ./src/counting { is_order, only }
 import ./src/fault_rules { has_duplicates_first, is_real }
 import ./src/links { Entry, Node, are_targets, stored_link }
+import ./src/marks { said_by }
 import ./src/repairs { repaired }
 
 pub data Row { id: Int, previous: Int?, next: Int?, age: Int }
@@ -492,6 +493,41 @@ pub fn ask_after_correcting(
   }
 
   (answers, corrected.guesses())
+}
+
+pub type Step = mark(List<Int>) | correct(List<Correction<Int>>)
+
+fn after_step(take found: Survey<Row, Int>, taken: Step) -> Survey<Row, Int> {
+  match taken {
+    :mark(ids) => found.with_read_only(ids)
+    :correct(given) => found.corrected(given)
+  }
+}
+
+spec fn is_marked(steps: [Step], id: Int) -> Bool {
+  any taken in steps { taken is :mark(ids) and ids.has(id) }
+}
+
+pub fn repairs_after(take found: Survey<Row, Int>, steps: [Step]) -> List<Repair<Int>> {
+  // No repair is to a read-only row, whatever was marked or corrected before it or since.
+  claim if succeeds {
+    every repair in result { not is_marked(steps, repair.item) }
+  }
+
+  for at, taken in steps {
+    invariant every id: Int {
+      if is_marked(steps[..at], id) { is_held(found, id) }
+    }
+
+    found = after_step(found, taken)
+  }
+
+  changes = found.repairs()
+  prove every repair in changes { not is_held(found, repair.item) } by {
+    held_rows_need_no_repair(found, repair)
+  }
+
+  changes
 }
 
 spec fn is_linked(stored: Stored, earlier: Row, later: Row) -> Bool {

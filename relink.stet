@@ -250,6 +250,28 @@ pub fn Survey.corrected(self, corrections: [Correction<Id>]) -> Survey<Item, Id>
 // item with a link that has to change for the items to become one chain.
 pub fn Survey.with_read_only(self, ids: [Id]) -> Survey<Item, Id>
     fails DuplicateIds<Id> | RefusedMark<Id> {
+  spec is_distinct = @entries().all_distinct(entry => entry.id)
+  claim if succeeds {
+    result.has_same_reading(self) and every correction: Correction<Id> {
+      result.corrections_given().has(correction)
+        == (@corrections_given().has(correction)
+          or marks.stand_for(ids, correction, @entries(), @sides()))
+    }
+  }
+
+  claim (fails repairs.DuplicateIds(_)) == not is_distinct
+  claim if succeeds { marks.first_missing(ids, @entries()) is none }
+  claim if fails marks.RefusedMark(refusal) {
+    if marks.first_missing(ids, @entries()) is some(at) {
+      refusal.item == ids[at] and refusal.reason is :missing
+    } else {
+      ids.has(refusal.item) and refusal.reason is not :missing and every order: List<Node> {
+        not (meets_all(order, @corrections_given(), @entries())
+          and marks.are_kept(ids, order, @entries(), @sides()))
+      }
+    }
+  }
+
   @refuse_duplicates()
   marked = marks.look_up(ids, @links.entries)
   @corrected(

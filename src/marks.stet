@@ -1,7 +1,45 @@
 // A *mark* says that an item is read-only. It stands for the corrections that put the item where
 // its own links say, and an order that meets those needs no repair to that item.
-import ./corrections { Correction, RefusedCorrection }
-import ./links { Entry, Side }
+import ./corrections { Correction, RefusedCorrection, meets }
+import ./counting { is_order }
+import ./links { Entry, Node, Side, node_of, stored_link }
+
+// What an entry's link says about the order.
+pub spec fn said_by<Id: Key + Copy>(entry: Entry<Id>, side: Side) -> Correction<Id> {
+  if stored_link(entry, side) is some(named) {
+    if side is :previous { :follows(entry.id, named) } else { :follows(named, entry.id) }
+  } else {
+    if side is :previous { :first(entry.id) } else { :last(entry.id) }
+  }
+}
+
+// Whether marks on these identities stand for a correction.
+pub spec fn stand_for<Id: Key + Copy>(
+  ids: [Id],
+  correction: Correction<Id>,
+  entries: [Entry<Id>],
+  sides: [Side],
+) -> Bool {
+  any entry in entries {
+    ids.has(entry.id) and any side in sides { said_by(entry, side) == correction }
+  }
+}
+
+// Whether an order has each of these items where its own links put it.
+pub spec fn are_kept<Id: Key + Copy>(
+  ids: [Id],
+  order: [Node],
+  entries: [Entry<Id>],
+  sides: [Side],
+) -> Bool {
+  is_order(order, entries.size) and every entry in entries {
+    if ids.has(entry.id) {
+      every side in sides {
+        meets(order.map(node => entries[node].id), said_by(entry, side))
+      }
+    }
+  }
+}
 
 pub type MarkReason<Id> =
   // No item has the marked identity.
@@ -13,6 +51,10 @@ pub type MarkReason<Id> =
 
 // An identity that couldn't be marked as read-only.
 pub data RefusedMark<Id> { item: Id, reason: MarkReason<Id> }
+
+pub spec fn first_missing<Id: Key + Copy>(ids: [Id], entries: [Entry<Id>]) -> Int? {
+  ids.find_where(id => node_of(entries, id) is none)
+}
 
 RefusedMark<Id: Shown> is Shown {
   fn text(self) -> Text {
@@ -30,9 +72,24 @@ RefusedMark<Id: Shown> is Shown {
 // Returns the entry of each identity, or fails at the first that no item has.
 pub fn look_up<Id: Key + Copy + Owned>(ids: [Id], entries: [Entry<Id>]) -> List<Entry<Id>>
     fails RefusedMark<Id> {
+  claim succeeds == (first_missing(ids, entries) is none)
+  claim if fails RefusedMark(refusal) {
+    first_missing(ids, entries) is some(at)
+      and refusal.item == ids[at]
+      and refusal.reason is :missing
+  }
+
+  claim if succeeds {
+    result.size == ids.size
+      and every at, entry in result { entry.id == ids[at] and entries.has(entry) }
+  }
+
   nodes = links.index_by_id(entries)
   var marked = List<Entry<Id>>()
-  for id in ids {
+  for at, id in ids {
+    invariant marked.size == at
+    invariant every done, entry in marked { entry.id == ids[done] and entries.has(entry) }
+
     node = nodes.get(id) else fail RefusedMark<Id> { item: id, reason: :missing }
     marked.push(entries[node])
   }
@@ -44,10 +101,18 @@ pub fn as_corrections<Id: Key + Copy + Owned>(
   marked: [Entry<Id>],
   sides: [Side],
 ) -> List<Correction<Id>> {
+  claim every correction: Correction<Id> {
+    result.has(correction) == any entry in marked {
+      any side in sides { said_by(entry, side) == correction }
+    }
+  }
+
   marked.flat_map(entry => sides.map(side => as_correction(entry, side)))
 }
 
 fn as_correction<Id: Key + Copy + Owned>(entry: Entry<Id>, side: Side) -> Correction<Id> {
+  claim result == said_by(entry, side)
+
   match side {
     :previous => if entry.previous is some(id) { :follows(entry.id, id) } else { :first(entry.id) }
     :next => if entry.next is some(id) { :follows(id, entry.id) } else { :last(entry.id) }
