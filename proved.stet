@@ -8,6 +8,7 @@ import ./src/closeness
 import ./src/corrections { meets, meets_all }
 import ./src/counting { is_order, only }
 import ./src/fault_rules { has_duplicates_first, is_real }
+import ./src/guesses { is_guess }
 import ./src/links { Entry, Node, are_targets, stored_link }
 import ./src/marks { said_by }
 import ./src/repairs { repaired }
@@ -528,6 +529,125 @@ pub fn repairs_after(take found: Survey<Row, Int>, steps: [Step]) -> List<Repair
   }
 
   changes
+}
+
+// Whether an order needs no change to any link of these rows.
+spec fn leaves_alone(stored: Stored, ordered: [Row], ids: [Int]) -> Bool {
+  every at, row in ordered {
+    if ids.has(row.id) {
+      (stored is :next or row.previous == id_at(ordered, at - 1))
+        and (stored is :previous or row.next == id_at(ordered, at + 1))
+    }
+  }
+}
+
+pub fn marked_plan(stored: Stored, rows: [Row], given: [Correction<Int>], ids: [Int]) -> Plan {
+  // The order has every row once, keeps the corrections and the marks, and the repairs make it
+  // true.
+  claim if succeeds {
+    is_permutation(result.order, rows)
+      and obeys(result.order, given)
+      and leaves_alone(stored, result.order, ids)
+      and is_intact(stored, result.order.map(row => mended(row, result.repairs)))
+  }
+
+  // Marks are refused for a duplicated or a missing id, and otherwise only if no order would do.
+  spec are_ids_sound = rows.all_distinct(row => row.id) and every id in ids {
+    any row in rows { row.id == id }
+  }
+
+  claim if not are_ids_sound { fails }
+  claim if fails and are_ids_sound {
+    every wanted: List<Row> {
+      not (is_permutation(wanted, rows)
+        and obeys(wanted, given)
+        and leaves_alone(stored, wanted, ids))
+    }
+  }
+
+  found = survey(stored, rows)
+  prove found.entries().all_distinct(entry => entry.id) == rows.all_distinct(row => row.id)
+  prove found.corrections_given() + given == given
+  prove every wanted: List<Row> {
+    if are_ids_sound
+        and is_permutation(wanted, rows)
+        and obeys(wanted, given)
+        and leaves_alone(stored, wanted, ids) {
+      meets_all(nodes_of(wanted, by_age(rows)), given, found.entries())
+        and marks.are_kept(ids, nodes_of(wanted, by_age(rows)), found.entries(), found.sides())
+    }
+  } by {
+    wanted_keeps_marks(stored, by_age(rows), wanted, given, ids)
+  }
+
+  proof missing_ids_fit_rows(stored, rows, by_age(rows), ids)
+  marked = found.corrected(given).with_read_only(ids)
+  ordered = marked.order()
+  prove meets_all(marked.order_of_nodes(), marked.corrections_given(), found.entries())
+  prove every correction in given { marked.corrections_given().has(correction) }
+  prove meets_all(marked.order_of_nodes(), given, found.entries())
+  prove marks.are_kept(ids, marked.order_of_nodes(), found.entries(), found.sides())
+  proof marks_fit_rows(stored, by_age(rows), marked.order_of_nodes(), ordered, ids)
+  prove ordered.map(row => row.id) == marked.order_of_nodes().map(node => found.entries()[node].id)
+  prove obeys(ordered, given)
+  prove marked.sides().has(:previous) == (stored is not :next)
+  prove marked.entries_in_order().size == ordered.size
+  prove every at, row in ordered { marked.entries_in_order()[at] == entry_of(stored, row) }
+  changes = marked.repairs()
+  proof repairs_fit_rows(stored, ordered, marked.entries_in_order(), marked.sides(), changes)
+  proof permutation_distinct(ordered, rows, row => row.id)
+  Plan { order: ordered, repairs: changes }
+}
+
+pub fn mark_or_say(
+  found: Survey<Row, Int>,
+  ids: [Int],
+  said: [Correction<Int>],
+) -> (Survey<Row, Int>, Survey<Row, Int>) {
+  // Marking rows is the same as giving their links as corrections.
+  spec is_what_links_say = every correction: Correction<Int> {
+    said.has(correction) == marks.stand_for(ids, correction, found.entries(), found.sides())
+  }
+
+  claim if succeeds and is_what_links_say { answer_alike(result.0, result.1) }
+
+  marked = found.with_read_only(ids)
+  corrected = found.corrected(said)
+  prove if is_what_links_say { answer_alike(marked, corrected) } by {
+    same_corrections_answer_alike(marked, corrected)
+  }
+
+  (marked, corrected)
+}
+
+// Whether two surveys read the same links, and have the same order and the same guesses.
+spec fn answer_alike(a: Survey<Row, Int>, b: Survey<Row, Int>) -> Bool {
+  a.has_same_reading(b)
+    and a.order_of_nodes() == b.order_of_nodes()
+    and every guess: Correction<Int> {
+      is_guess(guess, a.entries(), a.order_of_nodes(), a.corrections_given())
+        == is_guess(guess, b.entries(), b.order_of_nodes(), b.corrections_given())
+    }
+}
+
+pub fn mark_two_ways(
+  found: Survey<Row, Int>,
+  given: [Correction<Int>],
+  ids: [Int],
+  more: [Int],
+  all: [Int],
+) -> (Survey<Row, Int>, Survey<Row, Int>) {
+  // Marks add up. Repeats and their order make no difference, and nor does correcting first.
+  spec are_same_ids = every id: Int { all.has(id) == (ids.has(id) or more.has(id)) }
+  claim if succeeds and are_same_ids { answer_alike(result.0, result.1) }
+
+  in_turn = found.with_read_only(ids).with_read_only(more).corrected(given)
+  at_once = found.corrected(given).with_read_only(all)
+  prove if are_same_ids { answer_alike(in_turn, at_once) } by {
+    same_corrections_answer_alike(in_turn, at_once)
+  }
+
+  (in_turn, at_once)
 }
 
 spec fn is_linked(stored: Stored, earlier: Row, later: Row) -> Bool {

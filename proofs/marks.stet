@@ -31,3 +31,70 @@ proof fn held_rows_need_no_repair(found: Survey<Row, Int>, repair: Repair<Int>) 
     met_links_are_right(ordered, at, repair.side)
   }
 }
+
+proof fn marks_fit_rows(stored: Stored, rows: [Row], nodes: [Node], ordered: [Row], ids: [Int]) {
+  require rows.all_distinct(row => row.id), is_order(nodes, rows.size)
+  require ordered == nodes.map(node => rows[node])
+  claim marks.are_kept(ids, nodes, rows.map(row => entry_of(stored, row)), sides_of(stored))
+    == leaves_alone(stored, ordered, ids)
+
+  entries = rows.map(row => entry_of(stored, row))
+  in_order = ordered.map(row => entry_of(stored, row))
+  prove nodes.map(node => entries[node].id) == in_order.map(entry => entry.id)
+  prove in_order.all_distinct(entry => entry.id)
+  prove every entry: Entry<Int> { entries.has(entry) == in_order.has(entry) }
+  prove every at, entry in in_order {
+    every side: Side {
+      meets(in_order.map(other => other.id), said_by(entry, side))
+        == (stored_link(entry, side) == id_at(ordered, at + step(side)))
+    }
+  } by {
+    met_links_are_right(in_order, at, side)
+  }
+}
+
+proof fn wanted_keeps_marks(
+  stored: Stored,
+  rows: [Row],
+  wanted: [Row],
+  given: [Correction<Int>],
+  ids: [Int],
+) {
+  require rows.size <= Size.max_items(), rows.all_distinct(row => row.id)
+  require is_permutation(wanted, rows), obeys(wanted, given), leaves_alone(stored, wanted, ids)
+
+  spec entries = rows.map(row => entry_of(stored, row))
+  spec nodes = nodes_of(wanted, rows)
+  claim meets_all(nodes, given, entries) and marks.are_kept(ids, nodes, entries, sides_of(stored))
+
+  wanted_fits_nodes(stored, rows, wanted)
+  prove every at, row in wanted { rows.has(row) and rows[nodes[at]] == row }
+  marks_fit_rows(stored, rows, nodes, wanted, ids)
+}
+
+proof fn missing_ids_fit_rows(stored: Stored, rows: [Row], sorted: [Row], ids: [Int]) {
+  require is_permutation(sorted, rows)
+  claim (marks.first_missing(ids, sorted.map(row => entry_of(stored, row))) is none)
+    == every id in ids {
+      any row in rows { row.id == id }
+    }
+}
+
+proof fn same_corrections_answer_alike(a: Survey<Row, Int>, b: Survey<Row, Int>) {
+  require a.has_same_reading(b)
+  require every correction: Correction<Int> {
+    a.corrections_given().has(correction) == b.corrections_given().has(correction)
+  }
+
+  claim answer_alike(a, b)
+
+  counting.orders_by_counts(a.uncorrected_nodes(), a.entries().size)
+  closeness.closest_orders_agree(
+    a.order_of_nodes(),
+    a.corrections_given(),
+    b.order_of_nodes(),
+    b.corrections_given(),
+    a.entries(),
+    a.uncorrected_nodes(),
+  )
+}
