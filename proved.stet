@@ -650,6 +650,37 @@ pub fn mark_two_ways(
   (in_turn, at_once)
 }
 
+pub fn marks_keep_faults_and_chains(found: Survey<Row, Int>, ids: [Int]) -> Bool {
+  claim if succeeds { result }
+
+  marked = found.with_read_only(ids)
+  marked.faults() == found.faults() and marked.chains() == found.chains()
+}
+
+pub fn ask_after_marking(
+  stored: Stored,
+  rows: [Row],
+  given: [Correction<Int>],
+  ids: [Int],
+) -> (Answers, List<Correction<Int>>) {
+  // Each mark can stand for two corrections, and a Set holds fewer than 2^32 of those.
+  require rows.size < 1 << 30, given.size < 1 << 30, ids.size < 1 << 30
+
+  // No damage and no marks can keep a call from returning.
+  claim never panics
+  claim terminates
+
+  marked = survey(stored, rows).corrected(given).with_read_only(ids)
+  answers = Answers {
+    faults: marked.faults(),
+    chains: marked.chains(),
+    order: marked.order(),
+    repairs: marked.repairs(),
+  }
+
+  (answers, marked.guesses())
+}
+
 spec fn is_linked(stored: Stored, earlier: Row, later: Row) -> Bool {
   (stored is not :next and later.previous == earlier.id)
     or (stored is not :previous and earlier.next == later.id)

@@ -274,9 +274,9 @@ pub fn Survey.with_read_only(self, ids: [Id]) -> Survey<Item, Id>
 
   @refuse_duplicates()
   marked = marks.look_up(ids, @links.entries)
-  @corrected(
-    marks.as_corrections(marked, @links.sides)
-  ) catch corrections.RefusedCorrection(refusal) {
+  said = marks.as_corrections(marked, @links.sides)
+  @corrected(said) catch corrections.RefusedCorrection(refusal) {
+    proof corrections.refusal_is_new(refusal, @corrections, said, @entries(), @node_order)
     fail marks.refusal_for(refusal, marked, @links.sides)
   }
 }

@@ -87,6 +87,20 @@ pub spec fn is_right<Id: Key + Copy>(
   }
 }
 
+// If some order meets the earlier corrections, the one that's refused is among the new ones.
+pub proof fn refusal_is_new<Id: Key + Copy>(
+  refusal: RefusedCorrection<Id>,
+  earlier: [Correction<Id>],
+  new: [Correction<Id>],
+  entries: [Entry<Id>],
+  order: [Node],
+) {
+  require is_right(refusal, earlier + new, entries), meets_all(order, earlier, entries)
+  claim new.has(refusal.correction)
+
+  prove every at in 0..earlier.size { meets_all(order, (earlier + new)[..at + 1], entries) }
+}
+
 RefusedCorrection<Id: Shown> is Shown {
   fn text(self) -> Text {
     why: Text = match @reason {

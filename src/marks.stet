@@ -101,6 +101,7 @@ pub fn as_corrections<Id: Key + Copy + Owned>(
   marked: [Entry<Id>],
   sides: [Side],
 ) -> List<Correction<Id>> {
+  claim result.size == marked.size * sides.size
   claim every correction: Correction<Id> {
     result.has(correction) == any entry in marked {
       any side in sides { said_by(entry, side) == correction }
@@ -126,6 +127,10 @@ pub fn refusal_for<Id: Key + Copy + Owned>(
   marked: [Entry<Id>],
   sides: [Side],
 ) -> RefusedMark<Id> {
+  proved require any entry in marked {
+    any side in sides { said_by(entry, side) == refusal.correction }
+  }
+
   holder = marked.first_where(
     entry => sides.any(side => as_correction(entry, side) == refusal.correction)
   ) else panic("a survey's earlier corrections are never refused")
