@@ -2,7 +2,8 @@
 
 Rebuilds ordered chains from loose items that each name their predecessor, their successor or both.
 It reports every fault in the links, puts all of the items in one order, and says which links to
-change to make that order true. It also says where it had to guess, and lets you correct it.
+change to make that order true. It also says where it had to guess, lets you correct it, and can
+leave read-only items alone.
 
 Add it to a Stet program with `stet add DIR scope/relink`, where DIR is this folder.
 
@@ -30,6 +31,10 @@ fn main() {
   corrected = found.corrected([:follows("x", "c")])
   Console.print(corrected.order().map(row => row.id).join(" "))
   for repair in corrected.repairs() { Console.print("{repair}") }
+
+  // Or, if storage rejects any write to b, get repairs that leave it alone.
+  marked = found.with_read_only(["b"])
+  for repair in marked.repairs() { Console.print("with b read-only, {repair}") }
 }
 ```
 ```text
@@ -38,6 +43,7 @@ a x b c
 guessed that b follows x
 a b c x
 change x's previous item from a to c
+with b read-only, change x's previous item from a to c
 ```
 demo/main.stet shows how to apply repairs.
 
@@ -59,6 +65,7 @@ about n log n time, however the links are damaged.
 | `repairs()` | A `Repair { item, side, was, to }` for each link that doesn't match that order. Apply them all together. It fails with `DuplicateIds { ids }` if two items have the same identity. |
 | `guesses()` | The places where that order was guessed, each as the correction that would confirm it. It fails as `repairs()` does. |
 | `corrected(corrections)` | A Survey whose order, guesses and repairs reflect the corrections. It fails as `repairs()` does, even for an empty list, or else with `RefusedCorrection { correction, reason }`. |
+| `with_read_only(ids)` | A Survey whose repairs leave these items' links as they are. It fails as `repairs()` does, even for an empty list, or else with `RefusedMark { item, reason }`. |
 
 A `side` is `:previous` or `:next`, and says which of an item's links is meant.
 
@@ -138,16 +145,37 @@ A list is refused whole, at its first correction that has one of these reasons.
 | Reason | Means |
 |-|-|
 | `:missing(id)` | No item has this identity. This is the reason if both apply. |
-| `:cannot_be_met` | No order meets the correction along with those before it. |
+| `:cannot_be_met` | No order meets the correction along with those before it, counting those that read-only items stand for. |
 
 To catch a refusal, give its type a name, such as `type Refused = relink.RefusedCorrection<Text>`,
 and write `found.corrected(corrections) catch Refused(refusal) { … }`.
+
+## Read-only items
+`found.with_read_only(["b", "e"])` *marks* those items, so that no repair changes a link that they
+hold. Other items' links may still be changed to name them. The order and the guesses are as if you
+had given these corrections for each marked item x, going by just the links that the survey reads:
+- "x follows a" if its previous link names a, or "x is first" if that link is none.
+- "b follows x" if its next link names b, or "x is last" if that link is none.
+
+The faults and chains don't change. Marks add up, in any order, and repeats are harmless. You can
+mark a corrected survey or correct a marked one, and it keeps both, or refuses the later of two that
+clash. A call takes about as long as correcting does, so pass many identities at once.
+
+A list is refused whole, at its first missing identity, or else at its first item with a link that
+has to change for the items to become one chain. Catch a `RefusedMark` as you would a
+`RefusedCorrection`.
+
+| Reason | Means |
+|-|-|
+| `:missing` | No item has the marked identity. |
+| `:broken_link(missing)` | One of the item's links names this identity, which no item has. |
+| `:cannot_be_met(link)` | One of its links stands for this correction, which no order meets along with the marks and corrections before it. |
 
 ## What's proved
 These are proved for all three calls, on any rows with Int identities and a fallback that compares
 one number (proved.stet). The proofs take Stet's standard library at its word.
 
-Of an uncorrected survey's faults, chains, order and repairs:
+Of the faults, chains, order and repairs of a survey with no corrections or marks:
 - Every item is in the order exactly once, and in the chains exactly once.
 - An intact chain comes back as one chain in its own order, with no faults and no repairs, however
   its items arrive and whatever the fallback says.
@@ -181,6 +209,17 @@ Of guesses and corrections:
   makes no difference, except for ties.
 - No call panics or goes on forever, given fewer than 2^30 items and corrections, and enough memory.
 
+Of read-only items:
+- No repair is to a read-only item, whatever is marked or corrected before it or afterward.
+- Duplicate identities are refused first, and then the list's first missing identity. Otherwise
+  marks are refused only if no order meets the corrections and leaves every marked link as it is.
+- Every item is in a marked survey's order exactly once, that order still meets the corrections, and
+  the repairs make the items one intact chain in that order. The faults and chains are unchanged.
+- Accepted marks give the same order and guesses as the corrections that they stand for. It makes
+  no difference if they're repeated, rearranged, split into two lists or given before corrections.
+- No call panics or goes on forever, given fewer than 2^30 each of items, corrections and marks,
+  and enough memory.
+
 ## What's only tested
 - Which chains and which order are chosen where the links are damaged: all of "How the order is
   chosen", including that a side branch goes next to its fork, and that items which tie in the
@@ -193,6 +232,8 @@ Of guesses and corrections:
   every fork of generated trees.
 - Which order the corrections give when several meet them: the four steps above. The tests compare
   it, and the order of the guesses, with a model of those steps (tests/correction_model.tests).
+- Which item and which reason a refused mark gives when a link has to change. The tests compare
+  them with a search through every order (tests/mark_rules.tests).
 - The order of the faults after the duplicates, and how many times each is listed, against another
   model (tests/fault_model.tests).
 - The order of the repairs, and the wording of faults, repairs, guesses and refusals.
@@ -205,4 +246,6 @@ Of guesses and corrections:
 The tests try every way to link up to five items by one link, or three by both. They also try
 generated chains with a few bad writes or with many, the same with ties in the fallback, chains cut
 into many pieces, and tables of 300,000 items. Corrections are tried on the generated chains without
-ties, in every list of up to three on four items, and with one for each of 300,000 items.
+ties, in every list of up to three on four items, and with one for each of 300,000 items. Marks are
+tried in every set on every table of up to four items with one link or three with both, along with
+corrections on generated tables of up to six, and on tables of 300,000.
