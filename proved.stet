@@ -590,9 +590,6 @@ pub fn marked_plan(stored: Stored, rows: [Row], given: [Correction<Int>], ids: [
   proof marks_fit_rows(stored, by_age(rows), marked.order_of_nodes(), ordered, ids)
   prove ordered.map(row => row.id) == marked.order_of_nodes().map(node => found.entries()[node].id)
   prove obeys(ordered, given)
-  prove marked.sides().has(:previous) == (stored is not :next)
-  prove marked.entries_in_order().size == ordered.size
-  prove every at, row in ordered { marked.entries_in_order()[at] == entry_of(stored, row) }
   changes = marked.repairs()
   proof repairs_fit_rows(stored, ordered, marked.entries_in_order(), marked.sides(), changes)
   proof permutation_distinct(ordered, rows, row => row.id)

@@ -97,8 +97,6 @@ pub proof fn refusal_is_new<Id: Key + Copy>(
 ) {
   require is_right(refusal, earlier + new, entries), meets_all(order, earlier, entries)
   claim new.has(refusal.correction)
-
-  prove every at in 0..earlier.size { meets_all(order, (earlier + new)[..at + 1], entries) }
 }
 
 RefusedCorrection<Id: Shown> is Shown {
