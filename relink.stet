@@ -277,6 +277,7 @@ pub fn Survey.with_read_only(self, ids: [Id]) -> Survey<Item, Id>
   said = marks.as_corrections(marked, @links.sides)
   @corrected(said) catch corrections.RefusedCorrection(refusal) {
     proof corrections.refusal_is_new(refusal, @corrections, said, @entries(), @node_order)
+    proof marks.kept_marks_are_met(ids, said, @corrections, @entries(), @sides())
     fail marks.refusal_for(refusal, marked, @links.sides)
   }
 }

@@ -1,45 +1,10 @@
 // A *mark* says that an item is read-only. It stands for the corrections that put the item where
 // its own links say, and an order that meets those needs no repair to that item.
-import ./corrections { Correction, RefusedCorrection, meets }
+part proofs/marks
+
+import ./corrections { Correction, RefusedCorrection, meets, meets_all }
 import ./counting { is_order }
 import ./links { Entry, Node, Side, node_of, stored_link }
-
-// What an entry's link says about the order.
-pub spec fn said_by<Id: Key + Copy>(entry: Entry<Id>, side: Side) -> Correction<Id> {
-  if stored_link(entry, side) is some(named) {
-    if side is :previous { :follows(entry.id, named) } else { :follows(named, entry.id) }
-  } else {
-    if side is :previous { :first(entry.id) } else { :last(entry.id) }
-  }
-}
-
-// Whether marks on these identities stand for a correction.
-pub spec fn stand_for<Id: Key + Copy>(
-  ids: [Id],
-  correction: Correction<Id>,
-  entries: [Entry<Id>],
-  sides: [Side],
-) -> Bool {
-  any entry in entries {
-    ids.has(entry.id) and any side in sides { said_by(entry, side) == correction }
-  }
-}
-
-// Whether an order has each of these items where its own links put it.
-pub spec fn are_kept<Id: Key + Copy>(
-  ids: [Id],
-  order: [Node],
-  entries: [Entry<Id>],
-  sides: [Side],
-) -> Bool {
-  is_order(order, entries.size) and every entry in entries {
-    if ids.has(entry.id) {
-      every side in sides {
-        meets(order.map(node => entries[node].id), said_by(entry, side))
-      }
-    }
-  }
-}
 
 pub type MarkReason<Id> =
   // No item has the marked identity.
@@ -51,10 +16,6 @@ pub type MarkReason<Id> =
 
 // An identity that couldn't be marked as read-only.
 pub data RefusedMark<Id> { item: Id, reason: MarkReason<Id> }
-
-pub spec fn first_missing<Id: Key + Copy>(ids: [Id], entries: [Entry<Id>]) -> Int? {
-  ids.find_where(id => node_of(entries, id) is none)
-}
 
 RefusedMark<Id: Shown> is Shown {
   fn text(self) -> Text {
