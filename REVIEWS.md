@@ -46,3 +46,47 @@ are first.
 7. **NOTES.md's first two questions stand.** `by_next` on `a>b b>c c>d d x>c` gives `a b x c d`,
    with the branch before its fork where SPEC.md says "after". Two healthy chains are a fault, and
    their repairs join them into one.
+
+## 2027-01-08, after read-only items
+Rows are written as above. Tried from programs that added the package:
+- 120,000 mixes of marks and corrections, and 100,000 orders by one link, against new models written
+  from the tickets and README.md. Every answer agreed, down to the words of each refusal.
+- Known chains with rows removed, a bad link, several races, one side's links scrambled, or a move
+  that was only partly written, and each gap that README.md and NOTES.md name.
+- Nine types of identity, which all gave the same answers, and that program's release.
+- Ten shapes of a million rows, surveyed, corrected and marked. Each took under 5 s in all with Int
+  identities. The three that were also tried with long Text ones took under 12 s.
+
+### Bugs
+1. **A move that's cut short sends rows that nobody moved to the far end of the list.** In the chain
+   `p q a b c d e`, b is moved to after d. It and its new neighbors are written, but not its old
+   ones, a and c. That leaves `p>q p<q>a q<a>b d<b>e b<c>d c<d>b b<e`.
+   - `by_both` gives `c d p q a b e`, with the guess "p follows d", and repairs to make that true.
+   - The answer is `p q a c d b e`, which `by_previous` and `by_next` both give, or at worst the old
+     order. Only p says that it's first, and no link puts c or d before it. The result does fit
+     README.md's rule that two items which name each other are trusted, but so does that answer.
+   - The list's length doesn't help. Of 1,000 rows, moving row 500 to after row 502 in this way puts
+     501 and 502 before row 0. Of 702 such moves in a chain of 30, `by_both` gave neither the old
+     order nor the new for any. Each of the other two calls gave the new order for 520.
+   - A move toward the start sends rows to the end. `a>d d<b>c b<c>d a<d>b d<e>y e<y>z y<z` gives
+     `a d e y z b c`, where the other two calls give `a d b c e y z`.
+
+### For the owner to decide
+Each of these follows README.md and NOTES.md. The likeliest to hurt are first.
+1. **Should choosing between links that disagree count as a guess?** In `a>b a<b>c d<c>d b<d`, the
+   next links make `a b c d` and the previous links make `a b d c`. `by_both` gives the second, with
+   three repairs and no guesses. The faults show the disagreement, but a program that only asks a
+   person when there are guesses would make that choice permanent unseen.
+2. **Should a read-only row beside a deleted row block every repair?** This is NOTES.md's first
+   question. With both links, marking b in `a>b a<b>q q<c>d c<d` is refused, so that table gets no
+   repairs that storage would take. A refusal names one row, so finding all such rows that way
+   takes a call for each.
+3. **Should a side whose links make one intact chain win over a damaged side?** The next links of
+   `a>b a<b>c a<c>d b<d` are intact, and two previous links are bad. `by_both` gives `a c b d` and
+   rewrites three of the good links. In every table of three to five rows whose previous links are
+   the intact side, it keeps their order.
+4. **Should a correction that clashes with a mark name the read-only row?** This is NOTES.md's
+   second question. With b read-only in `a a<b b<c`, "c follows a" is refused because "no order
+   meets it along with any corrections before it", though the user gave none.
+5. **Should repeating marks cost nothing?** The answers don't change, but each call gets slower.
+   Marking the same 100,000 rows took 33 ms the first time, and 560 ms the hundredth.
