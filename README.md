@@ -172,10 +172,11 @@ has to change for the items to become one chain. Catch a `RefusedMark` as you wo
 | `:cannot_be_met(link)` | One of its links stands for this correction, which no order meets along with the marks and corrections before it. |
 
 ## What's proved
-These are proved for all three calls, on any rows with Int identities and a fallback that compares
-one number (proved.stet). The proofs take Stet's standard library at its word.
+These are proved for `by_previous`, `by_next` and `by_both`, on any rows with Int identities and a
+fallback that compares one number (proved.stet). The proofs take Stet's standard library at its
+word. They don't say that damaged links come back in the order that the items once had.
 
-Of the faults, chains, order and repairs of a survey with no corrections or marks:
+With no corrections or marks:
 - Every item is in the order exactly once, and in the chains exactly once.
 - An intact chain comes back as one chain in its own order, with no faults and no repairs, however
   its items arrive and whatever the fallback says.
@@ -190,26 +191,26 @@ Of the faults, chains, order and repairs of a survey with no corrections or mark
 - If no identity is duplicated, no link leads from the end of one chain to the start of another, and
   each chain keeps its own order within the whole order.
 - The order in which items arrive makes no difference, except among those that tie in the fallback.
-- No damage can make these calls panic or go on forever, given fewer than 2^32 items and enough
-  memory. `stet add` still warns of possible panics, since it doesn't count this proof.
 
-Of guesses and corrections:
+For guesses and corrections:
 - If some order meets all of the corrections and no identity is duplicated, the corrected order
   meets them all. Otherwise they're refused.
-- Duplicate identities are refused first, for guesses too. Any other refusal has the first
-  correction that no order meets along with those before it, and a missing identity if it names one.
+- Duplicate identities are refused first, for guesses too. Otherwise a list is refused at the first
+  correction that no order meets along with those before it. If that correction names a missing
+  identity, the reason says so.
 - Every item is in the corrected order exactly once, and the faults and chains are unchanged. Once
   the repairs are applied, the items read back as one chain without faults, in that order. Each
   repair changes a stored link, and says truly what that link held.
-- Every guess is listed, and nothing else is (src/guesses.stet). The guesses are always accepted as
-  corrections, and then there are none.
+- The guesses are exactly those that "Guesses and corrections" describes (src/guesses.stet). One
+  link is enough to join two items, even if another disagrees, so an order with no guesses can still
+  be wrong. Check the faults too.
+- The guesses are always accepted as corrections, and then there are none.
 - Corrections that the shown order already meets never change it, even in a corrected survey.
 - Repeating corrections or rearranging an accepted list gives the same order. Two accepted lists,
   one after the other, give the same survey as both at once. The order in which items arrive still
   makes no difference, except for ties.
-- No call panics or goes on forever, given fewer than 2^30 items and corrections, and enough memory.
 
-Of read-only items:
+For read-only items:
 - No repair is to a read-only item, whatever is marked or corrected before it or afterward.
 - Duplicate identities are refused first, and then the list's first missing identity. Otherwise
   marks are refused only if no order meets the corrections and leaves every marked link as it is.
@@ -217,8 +218,11 @@ Of read-only items:
   the repairs make the items one intact chain in that order. The faults and chains are unchanged.
 - Accepted marks give the same order and guesses as the corrections that they stand for. It makes
   no difference if they're repeated, rearranged, split into two lists or given before corrections.
-- No call panics or goes on forever, given fewer than 2^30 each of items, corrections and marks,
-  and enough memory.
+
+No call panics or goes on forever, however damaged the links are, given enough memory and fewer than
+2^30 each of items, corrections and marks. That's proved for up to one list of corrections followed
+by one list of marks, and only tested for other sequences. `stet add` still warns of possible
+panics, since it doesn't count this proof.
 
 ## What's only tested
 - Which chains and which order are chosen where the links are damaged: all of "How the order is
@@ -236,6 +240,7 @@ Of read-only items:
   them with a search through every order (tests/mark_rules.tests).
 - The order of the faults after the duplicates, and how many times each is listed, against another
   model (tests/fault_model.tests).
+- That no repair is listed twice, which matters if your writes check `was` first.
 - The order of the repairs, and the wording of faults, repairs, guesses and refusals.
 - The proved rules with Text identities, and that chains keep their order when identities are
   duplicated. One example shows that a fallback which contradicts itself loses no item.
