@@ -83,7 +83,7 @@ Each of these follows README.md and NOTES.md. The likeliest to hurt are first.
    takes a call for each.
 3. **Should a side whose links make one intact chain win over a damaged side?** The next links of
    `a>b a<b>c a<c>d b<d` are intact, and two previous links are bad. `by_both` gives `a c b d` and
-   rewrites three of the good links. In every table of three to five rows whose previous links are
+   rewrites three of the next links. In every table of three to five rows whose previous links are
    the intact side, it keeps their order.
 4. **Should a correction that clashes with a mark name the read-only row?** This is NOTES.md's
    second question. With b read-only in `a a<b b<c`, "c follows a" is refused because "no order
