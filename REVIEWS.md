@@ -90,3 +90,52 @@ Each of these follows README.md and NOTES.md. The likeliest to hurt are first.
    meets it along with any corrections before it", though the user gave none.
 5. **Should repeating marks cost nothing?** The answers don't change, but each call gets slower.
    Marking the same 100,000 rows took 33 ms the first time, and 560 ms the hundredth.
+
+## 2027-01-08, two kinds of damage at once
+Rows are written as above. Tried from programs that added the package:
+- Known chains with one bad link along with a removed row, a half-written insert or two racing
+  inserts, both in the middle and at the ends. Also two bad links, and up to four racing writers.
+- Renamed rows, deletes that race or are undone, and links cleared on either side. `by_both` gave
+  the true order for every one.
+- A released program with `must only panic explicitly`, whose tasks share one survey, and
+  `stet prove deps --fresh`. Both passed.
+- A million rows with identities or ages chosen to upset a hash or a sort, and 200,000 rows of 4 KB.
+  Each took under 3 s to survey, put its faults and repairs into words, and correct.
+
+### Bugs
+1. **If the last row names the first, two racing inserts rotate the list, and no guess says so.** In
+   the chain `a b c d`, d's next link wrongly names a, and x and y are both inserted between b and
+   c. That leaves `a>b a<b>x y<c>d c<d>a b<x>c b<y>c`.
+   - `by_both` gives `y c d a b x` whatever the fallback says, with no guesses, and repairs to make
+     that true. The faults are reported.
+   - The answer is `a b x y c d`. `by_previous` gives that, and so does `by_both` without d's bad
+     link. Only a says that it's first, and x and y both say that they're between b and c. README.md
+     says that items which were inserted at one place at the same time stay there, but these end up
+     at opposite ends. The result does fit its rule that a loop is opened at its largest branch.
+   - In a chain of 1,000, it happened at all 999 places for the inserts, never with a guess.
+   - The result is the same if a's previous link names d instead, or as well.
+2. **If the last row names the first, one removed row rotates the list.** In the chain `a b c d e`,
+   e's next link wrongly names a, and c is removed. That leaves `a>b a<b>c c<d>e d<e>a`.
+   - `by_both` gives `d e a b` whatever the fallback says, with the guess "d is first", and repairs
+     to make that true.
+   - The answer is `a b d e`. `by_previous` gives that, and so does `by_both` without e's bad link.
+     Only a says that it's first. Both b and d name c and no other link does, so by README.md d is
+     joined after b. The result breaks that join to keep one link that isn't named back.
+   - In a chain of 1,000, it happened for all 998 inner rows that could be removed.
+   - The result is the same for `e<a>b a<b>c c<d>e d<e`, and for `a>b e<b>c c<d>e d<e`, where the
+     bad link is in an inner row. `by_next` gives `a b d e` for both.
+
+### For the owner to decide
+Each of these follows README.md and NOTES.md. The likeliest to hurt are first.
+1. **Should opening a loop at a branch count as a guess?** `by_previous` on the ring
+   `d<a a<b b<c c<d` gives `a b c d`, with the guess "a is first". Add the row `b<x`, and it gives
+   `c d a b x` with no guesses, though no row says that it's first.
+2. **Should a branch go before the only row that says it's first?** If a's next link skips to e and
+   b is removed, `by_both` on `a>e b<c>d c<d>e d<e` gives `c d a e`, with the guess "a follows d".
+   `by_previous` gives `a c d e`. A real start only wins among separate chains.
+3. **Should a long branch part two rows that name each other?** If x is inserted after b as though b
+   were last, `by_both` on `a>b a<b>x b<c>d c<d b<x` gives `a b c d x`, with the guess "x follows
+   d". Its repairs undo both links between b and x. The other two calls give `a b x c d`.
+4. **Should a program be able to save corrections as JSON?** The compiler refuses `is json.Json` for
+   a user's record that holds a Correction, a Repair or a Fault. So a program that sends guesses to
+   a person, and keeps the answers, has to copy them to and from types of its own.
