@@ -1,0 +1,25 @@
+// A row is moved within a chain with both links, but its old neighbors are never written.
+import relink { Repair }
+import ./rows { read, shown }
+
+test "a move toward the end that's cut short is finished, and so is one to the very start" {
+  (text, order) = each(
+    ("p>q p<q>a q<a>b d<b>e b<c>d c<d>b b<e", "p q a c d b e"),
+    ("b>p b<p>q p<q>a q<a>b b<c>d c<d", "b p q a c d"),
+  )
+  found = read(:both, text)
+  expect shown(found) == (order, "c follows a")
+  expect found.repairs() == [
+    Repair { item: "a", side: :next, was: "b", to: "c" },
+    Repair { item: "c", side: :previous, was: "b", to: "a" },
+  ]
+}
+
+test "a move toward the start that's cut short is finished" {
+  found = read(:both, "a>d d<b>c b<c>d a<d>b d<e>y e<y>z y<z")
+  expect shown(found) == ("a d b c e y z", "e follows c")
+  expect found.repairs() == [
+    Repair { item: "c", side: :next, was: "d", to: "e" },
+    Repair { item: "e", side: :previous, was: "d", to: "c" },
+  ]
+}
