@@ -1,6 +1,7 @@
 // A row is moved within a chain with both links, but its old neighbors are never written.
 import relink { Repair }
-import ./rows { read, shown }
+import ./rows { read, shown, spell, survey }
+import ./worlds { Pick }
 
 test "a move toward the end that's cut short is finished, and so is one to the very start" {
   (text, order) = each(
@@ -22,4 +23,17 @@ test "a move toward the start that's cut short is finished" {
     Repair { item: "c", side: :next, was: "d", to: "e" },
     Repair { item: "e", side: :previous, was: "d", to: "c" },
   ]
+}
+
+test "wherever a row is moved from and to, the order is the one that the move meant" (seed: u32) {
+  meant = worlds.intact(List<Pick>.filled(each(2..=9), 0))
+  for moved in meant {
+    // The row came from this gap among the others.
+    for gap in 0..meant.size {
+      var others = meant.filter(row => row != moved)
+      if gap > 0 { others[gap - 1].next = moved.id }
+      if gap < others.size { others[gap].previous = moved.id }
+      expect spell(survey(:both, worlds.with_ties(others + [moved], seed)).order()) == spell(meant)
+    }
+  }
 }
