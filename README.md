@@ -93,23 +93,29 @@ These rules give the *uncorrected* order.
   both links, removing rows that weren't neighbors never changes the order of the rest.
 - If one chain's end leads into another, whose start follows an item of the first, they *overlap*,
   and go one after the other. So items that were inserted at one place at the same time stay there.
+- If one chain's last item names an item as next, and another's first item names it as previous,
+  but it's elsewhere in one of those two and names neither back, it was *moved*, and the two go end
+  to end. So a move that never wrote to the item's old neighbors gives the order that it meant.
+  - No other chain may end or start by naming that item, and neither of the two may name an item of
+    the other at its far end.
 - If a chain's last item has a broken next link, a branch whose first item's previous link names an
   item of that *host* goes after the host's end, and they're placed as one chain. So an item that's
   inserted while its neighbor is deleted stays in its gap.
   - The host must have no more items after the named one than the branch has, and the branch's last
-    item mustn't name an item of the host as next. Items are counted after the two kinds of join
+    item mustn't name an item of the host as next. Items are counted after the three kinds of join
     above, before any of this kind, and without side branches.
   - Of several such branches, the longest is taken, and of those the last by the fallback of the
     items that name the host. The rest stay side branches.
   - The mirror image holds for a host whose start is broken and a branch that leads into it, with
     ties going to the first by the fallback.
-- If the joins across missing identities, or those at broken ends, would close a ring, it starts at
-  the chain whose first item is first by the fallback.
+- If the joins across missing identities, those for moved items or those at broken ends would close
+  a ring, it starts at the chain whose first item is first by the fallback.
 - Of separate chains, one with a real start goes before one whose start is broken, and one with a
   real end goes after one whose end is broken. The fallback decides the rest.
 
 The two rules for deleted items have a limit: they don't settle neighbors that were both deleted, or
-a missing identity that three or more links name.
+a missing identity that three or more links name. Nor does the rule for moves settle an item that
+was moved past the gap that another unfinished move left.
 
 ## Guesses and corrections
 | Correction | Prints as |

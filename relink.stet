@@ -153,8 +153,8 @@ pub fn Survey.chains(self) -> List<List<Item>> {
 
 // Returns all of the items in one order. Each chain keeps its own order, and a side branch goes
 // directly after the item that it follows, or directly before the item that it leads to. With both
-// links, chains that were parted by racing inserts or a deleted item go end to end. README.md has
-// the rules. Corrections overrule all of them.
+// links, chains that were parted by racing inserts, or by a deleted or moved item, go end to end.
+// README.md has the rules. Corrections overrule all of them.
 pub fn Survey.order(self) -> List<Item> {
   claim is_permutation(result, @items)
 

@@ -1,13 +1,14 @@
-// Closes the gaps that deleted items leave. Each rule here finds *seams*, which are pairs of chains
-// that go end to end although no link joins them there. A seam names its chains by their positions.
+// Closes the gaps that deleted and moved items leave. Each rule here finds *seams*, which are pairs
+// of chains that go end to end although no link joins them there. A seam names its chains by their
+// positions.
 import ./chains { end_of }
 import ./counting { are_below, count_in, is_partition, keep_whole }
-import ./links { Entry, Links, Node, Pair, Side, node_of, stored_link }
+import ./links { Entry, Links, Node, Pair, Side, are_in_range, node_of, stored_link }
 import ./overlaps
 import ./pieces { Pieces }
 import ./trails
 
-// The nodes whose links on one side name a missing identity.
+// The nodes whose links on one side name the same identity.
 type Holders = one(Node) | several
 
 data Branch { chain: Size, weight: (Int, Int) }
@@ -118,6 +119,59 @@ fn holders_of_missing<Id: Key + Copy + Owned>(links: Links<Id>, side: Side) -> M
 
     missing = links.missing(node, side) else continue
     found[missing] = if found.has(missing) { :several } else { :one(node) }
+  }
+
+  found
+}
+
+// Joins a chain that ends by naming an item to one that starts by naming it, if that item has been
+// moved from between them to elsewhere in one of the two.
+pub fn finish_moves<Id: Key + Copy + Owned>(
+  links: Links<Id>,
+  node_chains: [List<Node>],
+) -> List<List<Node>> {
+  proved require is_partition(node_chains, links.entries.size)
+  claim is_partition(result, links.entries.size) and keep_whole(result, node_chains)
+
+  previous = links.targets(:previous)
+  next = links.targets(:next)
+  chain_of = chains.index_by_node(node_chains, links.entries.size)
+  starts = ends_naming(previous, node_chains, :previous)
+  var seams = List<Pair>()
+  for moved, ends in ends_naming(next, node_chains, :next) {
+    some(:one(earlier)) = ends else continue
+    some(:one(later)) = starts[moved] else continue
+    if previous[moved] == earlier or next[moved] == later { continue }
+
+    // If the item is in a third chain, these two are just branches on both sides of it.
+    front = chain_of[earlier]
+    back = chain_of[later]
+    if front == back or (chain_of[moved] != front and chain_of[moved] != back) { continue }
+
+    // A chain that's linked to the other at both ends belongs inside it.
+    if previous[end_of(node_chains[front], :previous)].map(node => chain_of[node]) == back
+        or next[end_of(node_chains[back], :next)].map(node => chain_of[node]) == front {
+      continue
+    }
+
+    seams.push(Pair { earlier: front, later: back })
+  }
+
+  join_at(seams, node_chains)
+}
+
+// For each node, the ends of chains on this side whose links name it.
+fn ends_naming(targets: [Node?], node_chains: [List<Node>], side: Side) -> List<Holders?> {
+  proved require is_partition(node_chains, targets.size), are_in_range(targets)
+  claim result.size == targets.size and every holders in result {
+    if holders is some(:one(node)) { node < targets.size }
+  }
+
+  var found = List<Holders?>.filled(targets.size, none)
+  for nodes in node_chains {
+    end = end_of(nodes, side)
+    named = targets[end] else continue
+    found[named] = if found[named] is none { :one(end) } else { :several }
   }
 
   found

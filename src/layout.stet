@@ -60,19 +60,26 @@ fn join_runs<Id: Key + Copy + Owned>(
 
   claim is_partition(result, links.entries.size) and keep_whole(result, node_chains)
 
-  // These only save time. Every rule needs links from both sides, and a gap needs a broken one.
-  if links.sides.size == 1 { return node_chains }
-  if not links.has_broken_link() { return overlaps.join(node_chains, pairs, links.entries.size) }
+  // These only save time. Every rule needs two chains and links from both sides, and the first and
+  // the last need a broken link.
+  if node_chains.size == 1 or links.sides.size == 1 { return node_chains }
+  is_broken = links.has_broken_link()
 
-  bridged = gaps.bridge(links, node_chains)
+  bridged: List<List<Node>> = if is_broken { gaps.bridge(links, node_chains) } else { node_chains }
   overlapped = overlaps.join(bridged, pairs, links.entries.size)
-  extended = gaps.extend(links, overlapped)
+  finished = gaps.finish_moves(links, overlapped)
 
   // Each chain is still whole after the second rule,
   proof joining_twice(overlapped, bridged, node_chains)
 
-  // and so after the third.
-  proof joining_twice(extended, overlapped, node_chains)
+  // after the third,
+  proof joining_twice(finished, overlapped, node_chains)
+  if not is_broken { return finished }
+
+  extended = gaps.extend(links, finished)
+
+  // and after the fourth.
+  proof joining_twice(extended, finished, node_chains)
   extended
 }
 

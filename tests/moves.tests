@@ -3,6 +3,8 @@ import relink { Repair }
 import ./rows { read, shown, spell, survey }
 import ./worlds { Pick }
 
+fn order(text: Str) -> Text { spell(read(:both, text).order()) }
+
 test "a move toward the end that's cut short is finished, and so is one to the very start" {
   (text, order) = each(
     ("p>q p<q>a q<a>b d<b>e b<c>d c<d>b b<e", "p q a c d b e"),
@@ -23,6 +25,25 @@ test "a move toward the start that's cut short is finished" {
     Repair { item: "c", side: :next, was: "d", to: "e" },
     Repair { item: "e", side: :previous, was: "d", to: "c" },
   ]
+}
+
+test "a move is finished past racing inserts or a removed row, and beside another move" {
+  expect order("a>m m<c>x c<x>d c<y>d y<d>m d<m>e m<e") == "a c x y d m e"
+  expect order("a>m m<c>g g<d>m d<m>e m<e") == "a c d m e"
+  expect order("a>m m<c>m c<m>d m<d>n n<e>n e<n>f n<f") == "a c m d e n f"
+}
+
+test "branches on both sides of a row in a third chain aren't taken for a move" {
+  expect order("a>m a<m>b m<b x>m m<y") == "a x m y b"
+}
+
+test "a branch that rejoins its host isn't taken for a move" {
+  expect order("a>b a<b>c b<c>a a<x>b") == "a x b c"
+  expect order("c<a>b a<b>c b<c b<x>c") == "a b x c"
+}
+
+test "a row that a third chain's end names isn't taken to have moved" {
+  expect order("a>m a<m>b m<b>m m<x m<y") == "a m x y b"
 }
 
 test "wherever a row is moved from and to, the order is the one that the move meant" (seed: u32) {

@@ -178,6 +178,32 @@ fn named_in(links: [Link], host: [Row], holder: Row, side: Side) -> Int? {
   host.find_where(named => links.has(Link { side, holder, named }))
 }
 
+fn with_moves_finished(links: [Link], row_chains: [List<Row>]) -> List<List<Row>> {
+  joins = row_chains.flat_map(rows => rows).filter_map(moved => {
+    [front] = row_chains.filter(rows => links.has(Link {
+      side: :next,
+      holder: rows[rows.size - 1],
+      named: moved,
+    })) else return none
+
+    [back] = row_chains.filter(rows => links.has(Link {
+      side: :previous,
+      holder: rows[0],
+      named: moved,
+    })) else return none
+
+    is_move = front != back
+      and (front + back).has(moved)
+      and named_in(links, front, moved, :previous) != front.size - 1
+      and named_in(links, back, moved, :next) != 0
+      and named_in(links, back, front[0], :previous) is none
+      and named_in(links, front, back[back.size - 1], :next) is none
+    if is_move { Join { front, back } } else { none }
+  })
+
+  with_joins(row_chains, joins)
+}
+
 fn with_ends_extended(links: [Link], row_chains: [List<Row>]) -> List<List<Row>> {
   ids = row_chains.flat_map(rows => rows.map(row => row.id))
   var joins = List<Join>()
@@ -266,7 +292,8 @@ table turn(is_start_broken: Bool, is_end_broken: Bool) -> Int {
 fn model_order(stored: Stored, links: [Link], row_chains: [List<Row>]) -> List<Row> {
   bridged = if stored is :both { with_gaps_bridged(row_chains) } else { row_chains }
   overlapped = with_overlaps_joined(links, bridged)
-  extended = if stored is :both { with_ends_extended(links, overlapped) } else { overlapped }
+  finished = with_moves_finished(links, overlapped)
+  extended = if stored is :both { with_ends_extended(links, finished) } else { finished }
   linked = extended.map(rows => place(links, rows))
   chains = linked.map(chain => if hosts_its_ring(linked, chain) {
     Placed { rows: chain.rows }

@@ -16,6 +16,7 @@ pub type Shape =
   | races
   | deletes
   | delete_races
+  | moves
   | scrambled
 
 pub type Stored = previous | next | both
@@ -31,7 +32,13 @@ fn link(shape: Shape, id: Int, step: Int) -> Int? {
     // Each odd row was inserted after an even one, while the row that had been there was deleted.
     :delete_races if id % 2 == 1 and step > 0 => size + id
     :delete_races if id % 2 == 0 and step < 0 and id > 0 => id - 2
-    :intact | :races | :delete_races => if 0 <= id + step < size { id + step } else { none }
+    // The third of every four rows was moved from between the first two, which still name it.
+    :moves if id % 4 == Int(step < 0) => id - id % 4 + 2
+    :intact | :races | :delete_races | :moves => if 0 <= id + step < size {
+      id + step
+    } else {
+      none
+    }
     :ring => (id + step).floor_mod(size)
     :star => 0
     // Each even row has an odd one hanging from it, and the next links all disagree.
@@ -65,8 +72,10 @@ fn broken_rule(shape: Shape, stored: Stored) -> Text? {
   if order.sorted() != rows.map(row => row.id) { return "every row appears once" }
   if found.faults().is_empty() != (shape is :intact) { return "only damage is reported" }
   if shape is :intact and found.order() != rows { return "an intact chain keeps its order" }
-  if shape is :races | :deletes | :delete_races and stored is :both and found.order() != rows {
-    return "rows stay where they were inserted"
+  if shape is :races | :deletes | :delete_races | :moves
+      and stored is :both
+      and found.order() != rows {
+    return "rows stay where they were put"
   }
 
   for repair in found.repairs() {
