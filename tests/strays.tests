@@ -1,0 +1,31 @@
+// Examples of a stray link that closes a loop, in a chain with both links that has other damage.
+import relink { Repair }
+import ./rows { read, shown }
+
+test "racing inserts stay in their gap when one end names the other" {
+  found = read(:both, "a>b a<b>x y<c>d c<d>a b<x>c b<y>c")
+  expect shown(found) == ("a b x y c d", "a is first, y follows x")
+  expect found.repairs() == [
+    Repair { item: "x", side: :next, was: "c", to: "y" },
+    Repair { item: "y", side: :previous, was: "b", to: "x" },
+    Repair { item: "d", side: :next, was: "a", to: none },
+  ]
+  expect shown(read(:both, "d<a>b a<b>x y<c>d c<d b<x>c b<y>c")) == shown(found)
+}
+
+test "a removed row's neighbors stay together when a bad link closes a loop" {
+  found = read(:both, "a>b a<b>c c<d>e d<e>a")
+  expect shown(found) == ("a b d e", "a is first")
+  expect found.repairs() == [
+    Repair { item: "b", side: :next, was: "c", to: "d" },
+    Repair { item: "d", side: :previous, was: "c", to: "b" },
+    Repair { item: "e", side: :next, was: "a", to: none },
+  ]
+  expect shown(read(:both, "e<a>b a<b>c c<d>e d<e")) == shown(found)
+  expect shown(read(:both, "a>b e<b>c c<d>e d<e")) == ("a b d e", "")
+}
+
+test "one link that closes no loop still joins two rows, whichever says that it's first" {
+  expect shown(read(:both, "q<a>b a<b>c c>d c<d")) == ("a b c d", "")
+  expect shown(read(:both, "a>b a<b>a b<c")) == ("a b c", "")
+}
