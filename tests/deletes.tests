@@ -4,15 +4,47 @@ import relink { Side }
 import ./rows { Row, spell, survey }
 import ./worlds { Pick }
 
-test "removing rows that weren't neighbors never changes the order of the rest" (seed: u32) {
-  size = each(0..=10)
+// What's left of a chain after each way to remove rows that weren't neighbors.
+fn remainders(size: Int) -> List<List<Row>> {
   chain = worlds.intact(List<Pick>.filled(size, 0))
+  var found = List<List<Row>>()
 
   // Each bit says whether one row is removed.
   for removed in 0..(1 << size) {
     if (removed & (removed >> 1)) != 0 { continue }
-    rest = chain.filter(row => ((removed >> row.age) & 1) == 0)
-    expect spell(survey(:both, worlds.with_ties(rest, seed)).order()) == spell(rest)
+    found.push(chain.filter(row => ((removed >> row.age) & 1) == 0))
+  }
+
+  found
+}
+
+fn check_order_is_kept(rows: [Row], seed: u32) {
+  expect spell(survey(:both, worlds.with_ties(rows, seed)).order()) == spell(rows)
+}
+
+test "removing rows that weren't neighbors never changes the order of the rest" (seed: u32) {
+  for rest in remainders(each(0..=10)) { check_order_is_kept(rest, seed) }
+}
+
+test "after inner rows are removed, one other bad link never changes the order" {
+  set_time_limit(120s)
+  size = each(3..=8)
+  side = each(Side.all)
+  for rest in remainders(size) {
+    if rest[0].previous is not none or rest[rest.size - 1].next is not none { continue }
+
+    // Just its two neighbors name a removed row, and they still do.
+    var choices: List<Text?> = [none, "missing"]
+    for row in rest { choices.push(row.id) }
+
+    for at, row in rest {
+      if not choices.has(row.link(side)) { continue }
+      for choice in choices {
+        var rows = copy rest
+        rows[at].set_link(side, choice)
+        for seed in 0..20 { check_order_is_kept(rows, u32(seed)) }
+      }
+    }
   }
 }
 

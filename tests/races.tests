@@ -38,12 +38,20 @@ fn Race.start_insert(edit self, beside: Row, side: Side) {
 // Makes one of the pending writes, or now and then loses it.
 fn Race.settle_write(edit self, edit rng: Rng) {
   write = @pending.remove(rng.below(@pending.size))
-  if rng.below(8) == 0 { return }
+  if rng.below(8) != 0 { @make(write) }
+}
+
+fn Race.make(edit self, write: Write) {
   edit row = @rows.first_where(row => row.id == write.item) else panic("no such row")
   row.set_link(write.side, write.to)
 }
 
 fn Race.place_of(self, row: Row) -> Int { @places.get(row.id) else panic("no such row") }
+
+fn Race.check_places(self, seed: u32) {
+  order = survey(:both, worlds.with_ties(@rows, seed)).order()
+  expect order.map(row => @place_of(row)) == @places.values().sorted()
+}
 
 test "however inserts race, each row stays between the rows that it was inserted between" (
   seed: u32,
@@ -57,6 +65,42 @@ test "however inserts race, each row stays between the rows that it was inserted
 
   while not race.pending.is_empty() { race.settle_write(edit rng) }
 
-  order = survey(:both, worlds.with_ties(race.rows, seed)).order()
-  expect order.map(row => race.place_of(row)) == race.places.values().sorted()
+  race.check_places(seed)
+}
+
+test "inserts that race for one gap stay there, though one end names the other" (seed: u32) {
+  size = each(2..=6)
+  ends = each(
+    Write { item: "0", side: :previous, to: "{size - 1}" },
+    Write { item: "{size - 1}", side: :next, to: "0" },
+  )
+  var races = races_for_one_gap(size)
+  for edit race in races {
+    race.make(ends)
+    race.check_places(seed)
+  }
+}
+
+// Every way that two or three inserts between the same two rows can end, with any writes lost.
+fn races_for_one_gap(size: Int) -> List<Race> {
+  var races = List<Race>()
+  for gap in 1..size {
+    var started = Race.new(size)
+    started.start_insert(started.rows[gap], :previous)
+    for _ in 2..=3 {
+      started.start_insert(started.rows[gap], :previous)
+      races += with_each_winner(started, :next).flat_map(race => with_each_winner(race, :previous))
+    }
+  }
+
+  races
+}
+
+// A race with none of its pending writes to one side's links made, and with each of them.
+fn with_each_winner(race: Race, side: Side) -> List<Race> {
+  [race] + race.pending.filter(write => write.side == side).map(write => {
+    var won = copy race
+    won.make(write)
+    won
+  })
 }
