@@ -11,7 +11,8 @@ The owner has answered all seven in REVIEWS.md. These two came with read-only it
    new reason could name the read-only item, but would break callers that match on the two there are.
 
 ## Rules that always hold
-Rules 2, 7 to 9 and 16 are for surveys with no corrections or marks. The others hold after those too.
+Rules 2, 7 to 9 and 16 to 18 are for surveys with no corrections or marks. The others hold after
+those too.
 1. Every item comes back exactly once, however damaged the links are.
 2. An intact chain comes back in its own order, with no faults and no repairs.
 3. Once I apply the repairs, I have one chain without faults, in the order that I was shown.
@@ -39,6 +40,10 @@ Rules 2, 7 to 9 and 16 are for surveys with no corrections or marks. The others 
     nothing. I can mark a corrected survey or correct a marked one, and it keeps both.
 16. With both links, if one row of an intact chain is moved, and only its old neighbors' links aren't
     written, I get the order that the move meant, whatever the fallback says.
+17. With both links, if two inserts race between two rows of an intact chain, and just one end wrongly
+    names the other, the old rows keep their order and the new ones stay in their gap.
+18. With both links, if an inner row is removed from an intact chain, and just its two neighbors'
+    links still name it, one other bad link never changes the order.
 
 ## Other rules
 - Items that tie in the fallback keep the order in which they were passed.

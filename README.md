@@ -88,6 +88,15 @@ These rules give the *uncorrected* order.
   its first item by the fallback.
 - With both links, two items that name each other are trusted over one that isn't named back. So
   one bad link never changes the order.
+- With both links, a *stray* link counts as none, in the chains as well as the order. It's one that
+  closes a loop through a *gap*. So one bad link doesn't rotate a list that also has removed rows or
+  racing inserts. This outranks opening a loop at its largest branch.
+  - A gap is a missing identity that just one link of each side names. Or it's where inserts *raced*:
+    several items say that they're between the same two others, and each of those two names one of
+    the inserts, or still names the other.
+  - The loop is of one side's links, and carries on across such a missing identity.
+  - The stray link is the loop's only one outside its gaps that isn't named back. It isn't stray if it
+    would lose anyway, to two items that name each other.
 - If one chain's last item names a missing identity as next, another's first item names it as
   previous, and no other link names it, the two go end to end, and count as one chain below. So with
   both links, removing rows that weren't neighbors never changes the order of the rest.

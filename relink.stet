@@ -16,6 +16,7 @@ import ./src/links { Entry, Links, Node }
 import ./src/marks
 import ./src/reorder
 import ./src/repairs
+import ./src/strays
 
 // One of an item's two links, `:previous` or `:next`.
 pub type Side = links.Side
@@ -123,8 +124,13 @@ fn Survey.of(
 
   items.sort_with(fallback)
   stored = Links<Id>.new(items.map(entry_of), sides)
-  node_chains = chains.assemble(stored.targets(:previous), stored.targets(:next))
-  node_order = layout.order(stored, node_chains)
+
+  // Most tables have no stray link, and then the links aren't copied.
+  stray = strays.find(stored)
+  cleared: Links<Id>? = if stray.is_empty() { none } else { stored.without(stray) }
+  trusted = cleared else stored
+  node_chains = chains.assemble(trusted.targets(:previous), trusted.targets(:next))
+  node_order = layout.order(trusted, node_chains)
   proof counting.orders_by_counts(node_order, items.size)
   proof closeness.uncorrected_is_closest(node_order, stored.entries)
   Survey {

@@ -116,6 +116,31 @@ pub fn Links.missing(self, node: Node, side: Side) -> read Id? {
   @entries[node].link(side)
 }
 
+// Whether the node that this one's link leads to names it back.
+pub fn Links.is_named_back(self, node: Node, side: Side) -> Bool {
+  @targets(side)[node] is some(target) and @targets(side.opposite())[target] == node
+}
+
+// These links, but with each one that joins one of the pairs set to none.
+pub fn Links.without(self, pairs: [Pair]) -> Links<Id> {
+  proved require every pair in pairs { pair.earlier < @entries.size and pair.later < @entries.size }
+
+  var cleared = copy self
+  for pair in pairs {
+    if @previous_targets[pair.later] == pair.earlier {
+      cleared.entries[pair.later].previous = none
+      cleared.previous_targets[pair.later] = none
+    }
+
+    if @next_targets[pair.earlier] == pair.later {
+      cleared.entries[pair.earlier].next = none
+      cleared.next_targets[pair.earlier] = none
+    }
+  }
+
+  cleared
+}
+
 pub fn Links.has_broken_link(self) -> Bool {
   for node in 0..@entries.size {
     if Side.all.any(side => @missing(node, side) is not none) { return true }

@@ -2,6 +2,7 @@
 // describe. The model works on the rows themselves, sorted by the fallback.
 import relink { Side }
 import ./rows { Row, Stored, survey }
+import ./stray_model
 import ./worlds { Damage, Pick }
 
 // A stored link that isn't broken: `holder`'s link on this side leads to `named`.
@@ -314,11 +315,17 @@ fn model_order(stored: Stored, links: [Link], row_chains: [List<Row>]) -> List<R
 
 fn check_against_model(stored: Stored, unsorted: [Row]) {
   rows = unsorted.sorted_by(row => row.age)
-  links = links_of(stored, rows)
-  chains = model_chains(rows, links)
+  trusted: List<Row> = if stored is :both { stray_model.cleared(rows) } else { rows }
+  links = links_of(stored, trusted)
+  chains = model_chains(trusted, links)
   found = survey(stored, unsorted)
-  expect found.chains() == chains
-  expect found.order() == model_order(stored, links, chains)
+  expect found.chains() == chains.map(chain => as_stored(chain, rows))
+  expect found.order() == as_stored(model_order(stored, links, chains), rows)
+}
+
+// Puts back any links that were cleared. The fallback has no ties, so an age picks out one row.
+fn as_stored(trusted: [Row], rows: [Row]) -> List<Row> {
+  trusted.flat_map(row => rows.filter(other => other.age == row.age))
 }
 
 test "every tiny table has the model's chains and order" {
@@ -356,5 +363,12 @@ test "thousands of shattered tables have the model's chains and order" {
   stored = each(Stored.all)
   for seed in 0..10_000 {
     check_against_model(stored, worlds.shattered(4 + seed % 11, u32(seed)))
+  }
+}
+
+test "thousands of looped tables have the model's chains and order" {
+  set_time_limit(120s)
+  for seed in 0..10_000 {
+    check_against_model(:both, worlds.looped(2 + seed % 8, u32(seed)))
   }
 }

@@ -1,6 +1,7 @@
 // Tries the rules in NOTES.md on all tiny tables, and on generated larger ones.
 import relink { DuplicateIds, Repair, Side, Survey }
 import ./rows { Row, Stored, spell, survey }
+import ./stray_model
 import ./worlds { Damage, Pick }
 
 fn check_rules(stored: Stored, rows: [Row]) {
@@ -23,11 +24,12 @@ fn check_chains(stored: Stored, rows: [Row], found: Survey<Row, Text>) {
     for at in 1..chain.size { expect is_linked(stored, chain[at - 1], chain[at]) }
   }
 
-  // No link that could have joined two chains is left unused.
+  // No link that could have joined two chains is left unused, unless it's a stray one.
   if has_duplicates(rows) { return }
   for front in chains {
     for back in chains {
-      expect front == back or not is_linked(stored, front[front.size - 1], back[0])
+      if front == back or not is_linked(stored, front[front.size - 1], back[0]) { continue }
+      expect stored is :both and stray_model.strays(rows).has((front[front.size - 1], back[0]))
     }
   }
 }
@@ -114,6 +116,10 @@ test "the rules hold for a tangled table" (stored: Stored, seed: u32) {
 
 test "the rules hold for a shattered table" (stored: Stored, seed: u32) {
   check_rules(stored, worlds.shattered(each(4..=12), seed))
+}
+
+test "the rules hold for a looped table" (stored: Stored, seed: u32) {
+  check_rules(stored, worlds.looped(each(2..=9), seed))
 }
 
 test "an intact chain comes back in its own order" (stored: Stored, ages: List<Pick>) {

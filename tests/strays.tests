@@ -1,6 +1,6 @@
 // Examples of a stray link that closes a loop, in a chain with both links that has other damage.
 import relink { Repair }
-import ./rows { read, shown }
+import ./rows { read, shown, spell }
 
 test "racing inserts stay in their gap when one end names the other" {
   found = read(:both, "a>b a<b>x y<c>d c<d>a b<x>c b<y>c")
@@ -23,6 +23,15 @@ test "a removed row's neighbors stay together when a bad link closes a loop" {
   ]
   expect shown(read(:both, "e<a>b a<b>c c<d>e d<e")) == shown(found)
   expect shown(read(:both, "a>b e<b>c c<d>e d<e")) == ("a b d e", "")
+}
+
+test "a stray link joins no chains" {
+  expect read(:both, "a>b a<b>c c<d>e d<e>a").chains().map(spell) == ["a b", "d e"]
+  expect read(:both, "a>b a<b>x y<c>d c<d>a b<x>c b<y>c").chains().map(spell) == ["a b x", "y c d"]
+}
+
+test "neither of a loop's links is stray if two aren't named back" {
+  expect shown(read(:both, "a>b b>c c<d>e d<e>a")) == ("d e a b", "d is first")
 }
 
 test "one link that closes no loop still joins two rows, whichever says that it's first" {

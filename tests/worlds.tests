@@ -101,14 +101,47 @@ pub fn shattered(size: Int, seed: u32) -> List<Row> {
   var rows = intact(List<Pick>.filled_by(size, _ => rng.below(24)))
   for cut in 0..size {
     if cut > 0 and rng.below(2) == 0 { continue }
-    rows[cut].previous = stray_link(edit rng, size)
-    rows[(cut - 1).floor_mod(size)].next = stray_link(edit rng, size)
+    rows[cut].previous = bad_link(edit rng, size)
+    rows[(cut - 1).floor_mod(size)].next = bad_link(edit rng, size)
   }
 
   rows
 }
 
-fn stray_link(edit rng: Rng, size: Int) -> Text? {
+// A chain of `size` rows whose ends may name each other. Some of its rows raced with a new one for
+// their place, some were removed, and a few links are bad. The fallback has no ties.
+pub fn looped(size: Int, seed: u32) -> List<Row> {
+  var rng = random.new(seed)
+  var rows = intact(List<Pick>.filled(size, 0))
+  if rng.below(3) > 0 { rows[0].previous = rows[size - 1].id }
+  if rng.below(3) > 0 { rows[size - 1].next = rows[0].id }
+  for _ in 0..=rng.below(4) {
+    at = rng.below(size)
+    match rng.below(8) {
+      0..=3 => {
+        rival = Row { ..rows[at], id: "{rows.size}" }
+        before = (at - 1).floor_mod(size)
+        after = (at + 1) % size
+        rows[before].next = [rival, rows[at], rows[after]][rng.below(3)].id
+        rows[after].previous = [rival, rows[at], rows[before]][rng.below(3)].id
+        rows.push(rival)
+      }
+      4 | 5 => {
+        rows[at].next = "removed {at}"
+        rows[(at + 1) % size].previous = "removed {at}"
+      }
+      6 => rows[rng.below(rows.size)].previous = bad_link(edit rng, size)
+      else => rows[rng.below(rows.size)].next = bad_link(edit rng, size)
+    }
+  }
+
+  rng.shuffle(edit rows)
+  for at, edit row in rows { row.age = at }
+
+  rows
+}
+
+fn bad_link(edit rng: Rng, size: Int) -> Text? {
   match rng.below(9) {
     0 => none
     1..=4 => "{rng.below(size)}"

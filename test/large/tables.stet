@@ -17,6 +17,7 @@ pub type Shape =
   | deletes
   | delete_races
   | moves
+  | strays
   | scrambled
 
 pub type Stored = previous | next | both
@@ -32,6 +33,9 @@ fn link(shape: Shape, id: Int, step: Int) -> Int? {
     // Each odd row was inserted after an even one, while the row that had been there was deleted.
     :delete_races if id % 2 == 1 and step > 0 => size + id
     :delete_races if id % 2 == 0 and step < 0 and id > 0 => id - 2
+    // A row was deleted between each even row and the next, which wrongly names it as next.
+    :strays if id % 2 == Int(step < 0) => size + id / 2
+    :strays => if step > 0 { id - 1 } else { none }
     // The third of every four rows was moved from between the first two, which still name it.
     :moves if id % 4 == Int(step < 0) => id - id % 4 + 2
     :intact | :races | :delete_races | :moves => if 0 <= id + step < size {
@@ -76,6 +80,10 @@ fn broken_rule(shape: Shape, stored: Stored) -> Text? {
       and stored is :both
       and found.order() != rows {
     return "rows stay where they were put"
+  }
+
+  if shape is :strays and stored is :both and order.chunks(2).any(two => two[0] + 1 != two[1]) {
+    return "a stray link rotates nothing"
   }
 
   for repair in found.repairs() {
