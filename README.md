@@ -97,6 +97,10 @@ These rules give the *uncorrected* order.
   - The loop is of one side's links, and carries on across such a missing identity.
   - The stray link is the loop's only one outside its gaps that isn't named back. It isn't stray if it
     would lose anyway, to two items that name each other.
+  - If they're all named back, as when both ends of a list name each other, the links can't settle
+    the start, so the list may be rotated. Such a ring with a race is opened outside its gaps, where
+    the most items hang from it by one side's links, or else at its first item by the fallback that
+    can start it. Both of the links there count as stray.
 - If one chain's last item names a missing identity as next, another's first item names it as
   previous, and no other link names it, the two go end to end, and count as one chain below. So with
   both links, removing rows that weren't neighbors never changes the order of the rest.

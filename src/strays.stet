@@ -5,7 +5,7 @@ import ./chains { follows_links, is_linked }
 import ./gaps { is_across }
 import ./guesses { is_joined }
 import ./links { Entry, Links, Node, Pair, Side, are_in_range }
-import ./trails
+import ./trails { Trails }
 
 // Whether two items both say that they're directly between these two.
 spec fn is_raced<Id: Key + Copy>(entries: [Entry<Id>], gap: Pair) -> Bool {
@@ -51,18 +51,24 @@ pub fn find<Id: Key + Copy + Owned>(links: Links<Id>) -> List<Pair> {
   raced = raced_gaps(links)
   if across.is_empty() and raced.is_empty() { return [] }
 
-  rings = loops(links, :previous, across) + loops(links, :next, across)
+  backward = trails_across(links, :previous, across)
+  forward = trails_across(links, :next, across)
+  rings = backward.rings.map(nodes => pairs_around(nodes.reversed()))
+    + forward.rings.map(nodes => pairs_around(nodes))
   rings.filter_map(ring => {
-    outside_gaps = ring.filter(pair => not is_in_gap(links, raced, pair))
+    outside_gaps =
+      ring.filter(pair => not is_bridge(links, pair) and not is_in_race(links, raced, pair))
     if outside_gaps.size == ring.size { return none }
 
-    // Of several links that aren't named back, there's no telling which is wrong.
-    [pair] = outside_gaps.filter(other => not name_each_other(links, other)) else return none
+    match outside_gaps.filter(pair => not name_each_other(links, pair)) {
+      [pair] if not is_outranked(links, pair) => pair
 
-    // A link is harmless if it would lose to one that's named back.
-    is_harmless =
-      links.is_named_back(pair.earlier, :next) or links.is_named_back(pair.later, :previous)
-    if is_harmless { none } else { pair }
+      // The links can't settle where this ring starts, but it isn't among the inserts.
+      [] if ring.any(pair => is_in_race(links, raced, pair)) => outside_gaps.max_by(
+        pair => (max(backward.sizes[pair.earlier], forward.sizes[pair.later]), -pair.later)
+      )
+      else => none
+    }
   })
 }
 
@@ -70,11 +76,13 @@ fn name_each_other<Id: Key + Copy + Owned>(links: Links<Id>, pair: Pair) -> Bool
   links.targets(:next)[pair.earlier] == pair.later and links.is_named_back(pair.earlier, :next)
 }
 
-// The loops that one side's links make if they carry on across removed items.
-fn loops<Id: Key + Copy + Owned>(links: Links<Id>, side: Side, across: [Pair]) -> List<List<Pair>> {
-  proved require every pair in across { is_across(links.entries, pair) }
-  claim every ring in result { is_loop(links.entries, ring) }
+// Whether a link that isn't named back would lose to one that is.
+fn is_outranked<Id: Key + Copy + Owned>(links: Links<Id>, pair: Pair) -> Bool {
+  links.is_named_back(pair.earlier, :next) or links.is_named_back(pair.later, :previous)
+}
 
+// One side's links, carried on across removed items.
+fn trails_across<Id: Key + Copy + Owned>(links: Links<Id>, side: Side, across: [Pair]) -> Trails {
   var targets = copy links.targets(side)
   for pair in across {
     match side {
@@ -83,16 +91,21 @@ fn loops<Id: Key + Copy + Owned>(links: Links<Id>, side: Side, across: [Pair]) -
     }
   }
 
-  trails.loops(targets).map(nodes => {
-    ring = List.filled_by(nodes.size, at => Pair.of(side, nodes[at], nodes[(at + 1) % nodes.size]))
-    if side is :previous { ring.reversed() } else { ring }
-  })
+  Trails.new(targets, side)
 }
 
-// Whether a pair of a loop is joined across a removed item, or by a link that a race left.
-fn is_in_gap<Id: Key + Copy + Owned>(links: Links<Id>, raced: Set<Pair>, pair: Pair) -> Bool {
-  (links.targets(:next)[pair.earlier] is none and links.targets(:previous)[pair.later] is none)
-    or raced.has(pair)
+fn pairs_around(ring: [Node]) -> List<Pair> {
+  List.filled_by(ring.size, at => Pair { earlier: ring[at], later: ring.get(at + 1) else ring[0] })
+}
+
+// Whether a pair of a loop is joined across a removed item.
+fn is_bridge<Id: Key + Copy + Owned>(links: Links<Id>, pair: Pair) -> Bool {
+  links.targets(:next)[pair.earlier] is none and links.targets(:previous)[pair.later] is none
+}
+
+// Whether a pair is the two sides of a raced gap, or one side and an insert.
+fn is_in_race<Id: Key + Copy + Owned>(links: Links<Id>, raced: Set<Pair>, pair: Pair) -> Bool {
+  raced.has(pair)
     or (gap_of(links, pair.earlier) is some(gap) and gap.later == pair.later and raced.has(gap))
     or (gap_of(links, pair.later) is some(gap) and gap.earlier == pair.earlier and raced.has(gap))
 }

@@ -78,9 +78,10 @@ fn from_lowest(ring: [Node]) -> List<Node> {
 pub type Trails {
   pub readonly side: Side,
   pub readonly targets: List<Node?>,
-  rings: List<List<Node>>,
+  pub readonly rings: List<List<Node>>,
   outside_loops: List<Node?>,
-  sizes: List<Int>,
+  // How many nodes hang from each one, including itself, without going around a loop.
+  pub readonly sizes: List<Int>,
 }
   claim are_in_range(@targets) and @sizes.size == @targets.size
   claim every ring in @rings { is_loop(@targets, ring) }

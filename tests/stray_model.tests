@@ -32,6 +32,13 @@ fn loop_from(rows: [Row], start: Row, side: Side) -> List<(Row, Row)>? {
   none
 }
 
+// How many rows hang from this one by one side's links, without going around a loop.
+fn hanging(rows: [Row], fork: Row, side: Side) -> Int {
+  rows
+    .filter(row => onward(rows, row, side) == fork and loop_from(rows, row, side) is none)
+    .sum(row => 1 + hanging(rows, row, side))
+}
+
 // Every step between two rows that inserts raced for, and between those rows and the inserts.
 fn raced_steps(rows: [Row]) -> List<(Row, Row)> {
   var steps = List<(Row, Row)>()
@@ -66,8 +73,14 @@ pub fn strays(rows: [Row]) -> List<(Row, Row)> {
   Side.all.flat_map(side => rows.filter_map(start => {
     ring = try loop_from(rows, start, side)
     others = ring.filter(step => not raced.has(step) and across(rows, step.0, :next) != step.1)
-    [(earlier, later)] =
-      others.filter(step => not name_each_other(rows, step.0, step.1)) else return none
+    one_sided = others.filter(step => not name_each_other(rows, step.0, step.1))
+    if one_sided.is_empty() and ring.any(step => raced.has(step)) {
+      return others.min_by(
+        step => (-max(hanging(rows, step.0, :previous), hanging(rows, step.1, :next)), step.1.age)
+      )
+    }
+
+    [(earlier, later)] = one_sided else return none
     is_outranked =
       rows.any(row => name_each_other(rows, earlier, row) or name_each_other(rows, row, later))
     if others == ring or is_outranked { none } else { (earlier, later) }

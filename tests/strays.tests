@@ -13,6 +13,21 @@ test "racing inserts stay in their gap when one end names the other" {
   expect shown(read(:both, "d<a>b a<b>x y<c>d c<d b<x>c b<y>c")) == shown(found)
 }
 
+test "if both ends name each other, the fallback picks a start that keeps racing inserts in place" {
+  expect shown(read(:both, "d<a>b a<b>x y<c>d c<d>a b<x>c b<y>c"))
+    == ("a b x y c d", "a is first, y follows x")
+  expect shown(read(:both, "b<x>c b<y>c x<c>d c<d>a d<a>b a<b>x"))
+    == ("d a b y x c", "d is first, x follows y")
+}
+
+test "a ring with racing inserts is opened at a branch outside their gap" {
+  expect spell(read(:both, "a<b>x y<c>d c<d>a d<a>b b<x>c b<y>c d<e").order()) == "a b x y c d e"
+}
+
+test "a ring with a removed row and no race is opened where that row was" {
+  expect shown(read(:both, "e<a>b a<b>c c<d>e d<e>a")) == ("d e a b", "d is first")
+}
+
 test "a removed row's neighbors stay together when a bad link closes a loop" {
   found = read(:both, "a>b a<b>c c<d>e d<e>a")
   expect shown(found) == ("a b d e", "a is first")

@@ -18,6 +18,7 @@ pub type Shape =
   | delete_races
   | moves
   | strays
+  | raced_ring
   | scrambled
 
 pub type Stored = previous | next | both
@@ -43,7 +44,9 @@ fn link(shape: Shape, id: Int, step: Int) -> Int? {
     } else {
       none
     }
-    :ring => (id + step).floor_mod(size)
+    // Two inserts raced between each multiple of 4 and the third row after it.
+    :raced_ring if id % 4 == 1 + Int(step < 0) => id + 2 * step
+    :ring | :raced_ring => (id + step).floor_mod(size)
     :star => 0
     // Each even row has an odd one hanging from it, and the next links all disagree.
     :comb => if step < 0 { id - 2 + id % 2 } else { id + 3 }
@@ -76,7 +79,7 @@ fn broken_rule(shape: Shape, stored: Stored) -> Text? {
   if order.sorted() != rows.map(row => row.id) { return "every row appears once" }
   if found.faults().is_empty() != (shape is :intact) { return "only damage is reported" }
   if shape is :intact and found.order() != rows { return "an intact chain keeps its order" }
-  if shape is :races | :deletes | :delete_races | :moves
+  if shape is :races | :deletes | :delete_races | :moves | :raced_ring
       and stored is :both
       and found.order() != rows {
     return "rows stay where they were put"
