@@ -1,5 +1,5 @@
 import relink { DuplicateIds }
-import ./rows { Stored, read, spell_guesses }
+import ./rows { Stored, read, say, shown, spell_guesses }
 
 fn guessed(stored: Stored, text: Str) -> Text { spell_guesses(read(stored, text)) }
 
@@ -30,6 +30,24 @@ test "where a ring starts is a guess, and comes first" {
   expect guessed(:both, "c<a>b a<b>c b<c>a") == "a is first"
   expect guessed(:both, "y<a>b a<b>c b<c>y a<x") == "a is first, b follows x"
   expect guessed(:both, each("a<a>a", "x<a>x")) == ""
+}
+
+test "opening a loop at a branch is a guess, which can be confirmed or corrected" {
+  found = read(:previous, "d<a a<b b<c c<d b<x")
+  expect shown(found) == ("c d a b x", "c is first")
+  expect shown(found.corrected(found.guesses())) == ("c d a b x", "")
+  expect shown(found.corrected(say("x is last"))) == ("c d a b x", "")
+  expect shown(found.corrected(say("a is first"))) == ("a b x c d", "c follows x")
+}
+
+test "if the last row is in a loop of next links, the guess is still about the first" {
+  found = read(each(Stored.next, Stored.both), "a>b b>c c>d d>a x>c")
+  expect shown(found) == ("x c d a b", "x is first")
+}
+
+test "a loop of one needs no guess" {
+  expect shown(read(:previous, "a<a a<b")) == ("a b", "")
+  expect shown(read(:next, "a>b b>b")) == ("a b", "")
 }
 
 test "there are no guesses while an identity is duplicated" {
