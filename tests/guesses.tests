@@ -1,5 +1,6 @@
 import relink { DuplicateIds }
-import ./rows { Stored, read, say, shown, spell_guesses }
+import ./rows { Stored, read, say, shown, spell_guesses, survey }
+import ./worlds
 
 fn guessed(stored: Stored, text: Str) -> Text { spell_guesses(read(stored, text)) }
 
@@ -52,4 +53,15 @@ test "a loop of one needs no guess" {
 
 test "there are no guesses while an identity is duplicated" {
   expect read(each(Stored.all), "a a<b a<b").guesses() fails DuplicateIds { ids: ["b"] }
+}
+
+test "with one link, no repair overrules a link to another row unless there's a guess" {
+  set_time_limit(120s)
+  stored = each(Stored.previous, Stored.next)
+  worlds.each_table(stored, each(0..=worlds.largest_size(stored)), rows => {
+    found = survey(stored, rows)
+    overruling = found.repairs()
+      .filter(repair => repair.was != repair.item and rows.any(row => row.id == repair.was))
+    if found.guesses().is_empty() { expect overruling == [] }
+  })
 }
