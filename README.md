@@ -139,9 +139,10 @@ was moved past the gap that another unfinished move left.
 
 An item b is *joined* after a if b's previous link names a, or a's next link names b, or those two
 links name the same missing identity and no other link does. The guesses are "b follows a" for each
-pair of neighbors in the order that's neither joined nor given as a correction. If there are two or
-more items and the first is joined after the last, they start with "x is first", unless a correction
-says which item is first or last.
+pair of neighbors in the order that's neither joined nor given as a correction. They start with "x is
+first" if the first item is joined after the last, or it's in a loop of previous links, or the last
+item is in a loop of next links. That guess is left out for a loop of one, or if a correction says
+which item is first or last.
 
 Corrections overrule the links, even intact ones. The faults and chains don't change, and each
 repair still says what the stored link holds now. To confirm guesses, hand them back, as in

@@ -138,7 +138,7 @@ fn forks<Id: Key + Copy + Owned>(links: Links<Id>, side: Side) -> List<Fault<Id>
   faults
 }
 
-fn loops<Id: Key + Copy + Owned>(links: Links<Id>, side: Side) -> List<Fault<Id>> {
+pub fn loops<Id: Key + Copy + Owned>(links: Links<Id>, side: Side) -> List<Fault<Id>> {
   claim every fault: Fault<Id> {
     result.has(fault)
       == (fault is :loop(on, items) and on == side and is_loop(links.entries, side, items))

@@ -1,8 +1,10 @@
 // Finds the places in an order that neither the links nor the corrections vouch for.
 import ./chains
 import ./corrections { Correction }
+import ./fault_rules { is_loop }
+import ./faults
 import ./gaps
-import ./links { Entry, Links, Node, Pair }
+import ./links { Entry, Links, Node, Pair, Side }
 
 // Two nodes are *joined* if a link of either names the other, or if only a deleted item was between
 // them.
@@ -24,6 +26,20 @@ pub fn joined_pairs<Id: Key + Copy + Owned>(links: Links<Id>) -> Set<Pair> {
   Set.of(linked + gaps.pairs_across(links))
 }
 
+// Whether an item is in a loop of one side's links with at least one other.
+spec fn is_in_loop<Id: Key + Copy>(entries: [Entry<Id>], side: Side, item: Id) -> Bool {
+  any items: List<Id> {
+    is_loop(entries, side, items) and items.size > 1 and items.has(item)
+  }
+}
+
+fn has_loop_with<Id: Key + Copy + Owned>(links: Links<Id>, side: Side, item: Id) -> Bool {
+  claim result == is_in_loop(links.entries, side, item)
+
+  faults.loops(links, side)
+    .any(fault => fault is :loop(_, items) and items.size > 1 and items.has(item))
+}
+
 pub spec fn is_guess<Id: Key + Copy>(
   guess: Correction<Id>,
   entries: [Entry<Id>],
@@ -35,7 +51,9 @@ pub spec fn is_guess<Id: Key + Copy>(
   match guess {
     :first(item) => order.size > 1
       and entries[order[0]].id == item
-      and is_joined(entries, order[order.size - 1], order[0])
+      and (is_joined(entries, order[order.size - 1], order[0])
+        or is_in_loop(entries, :previous, item)
+        or is_in_loop(entries, :next, entries[order[order.size - 1]].id))
       and every correction in corrections { correction is :follows(_, _) }
     :last(_) => false
     :follows(item, previous) => not corrections.has(guess) and any at in 1..order.size {
@@ -63,9 +81,12 @@ pub fn find_all<Id: Key + Copy + Owned>(
   ids = links.ids(order)
   var guesses = List<Correction<Id>>()
 
-  // A ring could have been opened anywhere.
-  is_ring = order.size > 1 and joined.has(Pair { earlier: order[order.size - 1], later: order[0] })
-  if is_ring and not corrections.any(correction => correction is :first(_) | :last(_)) {
+  // A loop could have been opened anywhere.
+  is_loop_opened = order.size > 1
+    and (joined.has(Pair { earlier: order[order.size - 1], later: order[0] })
+      or has_loop_with(links, :previous, ids[0])
+      or has_loop_with(links, :next, ids[ids.size - 1]))
+  if is_loop_opened and not corrections.any(correction => correction is :first(_) | :last(_)) {
     guesses.push(:first(ids[0]))
   }
 

@@ -1,5 +1,5 @@
 // A slow model of guesses, corrections and marks, which follows README.md's steps one by one.
-import relink { Correction }
+import relink { Correction, Side }
 import ./rows { Row, Stored }
 
 fn is_joined(stored: Stored, rows: [Row], earlier: Row, later: Row) -> Bool {
@@ -12,10 +12,24 @@ fn is_joined(stored: Stored, rows: [Row], earlier: Row, later: Row) -> Bool {
     and rows.count(row => row.previous == between) + rows.count(row => row.next == between) == 2
 }
 
+// Whether one side's links lead from a row to another, and on back to it.
+fn is_in_loop(stored: Stored, rows: [Row], start: Row, side: Side) -> Bool {
+  if not stored.sides().has(side) { return false }
+  var row = start
+  for steps in 1..=rows.size {
+    row = rows.first_where(other => other.id == row.link(side)) else return false
+    if row == start { return steps > 1 }
+  }
+
+  false
+}
+
 pub fn guesses(stored: Stored, order: [Row], given: [Correction<Text>]) -> List<Correction<Text>> {
   var found = List<Correction<Text>>()
   if order.size >= 2
-      and is_joined(stored, order, order[order.size - 1], order[0])
+      and (is_joined(stored, order, order[order.size - 1], order[0])
+        or is_in_loop(stored, order, order[0], :previous)
+        or is_in_loop(stored, order, order[order.size - 1], :next))
       and not order.any(row => given.has(:first(row.id)) or given.has(:last(row.id))) {
     found.push(:first(order[0].id))
   }
