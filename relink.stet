@@ -65,6 +65,8 @@ pub type Survey<Item: Copy + Owned, Id: Key + Copy + Owned> {
   claim every node: Node { @uncorrected_order.count_of(node) == Int(node < @items.size) }
   claim every chain in @node_chains { only(@uncorrected_order, chain) == chain }
   claim is_closest(@node_order, @corrections, @links.entries, @uncorrected_order)
+  // Repeating corrections or marks can't make a survey grow, and slow the calls after.
+  claim @corrections.all_distinct(correction => correction)
 
 // Reads items that each name the item before them, or none if they're first.
 //
