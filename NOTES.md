@@ -44,6 +44,7 @@ those too.
     names the other, the old rows keep their order and the new ones stay in their gap.
 18. With both links, if an inner row is removed from an intact chain, and just its two neighbors'
     links still name it, one other bad link never changes the order.
+19. Repeating marks or corrections doesn't make later calls slower.
 
 ## Other rules
 - Items that tie in the fallback keep the order in which they were passed.

@@ -148,7 +148,8 @@ Corrections overrule the links, even intact ones. The faults and chains don't ch
 repair still says what the stored link holds now. To confirm guesses, hand them back, as in
 `found.corrected(found.guesses())`. Repeats are harmless, the order of an accepted list doesn't
 matter, and correcting a corrected survey is the same as giving both lists at once. Each call takes
-about n log n time, with one correction or with one for every item, so pass many at once.
+about n log n time, with one correction or with one for every item, so pass many at once. Repeating
+corrections or marks doesn't make later calls slower.
 
 One correction moves a whole piece:
 1. The uncorrected order is cut between neighbors that aren't joined, before an item that's to be

@@ -452,6 +452,7 @@ pub fn correct_twice_and_once(
 
   twice = found.corrected(given).corrected(more)
   once = found.corrected(given + more)
+  proof corrections.repeats_can_go_early(found.corrections_given() + given, more)
   proof counting.orders_by_counts(found.uncorrected_nodes(), found.entries().size)
   proof closeness.closest_orders_agree(
     twice.order_of_nodes(),

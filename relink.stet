@@ -7,7 +7,7 @@ pub module
 
 import ./src/chains
 import ./src/closeness { is_closest }
-import ./src/corrections { is_right, meets_all }
+import ./src/corrections { first_of_each, is_right, meets_all, without_repeats }
 import ./src/counting { count_in, only }
 import ./src/faults
 import ./src/guesses
@@ -209,7 +209,7 @@ pub fn Survey.corrected(self, corrections: [Correction<Id>]) -> Survey<Item, Id>
   claim if succeeds {
     is_distinct
       and result.has_same_reading(self)
-      and identical(result.corrections_given(), @corrections_given() + corrections)
+      and identical(result.corrections_given(), first_of_each(@corrections_given() + corrections))
       and meets_all(result.order_of_nodes(), result.corrections_given(), @entries())
   }
 
@@ -230,7 +230,7 @@ pub fn Survey.corrected(self, corrections: [Correction<Id>]) -> Survey<Item, Id>
   }
 
   @refuse_duplicates()
-  all = @corrections + corrections
+  all = copy @corrections + corrections
   spec is_already_met = meets_all(@node_order, corrections, @entries())
   prove if is_already_met { meets_all(@node_order, all, @entries()) }
   proof counting.orders_by_counts(@uncorrected_order, @items.size)
@@ -247,7 +247,9 @@ pub fn Survey.corrected(self, corrections: [Correction<Id>]) -> Survey<Item, Id>
     )
   }
 
-  Survey { ..self, corrections: all, node_order }
+  kept = without_repeats(all)
+  proof closeness.relisting_stays_closest(node_order, all, kept, @entries(), @uncorrected_order)
+  Survey { ..copy self, corrections: kept, node_order }
 }
 
 // Returns a survey whose repairs leave these items' links as they are, and those of any items that

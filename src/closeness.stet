@@ -118,3 +118,18 @@ pub proof fn uncorrected_is_closest<Id: Key + Copy>(uncorrected: [Node], entries
   require is_order(uncorrected, entries.size)
   claim is_closest(uncorrected, [], entries, uncorrected)
 }
+
+pub proof fn relisting_stays_closest<Id: Key + Copy>(
+  order: [Node],
+  corrections: [Correction<Id>],
+  relisted: [Correction<Id>],
+  entries: [Entry<Id>],
+  uncorrected: [Node],
+) {
+  require is_closest(order, corrections, entries, uncorrected)
+  require every correction: Correction<Id> {
+    relisted.has(correction) == corrections.has(correction)
+  }
+
+  claim is_closest(order, relisted, entries, uncorrected)
+}

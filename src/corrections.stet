@@ -42,6 +42,46 @@ pub spec fn is_within(correction: Correction<Node>, size: Int) -> Bool {
   }
 }
 
+// Keeps the first of each correction.
+pub fn without_repeats<Id: Key + Copy + Owned>(
+  corrections: [Correction<Id>],
+) -> List<Correction<Id>> {
+  claim identical(result, first_of_each(corrections))
+
+  var seen = Set<Correction<Id>>(), kept = List<Correction<Id>>()
+  for at, correction in corrections {
+    invariant identical(kept, first_of_each(corrections[..at]))
+    invariant every other: Correction<Id> { seen.has(other) == corrections[..at].has(other) }
+
+    if seen.add(correction) { kept.push(correction) }
+  }
+
+  kept
+}
+
+pub spec fn first_of_each<Id: Key + Copy>(corrections: [Correction<Id>]) -> [Correction<Id>] {
+  claim every correction: Correction<Id> { result.has(correction) == corrections.has(correction) }
+  claim result.all_distinct(correction => correction)
+
+  last = corrections.last() else return []
+  before = first_of_each(corrections[..corrections.size - 1])
+  if before.has(last) { before } else { before + [last] }
+}
+
+pub proof fn repeats_can_go_early<Id: Key + Copy>(
+  earlier: [Correction<Id>],
+  new: [Correction<Id>],
+) {
+  claim identical(first_of_each(first_of_each(earlier) + new), first_of_each(earlier + new))
+  decreases earlier.size + new.size
+
+  if new.size > 0 {
+    repeats_can_go_early(earlier, new[..new.size - 1])
+  } else if earlier.size > 0 {
+    repeats_can_go_early(earlier[..earlier.size - 1], new)
+  }
+}
+
 Correction<Id: Shown> is Shown {
   fn text(self) -> Text {
     match self {

@@ -65,7 +65,12 @@ fn join_runs<Id: Key + Copy + Owned>(
   if node_chains.size == 1 or links.sides.size == 1 { return node_chains }
   is_broken = links.has_broken_link()
 
-  bridged: List<List<Node>> = if is_broken { gaps.bridge(links, node_chains) } else { node_chains }
+  bridged: List<List<Node>> = if is_broken {
+    gaps.bridge(links, node_chains)
+  } else {
+    copy node_chains
+  }
+
   overlapped = overlaps.join(bridged, pairs, links.entries.size)
   finished = gaps.finish_moves(links, overlapped)
 
