@@ -33,9 +33,14 @@ spec fn is_in_loop<Id: Key + Copy>(entries: [Entry<Id>], side: Side, item: Id) -
   }
 }
 
-fn has_loop_with<Id: Key + Copy + Owned>(links: Links<Id>, side: Side, item: Id) -> Bool {
-  claim result == is_in_loop(links.entries, side, item)
+fn has_loop_with<Id: Key + Copy + Owned>(links: Links<Id>, side: Side, node: Node) -> Bool {
+  proved require node < links.entries.size, links.entries.all_distinct(entry => entry.id)
+  claim result == is_in_loop(links.entries, side, links.entries[node].id)
 
+  // This only saves time.
+  if links.targets(side)[node] is none { return false }
+
+  item = links.entries[node].id
   faults.loops(links, side)
     .any(fault => fault is :loop(_, items) and items.size > 1 and items.has(item))
 }
@@ -84,8 +89,8 @@ pub fn find_all<Id: Key + Copy + Owned>(
   // A loop could have been opened anywhere.
   is_loop_opened = order.size > 1
     and (joined.has(Pair { earlier: order[order.size - 1], later: order[0] })
-      or has_loop_with(links, :previous, ids[0])
-      or has_loop_with(links, :next, ids[ids.size - 1]))
+      or has_loop_with(links, :previous, order[0])
+      or has_loop_with(links, :next, order[order.size - 1]))
   if is_loop_opened and not corrections.any(correction => correction is :first(_) | :last(_)) {
     guesses.push(:first(ids[0]))
   }

@@ -149,6 +149,16 @@ pub fn Links.has_broken_link(self) -> Bool {
   false
 }
 
+pub fn Links.has_disagreement(self) -> Bool {
+  for side in Side.all {
+    for node, target in @targets(side) {
+      if target is not none and not @is_named_back(node, side) { return true }
+    }
+  }
+
+  false
+}
+
 pub fn Links.ids(self, nodes: [Node]) -> List<Id> { nodes.map(node => @entries[node].id) }
 
 // How many items have each identity that isn't unique.

@@ -47,9 +47,11 @@ pub fn find<Id: Key + Copy + Owned>(links: Links<Id>) -> List<Pair> {
 
   if links.sides.size == 1 { return [] }
 
-  across = gaps.pairs_across(links)
+  // These only save time. A stray link needs a race, or else a removed item and a disagreement.
   raced = raced_gaps(links)
-  if across.is_empty() and raced.is_empty() { return [] }
+  if raced.is_empty() and not links.has_disagreement() { return [] }
+  across = gaps.pairs_across(links)
+  if raced.is_empty() and across.is_empty() { return [] }
 
   backward = trails_across(links, :previous, across)
   forward = trails_across(links, :next, across)
