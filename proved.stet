@@ -3,15 +3,15 @@
 part proofs/intact, proofs/marks, proofs/rows
 
 import ./relink { Correction, DuplicateIds, Fault, Repair, Side, Survey }
-import ./src/chains as assembly { are_assembled }
 import ./src/closeness
 import ./src/corrections { meets, meets_all }
 import ./src/counting { is_order, only }
 import ./src/fault_rules { has_duplicates_first, is_real }
 import ./src/guesses { is_guess }
-import ./src/links { Entry, Node, are_targets, stored_link }
+import ./src/links { Entry, Links, Node, Pair, are_targets, stored_link }
 import ./src/marks { said_by }
 import ./src/repairs { repaired }
+import ./src/strays { are_assembled, closes_loop_through_gap }
 
 pub data Row { id: Int, previous: Int?, next: Int?, age: Int }
 
@@ -79,15 +79,14 @@ pub fn chains(stored: Stored, rows: [Row]) -> List<List<Row>> {
 
   // A stored link joins each row of a chain to the next, and no chain stops where it could go on.
   claim every chain in result { is_chain(stored, chain) }
-  claim if rows.all_distinct(row => row.id) { none_can_be_joined(stored, result) }
+  claim if rows.all_distinct(row => row.id) { none_can_be_joined(stored, by_age(rows), result) }
 
   found = survey(stored, rows)
   row_chains = found.chains()
   proof chains_fit_rows(
     stored,
     by_age(rows),
-    found.targets(:previous),
-    found.targets(:next),
+    found.links_as_read(),
     found.chains_of_nodes(),
     row_chains,
   )
@@ -98,16 +97,25 @@ spec fn is_chain(stored: Stored, chain: [Row]) -> Bool {
   chain.size > 0 and every at in 1..chain.size { is_linked(stored, chain[at - 1], chain[at]) }
 }
 
-// Whether no link leads from the end of one chain to the start of another.
-spec fn none_can_be_joined(stored: Stored, row_chains: [List<Row>]) -> Bool {
+// Whether no link leads from the end of one chain to the start of another, unless both links are
+// stored, and it would close a loop through a removed row or racing inserts.
+spec fn none_can_be_joined(stored: Stored, rows: [Row], row_chains: [List<Row>]) -> Bool {
   every front in row_chains {
     every back in row_chains {
       if front.last() is some(end)
           and back.first() is some(start)
           and is_linked(stored, end, start) {
-        front[0] == start
+        front[0] == start or (stored is :both and closes_loop(rows, end, start))
       }
     }
+  }
+}
+
+spec fn closes_loop(rows: [Row], end: Row, start: Row) -> Bool {
+  any pair: Pair {
+    rows.get(pair.earlier) == end
+      and rows.get(pair.later) == start
+      and closes_loop_through_gap(rows.map(row => entry_of(:both, row)), pair)
   }
 }
 
@@ -225,7 +233,7 @@ pub fn read_back(stored: Stored, rows: [Row], chain: ProofOnly<List<Row>>) -> An
   }
 
   prove if is_whole { found.show_only(chain) } by {
-    intact_rows_make_one_chain(stored, chain, found.chains)
+    intact_rows_make_one_chain(stored, chain, by_age(rows), found.chains)
     if found.faults.first() is some(fault) {
       intact_rows_have_no_fault(stored, chain, by_age(rows), fault)
     }
@@ -399,7 +407,16 @@ pub fn confirm_every_guess(found: Survey<Row, Int>) -> Bool {
   guessed = found.guesses()
   prove meets_all(found.order_of_nodes(), guessed, found.entries())
   confirmed = found.corrected(guessed)
+  prove every correction: Correction<Int> {
+    confirmed.corrections_given().has(correction)
+      == (found.corrections_given().has(correction) or guessed.has(correction))
+  }
+
   left = confirmed.guesses()
+  prove every guess in left {
+    is_guess(guess, found.entries(), found.order_of_nodes(), confirmed.corrections_given())
+  }
+
   prove every guess in left {
     guessed.has(guess) and confirmed.corrections_given().has(guess)
   }
@@ -582,6 +599,7 @@ pub fn marked_plan(stored: Stored, rows: [Row], given: [Correction<Int>], ids: [
   }
 
   proof missing_ids_fit_rows(stored, rows, by_age(rows), ids)
+  proof corrections.repeats_ask_nothing(given, found.entries())
   marked = found.corrected(given).with_read_only(ids)
   ordered = marked.order()
   prove meets_all(marked.order_of_nodes(), marked.corrections_given(), found.entries())

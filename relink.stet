@@ -59,7 +59,7 @@ pub type Survey<Item: Copy + Owned, Id: Key + Copy + Owned> {
 }
   claim @links.entries.size == @items.size
   claim every node: Node { count_in(@node_chains, node) == Int(node < @items.size) }
-  claim chains.are_assembled(@links.targets(:previous), @links.targets(:next), @node_chains)
+  claim strays.are_assembled(@links, @node_chains)
   claim every node: Node { @node_order.count_of(node) == Int(node < @items.size) }
   claim every node in @node_order { node < @items.size }
   claim every node: Node { @uncorrected_order.count_of(node) == Int(node < @items.size) }
@@ -132,6 +132,7 @@ fn Survey.of(
   cleared: Links<Id>? = if stray.is_empty() { none } else { stored.without(stray) }
   trusted = cleared else stored
   node_chains = chains.assemble(trusted.targets(:previous), trusted.targets(:next))
+  proof strays.clearing_leaves_chains_assembled(stored, stray, trusted, node_chains)
   node_order = layout.order(trusted, node_chains)
   proof counting.orders_by_counts(node_order, items.size)
   proof closeness.uncorrected_is_closest(node_order, stored.entries)
@@ -307,7 +308,7 @@ internal spec fn Survey.sides(self) -> [Side] { @links.sides }
 
 internal spec fn Survey.entries(self) -> [Entry<Id>] { @links.entries }
 
-internal spec fn Survey.targets(self, side: Side) -> [Node?] { @links.targets(side) }
+internal spec fn Survey.links_as_read(self) -> Links<Id> { @links }
 
 internal spec fn Survey.chains_of_nodes(self) -> [List<Node>] { @node_chains }
 

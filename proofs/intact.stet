@@ -5,16 +5,48 @@ spec fn place_of(chain: [Row], id: Int) -> Int { chain.find_where(row => row.id 
 
 // Each piece that's found is a stretch of the chain. If one stopped short at either end, a link
 // would join it to the piece beside it.
-proof fn intact_rows_make_one_chain(stored: Stored, chain: [Row], found: [List<Row>]) {
+proof fn intact_rows_make_one_chain(stored: Stored, chain: [Row], rows: [Row], found: [List<Row>]) {
   require is_intact(stored, chain), is_permutation(found.flat_map(piece => piece), chain)
-  require every piece in found { is_chain(stored, piece) }, none_can_be_joined(stored, found)
+  require is_permutation(rows, chain)
+  require every piece in found { is_chain(stored, piece) }, none_can_be_joined(stored, rows, found)
   claim found == if chain.is_empty() { [] } else { [chain] }
 
+  if stored is :both { intact_rows_have_no_gap(chain, rows) }
+  prove are_unlinked(stored, found)
   joined_has_each_piece(found)
 
   if chain.size > 0 {
     prove every piece in found { piece.size == chain.size and piece == chain } by {
       piece_is_whole(stored, chain, found, piece)
+    }
+  }
+}
+
+// Whether no link at all leads from the end of one piece to the start of another.
+spec fn are_unlinked(stored: Stored, found: [List<Row>]) -> Bool {
+  every front in found {
+    every back in found {
+      if front.last() is some(end)
+          and back.first() is some(start)
+          and is_linked(stored, end, start) {
+        front[0] == start
+      }
+    }
+  }
+}
+
+proof fn intact_rows_have_no_gap(chain: [Row], rows: [Row]) {
+  require is_intact(:both, chain), is_permutation(rows, chain)
+  claim every pair: Pair {
+    not strays.is_at_gap(rows.map(row => entry_of(:both, row)), pair)
+  }
+
+  entries = rows.map(row => entry_of(:both, row))
+  permutation_distinct(rows, chain, row => row.previous)
+  prove entries.all_distinct(entry => entry.previous)
+  prove every row in rows {
+    if row.next is some(id) {
+      any other in rows { other.id == id }
     }
   }
 }
@@ -67,7 +99,7 @@ proof fn neighbors_share_a_piece(
   back: List<Row>,
 ) {
   require is_intact(stored, chain), is_permutation(found.flat_map(piece => piece), chain)
-  require none_can_be_joined(stored, found), found.has(front), found.has(back)
+  require are_unlinked(stored, found), found.has(front), found.has(back)
   require is_run(chain, front), is_run(chain, back)
   require 1 <= at < chain.size, front.has(chain[at - 1]), back.has(chain[at])
   claim front == back
@@ -91,7 +123,7 @@ proof fn piece_is_whole(stored: Stored, chain: [Row], found: [List<Row>], piece:
     any other in found { other.has(row) }
   }
 
-  require none_can_be_joined(stored, found), found.has(piece)
+  require are_unlinked(stored, found), found.has(piece)
   claim piece == chain
 
   piece_is_a_run(stored, chain, piece)

@@ -4,22 +4,22 @@ part of proved
 proof fn chains_fit_rows(
   stored: Stored,
   rows: [Row],
-  previous: [Node?],
-  next: [Node?],
+  as_read: Links<Int>,
   node_chains: [List<Node>],
   row_chains: [List<Row>],
 ) {
-  require are_targets(previous, rows.map(row => entry_of(stored, row)), :previous)
-  require are_targets(next, rows.map(row => entry_of(stored, row)), :next)
-  require are_assembled(previous, next, node_chains)
+  require as_read.entries == rows.map(row => entry_of(stored, row))
+  require are_assembled(as_read, node_chains)
   require every chain in node_chains {
     every node in chain { node < rows.size }
   }
 
   require row_chains == node_chains.map(chain => chain.map(node => rows[node]))
   claim every chain in row_chains { is_chain(stored, chain) }
-  claim if rows.all_distinct(row => row.id) { none_can_be_joined(stored, row_chains) }
+  claim if rows.all_distinct(row => row.id) { none_can_be_joined(stored, rows, row_chains) }
 
+  previous = as_read.targets(:previous)
+  next = as_read.targets(:next)
   prove every at, chain in row_chains { is_chain(stored, chain) } by {
     nodes = node_chains[at]
     prove every i in 1..chain.size { is_linked(stored, chain[i - 1], chain[i]) } by {
@@ -30,19 +30,25 @@ proof fn chains_fit_rows(
   if rows.all_distinct(row => row.id) {
     prove every i, front in row_chains {
       every j, back in row_chains {
-        if is_linked(stored, front[front.size - 1], back[0]) { front[0] == back[0] }
+        if is_linked(stored, front[front.size - 1], back[0]) and front[0] != back[0] {
+          stored is :both and closes_loop(rows, front[front.size - 1], back[0])
+        }
       }
     } by {
-      link_fits_rows(
-        stored,
-        rows,
-        previous,
-        next,
-        node_chains[i][front.size - 1],
-        node_chains[j][0],
-      )
+      pair = Pair { earlier: node_chains[i][front.size - 1], later: node_chains[j][0] }
+      link_fits_rows(stored, rows, previous, next, pair.earlier, pair.later)
+      if closes_loop_through_gap(as_read.entries, pair) { stray_fits_rows(stored, rows, pair) }
     }
   }
+}
+
+proof fn stray_fits_rows(stored: Stored, rows: [Row], pair: Pair) {
+  require pair.earlier < rows.size, pair.later < rows.size
+  require closes_loop_through_gap(rows.map(row => entry_of(stored, row)), pair)
+  claim stored is :both and closes_loop(rows, rows[pair.earlier], rows[pair.later])
+
+  strays.gaps_need_both_links(rows.map(row => entry_of(stored, row)), pair)
+  prove stored is :both
 }
 
 proof fn link_fits_rows(

@@ -68,6 +68,15 @@ pub spec fn first_of_each<Id: Key + Copy>(corrections: [Correction<Id>]) -> [Cor
   if before.has(last) { before } else { before + [last] }
 }
 
+pub proof fn repeats_ask_nothing<Id: Key + Copy>(
+  corrections: [Correction<Id>],
+  entries: [Entry<Id>],
+) {
+  claim every order: List<Node> {
+    meets_all(order, first_of_each(corrections), entries) == meets_all(order, corrections, entries)
+  }
+}
+
 pub proof fn repeats_can_go_early<Id: Key + Copy>(
   earlier: [Correction<Id>],
   new: [Correction<Id>],

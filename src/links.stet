@@ -121,12 +121,27 @@ pub fn Links.is_named_back(self, node: Node, side: Side) -> Bool {
   @targets(side)[node] is some(target) and @targets(side.opposite())[target] == node
 }
 
+// Whether these links lead where the others do, except that none joins one of the pairs.
+pub spec fn Links.lack_only(self, pairs: [Pair], others: Links<Id>) -> Bool {
+  @entries.size == others.entries.size and every pair: Pair {
+    if pair.earlier < @entries.size and pair.later < @entries.size {
+      (@previous_targets[pair.later] == pair.earlier)
+          == (others.previous_targets[pair.later] == pair.earlier and not pairs.has(pair))
+        and (@next_targets[pair.earlier] == pair.later)
+          == (others.next_targets[pair.earlier] == pair.later and not pairs.has(pair))
+    }
+  }
+}
+
 // These links, but with each one that joins one of the pairs set to none.
 pub fn Links.without(self, pairs: [Pair]) -> Links<Id> {
   proved require every pair in pairs { pair.earlier < @entries.size and pair.later < @entries.size }
+  claim result.lack_only(pairs, self)
 
   var cleared = copy self
-  for pair in pairs {
+  for at, pair in pairs {
+    invariant cleared.lack_only(pairs[..at], self)
+
     if @previous_targets[pair.later] == pair.earlier {
       cleared.entries[pair.later].previous = none
       cleared.previous_targets[pair.later] = none

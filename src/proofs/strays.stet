@@ -1,0 +1,134 @@
+// Definitions and lemmas for the proof that a link is only cleared if it closes a loop through a
+// gap.
+part of strays
+
+// Whether an item says that it's directly between these two.
+spec fn is_between<Id: Key + Copy>(entries: [Entry<Id>], node: Int, gap: Pair) -> Bool {
+  0 <= node < entries.size
+    and gap.earlier < entries.size
+    and gap.later < entries.size
+    and entries[node].previous == entries[gap.earlier].id
+    and entries[node].next == entries[gap.later].id
+}
+
+spec fn is_raced<Id: Key + Copy>(entries: [Entry<Id>], gap: Pair) -> Bool {
+  any one in 0..entries.size {
+    any other in 0..entries.size {
+      one != other and is_between(entries, one, gap) and is_between(entries, other, gap)
+    }
+  }
+}
+
+// Whether an item was removed between these two, or inserts raced after one or before the other.
+pub spec fn is_at_gap<Id: Key + Copy>(entries: [Entry<Id>], pair: Pair) -> Bool {
+  is_across(entries, pair) or any gap: Pair {
+    is_raced(entries, gap) and (gap.earlier == pair.earlier or gap.later == pair.later)
+  }
+}
+
+// Whether each pair is joined and leads on to the next, and the last leads on to the first.
+spec fn is_loop<Id: Key + Copy>(entries: [Entry<Id>], ring: [Pair]) -> Bool {
+  every at, pair in ring {
+    is_joined(entries, pair.earlier, pair.later)
+      and pair.later == ring[if at + 1 < ring.size { at + 1 } else { 0 }].earlier
+  }
+}
+
+pub spec fn closes_loop_through_gap<Id: Key + Copy>(entries: [Entry<Id>], pair: Pair) -> Bool {
+  any ring: List<Pair> {
+    is_loop(entries, ring) and ring.has(pair) and any other in ring { is_at_gap(entries, other) }
+  }
+}
+
+pub proof fn gaps_need_both_links<Id: Key + Copy>(entries: [Entry<Id>], pair: Pair) {
+  require closes_loop_through_gap(entries, pair)
+  claim any entry in entries { entry.previous is not none }
+  claim any entry in entries { entry.next is not none }
+
+  prove every other: Pair {
+    if is_across(entries, other) { entries[other.later].previous is not none }
+  }
+}
+
+// Whether the chains follow the links, and no link leads from the end of one to the start of
+// another, unless it would close a loop through a gap.
+pub spec fn are_assembled<Id: Key + Copy + Owned>(
+  links: Links<Id>,
+  node_chains: [List<Node>],
+) -> Bool {
+  previous = links.targets(:previous)
+  next = links.targets(:next)
+  (every chain in node_chains { chain.size > 0 and follows_links(previous, next, chain) })
+    and every front in node_chains {
+      every back in node_chains {
+        if is_linked(previous, next, front[front.size - 1], back[0]) {
+          front[0] == back[0] or closes_loop_through_gap(links.entries, Pair {
+            earlier: front[front.size - 1],
+            later: back[0],
+          })
+        }
+      }
+    }
+}
+
+pub proof fn clearing_leaves_chains_assembled<Id: Key + Copy + Owned>(
+  stored: Links<Id>,
+  stray: [Pair],
+  trusted: Links<Id>,
+  node_chains: [List<Node>],
+) {
+  require every pair in stray { closes_loop_through_gap(stored.entries, pair) }
+  require trusted.lack_only(stray, stored)
+  require chains.are_assembled(trusted.targets(:previous), trusted.targets(:next), node_chains)
+  claim are_assembled(stored, node_chains)
+
+  prove every pair: Pair {
+    is_linked(trusted.targets(:previous), trusted.targets(:next), pair.earlier, pair.later)
+      == (is_linked(stored.targets(:previous), stored.targets(:next), pair.earlier, pair.later)
+        and not stray.has(pair))
+  }
+
+  prove every chain in node_chains {
+    every at in 1..chain.size {
+      is_linked(stored.targets(:previous), stored.targets(:next), chain[at - 1], chain[at])
+    }
+  } by {
+    prove not stray.has(Pair { earlier: chain[at - 1], later: chain[at] })
+  }
+}
+
+// Whether each node is joined to its target on this side.
+spec fn are_joins<Id: Key + Copy>(targets: [Node?], entries: [Entry<Id>], side: Side) -> Bool {
+  targets.size == entries.size
+    and targets.size <= Size.max_items()
+    and every node, target in targets {
+      if target is some(other) {
+        if side is :previous {
+          is_joined(entries, other, Node(node))
+        } else {
+          is_joined(entries, Node(node), other)
+        }
+      }
+    }
+}
+
+// Whether each node is joined after the one before it, and the first after the last.
+spec fn goes_around<Id: Key + Copy>(entries: [Entry<Id>], nodes: [Node]) -> Bool {
+  every at, node in nodes {
+    is_joined(entries, node, nodes[if at + 1 < nodes.size { at + 1 } else { 0 }])
+  }
+}
+
+proof fn loops_go_around<Id: Key + Copy>(
+  entries: [Entry<Id>],
+  targets: [Node?],
+  side: Side,
+  nodes: [Node],
+) {
+  require are_joins(targets, entries, side), loop_rules.is_loop(targets, nodes)
+  claim if side is :previous {
+    goes_around(entries, nodes.reversed())
+  } else {
+    goes_around(entries, nodes)
+  }
+}
