@@ -116,3 +116,7 @@ test "corrections work on a tangled table" (stored: Stored, table_seed: u32, see
 test "corrections work on a shattered table" (stored: Stored, table_seed: u32, seed: u32) {
   check_some_corrections(stored, worlds.shattered(each(4..=12), table_seed), seed)
 }
+
+test "corrections work on a looped table" (stored: Stored, table_seed: u32, seed: u32) {
+  check_some_corrections(stored, worlds.looped(each(2..=9), table_seed), seed)
+}
