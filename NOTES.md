@@ -1,14 +1,7 @@
 # Notes
 
 ## Open questions
-The owner has answered all seven in REVIEWS.md. These two came with read-only items.
-1. **Should a mark be refused if its item's links can't stay as they are?** The ticket doesn't say.
-   It happens if a link names a missing identity, as b's does in `a q<b`, or if no order fits it, as
-   with b and c both read-only in `a a<b a<c`. Accepting such a mark would break rule 3 or rule 13,
-   so it's refused. So a read-only row that names a deleted row gets no repairs for its table.
-2. **Should a correction that clashes with a mark have a reason of its own?** It's refused as
-   `:cannot_be_met`, in the usual words about "any corrections before it", which count the marks. A
-   new reason could name the read-only item, but would break callers that match on the two there are.
+None. The owner has closed all of those in REVIEWS.md.
 
 ## Rules that always hold
 Rules 2, 7 to 9 and 16 to 18 are for surveys with no corrections or marks. The others hold after
@@ -38,10 +31,10 @@ those too.
     the links that the survey reads count. The faults and chains are unchanged.
 15. Marks add up. Repeating one is harmless, their order doesn't matter, and an empty list changes
     nothing. I can mark a corrected survey or correct a marked one, and it keeps both.
-16. With both links, if one row of an intact chain is moved, and only its old neighbors' links aren't
-    written, I get the order that the move meant, whatever the fallback says.
-17. With both links, if two inserts race between two rows of an intact chain, and just one end wrongly
-    names the other, the old rows keep their order and the new ones stay in their gap.
+16. With both links, if one row of an intact chain is moved, and only its old neighbors' links
+    aren't written, I get the order that the move meant, whatever the fallback says.
+17. With both links, if two inserts race between two rows of an intact chain, and just one end
+    wrongly names the other, the old rows keep their order and the new ones stay in their gap.
 18. With both links, if an inner row is removed from an intact chain, and just its two neighbors'
     links still name it, one other bad link never changes the order.
 19. Repeating marks or corrections doesn't make later calls slower.
@@ -52,7 +45,8 @@ those too.
   the chains and the order are all still given.
 - Two healthy chains are a fault, `several_ends`, and their repairs join them into one.
 - Branches that share a next item go before it, though SPEC.md says "after their fork".
-- Each side's faults are found separately, so a ring with both links is two loops, one for each side.
+- Each side's faults are found separately, so a ring with both links is two loops, one for each
+  side.
 - An item that names itself is a loop of one. Items that name the same missing item each have a
   broken link, and aren't a fork.
 - Of equally large branches, the main line is the one that leaves them in fallback order: the last
@@ -76,8 +70,12 @@ those too.
   to a missing identity is broken here, and not the place where a loop was opened.
 - If other chains are branches of each other, the longest is the host. Of equally long ones, it's
   the one whose first item is first by the fallback.
-- Among separate chains, the place where a loop was opened counts as a broken start or end. With
-  both links, the fallback decides between a whole chain and one that's broken at both ends.
+- Among separate chains, the place where a loop was opened counts as a broken start or end, unless
+  the link there is stray. With both links, the fallback decides between a whole chain and one
+  that's broken at both ends.
+- Links that a move could have left are read as that move. So `a>b a<b>c b<c>a a<x` gives `a b c x`,
+  though x could be a side branch, and c's next link a bad one.
+- Stray links are all found from the links as they're stored, so clearing one never makes another.
 - Repairs are listed in the order of their items. They're the changes that the chosen order needs,
   which may be more than some other order would.
 - A refusal holds the correction and not its position, so it's the same whether the corrections came

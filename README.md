@@ -91,12 +91,12 @@ These rules give the *uncorrected* order.
 - With both links, a *stray* link counts as none, in the chains as well as the order. It's one that
   closes a loop through a *gap*. So one bad link doesn't rotate a list that also has removed rows or
   racing inserts. This outranks opening a loop at its largest branch.
-  - A gap is a missing identity that just one link of each side names. Or it's where inserts *raced*:
-    several items say that they're between the same two others, and each of those two names one of
-    the inserts, or still names the other.
+  - A gap is a missing identity that just one link of each side names. Or it's where inserts
+    *raced*: several items say that they're between the same two others, and each of those two names
+    one of the inserts, or still names the other.
   - The loop is of one side's links, and carries on across such a missing identity.
-  - The stray link is the loop's only one outside its gaps that isn't named back. It isn't stray if it
-    would lose anyway, to two items that name each other.
+  - The stray link is the loop's only one outside its gaps that isn't named back. It isn't stray if
+    it would lose anyway, to two items that name each other.
   - If they're all named back, as when both ends of a list name each other, the links can't settle
     the start, so the list may be rotated. Such a ring with a race is opened outside its gaps, where
     the most items hang from it by one side's links, or else at its first item by the fallback that
@@ -128,7 +128,8 @@ These rules give the *uncorrected* order.
 
 The two rules for deleted items have a limit: they don't settle neighbors that were both deleted, or
 a missing identity that three or more links name. Nor does the rule for moves settle an item that
-was moved past the gap that another unfinished move left.
+was moved past the place that another unfinished move left. A link from one end to the other can
+still rotate a list whose other damage is a move, a half-written insert or a second bad link.
 
 ## Guesses and corrections
 | Correction | Prints as |
@@ -139,10 +140,10 @@ was moved past the gap that another unfinished move left.
 
 An item b is *joined* after a if b's previous link names a, or a's next link names b, or those two
 links name the same missing identity and no other link does. The guesses are "b follows a" for each
-pair of neighbors in the order that's neither joined nor given as a correction. They start with "x is
-first" if the first item is joined after the last, or it's in a loop of previous links, or the last
-item is in a loop of next links. That guess is left out for a loop of one, or if a correction says
-which item is first or last.
+pair of neighbors in the order that's neither joined nor given as a correction. They start with "x
+is first" if the first item is joined after the last, or it's in a loop of previous links, or the
+last item is in a loop of next links. That guess is left out for a loop of one, or if a correction
+says which item is first or last.
 
 Corrections overrule the links, even intact ones. The faults and chains don't change, and each
 repair still says what the stored link holds now. To confirm guesses, hand them back, as in
@@ -186,6 +187,9 @@ A list is refused whole, at its first missing identity, or else at its first ite
 has to change for the items to become one chain. Catch a `RefusedMark` as you would a
 `RefusedCorrection`.
 
+**If a read-only item names a deleted item, you get no repairs for its table.** That link would have
+to change, so the mark is refused.
+
 | Reason | Means |
 |-|-|
 | `:missing` | No item has the marked identity. |
@@ -209,8 +213,10 @@ With no corrections or marks:
 - Repairs are refused if two items have the same identity, and for no other reason. The refusal
   names every duplicated identity, and no other.
 - A stored link joins each item of a chain to the next.
-- If no identity is duplicated, no link leads from the end of one chain to the start of another, and
-  each chain keeps its own order within the whole order.
+- If no identity is duplicated, each chain keeps its own order within the whole order, and no link
+  leads from the end of one chain to the start of another. The one exception is with both links, for
+  a link that would close a loop of joined items. That loop has to cross a removed item, or include
+  an item on one side of two inserts that claim the same place (src/proofs/strays.stet).
 - The order in which items arrive makes no difference, except among those that tie in the fallback.
 
 For guesses and corrections:
@@ -230,6 +236,7 @@ For guesses and corrections:
 - Repeating corrections or rearranging an accepted list gives the same order. Two accepted lists,
   one after the other, give the same survey as both at once. The order in which items arrive still
   makes no difference, except for ties.
+- A survey never keeps a correction twice, however often it's given or a mark stands for it.
 
 For read-only items:
 - No repair is to a read-only item, whatever is marked or corrected before it or afterward.
@@ -249,8 +256,12 @@ panics, since it doesn't count this proof.
 - Which chains and which order are chosen where the links are damaged: all of "How the order is
   chosen", including that a side branch goes next to its fork, and that items which tie in the
   fallback keep the order that they were passed in. The tests compare these with a slow model
-  (tests/order_model.tests), and with the known order after racing inserts or a link that points
-  back.
+  (tests/order_model.tests and tests/stray_model.tests), and with the known order after racing
+  inserts or a link that points back.
+- That a move which is cut short gives the order that it meant, for every move in chains of up to
+  nine. That two or three inserts which race for one place stay there when one end names the other,
+  in chains of up to six. That one other bad link doesn't change the order after inner rows are
+  removed, in chains of up to eight.
 - That removing rows which weren't neighbors keeps the order of the rest, for every such set in
   chains of up to ten. That an insert and a delete leave every row in its place, for every way that
   they can race in chains of up to seven. That equally large branches are in fallback order, at
@@ -265,13 +276,14 @@ panics, since it doesn't count this proof.
 - The order of the repairs, and the wording of faults, repairs, guesses and refusals.
 - The proved rules with Text identities, and that chains keep their order when identities are
   duplicated. One example shows that a fallback which contradicts itself loses no item.
-- That large tables are handled quickly. The n log n bound isn't proved.
+- That large tables are handled quickly, and that the fortieth call to mark or correct 100,000 rows
+  is about as fast as the second. The n log n bound isn't proved.
 - That a new program can add this package, release the example above, and print what's shown there
   (test/release.sh).
 
 The tests try every way to link up to five items by one link, or three by both. They also try
 generated chains with a few bad writes or with many, the same with ties in the fallback, chains cut
-into many pieces, and tables of 300,000 items. Corrections are tried on the generated chains without
-ties, in every list of up to three on four items, and with one for each of 300,000 items. Marks are
-tried in every set on every table of up to four items with one link or three with both, along with
-corrections on generated tables of up to six, and on tables of 300,000.
+into many pieces or closed into loops, and tables of 300,000 items. Corrections are tried on the
+generated chains without ties, in every list of up to three on four items, and with one for each of
+300,000 items. Marks are tried in every set on every table of up to four items with one link or
+three with both, along with corrections on generated tables of up to six, and on tables of 300,000.

@@ -58,6 +58,7 @@ Rows are written as above. Tried from programs that added the package:
   identities. The three that were also tried with long Text ones took under 12 s.
 
 ### Bugs
+This is now fixed.
 1. **A move that's cut short sends rows that nobody moved to the far end of the list.** In the chain
    `p q a b c d e`, b is moved to after d. It and its new neighbors are written, but not its old
    ones, a and c. That leaves `p>q p<q>a q<a>b d<b>e b<c>d c<d>b b<e`.
@@ -72,7 +73,9 @@ Rows are written as above. Tried from programs that added the package:
      `a d e y z b c`, where the other two calls give `a d b c e y z`.
 
 ### For the owner to decide
-Each of these follows README.md and NOTES.md. The likeliest to hurt are first.
+These are closed. The owner said yes to 5, and kept the behavior that 1 to 4 describe.
+
+Each of these followed README.md and NOTES.md. The likeliest to hurt are first.
 1. **Should choosing between links that disagree count as a guess?** In `a>b a<b>c d<c>d b<d`, the
    next links make `a b c d` and the previous links make `a b d c`. `by_both` gives the second, with
    three repairs and no guesses. The faults show the disagreement, but a program that only asks a
@@ -103,6 +106,7 @@ Rows are written as above. Tried from programs that added the package:
   Each took under 3 s to survey, put its faults and repairs into words, and correct.
 
 ### Bugs
+Both are now fixed.
 1. **If the last row names the first, two racing inserts rotate the list, and no guess says so.** In
    the chain `a b c d`, d's next link wrongly names a, and x and y are both inserted between b and
    c. That leaves `a>b a<b>x y<c>d c<d>a b<x>c b<y>c`.
@@ -126,7 +130,9 @@ Rows are written as above. Tried from programs that added the package:
      bad link is in an inner row. `by_next` gives `a b d e` for both.
 
 ### For the owner to decide
-Each of these follows README.md and NOTES.md. The likeliest to hurt are first.
+These are closed. The owner said yes to 1, and kept the behavior that 2 to 4 describe.
+
+Each of these followed README.md and NOTES.md. The likeliest to hurt are first.
 1. **Should opening a loop at a branch count as a guess?** `by_previous` on the ring
    `d<a a<b b<c c<d` gives `a b c d`, with the guess "a is first". Add the row `b<x`, and it gives
    `c d a b x` with no guesses, though no row says that it's first.

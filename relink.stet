@@ -152,7 +152,8 @@ pub fn Survey.faults(self) -> List<Fault<Id>> { faults.find_all(@links) }
 
 // Returns the items as chains, in each of which a stored link joins every item to the one after it.
 // At a fork, the branch with the most items carries on the chain, and each other branch is a chain
-// of its own. The chains are in the fallback order of their first items.
+// of its own. With both links, one that would close a loop through a removed item or racing inserts
+// may be left unused. The chains are in the fallback order of their first items.
 pub fn Survey.chains(self) -> List<List<Item>> {
   claim is_permutation(result.flat_map(chain => chain), @items)
 
