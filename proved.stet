@@ -186,8 +186,6 @@ pub fn plan(stored: Stored, rows: [Row]) -> Plan {
   prove found.entries().all_distinct(entry => entry.id) == rows.all_distinct(row => row.id)
 
   ordered = found.order()
-  prove found.sides().has(:previous) == (stored is not :next)
-  prove found.sides().has(:next) == (stored is not :previous)
   prove found.entries_in_order().size == ordered.size
   prove every at, row in ordered { found.entries_in_order()[at] == entry_of(stored, row) }
   changes = found.repairs()
@@ -585,7 +583,6 @@ pub fn marked_plan(stored: Stored, rows: [Row], given: [Correction<Int>], ids: [
 
   found = survey(stored, rows)
   prove found.entries().all_distinct(entry => entry.id) == rows.all_distinct(row => row.id)
-  prove found.corrections_given() + given == given
   prove every wanted: List<Row> {
     if are_ids_sound
         and is_permutation(wanted, rows)

@@ -12,7 +12,6 @@ proof fn intact_rows_make_one_chain(stored: Stored, chain: [Row], rows: [Row], f
   claim found == if chain.is_empty() { [] } else { [chain] }
 
   if stored is :both { intact_rows_have_no_gap(chain, rows) }
-  prove are_unlinked(stored, found)
   joined_has_each_piece(found)
 
   if chain.size > 0 {
@@ -42,13 +41,7 @@ proof fn intact_rows_have_no_gap(chain: [Row], rows: [Row]) {
   }
 
   entries = rows.map(row => entry_of(:both, row))
-  permutation_distinct(rows, chain, row => row.previous)
   prove entries.all_distinct(entry => entry.previous)
-  prove every row in rows {
-    if row.next is some(id) {
-      any other in rows { other.id == id }
-    }
-  }
 }
 
 proof fn joined_has_each_piece(found: [List<Row>]) {

@@ -46,9 +46,6 @@ proof fn stray_fits_rows(stored: Stored, rows: [Row], pair: Pair) {
   require pair.earlier < rows.size, pair.later < rows.size
   require closes_loop_through_gap(rows.map(row => entry_of(stored, row)), pair)
   claim stored is :both and closes_loop(rows, rows[pair.earlier], rows[pair.later])
-
-  strays.gaps_need_both_links(rows.map(row => entry_of(stored, row)), pair)
-  prove stored is :both
 }
 
 proof fn link_fits_rows(

@@ -6,8 +6,7 @@ part proofs/strays
 import ./chains { follows_links, is_linked }
 import ./gaps { is_across }
 import ./guesses { is_joined }
-import ./links { Entry, Links, Node, Pair, Side, are_in_range }
-import ./loop_rules
+import ./links { Entry, Links, Node, Pair, Side }
 import ./trails { Trails }
 
 // Returns the pairs that stray links join.
@@ -26,14 +25,8 @@ pub fn find<Id: Key + Copy + Owned>(links: Links<Id>) -> List<Pair> {
   forward = trails_across(links, :next, across)
   rings = backward.rings.map(nodes => pairs_around(nodes.reversed()))
     + forward.rings.map(nodes => pairs_around(nodes))
-  prove every nodes in backward.rings { goes_around(links.entries, nodes.reversed()) } by {
-    loops_go_around(links.entries, backward.targets, :previous, nodes)
-  }
 
-  prove every nodes in forward.rings { goes_around(links.entries, nodes) } by {
-    loops_go_around(links.entries, forward.targets, :next, nodes)
-  }
-
+  prove every nodes in forward.rings { goes_around(links.entries, nodes) }
   prove every ring in rings { is_loop(links.entries, ring) }
   rings.filter_map(ring => stray_in(ring, links, raced, backward, forward))
 }
@@ -131,7 +124,6 @@ fn raced_gaps<Id: Key + Copy + Owned>(links: Links<Id>) -> Set<Pair> {
 
   var raced = Set<Pair>(), first_in = Map<Pair, Node>()
   for node in 0..links.entries.size {
-    invariant every gap in raced { is_raced(links.entries, gap) }
     invariant every gap, first in first_in { is_between(links.entries, first, gap) }
 
     // This skips most nodes, and at most one of each gap.

@@ -40,16 +40,6 @@ pub spec fn closes_loop_through_gap<Id: Key + Copy>(entries: [Entry<Id>], pair: 
   }
 }
 
-pub proof fn gaps_need_both_links<Id: Key + Copy>(entries: [Entry<Id>], pair: Pair) {
-  require closes_loop_through_gap(entries, pair)
-  claim any entry in entries { entry.previous is not none }
-  claim any entry in entries { entry.next is not none }
-
-  prove every other: Pair {
-    if is_across(entries, other) { entries[other.later].previous is not none }
-  }
-}
-
 // Whether the chains follow the links, and no link leads from the end of one to the start of
 // another, unless it would close a loop through a gap.
 pub spec fn are_assembled<Id: Key + Copy + Owned>(
@@ -87,14 +77,6 @@ pub proof fn clearing_leaves_chains_assembled<Id: Key + Copy + Owned>(
       == (is_linked(stored.targets(:previous), stored.targets(:next), pair.earlier, pair.later)
         and not stray.has(pair))
   }
-
-  prove every chain in node_chains {
-    every at in 1..chain.size {
-      is_linked(stored.targets(:previous), stored.targets(:next), chain[at - 1], chain[at])
-    }
-  } by {
-    prove not stray.has(Pair { earlier: chain[at - 1], later: chain[at] })
-  }
 }
 
 // Whether each node is joined to its target on this side.
@@ -116,19 +98,5 @@ spec fn are_joins<Id: Key + Copy>(targets: [Node?], entries: [Entry<Id>], side: 
 spec fn goes_around<Id: Key + Copy>(entries: [Entry<Id>], nodes: [Node]) -> Bool {
   every at, node in nodes {
     is_joined(entries, node, nodes[if at + 1 < nodes.size { at + 1 } else { 0 }])
-  }
-}
-
-proof fn loops_go_around<Id: Key + Copy>(
-  entries: [Entry<Id>],
-  targets: [Node?],
-  side: Side,
-  nodes: [Node],
-) {
-  require are_joins(targets, entries, side), loop_rules.is_loop(targets, nodes)
-  claim if side is :previous {
-    goes_around(entries, nodes.reversed())
-  } else {
-    goes_around(entries, nodes)
   }
 }
