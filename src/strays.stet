@@ -38,35 +38,46 @@ fn stray_in<Id: Key + Copy + Owned>(
   backward: Trails,
   forward: Trails,
 ) -> Pair? {
-  proved require is_loop(links.entries, ring), every gap in raced { is_raced(links.entries, gap) }
+  proved require every pair in ring { is_joined(links.entries, pair.earlier, pair.later) }
+  proved require every gap in raced { is_raced(links.entries, gap) }
   proved require backward.sizes.size == links.entries.size, forward.sizes.size == links.entries.size
   claim if result is some(pair) {
     ring.has(pair) and any other in ring { is_at_gap(links.entries, other) }
   }
 
-  has_race = ring.any(pair => is_in_race(links, raced, pair))
-  if not has_race and not ring.any(pair => is_bridge(links, pair)) { return none }
+  var has_removal = false, has_race = false, agreed = List<Pair>(), one_sided = List<Pair>()
+  for pair in ring {
+    // Keep both of these, since a user's release has to prove this again for its own type of Id.
+    invariant if has_removal or has_race {
+      any other in ring { is_at_gap(links.entries, other) }
+    }
 
-  outside_gaps =
-    ring.filter(pair => not is_bridge(links, pair) and not is_in_race(links, raced, pair))
-  one_sided = outside_gaps.filter(pair => not name_each_other(links, pair))
-  prove every pair in outside_gaps { ring.has(pair) }
-  prove every pair in one_sided { outside_gaps.has(pair) }
+    // The two lists hold the ring's pairs that are outside its gaps.
+    invariant (every other in agreed { ring.has(other) })
+      and every other in one_sided { ring.has(other) }
+
+    ahead = links.targets(:next)[pair.earlier]
+    behind = links.targets(:previous)[pair.later]
+    if ahead is none and behind is none {
+      has_removal = true
+    } else if is_in_race(links, raced, pair) {
+      has_race = true
+    } else if ahead == pair.later and behind == pair.earlier {
+      agreed.push(pair)
+    } else {
+      one_sided.push(pair)
+    }
+  }
+
   match one_sided {
-    [pair] if not is_outranked(links, pair) => pair
+    [pair] if (has_removal or has_race) and not is_outranked(links, pair) => pair
 
     // The links can't settle where this ring starts, but it isn't among the inserts.
-    [] if has_race => outside_gaps.max_by(
+    [] if has_race => agreed.max_by(
       pair => (max(backward.sizes[pair.earlier], forward.sizes[pair.later]), -pair.later)
     )
     else => none
   }
-}
-
-fn name_each_other<Id: Key + Copy + Owned>(links: Links<Id>, pair: Pair) -> Bool {
-  proved require pair.earlier < links.entries.size, pair.later < links.entries.size
-
-  links.targets(:next)[pair.earlier] == pair.later and links.is_named_back(pair.earlier, :next)
 }
 
 // Whether a link that isn't named back would lose to one that is.
@@ -96,14 +107,6 @@ fn trails_across<Id: Key + Copy + Owned>(links: Links<Id>, side: Side, across: [
 
 fn pairs_around(ring: [Node]) -> List<Pair> {
   List.filled_by(ring.size, at => Pair { earlier: ring[at], later: ring.get(at + 1) else ring[0] })
-}
-
-// Whether a pair of a loop is joined across a removed item.
-fn is_bridge<Id: Key + Copy + Owned>(links: Links<Id>, pair: Pair) -> Bool {
-  proved require is_joined(links.entries, pair.earlier, pair.later)
-  claim if result { is_at_gap(links.entries, pair) }
-
-  links.targets(:next)[pair.earlier] is none and links.targets(:previous)[pair.later] is none
 }
 
 // Whether a pair is the two sides of a raced gap, or one side and an insert.
