@@ -99,3 +99,26 @@ test "of a mark and a correction that clash, the later one is refused" {
   expect mark_refusal_of(found.corrected(say("c follows a")), ["b"])
     == Unmarked { item: "b", reason: :cannot_be_met(:follows("b", "a")) }
 }
+
+test "a read-only row's link outranks a move that was cut short" {
+  marked = read(:both, "p>q p<q>a q<a>b d<b>e b<c>d c<d>b b<e").with_read_only(["a"])
+  expect shown(marked) == ("p q a b e c d", "c follows e")
+  expect marked.repairs() == [
+    Repair { item: "b", side: :previous, was: "d", to: "a" },
+    Repair { item: "e", side: :next, was: none, to: "c" },
+    Repair { item: "c", side: :previous, was: "b", to: "e" },
+    Repair { item: "d", side: :next, was: "b", to: none },
+  ]
+}
+
+test "if both of a row's links are broken, its mark is refused for the previous one" {
+  expect mark_refusal_of(read(:both, "x<a>y"), ["a"])
+    == Unmarked { item: "a", reason: :broken_link("x") }
+}
+
+test "repeating a correction, and marking the same link, still leaves a clash to be refused" {
+  marked =
+    read(:previous, "a a<b a<c").corrected(say("b follows a, b follows a")).with_read_only(["b"])
+  expect refusal_of(marked, say("b follows a, c follows a"))
+    == Refused { correction: :follows("c", "a"), reason: :cannot_be_met }
+}

@@ -58,3 +58,12 @@ test "wherever a row is moved from and to, the order is the one that the move me
     }
   }
 }
+
+test "links that a move could have left are read as that move" {
+  found = read(:both, "a>b a<b>c b<c>a a<x")
+  expect shown(found) == ("a b c x", "x follows c")
+  expect found.repairs() == [
+    Repair { item: "c", side: :next, was: "a", to: "x" },
+    Repair { item: "x", side: :previous, was: "a", to: "c" },
+  ]
+}

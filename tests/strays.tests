@@ -1,6 +1,6 @@
 // Examples of a stray link that closes a loop, in a chain with both links that has other damage.
 import relink { Repair }
-import ./rows { read, shown, spell }
+import ./rows { Duplicated, read, shown, spell }
 
 test "racing inserts stay in their gap when one end names the other" {
   found = read(:both, "a>b a<b>x y<c>d c<d>a b<x>c b<y>c")
@@ -52,4 +52,38 @@ test "neither of a loop's links is stray if two aren't named back" {
 test "one link that closes no loop still joins two rows, whichever says that it's first" {
   expect shown(read(:both, "q<a>b a<b>c c>d c<d")) == ("a b c d", "")
   expect shown(read(:both, "a>b a<b>a b<c")) == ("a b c", "")
+}
+
+test "a stray link into the middle of a list is cleared, and leaves no guess" {
+  found = read(:both, "z>a z<a>b a<b>c c<d>e d<e>a")
+  expect shown(found) == ("z a b d e", "")
+  expect found.repairs() == [
+    Repair { item: "b", side: :next, was: "c", to: "d" },
+    Repair { item: "d", side: :previous, was: "c", to: "b" },
+    Repair { item: "e", side: :next, was: "a", to: none },
+  ]
+}
+
+test "a correction can bring a stray link back into the order, but not into the chains" {
+  corrected = read(:both, "a>b a<b>c c<d>e d<e>a").corrected([:first("d")])
+  expect shown(corrected) == ("d e a b", "")
+  expect corrected.repairs() == [
+    Repair { item: "d", side: :previous, was: "c", to: none },
+    Repair { item: "a", side: :previous, was: none, to: "e" },
+    Repair { item: "b", side: :next, was: "c", to: none },
+  ]
+  expect corrected.chains().map(spell) == ["a b", "d e"]
+}
+
+test "a read-only row keeps its stray link" {
+  marked = read(:both, "a>b a<b>c c<d>e d<e>a").with_read_only(["e"])
+  expect shown(marked) == ("b d e a", "b is first")
+  expect marked.repairs().map(repair => repair.item) == ["b", "b", "d", "a", "a"]
+}
+
+test "a stray link is cleared even while an identity is duplicated" {
+  found = read(:both, "a>b a<b>c c<d>e d<e>a z z")
+  expect spell(found.order()) == "a b d e z z"
+  expect "{found.faults()[0]}" == "2 items have the identity z"
+  expect found.repairs() fails Duplicated { ids: ["z"] }
 }
