@@ -9,6 +9,7 @@ import ./src/counting { is_order, only }
 import ./src/fault_rules { has_duplicates_first, is_real }
 import ./src/guesses { is_guess }
 import ./src/links { Entry, Links, Node, Pair, are_targets, stored_link }
+import ./src/loops
 import ./src/marks { said_by }
 import ./src/repairs { repaired }
 import ./src/strays { are_assembled, closes_loop_through_gap }

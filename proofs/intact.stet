@@ -195,17 +195,17 @@ proof fn no_link_is_shared(chain: [Row], entries: [Entry<Int>], side: Side, link
 
 proof fn no_link_leads_back(chain: [Row], entries: [Entry<Int>], side: Side, items: [Int]) {
   require are_in_line(chain, entries, side)
-  claim not fault_rules.is_loop(entries, side, items)
+  claim not loops.is_loop(entries, side, items)
 
   // Each link leads one step further along the chain, so the last can't lead to the first.
-  if fault_rules.is_loop(entries, side, items) {
+  if loops.is_loop(entries, side, items) {
     links_lead_on(chain, entries, side, items, items.size - 1)
   }
 }
 
 proof fn links_lead_on(chain: [Row], entries: [Entry<Int>], side: Side, items: [Int], at: Int) {
   require are_in_line(chain, entries, side),
-    fault_rules.is_loop(entries, side, items),
+    loops.is_loop(entries, side, items),
     0 <= at < items.size
   claim place_of(chain, items[at]) == place_of(chain, items[0]) + at * step(side)
 

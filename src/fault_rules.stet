@@ -2,6 +2,7 @@
 // which share no code with the search for faults. None of this is compiled.
 import ./faults { Fault }
 import ./links { Entry, Side, node_of, stored_link }
+import ./loops { is_loop }
 
 // Whether some entries, in fallback order, have this fault in the links that they store.
 pub spec fn is_real<Id: Key + Copy>(fault: Fault<Id>, entries: [Entry<Id>], sides: [Side]) -> Bool {
@@ -33,19 +34,6 @@ pub spec fn is_fork<Id: Key + Copy>(
   branches: [Id],
 ) -> Bool {
   branches.size > 1 and branches == holders(entries, side, at) and node_of(entries, at) is not none
-}
-
-// Each item names the one after it, and the last names the first. It starts at its first item by
-// the fallback, so there's only one way to list a loop.
-pub spec fn is_loop<Id: Key + Copy>(entries: [Entry<Id>], side: Side, items: [Id]) -> Bool {
-  items.size > 0
-    and items.all_distinct(id => id)
-    and node_of(entries, items[0]) is some(first)
-    and every at, id in items {
-      node_of(entries, id) is some(node)
-        and first <= node
-        and stored_link(entries[node], side) == items[if at + 1 < items.size { at + 1 } else { 0 }]
-    }
 }
 
 pub spec fn is_disagreement<Id: Key + Copy>(

@@ -3,12 +3,10 @@
 part proofs/faults
 
 import ./fault_rules {
-  are_ends, has_duplicates_first, holders, is_broken, is_disagreement, is_fork, is_loop, is_real,
-  names,
+  are_ends, has_duplicates_first, holders, is_broken, is_disagreement, is_fork, is_real, names,
 }
-import ./links { Entry, Links, Node, Side, are_targets, node_of, stored_link }
-import ./loop_rules
-import ./trails
+import ./links { Entry, Links, Node, Side, node_of, stored_link }
+import ./loops { is_loop }
 import ./wording { listed, spelled }
 
 pub type Fault<Id> =
@@ -45,7 +43,7 @@ pub fn find_all<Id: Key + Copy + Owned>(links: Links<Id>) -> List<Fault<Id>> {
 
     faults += broken_links(links, side)
     faults += forks(links, side)
-    faults += loops(links, side)
+    faults += loop_faults(links, side)
     if links.sides.has(side.opposite()) { faults += disagreements(links, side) }
     faults += several_ends(links, side)
   }
@@ -138,28 +136,14 @@ fn forks<Id: Key + Copy + Owned>(links: Links<Id>, side: Side) -> List<Fault<Id>
   faults
 }
 
-pub fn loops<Id: Key + Copy + Owned>(links: Links<Id>, side: Side) -> List<Fault<Id>> {
+fn loop_faults<Id: Key + Copy + Owned>(links: Links<Id>, side: Side) -> List<Fault<Id>> {
   claim every fault: Fault<Id> {
     result.has(fault)
       == (fault is :loop(on, items) and on == side and is_loop(links.entries, side, items))
   }
 
-  rings = trails.loops(links.targets(side))
-  prove every ring in rings {
-    is_loop(links.entries, side, ring.map(node => links.entries[node].id))
-  } by {
-    loop_of_nodes_is_real(links.entries, side, links.targets(side), ring)
-  }
-
-  prove every items: List<Id> {
-    if is_loop(links.entries, side, items) {
-      any ring in rings { ring.map(node => links.entries[node].id) == items }
-    }
-  } by {
-    real_loop_has_nodes(links.entries, side, links.targets(side), items)
-    prove rings.has(nodes_of(links.entries, items))
-  }
-
+  rings = loops.find_all(links.targets(side))
+  proof loops.rings_are_the_loops(links.entries, side, links.targets(side), rings)
   rings.map(ring => Fault<Id>.loop(side, links.ids(ring)))
 }
 

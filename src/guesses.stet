@@ -1,10 +1,9 @@
 // Finds the places in an order that neither the links nor the corrections vouch for.
 import ./chains
 import ./corrections { Correction }
-import ./fault_rules { is_loop }
-import ./faults
 import ./gaps
-import ./links { Entry, Links, Node, Pair, Side }
+import ./links { Entry, Links, Node, Pair }
+import ./loops { is_in_loop }
 
 // Two nodes are *joined* if a link of either names the other, or if only a deleted item was between
 // them.
@@ -24,25 +23,6 @@ pub fn joined_pairs<Id: Key + Copy + Owned>(links: Links<Id>) -> Set<Pair> {
 
   linked = chains.all_pairs(links.targets(:previous), links.targets(:next))
   Set.of(linked + gaps.pairs_across(links))
-}
-
-// Whether an item is in a loop of one side's links with at least one other.
-spec fn is_in_loop<Id: Key + Copy>(entries: [Entry<Id>], side: Side, item: Id) -> Bool {
-  any items: List<Id> {
-    is_loop(entries, side, items) and items.size > 1 and items.has(item)
-  }
-}
-
-fn has_loop_with<Id: Key + Copy + Owned>(links: Links<Id>, side: Side, node: Node) -> Bool {
-  proved require node < links.entries.size, links.entries.all_distinct(entry => entry.id)
-  claim result == is_in_loop(links.entries, side, links.entries[node].id)
-
-  // This only saves time.
-  if links.targets(side)[node] is none { return false }
-
-  item = links.entries[node].id
-  faults.loops(links, side)
-    .any(fault => fault is :loop(_, items) and items.size > 1 and items.has(item))
 }
 
 pub spec fn is_guess<Id: Key + Copy>(
@@ -89,8 +69,8 @@ pub fn find_all<Id: Key + Copy + Owned>(
   // A loop could have been opened anywhere.
   is_loop_opened = order.size > 1
     and (joined.has(Pair { earlier: order[order.size - 1], later: order[0] })
-      or has_loop_with(links, :previous, order[0])
-      or has_loop_with(links, :next, order[order.size - 1]))
+      or loops.pass_through(links, :previous, order[0])
+      or loops.pass_through(links, :next, order[order.size - 1]))
   if is_loop_opened and not corrections.any(correction => correction is :first(_) | :last(_)) {
     guesses.push(:first(ids[0]))
   }

@@ -5,8 +5,8 @@ import ./chains
 import ./counting { are_below, are_disjoint, count_in, is_partition, keep_whole, only }
 import ./gaps
 import ./links { Links, Node, Pair, Side }
+import ./loops
 import ./overlaps
-import ./trails
 
 // Where a side branch goes: directly on one side of a node in another chain, its host.
 data Anchor { host: Size, node: Node, side: Side }
@@ -118,7 +118,7 @@ fn find_anchors(node_chains: [List<Node>], pairs: [Pair], size: Size) -> List<An
 
   // Where the two sides disagree, chains can be branches of each other. The longest is set free,
   // or the first of several that are equally long.
-  for ring in trails.loops(anchors.map(anchor => anchor?.host)) {
+  for ring in loops.find_all(anchors.map(anchor => anchor?.host)) {
     longest =
       ring.min_by(chain => (-node_chains[chain].size, chain)) else panic("a loop isn't empty")
     anchors[longest] = none

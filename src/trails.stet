@@ -1,78 +1,10 @@
-// The shapes that one side's links make. Each node has at most one target, so the trail from a node
-// either comes to an end or runs into a loop.
+// Weighs the branches that one side's links make, to find the main line at each fork and the place
+// to open each loop.
+part proofs/trails
+
 import ./counting { are_below }
 import ./links { Node, Side, are_in_range }
-import ./loop_rules { has_no_loop, is_loop, is_part_of, is_trail }
-
-// Returns each loop in the order of its links, starting from its lowest node. The loops are in the
-// order of those nodes.
-pub fn loops(targets: [Node?]) -> List<List<Node>> {
-  proved require are_in_range(targets)
-  claim every ring in result { is_loop(targets, ring) }
-  claim every ring: List<Node> {
-    if is_loop(targets, ring) { result.has(ring) }
-  }
-
-  var found = List<List<Node>>(), reached_from = List<Node?>.filled(targets.size, none)
-  for start in 0..targets.size {
-    invariant every node in 0..start { reached_from[node] is not none }
-    invariant every ring: List<Node> {
-      if is_loop(targets, ring) {
-        found.has(ring) or every node in ring { reached_from[node] is none }
-      }
-    }
-
-    spec before = reached_from
-    var trail = List<Node>(), ahead: Node? = start
-    while ahead is some(node) and reached_from[node] is none {
-      decreases reached_from.count(origin => origin is none)
-      invariant is_trail(targets, trail)
-      invariant ahead == if trail.last() is some(last) { targets[last] } else { start }
-      invariant trail.is_empty() or trail[0] == start
-      invariant every other, origin in reached_from {
-        (origin is none) == (before[other] is none and not trail.has(other))
-      }
-
-      reached_from[node] = start
-      trail.push(node)
-      ahead = targets[node]
-    }
-
-    prove every ring: List<Node> {
-      if is_loop(targets, ring) and trail.any(node => ring.has(node)) {
-        ahead is some(node) and ring.has(node)
-      }
-    } by {
-      if trail.find_where(node => ring.has(node)) is some(at) {
-        loop_rules.stays_in_loop(targets, ring, trail, at)
-      }
-    }
-
-    // A trail that runs into an earlier one has no new loop.
-    if ahead is some(node) and trail.find(node) is some(at) {
-      new_ring = from_lowest(trail[at..])
-      proof loop_rules.turning_makes_a_loop(targets, trail[at..], new_ring)
-      prove every ring: List<Node> {
-        if is_loop(targets, ring) and ring.has(node) { ring == new_ring }
-      } by {
-        loop_rules.loops_never_cross(targets, ring, new_ring, node)
-      }
-
-      found.push(new_ring)
-    }
-  }
-
-  found.sort_by_int(ring => ring[0])
-  found
-}
-
-fn from_lowest(ring: [Node]) -> List<Node> {
-  proved require ring.size > 0
-  claim loop_rules.is_turned_to_lowest(ring, result)
-
-  at = ring.find_min_by(node => node) else panic("a loop has at least one node")
-  ring[at..] + ring[..at]
-}
+import ./loops { is_ring, is_trail }
 
 // One side's links, with their loops and the sizes of their branches.
 pub type Trails {
@@ -84,14 +16,14 @@ pub type Trails {
   pub readonly sizes: List<Int>,
 }
   claim are_in_range(@targets) and @sizes.size == @targets.size
-  claim every ring in @rings { is_loop(@targets, ring) }
+  claim every ring in @rings { is_ring(@targets, ring) }
   claim is_part_of(@outside_loops, @targets)
 
 pub fn Trails.new(take targets: List<Node?>, side: Side) -> Trails {
   proved require are_in_range(targets)
   claim result.targets == old targets and result.side == side
 
-  rings = loops(targets)
+  rings = loops.find_all(targets)
   var outside_loops = copy targets
   for done, ring in rings {
     for at, node in ring {
@@ -128,12 +60,6 @@ pub fn Trails.main_followers(self, opposite: Trails) -> List<Node?> {
   }
 
   followers
-}
-
-spec fn are_followers(followers: [Node?], targets: [Node?]) -> Bool {
-  followers.size == targets.size and every at, follower in followers {
-    if follower is some(node) { node < targets.size and targets[node] == at }
-  }
 }
 
 // A branch of a loop: `node` is outside the loop, and its link names `fork`, which is in it.
@@ -254,7 +180,7 @@ fn branch_sizes(targets: [Node?]) -> List<Int> {
 
     prove not ready.is_empty() by {
       if links_left.find_where(target => target is not none) is some(linked) {
-        loop_rules.some_link_comes_first(targets, links_left, [Node(linked)])
+        some_link_comes_first(targets, links_left, [Node(linked)])
       }
 
       prove any node, size in sizes_left {
@@ -279,8 +205,4 @@ fn branch_sizes(targets: [Node?]) -> List<Int> {
   }
 
   sizes
-}
-
-spec fn are_follower_counts(counts: [Int], targets: [Node?]) -> Bool {
-  every node, count in counts { count == targets.count(target => target == node) }
 }

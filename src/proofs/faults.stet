@@ -38,34 +38,3 @@ proof fn followers_hold_the_link<Id: Key + Copy>(
     followers_hold_the_link(entries[..last], side, targets[..last], at, id)
   }
 }
-
-proof fn loop_of_nodes_is_real<Id: Key + Copy>(
-  entries: [Entry<Id>],
-  side: Side,
-  targets: [Node?],
-  ring: [Node],
-) {
-  require are_targets(targets, entries, side), loop_rules.is_loop(targets, ring)
-  claim is_loop(entries, side, ring.map(node => entries[node].id))
-
-  prove every at, node in ring { node_of(entries, entries[node].id) == node } by {
-    prove targets[ring[if at > 0 { at - 1 } else { ring.size - 1 }]] == node
-  }
-}
-
-spec fn nodes_of<Id: Key + Copy>(entries: [Entry<Id>], items: [Id]) -> [Node] {
-  items.map(id => Node.of(node_of(entries, id) else 0) else 0)
-}
-
-proof fn real_loop_has_nodes<Id: Key + Copy>(
-  entries: [Entry<Id>],
-  side: Side,
-  targets: [Node?],
-  items: [Id],
-) {
-  require entries.size <= 1 << 56,
-    are_targets(targets, entries, side),
-    is_loop(entries, side, items)
-  claim loop_rules.is_loop(targets, nodes_of(entries, items))
-  claim nodes_of(entries, items).map(node => entries[node].id) == items
-}
