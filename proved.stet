@@ -7,12 +7,13 @@ import ./src/closeness
 import ./src/corrections { meets, meets_all }
 import ./src/counting { is_order, only }
 import ./src/fault_rules { has_duplicates_first, is_real }
+import ./src/gaps
 import ./src/guesses { is_guess }
 import ./src/links { Entry, Links, Node, Pair, are_targets, stored_link }
 import ./src/loops
 import ./src/marks { said_by }
 import ./src/repairs { repaired }
-import ./src/strays { are_assembled, closes_loop_through_gap }
+import ./src/strays { are_assembled_but_for_strays, closes_loop_through_gap }
 
 pub data Row { id: Int, previous: Int?, next: Int?, age: Int }
 

@@ -59,7 +59,7 @@ pub type Survey<Item: Copy + Owned, Id: Key + Copy + Owned> {
 }
   claim @links.entries.size == @items.size
   claim every node: Node { count_in(@node_chains, node) == Int(node < @items.size) }
-  claim strays.are_assembled(@links, @node_chains)
+  claim strays.are_assembled_but_for_strays(@links, @node_chains)
   claim every node: Node { @node_order.count_of(node) == Int(node < @items.size) }
   claim every node in @node_order { node < @items.size }
   claim every node: Node { @uncorrected_order.count_of(node) == Int(node < @items.size) }

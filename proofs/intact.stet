@@ -37,7 +37,7 @@ spec fn are_unlinked(stored: Stored, found: [List<Row>]) -> Bool {
 proof fn intact_rows_have_no_gap(chain: [Row], rows: [Row]) {
   require is_intact(:both, chain), is_permutation(rows, chain)
   claim every pair: Pair {
-    not strays.is_at_gap(rows.map(row => entry_of(:both, row)), pair)
+    not gaps.is_at_gap(rows.map(row => entry_of(:both, row)), pair)
   }
 
   entries = rows.map(row => entry_of(:both, row))

@@ -9,7 +9,7 @@ proof fn chains_fit_rows(
   row_chains: [List<Row>],
 ) {
   require as_read.entries == rows.map(row => entry_of(stored, row))
-  require are_assembled(as_read, node_chains)
+  require are_assembled_but_for_strays(as_read, node_chains)
   require every chain in node_chains {
     every node in chain { node < rows.size }
   }

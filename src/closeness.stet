@@ -3,14 +3,14 @@
 // already meets. None of this is compiled.
 import ./corrections { Correction, meets, meets_all }
 import ./counting { is_order, place_in }
-import ./guesses { is_joined }
+import ./joins { is_joined }
 import ./links { Entry, Node }
 
 // Whether the uncorrected order's node at `at` is joined after the one before it, and still
 // follows that one in `order`.
-pub spec fn keeps_pair(order: [Node], uncorrected: [Node], joins: [Bool], at: Int) -> Bool {
+pub spec fn keeps_pair(order: [Node], uncorrected: [Node], joined_at: [Bool], at: Int) -> Bool {
   0 < at < uncorrected.size
-    and joins.get(at) == true
+    and joined_at.get(at) == true
     and meets(order, :follows(uncorrected[at], uncorrected[at - 1]))
 }
 
@@ -24,11 +24,11 @@ pub spec fn keep_same_pairs(
   a: [Node],
   b: [Node],
   uncorrected: [Node],
-  joins: [Bool],
+  joined_at: [Bool],
   from: Int,
 ) -> Bool {
   every at in from..uncorrected.size {
-    keeps_pair(a, uncorrected, joins, at) == keeps_pair(b, uncorrected, joins, at)
+    keeps_pair(a, uncorrected, joined_at, at) == keeps_pair(b, uncorrected, joined_at, at)
   }
 }
 
@@ -38,13 +38,13 @@ pub spec fn keeps_later_pair(
   a: [Node],
   b: [Node],
   uncorrected: [Node],
-  joins: [Bool],
+  joined_at: [Bool],
   from: Int,
 ) -> Bool {
   any at in from..uncorrected.size {
-    keeps_pair(a, uncorrected, joins, at)
-      and not keeps_pair(b, uncorrected, joins, at)
-      and keep_same_pairs(a, b, uncorrected, joins, at + 1)
+    keeps_pair(a, uncorrected, joined_at, at)
+      and not keeps_pair(b, uncorrected, joined_at, at)
+      and keep_same_pairs(a, b, uncorrected, joined_at, at + 1)
   }
 }
 
@@ -55,9 +55,9 @@ pub spec fn has_earlier_node(a: [Node], b: [Node], uncorrected: [Node]) -> Bool 
   }
 }
 
-pub spec fn is_closer(a: [Node], b: [Node], uncorrected: [Node], joins: [Bool]) -> Bool {
-  keeps_later_pair(a, b, uncorrected, joins, 1)
-    or (keep_same_pairs(a, b, uncorrected, joins, 1) and has_earlier_node(a, b, uncorrected))
+pub spec fn is_closer(a: [Node], b: [Node], uncorrected: [Node], joined_at: [Bool]) -> Bool {
+  keeps_later_pair(a, b, uncorrected, joined_at, 1)
+    or (keep_same_pairs(a, b, uncorrected, joined_at, 1) and has_earlier_node(a, b, uncorrected))
 }
 
 // Whether an order meets the corrections, and no closer one does.
@@ -76,13 +76,13 @@ pub spec fn is_closest<Id: Key + Copy>(
   }
 }
 
-proof fn pairs_are_ranked(a: [Node], b: [Node], uncorrected: [Node], joins: [Bool], from: Int) {
+proof fn pairs_are_ranked(a: [Node], b: [Node], uncorrected: [Node], joined_at: [Bool], from: Int) {
   decreases max(uncorrected.size - from, 0)
-  claim keep_same_pairs(a, b, uncorrected, joins, from)
-    or keeps_later_pair(a, b, uncorrected, joins, from)
-    or keeps_later_pair(b, a, uncorrected, joins, from)
+  claim keep_same_pairs(a, b, uncorrected, joined_at, from)
+    or keeps_later_pair(a, b, uncorrected, joined_at, from)
+    or keeps_later_pair(b, a, uncorrected, joined_at, from)
 
-  if from < uncorrected.size { pairs_are_ranked(a, b, uncorrected, joins, from + 1) }
+  if from < uncorrected.size { pairs_are_ranked(a, b, uncorrected, joined_at, from + 1) }
 }
 
 proof fn nodes_are_ranked(a: [Node], b: [Node], uncorrected: [Node], count: Int) {
@@ -109,8 +109,8 @@ pub proof fn closest_orders_agree<Id: Key + Copy>(
   require is_closest(b, b_corrections, entries, uncorrected), meets_all(b, a_corrections, entries)
   claim a == b
 
-  joins = joins_in(uncorrected, entries)
-  pairs_are_ranked(a, b, uncorrected, joins, 1)
+  joined_at = joins_in(uncorrected, entries)
+  pairs_are_ranked(a, b, uncorrected, joined_at, 1)
   nodes_are_ranked(a, b, uncorrected, uncorrected.size)
 }
 

@@ -1,65 +1,15 @@
-// Closes the gaps that deleted and moved items leave. Each rule here finds *seams*, which are pairs
-// of chains that go end to end although no link joins them there. A seam names its chains by their
-// positions.
-import ./chains { end_of }
-import ./counting { are_below, count_in, is_partition, keep_whole }
-import ./links { Entry, Links, Node, Pair, Side, are_in_range, node_of, stored_link }
-import ./overlaps
-import ./pieces { Pieces }
-import ./trails
+// A *gap* is a place in a list where an item was removed, or where inserts raced. It's given as the
+// pair of nodes on its two sides.
+part proofs/gaps
+
+import ./links { Entry, Links, Node, Pair, Side, node_of, stored_link }
 
 // The nodes whose links on one side name the same identity.
-type Holders = one(Node) | several
-
-data Branch { chain: Size, weight: (Int, Int) }
-
-spec fn are_among(seams: [Pair], chain_count: Int) -> Bool {
-  every seam in seams { seam.earlier < chain_count and seam.later < chain_count }
-}
-
-// Joins a chain that ends by naming a missing identity to one that starts by naming it, if no other
-// link names it.
-pub fn bridge<Id: Key + Copy + Owned>(
-  links: Links<Id>,
-  node_chains: [List<Node>],
-) -> List<List<Node>> {
-  proved require is_partition(node_chains, links.entries.size)
-  claim is_partition(result, links.entries.size) and keep_whole(result, node_chains)
-
-  chain_of = chains.index_by_node(node_chains, links.entries.size)
-  var seams = List<Pair>()
-  for pair in pairs_across(links) {
-    front = chain_of[pair.earlier]
-    back = chain_of[pair.later]
-    if node_chains[front].last() == pair.earlier and node_chains[back].first() == pair.later {
-      seams.push(Pair { earlier: front, later: back })
-    }
-  }
-
-  join_at(seams, node_chains)
-}
-
-spec fn is_only_holder<Id: Key + Copy>(
-  entries: [Entry<Id>],
-  node: Node,
-  side: Side,
-  id: Id,
-) -> Bool {
-  node < entries.size
-    and every other, entry in entries { (stored_link(entry, side) == id) == (other == node) }
-}
-
-pub spec fn is_across<Id: Key + Copy>(entries: [Entry<Id>], pair: Pair) -> Bool {
-  pair.earlier < entries.size
-    and entries[pair.earlier].next is some(id)
-    and node_of(entries, id) is none
-    and is_only_holder(entries, pair.earlier, :next, id)
-    and is_only_holder(entries, pair.later, :previous, id)
-}
+pub type Holders = one(Node) | several
 
 // The nodes on both sides of each missing identity that just one link of each side names.
-pub fn pairs_across<Id: Key + Copy + Owned>(links: Links<Id>) -> List<Pair> {
-  claim every pair: Pair { result.has(pair) == is_across(links.entries, pair) }
+pub fn removals<Id: Key + Copy + Owned>(links: Links<Id>) -> List<Pair> {
+  claim every pair: Pair { result.has(pair) == is_removal(links.entries, pair) }
 
   followers = holders_of_missing(links, :previous)
   leaders = holders_of_missing(links, :next)
@@ -67,7 +17,7 @@ pub fn pairs_across<Id: Key + Copy + Owned>(links: Links<Id>) -> List<Pair> {
   for missing, holders in leaders {
     invariant every pair: Pair {
       pairs.has(pair)
-        == (is_across(links.entries, pair)
+        == (is_removal(links.entries, pair)
           and links.entries[pair.earlier].next is some(id)
           and not _rest.has(id))
     }
@@ -78,27 +28,6 @@ pub fn pairs_across<Id: Key + Copy + Owned>(links: Links<Id>) -> List<Pair> {
   }
 
   pairs
-}
-
-// Whether `found` has the holders of each missing identity, among the nodes below `done`.
-spec fn are_holders<Id: Key + Copy + Owned>(
-  found: Map<Id, Holders>,
-  entries: [Entry<Id>],
-  side: Side,
-  done: Int,
-) -> Bool {
-  0 <= done <= entries.size
-    and (every id: Id {
-      found.has(id)
-        == (node_of(entries, id) is none
-          and any entry in entries[..done] { stored_link(entry, side) == id })
-    })
-    and every id: Id {
-      every node: Node {
-        (found.get(id) == Holders.one(node))
-          == (found.has(id) and is_only_holder(entries[..done], node, side, id))
-      }
-    }
 }
 
 fn holders_of_missing<Id: Key + Copy + Owned>(links: Links<Id>, side: Side) -> Map<Id, Holders> {
@@ -124,143 +53,52 @@ fn holders_of_missing<Id: Key + Copy + Owned>(links: Links<Id>, side: Side) -> M
   found
 }
 
-// Joins a chain that ends by naming an item to one that starts by naming it, if that item has been
-// moved from between them to elsewhere in one of the two.
-pub fn finish_moves<Id: Key + Copy + Owned>(
-  links: Links<Id>,
-  node_chains: [List<Node>],
-) -> List<List<Node>> {
-  proved require is_partition(node_chains, links.entries.size)
-  claim is_partition(result, links.entries.size) and keep_whole(result, node_chains)
+// The gaps that several items say they're in, and whose two sides each name one of those or the
+// other side.
+pub fn races<Id: Key + Copy + Owned>(links: Links<Id>) -> Set<Pair> {
+  claim every gap in result { is_raced(links.entries, gap) }
 
-  previous = links.targets(:previous)
-  next = links.targets(:next)
-  chain_of = chains.index_by_node(node_chains, links.entries.size)
-  starts = ends_naming(previous, node_chains, :previous)
-  var seams = List<Pair>()
-  for moved, ends in ends_naming(next, node_chains, :next) {
-    some(:one(earlier)) = ends else continue
-    some(:one(later)) = starts[moved] else continue
-    if previous[moved] == earlier or next[moved] == later { continue }
+  var raced = Set<Pair>(), first_in = Map<Pair, Node>()
+  for node in 0..links.entries.size {
+    invariant every gap, first in first_in { is_between(links.entries, first, gap) }
 
-    // If the item is in a third chain, these two are just branches on both sides of it.
-    front = chain_of[earlier]
-    back = chain_of[later]
-    if front == back or (chain_of[moved] != front and chain_of[moved] != back) { continue }
+    // This skips most nodes, and at most one of each gap.
+    if links.is_named_back(node, :previous) { continue }
 
-    // A chain that's linked to the other at both ends belongs inside it.
-    if previous[end_of(node_chains[front], :previous)].map(node => chain_of[node]) == back
-        or next[end_of(node_chains[back], :next)].map(node => chain_of[node]) == front {
-      continue
-    }
+    gap = stated_neighbors(links, node) else continue
+    start = links.targets(:next)[gap.earlier] else continue
+    end = links.targets(:previous)[gap.later] else continue
+    if start != gap.later and stated_neighbors(links, start) != gap { continue }
+    if end != gap.earlier and stated_neighbors(links, end) != gap { continue }
 
-    seams.push(Pair { earlier: front, later: back })
+    rival: Node = if start == gap.later { first_in.get_or_insert(gap, node) } else { start }
+    if rival != node { raced.add(gap) }
   }
 
-  join_at(seams, node_chains)
+  raced
 }
 
-// For each node, the ends of chains on this side whose links name it.
-fn ends_naming(targets: [Node?], node_chains: [List<Node>], side: Side) -> List<Holders?> {
-  proved require is_partition(node_chains, targets.size), are_in_range(targets)
-  claim result.size == targets.size and every holders in result {
-    if holders is some(:one(node)) { node < targets.size }
-  }
+// Whether a pair is the two sides of a raced gap, or one side and an insert.
+pub fn is_in_race<Id: Key + Copy + Owned>(links: Links<Id>, raced: Set<Pair>, pair: Pair) -> Bool {
+  proved require pair.earlier < links.entries.size, pair.later < links.entries.size
+  proved require every gap in raced { is_raced(links.entries, gap) }
+  claim if result { is_at_gap(links.entries, pair) }
 
-  var found = List<Holders?>.filled(targets.size, none)
-  for nodes in node_chains {
-    end = end_of(nodes, side)
-    named = targets[end] else continue
-    found[named] = if found[named] is none { :one(end) } else { :several }
-  }
-
-  found
+  raced.has(pair)
+    or (stated_neighbors(links, pair.earlier) is some(gap)
+      and gap.later == pair.later
+      and raced.has(gap))
+    or (stated_neighbors(links, pair.later) is some(gap)
+      and gap.earlier == pair.earlier
+      and raced.has(gap))
 }
 
-// Carries on from each chain's broken end with a branch that's at least as long as the stretch from
-// its fork to that end.
-pub fn extend<Id: Key + Copy + Owned>(
-  links: Links<Id>,
-  node_chains: [List<Node>],
-) -> List<List<Node>> {
-  proved require is_partition(node_chains, links.entries.size)
-  claim is_partition(result, links.entries.size) and keep_whole(result, node_chains)
+// The two other nodes that a node says it's between.
+fn stated_neighbors<Id: Key + Copy + Owned>(links: Links<Id>, node: Node) -> Pair? {
+  proved require node < links.entries.size
+  claim if result is some(pair) { is_between(links.entries, node, pair) }
 
-  seams = extensions(links, node_chains, :previous) + extensions(links, node_chains, :next)
-  join_at(seams, node_chains)
-}
-
-// A seam for each host that's extended by a branch whose link on this side names it.
-fn extensions<Id: Key + Copy + Owned>(
-  links: Links<Id>,
-  node_chains: [List<Node>],
-  side: Side,
-) -> List<Pair> {
-  proved require is_partition(node_chains, links.entries.size)
-  claim are_among(result, node_chains.size)
-
-  chain_of = chains.index_by_node(node_chains, links.entries.size)
-  onward = side.opposite()
-  beyond = counts_beyond(node_chains, onward, links.entries.size)
-  var heaviest = List<Branch?>.filled(node_chains.size, none)
-  for chain, nodes in node_chains {
-    invariant heaviest.size == node_chains.size and every found in heaviest {
-      if found is some(branch) { branch.chain < node_chains.size }
-    }
-
-    holder = end_of(nodes, side)
-    fork = links.targets(side)[holder] else continue
-    host = chain_of[fork]
-    if host == chain or beyond[fork] > nodes.size { continue }
-    if links.missing(end_of(node_chains[host], onward), onward) is none { continue }
-
-    // A branch that leads back into its host belongs inside it.
-    if links.targets(onward)[end_of(nodes, onward)] is some(node) and chain_of[node] == host {
-      continue
-    }
-
-    weight = trails.branch_weight(side, holder, nodes.size)
-    if heaviest[host] is some(rival) and rival.weight > weight { continue }
-    heaviest[host] = Branch { chain, weight }
-  }
-
-  var seams = List<Pair>()
-  for host, found in heaviest {
-    if found is some(branch) { seams.push(Pair.of(side, branch.chain, host)) }
-  }
-
-  seams
-}
-
-// For each node below `size`, how many nodes its chain has on this side of it.
-fn counts_beyond(node_chains: [List<Node>], side: Side, size: Size) -> List<Int> {
-  proved require are_below(node_chains, size)
-  claim result.size == size
-
-  var counts = List.filled(size, 0)
-  for nodes in node_chains {
-    for at, node in nodes {
-      counts[node] = if side is :previous { at } else { nodes.size - 1 - at }
-    }
-  }
-
-  counts
-}
-
-// Returns the chains joined at the seams, in the order of their first nodes.
-fn join_at(take seams: List<Pair>, node_chains: [List<Node>]) -> List<List<Node>> {
-  proved require are_among(seams, node_chains.size), every chain in node_chains { chain.size > 0 }
-  proved require every node: Node { count_in(node_chains, node) <= 1 }
-  claim every node: Node { count_in(result, node) == count_in(node_chains, node) }
-  claim keep_whole(result, node_chains) and every run in result { run.size > 0 }
-
-  if seams.is_empty() { return node_chains }
-
-  // The last seam of a ring is refused, so this starts the ring at its first chain by the fallback.
-  seams.sort_by_int(seam => -seam.later)
-
-  var runs = Pieces.new(node_chains.size)
-  for seam in seams { runs.join(seam) }
-
-  overlaps.end_to_end(node_chains, runs.chains())
+  earlier = try links.targets(:previous)[node]
+  later = try links.targets(:next)[node]
+  if earlier == later or earlier == node or later == node { none } else { Pair { earlier, later } }
 }

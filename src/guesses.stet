@@ -1,29 +1,8 @@
 // Finds the places in an order that neither the links nor the corrections vouch for.
-import ./chains
 import ./corrections { Correction }
-import ./gaps
+import ./joins { is_joined }
 import ./links { Entry, Links, Node, Pair }
 import ./loops { is_in_loop }
-
-// Two nodes are *joined* if a link of either names the other, or if only a deleted item was between
-// them.
-pub spec fn is_joined<Id: Key + Copy>(entries: [Entry<Id>], earlier: Node, later: Node) -> Bool {
-  earlier < entries.size
-    and later < entries.size
-    and (entries[later].previous == entries[earlier].id
-      or entries[earlier].next == entries[later].id
-      or gaps.is_across(entries, Pair { earlier, later }))
-}
-
-pub fn joined_pairs<Id: Key + Copy + Owned>(links: Links<Id>) -> Set<Pair> {
-  proved require links.entries.all_distinct(entry => entry.id)
-  claim every pair: Pair {
-    result.has(pair) == is_joined(links.entries, pair.earlier, pair.later)
-  }
-
-  linked = chains.all_pairs(links.targets(:previous), links.targets(:next))
-  Set.of(linked + gaps.pairs_across(links))
-}
 
 pub spec fn is_guess<Id: Key + Copy>(
   guess: Correction<Id>,
@@ -61,7 +40,7 @@ pub fn find_all<Id: Key + Copy + Owned>(
     result.has(guess) == is_guess(guess, links.entries, order, corrections)
   }
 
-  joined = joined_pairs(links)
+  joined = joins.find_all(links)
   given = Set.of(corrections)
   ids = links.ids(order)
   var guesses = List<Correction<Id>>()

@@ -3,10 +3,10 @@ part proofs/layout
 
 import ./chains
 import ./counting { are_below, are_disjoint, count_in, is_partition, keep_whole, only }
-import ./gaps
 import ./links { Links, Node, Pair, Side }
 import ./loops
 import ./overlaps
+import ./seams
 
 // Where a side branch goes: directly on one side of a node in another chain, its host.
 data Anchor { host: Size, node: Node, side: Side }
@@ -66,13 +66,13 @@ fn join_runs<Id: Key + Copy + Owned>(
   is_broken = links.has_broken_link()
 
   bridged: List<List<Node>> = if is_broken {
-    gaps.bridge(links, node_chains)
+    seams.bridge(links, node_chains)
   } else {
     copy node_chains
   }
 
   overlapped = overlaps.join(bridged, pairs, links.entries.size)
-  finished = gaps.finish_moves(links, overlapped)
+  finished = seams.finish_moves(links, overlapped)
 
   // Each chain is still whole after the second rule,
   proof joining_twice(overlapped, bridged, node_chains)
@@ -81,7 +81,7 @@ fn join_runs<Id: Key + Copy + Owned>(
   proof joining_twice(finished, overlapped, node_chains)
   if not is_broken { return finished }
 
-  extended = gaps.extend(links, finished)
+  extended = seams.extend(links, finished)
 
   // and after the fourth.
   proof joining_twice(extended, finished, node_chains)

@@ -4,7 +4,7 @@ part proofs/reorder
 import ./closeness { is_closest, joins_in, keep_same_pairs, keeps_later_pair, keeps_pair }
 import ./corrections { Correction, RefusedCorrection, is_right, meets, meets_all }
 import ./counting { is_order }
-import ./guesses
+import ./joins
 import ./links { Entry, Links, Node, Pair, node_of }
 import ./runs { Runs, some_order_is_allowed }
 
@@ -86,25 +86,25 @@ fn keep_neighbors<Id: Key + Copy + Owned>(edit runs: Runs, uncorrected: [Node], 
   proved require links.entries.all_distinct(entry => entry.id)
   proved require every node in uncorrected { node < runs.size() }
   claim runs.size() == (old runs).size()
-  spec joins = joins_in(uncorrected, links.entries)
-  claim keeps_latest_pairs(runs, old runs, uncorrected, joins, 1)
+  spec joined_at = joins_in(uncorrected, links.entries)
+  claim keeps_latest_pairs(runs, old runs, uncorrected, joined_at, 1)
 
-  joined = guesses.joined_pairs(links)
+  joined = joins.find_all(links)
 
   // A run that would close a ring, or lead from the first node to the last too soon, is cut at the
   // pair that's tried last. Going backward makes that its earliest.
   for at in reverse 1..uncorrected.size {
     invariant runs.size() == (old runs).size()
-    invariant keeps_latest_pairs(runs, old runs, uncorrected, joins, at)
+    invariant keeps_latest_pairs(runs, old runs, uncorrected, joined_at, at)
 
     spec before = runs
     pair = Pair { earlier: uncorrected[at - 1], later: uncorrected[at] }
     if joined.has(pair) { _ = runs.add(:follows(pair.later, pair.earlier)) }
     prove every order: List<Node> {
-      keeps_pair(order, uncorrected, joins, at)
+      keeps_pair(order, uncorrected, joined_at, at)
         == (joined.has(pair) and meets(order, :follows(pair.later, pair.earlier)))
     }
 
-    proof trying_a_pair(runs, before, old runs, uncorrected, joins, at)
+    proof trying_a_pair(runs, before, old runs, uncorrected, joined_at, at)
   }
 }

@@ -31,15 +31,17 @@ spec fn keeps_latest_pairs(
   runs: Runs,
   start: Runs,
   uncorrected: [Node],
-  joins: [Bool],
+  joined_at: [Bool],
   from: Int,
 ) -> Bool {
   every order: List<Node> {
     if runs.allows(order) {
       start.allows(order) and every other: List<Node> {
         if start.allows(other) {
-          not keeps_later_pair(other, order, uncorrected, joins, from)
-            and if keep_same_pairs(other, order, uncorrected, joins, from) { runs.allows(other) }
+          not keeps_later_pair(other, order, uncorrected, joined_at, from)
+            and if keep_same_pairs(other, order, uncorrected, joined_at, from) {
+              runs.allows(other)
+            }
         }
       }
     }
@@ -51,16 +53,17 @@ proof fn trying_a_pair(
   before: Runs,
   start: Runs,
   uncorrected: [Node],
-  joins: [Bool],
+  joined_at: [Bool],
   at: Int,
 ) {
-  require 0 < at < uncorrected.size, keeps_latest_pairs(before, start, uncorrected, joins, at + 1)
+  require 0 < at < uncorrected.size,
+    keeps_latest_pairs(before, start, uncorrected, joined_at, at + 1)
   require (every order: List<Node> {
-    after.allows(order) == (before.allows(order) and keeps_pair(order, uncorrected, joins, at))
+    after.allows(order) == (before.allows(order) and keeps_pair(order, uncorrected, joined_at, at))
   })
     or (identical(after, before) and every order: List<Node> {
-      not (before.allows(order) and keeps_pair(order, uncorrected, joins, at))
+      not (before.allows(order) and keeps_pair(order, uncorrected, joined_at, at))
     })
 
-  claim keeps_latest_pairs(after, start, uncorrected, joins, at)
+  claim keeps_latest_pairs(after, start, uncorrected, joined_at, at)
 }

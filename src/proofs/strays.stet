@@ -2,32 +2,8 @@
 // gap.
 part of strays
 
-// Whether an item says that it's directly between these two.
-spec fn is_between<Id: Key + Copy>(entries: [Entry<Id>], node: Int, gap: Pair) -> Bool {
-  0 <= node < entries.size
-    and gap.earlier < entries.size
-    and gap.later < entries.size
-    and entries[node].previous == entries[gap.earlier].id
-    and entries[node].next == entries[gap.later].id
-}
-
-spec fn is_raced<Id: Key + Copy>(entries: [Entry<Id>], gap: Pair) -> Bool {
-  any one in 0..entries.size {
-    any other in 0..entries.size {
-      one != other and is_between(entries, one, gap) and is_between(entries, other, gap)
-    }
-  }
-}
-
-// Whether an item was removed between these two, or inserts raced after one or before the other.
-pub spec fn is_at_gap<Id: Key + Copy>(entries: [Entry<Id>], pair: Pair) -> Bool {
-  is_across(entries, pair) or any gap: Pair {
-    is_raced(entries, gap) and (gap.earlier == pair.earlier or gap.later == pair.later)
-  }
-}
-
 // Whether each pair is joined and leads on to the next, and the last leads on to the first.
-spec fn is_loop<Id: Key + Copy>(entries: [Entry<Id>], ring: [Pair]) -> Bool {
+spec fn is_cycle_of_joins<Id: Key + Copy>(entries: [Entry<Id>], ring: [Pair]) -> Bool {
   every at, pair in ring {
     is_joined(entries, pair.earlier, pair.later)
       and pair.later == ring[if at + 1 < ring.size { at + 1 } else { 0 }].earlier
@@ -36,13 +12,15 @@ spec fn is_loop<Id: Key + Copy>(entries: [Entry<Id>], ring: [Pair]) -> Bool {
 
 pub spec fn closes_loop_through_gap<Id: Key + Copy>(entries: [Entry<Id>], pair: Pair) -> Bool {
   any ring: List<Pair> {
-    is_loop(entries, ring) and ring.has(pair) and any other in ring { is_at_gap(entries, other) }
+    is_cycle_of_joins(entries, ring)
+      and ring.has(pair)
+      and any other in ring { is_at_gap(entries, other) }
   }
 }
 
 // Whether the chains follow the links, and no link leads from the end of one to the start of
 // another, unless it would close a loop through a gap.
-pub spec fn are_assembled<Id: Key + Copy + Owned>(
+pub spec fn are_assembled_but_for_strays<Id: Key + Copy + Owned>(
   links: Links<Id>,
   node_chains: [List<Node>],
 ) -> Bool {
@@ -70,7 +48,7 @@ pub proof fn clearing_leaves_chains_assembled<Id: Key + Copy + Owned>(
   require every pair in stray { closes_loop_through_gap(stored.entries, pair) }
   require trusted.lack_only(stray, stored)
   require chains.are_assembled(trusted.targets(:previous), trusted.targets(:next), node_chains)
-  claim are_assembled(stored, node_chains)
+  claim are_assembled_but_for_strays(stored, node_chains)
 
   prove every pair: Pair {
     is_linked(trusted.targets(:previous), trusted.targets(:next), pair.earlier, pair.later)
