@@ -209,7 +209,7 @@ With no corrections or marks:
   was shown. Each repair changes a stored link, and says truly what that link held.
 - Every fault of the six kinds above is reported, with duplicate identities first, and nothing is
   reported that isn't there. A fork or a loop is made of one side's links, and a link to a
-  duplicated identity leads to the first such item by the fallback (src/fault_rules.stet).
+  duplicated identity leads to the first such item by the fallback (src/proofs/faults.stet).
 - Repairs are refused if two items have the same identity, and for no other reason. The refusal
   names every duplicated identity, and no other.
 - A stored link joins each item of a chain to the next.
@@ -228,7 +228,7 @@ For guesses and corrections:
 - Every item is in the corrected order exactly once, and the faults and chains are unchanged. Once
   the repairs are applied, the items read back as one chain without faults, in that order. Each
   repair changes a stored link, and says truly what that link held.
-- The guesses are exactly those that "Guesses and corrections" describes (src/guesses.stet). One
+- The guesses are exactly those that "Guesses and corrections" describes (src/proofs/guesses.stet). One
   link is enough to join two items, even if another disagrees, so an order with no guesses can still
   be wrong. Check the faults too.
 - The guesses are always accepted as corrections, and then there are none.

@@ -3,10 +3,10 @@
 part proofs/intact, proofs/marks, proofs/rows
 
 import ./relink { Correction, DuplicateIds, Fault, Repair, Side, Survey }
-import ./src/closeness
+import ./src/proofs/closeness
 import ./src/corrections { meets, meets_all }
-import ./src/counting { is_order, only }
-import ./src/fault_rules { has_duplicates_first, is_real }
+import ./src/proofs/counting { is_order, only }
+import ./src/faults as found_faults { has_duplicates_first, is_real }
 import ./src/gaps
 import ./src/guesses { is_guess }
 import ./src/links { Entry, Links, Node, Pair, are_targets, stored_link }

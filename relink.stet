@@ -5,10 +5,12 @@
 
 pub module
 
+part proofs/relink
+
 import ./src/chains
-import ./src/closeness { is_closest }
+import ./src/proofs/closeness { is_closest }
 import ./src/corrections { first_of_each, is_right, meets_all, without_repeats }
-import ./src/counting { count_in, only }
+import ./src/proofs/counting { count_in, only }
 import ./src/faults
 import ./src/guesses
 import ./src/layout
@@ -300,37 +302,3 @@ fn Survey.refuse_duplicates(self) fails DuplicateIds<Id> {
 }
 
 fn Survey.items_at(self, nodes: [Node]) -> List<Item> { nodes.map(node => @items[node]) }
-
-// What the claims here and in proved.stet can say about a Survey.
-
-internal spec fn Survey.items_as_read(self) -> [Item] { @items }
-
-internal spec fn Survey.sides(self) -> [Side] { @links.sides }
-
-internal spec fn Survey.entries(self) -> [Entry<Id>] { @links.entries }
-
-internal spec fn Survey.links_as_read(self) -> Links<Id> { @links }
-
-internal spec fn Survey.chains_of_nodes(self) -> [List<Node>] { @node_chains }
-
-internal spec fn Survey.order_of_nodes(self) -> [Node] { @node_order }
-
-internal spec fn Survey.uncorrected_nodes(self) -> [Node] { @uncorrected_order }
-
-internal spec fn Survey.corrections_given(self) -> [Correction<Id>] { @corrections }
-
-// Whether two surveys differ only in their corrections, and in the order that those give.
-internal spec fn Survey.has_same_reading(self, other: Survey<Item, Id>) -> Bool {
-  identical(@items, other.items)
-    and identical(@links, other.links)
-    and @node_chains == other.node_chains
-    and @uncorrected_order == other.uncorrected_order
-}
-
-internal spec fn Survey.is_uncorrected(self) -> Bool {
-  @corrections.is_empty() and @node_order == @uncorrected_order
-}
-
-internal spec fn Survey.entries_in_order(self) -> [Entry<Id>] {
-  @node_order.map(node => @links.entries[node])
-}

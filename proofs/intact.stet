@@ -157,7 +157,7 @@ proof fn intact_rows_have_no_fault(stored: Stored, chain: [Row], rows: [Row], fa
   match fault {
     :duplicate(id, _) => { prove entries.count(entry => entry.id == id) <= 1 }
     :broken_link(side, item, missing) => if sides_of(stored).has(side) {
-      prove not fault_rules.is_broken(entries, side, item, missing)
+      prove not found_faults.is_broken(entries, side, item, missing)
     }
     :fork(side, at, _) => if sides_of(stored).has(side) {
       no_link_is_shared(chain, entries, side, at)
@@ -183,12 +183,12 @@ proof fn every_link_is_returned(
   instead: Int?,
 ) {
   require are_in_line(chain, entries, :previous), are_in_line(chain, entries, :next)
-  claim not fault_rules.is_disagreement(entries, side, item, neighbor, instead)
+  claim not found_faults.is_disagreement(entries, side, item, neighbor, instead)
 }
 
 proof fn no_link_is_shared(chain: [Row], entries: [Entry<Int>], side: Side, link: Int?) {
   require are_in_line(chain, entries, side)
-  claim fault_rules.holders(entries, side, link).size <= 1
+  claim found_faults.holders(entries, side, link).size <= 1
 
   prove entries.all_distinct(entry => stored_link(entry, side))
 }

@@ -1,38 +1,12 @@
 // Joins nodes into chains. Every node starts as a chain of its own. The links are then tried from
 // the most trusted to the least, and one is used if it leads from the end of a chain to the start
 // of another.
-import ./counting { are_below, count_in }
+part proofs/chains
+
+import ./proofs/counting { are_below, count_in }
 import ./links { Node, Pair, Side, are_in_range }
 import ./pieces { Pieces }
 import ./trails { Trails }
-
-pub spec fn is_linked(previous: [Node?], next: [Node?], earlier: Node, later: Node) -> Bool {
-  (later < previous.size and previous[later] == earlier)
-    or (earlier < next.size and next[earlier] == later)
-}
-
-spec fn is_stored(targets: [Node?], side: Side, pair: Pair) -> Bool {
-  match side {
-    :previous => pair.later < targets.size and targets[pair.later] == pair.earlier
-    :next => pair.earlier < targets.size and targets[pair.earlier] == pair.later
-  }
-}
-
-// Whether a link joins each node of a chain to the one after it.
-pub spec fn follows_links(previous: [Node?], next: [Node?], chain: [Node]) -> Bool {
-  every at in 1..chain.size { is_linked(previous, next, chain[at - 1], chain[at]) }
-}
-
-// Whether the chains follow the links, and no link leads from the end of one to the start of
-// another.
-pub spec fn are_assembled(previous: [Node?], next: [Node?], chains: [List<Node>]) -> Bool {
-  (every chain in chains { chain.size > 0 and follows_links(previous, next, chain) })
-    and every front in chains {
-      every back in chains {
-        if is_linked(previous, next, front[front.size - 1], back[0]) { front[0] == back[0] }
-      }
-    }
-}
 
 // Takes where each node's two links lead, and returns the chains in the order of their first nodes.
 pub fn assemble(previous: [Node?], next: [Node?]) -> List<List<Node>> {

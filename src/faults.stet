@@ -2,9 +2,6 @@
 // so none depends on how the chains are then put together.
 part proofs/faults
 
-import ./fault_rules {
-  are_ends, has_duplicates_first, holders, is_broken, is_disagreement, is_fork, is_real, names,
-}
 import ./links { Entry, Links, Node, Side, node_of, stored_link }
 import ./loops { is_loop }
 import ./wording { listed, spelled }

@@ -2,7 +2,7 @@
 part proofs/layout
 
 import ./chains
-import ./counting { are_below, are_disjoint, count_in, is_partition, keep_whole, only }
+import ./proofs/counting { are_below, are_disjoint, count_in, is_partition, keep_whole, only }
 import ./links { Links, Node, Pair, Side }
 import ./loops
 import ./overlaps

@@ -2,6 +2,7 @@
 //
 // A *node* is an item's position once the items are sorted by the fallback comparison. So the other
 // modules settle a tie by comparing nodes, and never see the order in which the items arrived.
+part proofs/links
 
 // One of an item's two links.
 pub type Side = previous | next
@@ -32,37 +33,6 @@ pub fn Entry.link(self, side: Side) -> read Id? {
   match side {
     :previous => try @previous
     :next => try @next
-  }
-}
-
-pub spec fn stored_link<Id: Copy>(entry: Entry<Id>, side: Side) -> Id? {
-  if side is :previous { entry.previous } else { entry.next }
-}
-
-// The first node with this identity.
-pub spec fn node_of<Id: Key + Copy>(entries: [Entry<Id>], id: Id) -> Int? {
-  entries.find_where(entry => entry.id == id)
-}
-
-// Whether each of one side's targets is the node that its link names.
-pub spec fn are_targets<Id: Key + Copy>(
-  targets: [Node?],
-  entries: [Entry<Id>],
-  side: Side,
-) -> Bool {
-  targets.size == entries.size and every node, entry in entries {
-    if stored_link(entry, side) is some(id) {
-      targets[node] == node_of(entries, id)
-    } else {
-      targets[node] is none
-    }
-  }
-}
-
-// Whether every target is one of the nodes.
-pub spec fn are_in_range(targets: [Node?]) -> Bool {
-  every target in targets {
-    if target is some(node) { node < targets.size }
   }
 }
 
@@ -119,18 +89,6 @@ pub fn Links.missing(self, node: Node, side: Side) -> read Id? {
 // Whether the node that this one's link leads to names it back.
 pub fn Links.is_named_back(self, node: Node, side: Side) -> Bool {
   @targets(side)[node] is some(target) and @targets(side.opposite())[target] == node
-}
-
-// Whether these links lead where the others do, except that none joins one of the pairs.
-pub spec fn Links.lack_only(self, pairs: [Pair], others: Links<Id>) -> Bool {
-  @entries.size == others.entries.size and every pair: Pair {
-    if pair.earlier < @entries.size and pair.later < @entries.size {
-      (@previous_targets[pair.later] == pair.earlier)
-          == (others.previous_targets[pair.later] == pair.earlier and not pairs.has(pair))
-        and (@next_targets[pair.earlier] == pair.later)
-          == (others.next_targets[pair.earlier] == pair.later and not pairs.has(pair))
-    }
-  }
 }
 
 // These links, but with each one that joins one of the pairs set to none.

@@ -3,7 +3,7 @@
 part proofs/marks
 
 import ./corrections { Correction, RefusedCorrection, meets, meets_all }
-import ./counting { is_order }
+import ./proofs/counting { is_order }
 import ./links { Entry, Node, Side, node_of, stored_link }
 
 pub type MarkReason<Id> =

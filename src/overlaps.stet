@@ -4,7 +4,7 @@
 part proofs/overlaps
 
 import ./chains
-import ./counting { are_below, count_in, is_partition, keep_whole, only }
+import ./proofs/counting { are_below, count_in, is_partition, keep_whole, only }
 import ./links { Node, Pair }
 import ./pieces { Pieces }
 

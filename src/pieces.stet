@@ -1,7 +1,7 @@
 // Chains under construction, which can be joined end to end.
 part proofs/pieces
 
-import ./counting { count_in }
+import ./proofs/counting { count_in }
 import ./links { Node, Pair }
 
 // The chains so far. A piece that has been joined to another is left empty.

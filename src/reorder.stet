@@ -1,9 +1,9 @@
 // Changes an order so that it meets a user's corrections.
 part proofs/reorder
 
-import ./closeness { is_closest, joins_in, keep_same_pairs, keeps_later_pair, keeps_pair }
+import ./proofs/closeness { is_closest, joins_in, keep_same_pairs, keeps_later_pair, keeps_pair }
 import ./corrections { Correction, RefusedCorrection, is_right, meets, meets_all }
-import ./counting { is_order }
+import ./proofs/counting { is_order }
 import ./joins
 import ./links { Entry, Links, Node, Pair, node_of }
 import ./runs { Runs, some_order_is_allowed }

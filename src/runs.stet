@@ -2,9 +2,9 @@
 // to come directly after each other.
 part proofs/runs
 
-import ./closeness { has_earlier_node }
+import ./proofs/closeness { has_earlier_node }
 import ./corrections { Correction, is_within, meets }
-import ./counting { count_in, is_order, place_in }
+import ./proofs/counting { count_in, is_order, place_in }
 import ./links { Node, Pair }
 import ./pieces { Pieces }
 
@@ -19,18 +19,6 @@ pub type Runs {
   claim every piece in @pieces.members { is_run(piece.items(), @followers, @first, @last) }
   claim if @first is some(node) { node < @followers.size }
   claim if @last is some(node) { node < @followers.size }
-
-pub spec fn Runs.size(self) -> Int { @followers.size }
-
-// Whether an order meets every correction that has been added.
-pub spec fn Runs.allows(self, order: [Node]) -> Bool {
-  is_order(order, @size())
-    and (if @first is some(node) { meets(order, :first(node)) })
-    and (if @last is some(node) { meets(order, :last(node)) })
-    and every earlier, follower in @followers {
-      if follower is some(later) { meets(order, :follows(later, Node(earlier))) }
-    }
-}
 
 pub fn Runs.new(size: Size) -> Runs {
   claim result.size() == size

@@ -1,7 +1,9 @@
 // Each rule here finds *seams*, which are pairs of chains that go end to end although no link joins
 // them there. A seam names its chains by their positions.
+part proofs/seams
+
 import ./chains { end_of }
-import ./counting { are_below, count_in, is_partition, keep_whole }
+import ./proofs/counting { are_below, count_in, is_partition, keep_whole }
 import ./gaps { Holders }
 import ./links { Links, Node, Pair, Side, are_in_range }
 import ./overlaps
@@ -9,10 +11,6 @@ import ./pieces { Pieces }
 import ./trails
 
 data Branch { chain: Size, weight: (Int, Int) }
-
-spec fn are_among(seams: [Pair], chain_count: Int) -> Bool {
-  every seam in seams { seam.earlier < chain_count and seam.later < chain_count }
-}
 
 // Joins a chain that ends by naming a missing identity to one that starts by naming it, if no other
 // link names it.

@@ -2,7 +2,7 @@
 // to open each loop.
 part proofs/trails
 
-import ./counting { are_below }
+import ./proofs/counting { are_below }
 import ./links { Node, Side, are_in_range }
 import ./loops { is_ring, is_trail }
 

@@ -1,6 +1,18 @@
 // Definitions and lemmas on the orders that some runs allow.
 part of runs
 
+pub spec fn Runs.size(self) -> Int { @followers.size }
+
+// Whether an order meets every correction that has been added.
+pub spec fn Runs.allows(self, order: [Node]) -> Bool {
+  is_order(order, @size())
+    and (if @first is some(node) { meets(order, :first(node)) })
+    and (if @last is some(node) { meets(order, :last(node)) })
+    and every earlier, follower in @followers {
+      if follower is some(later) { meets(order, :follows(later, Node(earlier))) }
+    }
+}
+
 // Whether a run follows `followers` to the end, and can be part of an order with these ends.
 spec fn is_run(run: [Node], followers: [Node?], first: Node?, last: Node?) -> Bool {
   (every at, node in run {

@@ -1,5 +1,5 @@
 // Definitions and lemmas for the proof that no item is lost or repeated. None of this is compiled.
-import ./links { Node }
+import ../links { Node }
 
 pub spec fn count_in(chains: [List<Node>], node: Node) -> Int {
   chains.sum(chain => chain.count_of(node))
