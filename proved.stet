@@ -3,15 +3,15 @@
 part proofs/intact, proofs/marks, proofs/rows
 
 import ./relink { Correction, DuplicateIds, Fault, Repair, Side, Survey }
-import ./src/proofs/closeness
 import ./src/corrections { meets, meets_all }
-import ./src/proofs/counting { is_order, only }
 import ./src/faults as found_faults { has_duplicates_first, is_real }
 import ./src/gaps
 import ./src/guesses { is_guess }
 import ./src/links { Entry, Links, Node, Pair, are_targets, stored_link }
 import ./src/loops
 import ./src/marks { said_by }
+import ./src/proofs/closeness
+import ./src/proofs/counting { fits_in_a_list, is_order, only }
 import ./src/repairs { repaired }
 import ./src/strays { are_assembled_but_for_strays, closes_loop_through_gap }
 

@@ -8,14 +8,14 @@ pub module
 part proofs/relink
 
 import ./src/chains
-import ./src/proofs/closeness { is_closest }
 import ./src/corrections { first_of_each, is_right, meets_all, without_repeats }
-import ./src/proofs/counting { count_in, only }
 import ./src/faults
 import ./src/guesses
 import ./src/layout
 import ./src/links { Entry, Links, Node }
 import ./src/marks
+import ./src/proofs/closeness { is_closest }
+import ./src/proofs/counting { count_in, only }
 import ./src/reorder
 import ./src/repairs
 import ./src/strays

@@ -60,7 +60,7 @@ proof fn wanted_keeps_marks(
   given: [Correction<Int>],
   ids: [Int],
 ) {
-  require rows.size <= Size.max_items(), rows.all_distinct(row => row.id)
+  require fits_in_a_list(rows.size), rows.all_distinct(row => row.id)
   require is_permutation(wanted, rows), obeys(wanted, given), leaves_alone(stored, wanted, ids)
 
   spec entries = rows.map(row => entry_of(stored, row))

@@ -148,15 +148,13 @@ proof fn ids_fit_rows(stored: Stored, rows: [Row], sorted: [Row], id: Int) {
 
 // The position that each wanted row has in `rows`.
 spec fn nodes_of(wanted: [Row], rows: [Row]) -> [Node] {
-  require rows.size <= Size.max_items()
+  require fits_in_a_list(rows.size)
 
   wanted.map(row => Node(rows.find(row) else rows.size))
 }
 
 proof fn wanted_fits_nodes(stored: Stored, rows: [Row], wanted: [Row]) {
-  require rows.size <= Size.max_items(),
-    rows.all_distinct(row => row.id),
-    is_permutation(wanted, rows)
+  require fits_in_a_list(rows.size), rows.all_distinct(row => row.id), is_permutation(wanted, rows)
 
   spec nodes = nodes_of(wanted, rows)
   claim is_order(nodes, rows.size)

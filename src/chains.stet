@@ -3,9 +3,9 @@
 // of another.
 part proofs/chains
 
-import ./proofs/counting { are_below, count_in }
 import ./links { Node, Pair, Side, are_in_range }
 import ./pieces { Pieces }
+import ./proofs/counting { are_below, count_in }
 import ./trails { Trails }
 
 // Takes where each node's two links lead, and returns the chains in the order of their first nodes.

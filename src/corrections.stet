@@ -1,8 +1,8 @@
 // What a user can say about the order.
 part proofs/corrections
 
-import ./proofs/counting { is_order }
 import ./links { Entry, Node, node_of }
+import ./proofs/counting { is_order }
 
 pub type Correction<Id> =
   | first(item: Id)

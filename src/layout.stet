@@ -2,10 +2,10 @@
 part proofs/layout
 
 import ./chains
-import ./proofs/counting { are_below, are_disjoint, count_in, is_partition, keep_whole, only }
 import ./links { Links, Node, Pair, Side }
 import ./loops
 import ./overlaps
+import ./proofs/counting { are_below, are_disjoint, count_in, is_partition, keep_whole, only }
 import ./seams
 
 // Where a side branch goes: directly on one side of a node in another chain, its host.

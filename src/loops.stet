@@ -3,6 +3,7 @@
 part proofs/loops
 
 import ./links { Entry, Links, Node, Side, are_in_range, are_targets, node_of, stored_link }
+import ./proofs/counting { fits_in_a_list }
 
 // Returns each loop in the order of its links, starting from its lowest node. The loops are in the
 // order of those nodes.

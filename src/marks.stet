@@ -3,8 +3,8 @@
 part proofs/marks
 
 import ./corrections { Correction, RefusedCorrection, meets, meets_all }
-import ./proofs/counting { is_order }
 import ./links { Entry, Node, Side, node_of, stored_link }
+import ./proofs/counting { is_order }
 
 pub type MarkReason<Id> =
   // No item has the marked identity.

@@ -4,9 +4,9 @@
 part proofs/overlaps
 
 import ./chains
-import ./proofs/counting { are_below, count_in, is_partition, keep_whole, only }
 import ./links { Node, Pair }
 import ./pieces { Pieces }
+import ./proofs/counting { are_below, count_in, fits_in_a_list, is_partition, keep_whole, only }
 
 // The other chains that a chain's start and end are linked to.
 data Ends { follows: Size? = none, leads_into: Size? = none }

@@ -1,8 +1,8 @@
 // Chains under construction, which can be joined end to end.
 part proofs/pieces
 
-import ./proofs/counting { count_in }
 import ./links { Node, Pair }
+import ./proofs/counting { count_in }
 
 // The chains so far. A piece that has been joined to another is left empty.
 pub type Pieces { pub readonly members: List<Deque<Node>>, pub readonly piece_of: List<Size> }

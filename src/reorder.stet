@@ -1,11 +1,11 @@
 // Changes an order so that it meets a user's corrections.
 part proofs/reorder
 
-import ./proofs/closeness { is_closest, joins_in, keep_same_pairs, keeps_later_pair, keeps_pair }
 import ./corrections { Correction, RefusedCorrection, is_right, meets, meets_all }
-import ./proofs/counting { is_order }
 import ./joins
 import ./links { Entry, Links, Node, Pair, node_of }
+import ./proofs/closeness { is_closest, joins_in, keep_same_pairs, keeps_later_pair, keeps_pair }
+import ./proofs/counting { fits_in_a_list, is_order }
 import ./runs { Runs, some_order_is_allowed }
 
 pub fn to_meet<Id: Key + Copy + Owned>(

@@ -2,11 +2,11 @@
 // to come directly after each other.
 part proofs/runs
 
-import ./proofs/closeness { has_earlier_node }
 import ./corrections { Correction, is_within, meets }
-import ./proofs/counting { count_in, is_order, place_in }
 import ./links { Node, Pair }
 import ./pieces { Pieces }
+import ./proofs/closeness { has_earlier_node }
+import ./proofs/counting { count_in, is_order, place_in }
 
 pub type Runs {
   pieces: Pieces,

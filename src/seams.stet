@@ -3,11 +3,11 @@
 part proofs/seams
 
 import ./chains { end_of }
-import ./proofs/counting { are_below, count_in, is_partition, keep_whole }
 import ./gaps { Holders }
 import ./links { Links, Node, Pair, Side, are_in_range }
 import ./overlaps
 import ./pieces { Pieces }
+import ./proofs/counting { are_below, count_in, is_partition, keep_whole }
 import ./trails
 
 data Branch { chain: Size, weight: (Int, Int) }

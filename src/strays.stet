@@ -7,6 +7,7 @@ import ./chains { follows_links, is_linked }
 import ./gaps { is_at_gap, is_raced, is_removal }
 import ./joins { is_joined }
 import ./links { Entry, Links, Node, Pair, Side }
+import ./proofs/counting { fits_in_a_list }
 import ./trails { Trails }
 
 // Returns the pairs that stray links join.

@@ -2,9 +2,9 @@
 // to open each loop.
 part proofs/trails
 
-import ./proofs/counting { are_below }
 import ./links { Node, Side, are_in_range }
 import ./loops { is_ring, is_trail }
+import ./proofs/counting { are_below, fits_in_a_list }
 
 // One side's links, with their loops and the sizes of their branches.
 pub type Trails {

@@ -1,10 +1,10 @@
 // Ranks orders by how close they are to the uncorrected one. A corrected order is the closest that
 // meets its corrections, which is why it doesn't depend on how they're listed, or on any that it
-// already meets. None of this is compiled.
+// already meets.
 import ../corrections { Correction, meets, meets_all }
-import ./counting { is_order, place_in }
 import ../joins { is_joined }
 import ../links { Entry, Node }
+import ./counting { is_order, place_in }
 
 // Whether the uncorrected order's node at `at` is joined after the one before it, and still
 // follows that one in `order`.

@@ -1,5 +1,9 @@
-// Definitions and lemmas for the proof that no item is lost or repeated. None of this is compiled.
+// Definitions and lemmas for the proof that no item is lost or repeated.
 import ../links { Node }
+
+// A proof's lists can be of any size, but a running program's can't. A lemma asks for this if it
+// makes a Node from a position, or passes its list to ordinary code. Every real list meets it.
+pub spec fn fits_in_a_list(size: Int) -> Bool { size <= Size.max_items() }
 
 pub spec fn count_in(chains: [List<Node>], node: Node) -> Int {
   chains.sum(chain => chain.count_of(node))
@@ -54,7 +58,7 @@ pub proof fn orders_by_counts(nodes: [Node], size: Size) {
 }
 
 pub proof fn picks_each_item<T: Exact>(nodes: [Node], items: [T]) {
-  require items.size <= 1 << 56
+  require fits_in_a_list(items.size)
   require every node: Node { nodes.count_of(node) == Int(node < items.size) }
   claim every node in nodes { node < items.size }
   claim is_permutation(nodes.map(node => items[node]), items)
@@ -63,7 +67,7 @@ pub proof fn picks_each_item<T: Exact>(nodes: [Node], items: [T]) {
 }
 
 pub proof fn chains_pick_each_item<T: Exact>(chains: [List<Node>], items: [T]) {
-  require items.size <= 1 << 56
+  require fits_in_a_list(items.size)
   require every node: Node { count_in(chains, node) == Int(node < items.size) }
   claim is_permutation(
     chains.map(chain => chain.map(node => items[node])).flat_map(chain => chain),
@@ -101,9 +105,4 @@ pub spec fn are_disjoint(chains: [List<Node>]) -> Bool {
       at == other or every node in chain { not chains[other].has(node) }
     }
   }
-}
-
-pub proof fn single_counts_are_disjoint(chains: [List<Node>]) {
-  require every node: Node { count_in(chains, node) <= 1 }
-  claim are_disjoint(chains)
 }

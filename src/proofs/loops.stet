@@ -103,7 +103,7 @@ proof fn real_loop_has_nodes<Id: Key + Copy>(
   targets: [Node?],
   items: [Id],
 ) {
-  require entries.size <= 1 << 56,
+  require fits_in_a_list(entries.size),
     are_targets(targets, entries, side),
     is_loop(entries, side, items)
   claim is_ring(targets, nodes_of(entries, items))
@@ -116,7 +116,7 @@ pub proof fn rings_are_the_loops<Id: Key + Copy>(
   targets: [Node?],
   rings: [List<Node>],
 ) {
-  require entries.size <= 1 << 56, are_targets(targets, entries, side)
+  require fits_in_a_list(entries.size), are_targets(targets, entries, side)
   require every ring in rings { is_ring(targets, ring) }
   require every ring: List<Node> {
     if is_ring(targets, ring) { rings.has(ring) }

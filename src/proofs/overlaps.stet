@@ -15,7 +15,7 @@ spec fn joined(node_chains: [List<Node>], run: [Size]) -> [Node] {
 }
 
 proof fn runs_keep_counts(node_chains: [List<Node>], runs: [List<Size>], node: Node) {
-  require node_chains.size <= 1 << 56, are_below(runs, node_chains.size)
+  require fits_in_a_list(node_chains.size), are_below(runs, node_chains.size)
   require every chain: Size { count_in(runs, chain) == Int(chain < node_chains.size) }
   claim count_in(runs.map(run => run.flat_map(chain => node_chains[chain])), node)
     == count_in(node_chains, node)

@@ -5,7 +5,7 @@ spec fn located<Id: Key + Copy>(
   correction: Correction<Id>,
   entries: [Entry<Id>],
 ) -> Correction<Node>? {
-  require entries.size <= 1 << 56
+  require fits_in_a_list(entries.size)
 
   match correction {
     :first(item) => :first(try node_of(entries, item))
@@ -19,7 +19,7 @@ proof fn locating_keeps_meaning<Id: Key + Copy>(
   correction: Correction<Id>,
   entries: [Entry<Id>],
 ) {
-  require entries.size <= 1 << 56,
+  require fits_in_a_list(entries.size),
     entries.all_distinct(entry => entry.id),
     is_order(order, entries.size)
   claim meets(order.map(node => entries[node].id), correction)

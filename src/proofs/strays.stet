@@ -59,17 +59,15 @@ pub proof fn clearing_leaves_chains_assembled<Id: Key + Copy + Owned>(
 
 // Whether each node is joined to its target on this side.
 spec fn are_joins<Id: Key + Copy>(targets: [Node?], entries: [Entry<Id>], side: Side) -> Bool {
-  targets.size == entries.size
-    and targets.size <= Size.max_items()
-    and every node, target in targets {
-      if target is some(other) {
-        if side is :previous {
-          is_joined(entries, other, Node(node))
-        } else {
-          is_joined(entries, Node(node), other)
-        }
+  targets.size == entries.size and fits_in_a_list(targets.size) and every node, target in targets {
+    if target is some(other) {
+      if side is :previous {
+        is_joined(entries, other, Node(node))
+      } else {
+        is_joined(entries, Node(node), other)
       }
     }
+  }
 }
 
 // Whether each node is joined after the one before it, and the first after the last.

@@ -24,7 +24,7 @@ spec fn is_part_of(fewer: [Node?], targets: [Node?]) -> Bool {
 
 // Without a loop, going backward from any link comes to a node that has a link but no follower.
 proof fn some_link_comes_first(targets: [Node?], left: [Node?], trail: [Node]) {
-  require targets.size <= Size.max_items(), has_no_loop(targets), is_part_of(left, targets)
+  require fits_in_a_list(targets.size), has_no_loop(targets), is_part_of(left, targets)
   require trail.size > 0, is_trail(targets, trail), left[trail[0]] is not none
   claim any node, target in left {
     target is not none and every other in left { other != node }
