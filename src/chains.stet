@@ -31,9 +31,9 @@ pub fn assemble(previous: [Node?], next: [Node?]) -> List<List<Node>> {
     // The pieces only use stored links, and a link that was refused never becomes usable later.
     invariant pieces.is_indexed() and pieces.piece_of.size == previous.size
     invariant every piece in pieces.members { follows_links(previous, next, piece.items()) }
-    invariant every tried in pairs[..at] { not pieces.can_join(tried) }
+    invariant every tried in pairs[..at] { not pieces.can_join(tried.earlier, tried.later) }
 
-    pieces.join(pair)
+    pieces.join(pair.earlier, pair.later)
   }
 
   prove every front in pieces.members {
@@ -41,12 +41,12 @@ pub fn assemble(previous: [Node?], next: [Node?]) -> List<List<Node>> {
       if front.items().last() is some(earlier)
           and back.items().first() is some(later)
           and is_linked(previous, next, earlier, later) {
-        not pieces.can_join(Pair { earlier, later }) and front.items()[0] == later
+        not pieces.can_join(earlier, later) and front.items()[0] == later
       }
     }
   }
 
-  pieces.chains()
+  pieces.lists()
 }
 
 // The links on one side's main lines.

@@ -79,17 +79,17 @@ fn find_runs(ends: [Ends]) -> List<List<Size>> {
     while next_overlap(runs, ends, chain) is some(pair) {
       decreases runs.count()
 
-      runs.join(pair)
+      runs.join(pair.earlier, pair.later)
     }
   }
 
-  runs.chains()
+  runs.lists()
 }
 
 // Where this chain's run can be joined to another, at its end or else at its start.
 fn next_overlap(runs: Pieces, ends: [Ends], chain: Size) -> Pair? {
   proved require runs.has_each_below(ends.size), are_among(ends), chain < ends.size
-  claim if result is some(pair) { runs.can_join(pair) }
+  claim if result is some(pair) { runs.can_join(pair.earlier, pair.later) }
 
   if ends[runs.last_of(chain)].leads_into is some(back)
       and overlap(runs, ends, chain, back) is some(pair) {
@@ -105,7 +105,7 @@ fn overlap(runs: Pieces, ends: [Ends], front: Size, back: Size) -> Pair? {
     are_among(ends),
     front < ends.size,
     back < ends.size
-  claim if result is some(pair) { runs.can_join(pair) }
+  claim if result is some(pair) { runs.can_join(pair.earlier, pair.later) }
 
   pair = Pair { earlier: runs.last_of(front), later: runs.first_of(back) }
   is_overlap = not runs.are_together(front, back)

@@ -1,105 +1,111 @@
-// Chains under construction, which can be joined end to end.
+// Lists under construction, which can be joined end to end. Each member starts as a piece by
+// itself.
 part proofs/pieces
 
-import ./links { Node, Pair }
 import ./proofs/counting { count_in }
 
-// The chains so far. A piece that has been joined to another is left empty.
-pub type Pieces { pub readonly members: List<Deque<Node>>, pub readonly piece_of: List<Size> }
+// A node, or a chain's position. Members are numbered from 0.
+pub type Member = Size
+
+// A piece that has been joined to another is left empty.
+pub type Pieces { pub readonly members: List<Deque<Member>>, pub readonly piece_of: List<Size> }
 
 pub fn Pieces.new(size: Size) -> Pieces {
   claim result.is_indexed() and result.piece_of.size == size
-  claim every node: Node { result.count_of(node) == Int(node < size) }
+  claim every member: Member { result.count_of(member) == Int(member < size) }
 
-  var members = List<Deque<Node>>()
-  for node in 0..size {
-    var piece = Deque<Node>()
-    piece.push_back(node)
+  var members = List<Deque<Member>>()
+  for member in 0..size {
+    var piece = Deque<Member>()
+    piece.push_back(member)
     members.push(piece)
   }
 
-  Pieces { members, piece_of: List<Size>.filled_by(size, node => node) }
+  Pieces { members, piece_of: List<Size>.filled_by(size, member => member) }
 }
 
-pub fn Pieces.are_together(self, a: Node, b: Node) -> Bool { @piece_of[a] == @piece_of[b] }
+pub fn Pieces.are_together(self, a: Member, b: Member) -> Bool { @piece_of[a] == @piece_of[b] }
 
-// The first node of the piece that has this one.
-pub fn Pieces.first_of(self, node: Node) -> Node {
-  proved require @has(node)
+// The first member of the piece that has this one.
+pub fn Pieces.first_of(self, member: Member) -> Member {
+  proved require @has(member)
 
-  @piece_with(node)[0]
+  @piece_with(member)[0]
 }
 
-// The last node of the piece that has this one.
-pub fn Pieces.last_of(self, node: Node) -> Node {
-  proved require @has(node)
+// The last member of the piece that has this one.
+pub fn Pieces.last_of(self, member: Member) -> Member {
+  proved require @has(member)
 
-  piece = @piece_with(node)
+  piece = @piece_with(member)
   piece[piece.size - 1]
 }
 
-// The size of the piece that has this node.
-pub fn Pieces.size_of(self, node: Node) -> Int {
-  proved require @has(node)
+// The size of the piece that has this member.
+pub fn Pieces.size_of(self, member: Member) -> Int {
+  proved require @has(member)
 
-  @piece_with(node).size
+  @piece_with(member).size
 }
 
-fn Pieces.piece_with(self, node: Node) -> read Deque<Node> {
-  proved require @has(node)
-  claim result.items().has(node)
+fn Pieces.piece_with(self, member: Member) -> read Deque<Member> {
+  proved require @has(member)
+  claim result.items().has(member)
 
-  @members[@piece_of[node]]
+  @members[@piece_of[member]]
 }
 
-pub fn Pieces.join(edit self, pair: Pair) {
-  proved require @is_indexed(), pair.earlier < @piece_of.size, pair.later < @piece_of.size
+// Joins the piece that ends with `earlier` to another that starts with `later`, if there are such.
+pub fn Pieces.join(edit self, earlier: Member, later: Member) {
+  proved require @is_indexed(), earlier < @piece_of.size, later < @piece_of.size
   claim @is_indexed() and @piece_of.size == old @piece_of.size
-  claim every node: Node { @count_of(node) == (old self).count_of(node) }
+  claim every member: Member { @count_of(member) == (old self).count_of(member) }
   claim every piece in @members {
     piece.items().is_empty()
       or (any was in old @members { piece.items() == was.items() })
       or any front in old @members {
         any back in old @members {
-          front.items().last() == pair.earlier
-            and back.items().first() == pair.later
+          front.items().last() == earlier
+            and back.items().first() == later
             and piece.items() == front.items() + back.items()
         }
       }
   }
 
-  claim if (old self).can_join(pair) { @count() < (old self).count() }
-  claim if (old self).can_join(pair) {
-    every piece in @members { piece.items().last() != pair.earlier }
+  claim if (old self).can_join(earlier, later) { @count() < (old self).count() }
+  claim if (old self).can_join(earlier, later) {
+    every piece in @members { piece.items().last() != earlier }
   }
 
-  claim not @can_join(pair)
-  claim every other: Pair {
-    if @can_join(other) { (old self).can_join(other) }
+  claim not @can_join(earlier, later)
+  claim every end: Member {
+    every start: Member {
+      if @can_join(end, start) { (old self).can_join(end, start) }
+    }
   }
 
-  front = @piece_of[pair.earlier]
-  back = @piece_of[pair.later]
+  front = @piece_of[earlier]
+  back = @piece_of[later]
   if front == back { return }
-  if @members[front].last() != pair.earlier or @members[back].first() != pair.later { return }
+  if @members[front].last() != earlier or @members[back].first() != later { return }
 
   spec joined = @members[front].items() + @members[back].items()
 
-  // The smaller piece is the one that moves, so no node moves more than log n times.
+  // The smaller piece is the one that moves, so no member moves more than log n times.
   if @members[back].size <= @members[front].size {
-    while @members[back].pop_front() is some(node) {
-      // Here and below, a node that leaves one piece goes into the other.
+    while @members[back].pop_front() is some(member) {
+      // Here and below, a member that leaves one piece goes into the other.
       invariant @is_moving(old self, front, back)
 
-      @members[front].push_back(node)
-      @piece_of[node] = front
+      @members[front].push_back(member)
+      @piece_of[member] = front
     }
   } else {
-    while @members[front].pop_back() is some(node) {
+    while @members[front].pop_back() is some(member) {
       invariant @is_moving(old self, front, back)
 
-      @members[back].push_front(node)
-      @piece_of[node] = back
+      @members[back].push_front(member)
+      @piece_of[member] = back
     }
   }
 
@@ -107,21 +113,22 @@ pub fn Pieces.join(edit self, pair: Pair) {
     or (@members[back].items() == joined and @members[front].items().is_empty())
 }
 
-pub fn Pieces.chains(self) -> List<List<Node>> {
-  claim every node: Node { count_in(result, node) == @count_of(node) }
-  claim every chain in result {
-    chain.size > 0 and any piece in @members { chain == piece.items() }
+// The pieces, in the order of their first members.
+pub fn Pieces.lists(self) -> List<List<Member>> {
+  claim every member: Member { count_in(result, member) == @count_of(member) }
+  claim every list in result {
+    list.size > 0 and any piece in @members { list == piece.items() }
   }
 
-  var chains = List<List<Node>>()
+  var lists = List<List<Member>>()
   for at, piece in @members {
-    invariant every node: Node {
-      count_in(chains, node) == @members[..at].sum(done => done.items().count_of(node))
+    invariant every member: Member {
+      count_in(lists, member) == @members[..at].sum(done => done.items().count_of(member))
     }
 
-    if not piece.is_empty() { chains.push(piece.map(node => node)) }
+    if not piece.is_empty() { lists.push(piece.map(member => member)) }
   }
 
-  chains.sort_by_int(chain => chain[0])
-  chains
+  lists.sort_by_int(list => list[0])
+  lists
 }

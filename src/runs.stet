@@ -3,7 +3,7 @@
 part proofs/runs
 
 import ./corrections { Correction, is_within, meets }
-import ./links { Node, Pair }
+import ./links { Node }
 import ./pieces { Pieces }
 import ./proofs/closeness { has_earlier_node }
 import ./proofs/counting { count_in, is_order, place_in }
@@ -47,7 +47,7 @@ pub fn Runs.add(edit self, correction: Correction<Node>) -> Bool {
     :first(node) => @first = node
     :last(node) => @last = node
     :follows(later, earlier) => {
-      @pieces.join(Pair { earlier, later })
+      @pieces.join(earlier, later)
       @followers[earlier] = later
     }
   }
@@ -133,7 +133,7 @@ pub fn Runs.in_order(self, uncorrected: [Node]) -> List<Node> {
 
   prove every node, place in place_of { place == place_in(uncorrected, Node(node)) }
 
-  var runs = @pieces.chains()
+  var runs = @pieces.lists()
   runs.sort_by_int(run => @turn_of(run, place_of))
   proof turns_are_allowed(self, runs, uncorrected)
   prove every other: List<Node> {

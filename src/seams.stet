@@ -170,7 +170,7 @@ fn join_at(take seams: List<Pair>, node_chains: [List<Node>]) -> List<List<Node>
   seams.sort_by_int(seam => -seam.later)
 
   var runs = Pieces.new(node_chains.size)
-  for seam in seams { runs.join(seam) }
+  for seam in seams { runs.join(seam.earlier, seam.later) }
 
-  overlaps.end_to_end(node_chains, runs.chains())
+  overlaps.end_to_end(node_chains, runs.lists())
 }

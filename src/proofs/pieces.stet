@@ -1,33 +1,33 @@
-// Definitions for the proofs that joining pieces loses no node, and only joins them end to end.
+// Definitions for the proofs that joining pieces loses no member, and only joins them end to end.
 part of pieces
 
-pub spec fn Pieces.count_of(self, node: Node) -> Int {
-  @members.sum(piece => piece.items().count_of(node))
+pub spec fn Pieces.count_of(self, member: Member) -> Int {
+  @members.sum(piece => piece.items().count_of(member))
 }
 
-// Whether each node is only where `piece_of` says, and is there only once.
+// Whether each member is only where `piece_of` says, and is there only once.
 pub spec fn Pieces.is_indexed(self) -> Bool {
   (every piece in @piece_of { piece < @members.size }) and every at, piece in @members {
-    piece.items().all_distinct(node => node)
-      and every node in piece.items() { node < @piece_of.size and @piece_of[node] == at }
+    piece.items().all_distinct(member => member)
+      and every member in piece.items() { member < @piece_of.size and @piece_of[member] == at }
   }
 }
 
-pub spec fn Pieces.has(self, node: Node) -> Bool { @is_indexed() and @count_of(node) > 0 }
+pub spec fn Pieces.has(self, member: Member) -> Bool { @is_indexed() and @count_of(member) > 0 }
 
 pub spec fn Pieces.has_each_below(self, size: Int) -> Bool {
   @is_indexed()
     and @piece_of.size == size
-    and every node: Node { @count_of(node) == Int(node < size) }
+    and every member: Member { @count_of(member) == Int(member < size) }
 }
 
 pub spec fn Pieces.count(self) -> Int { @members.count(piece => piece.items().size > 0) }
 
-// Whether a pair leads from the end of one piece to the start of another.
-pub spec fn Pieces.can_join(self, pair: Pair) -> Bool {
+// Whether one piece ends with `earlier`, and another starts with `later`.
+pub spec fn Pieces.can_join(self, earlier: Member, later: Member) -> Bool {
   any at, front in @members {
     any other, back in @members {
-      at != other and front.items().last() == pair.earlier and back.items().first() == pair.later
+      at != other and front.items().last() == earlier and back.items().first() == later
     }
   }
 }
