@@ -7,7 +7,7 @@ pub module
 
 part proofs/relink
 
-import ./src/chains
+import ./src/assembly
 import ./src/corrections { first_of_each, is_right, meets_all, without_repeats }
 import ./src/faults
 import ./src/guesses
@@ -133,7 +133,7 @@ fn Survey.of(
   stray = strays.find(stored)
   cleared: Links<Id>? = if stray.is_empty() { none } else { stored.without(stray) }
   trusted = cleared else stored
-  node_chains = chains.assemble(trusted.targets(:previous), trusted.targets(:next))
+  node_chains = assembly.assemble(trusted.targets(:previous), trusted.targets(:next))
   proof strays.clearing_leaves_chains_assembled(stored, stray, trusted, node_chains)
   node_order = layout.order(trusted, node_chains)
   proof counting.orders_by_counts(node_order, items.size)

@@ -2,10 +2,7 @@
 // pair of nodes on its two sides.
 part proofs/gaps
 
-import ./links { Entry, Links, Node, Pair, Side, node_of, stored_link }
-
-// The nodes whose links on one side name the same identity.
-pub type Holders = one(Node) | several
+import ./links { Entry, Holders, Links, Node, Pair, Side, node_of, stored_link }
 
 // The nodes on both sides of each missing identity that just one link of each side names.
 pub fn removals<Id: Key + Copy + Owned>(links: Links<Id>) -> List<Pair> {

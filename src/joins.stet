@@ -2,9 +2,8 @@
 // them.
 part proofs/joins
 
-import ./chains
 import ./gaps
-import ./links { Entry, Links, Node, Pair }
+import ./links { Entry, Links, Node, Pair, all_pairs }
 
 pub fn find_all<Id: Key + Copy + Owned>(links: Links<Id>) -> Set<Pair> {
   proved require links.entries.all_distinct(entry => entry.id)
@@ -12,6 +11,6 @@ pub fn find_all<Id: Key + Copy + Owned>(links: Links<Id>) -> Set<Pair> {
     result.has(pair) == is_joined(links.entries, pair.earlier, pair.later)
   }
 
-  linked = chains.all_pairs(links.targets(:previous), links.targets(:next))
+  linked = all_pairs(links.targets(:previous), links.targets(:next))
   Set.of(linked + gaps.removals(links))
 }

@@ -1,8 +1,8 @@
 // Lays the chains out in one order, with each side branch next to its fork.
 part proofs/layout
 
-import ./chains
-import ./links { Links, Node, Pair, Side }
+import ./assembly
+import ./links { Links, Node, Pair, Side, all_pairs }
 import ./loops
 import ./overlaps
 import ./proofs/counting { are_below, are_disjoint, count_in, is_partition, keep_whole, only }
@@ -26,7 +26,7 @@ pub fn order<Id: Key + Copy + Owned>(links: Links<Id>, node_chains: [List<Node>]
   claim every node: Node { result.count_of(node) == count_in(node_chains, node) }
   claim every chain in node_chains { only(result, chain) == chain }
 
-  pairs = chains.all_pairs(links.targets(:previous), links.targets(:next))
+  pairs = all_pairs(links.targets(:previous), links.targets(:next))
 
   // From here on, chains that go end to end count as one.
   runs = join_runs(links, node_chains, pairs)
@@ -103,7 +103,7 @@ fn find_anchors(node_chains: [List<Node>], pairs: [Pair], size: Size) -> List<An
   proved require every pair in pairs { pair.earlier < size and pair.later < size }
   claim result.size == node_chains.size and are_anchored_within(result, size)
 
-  chain_of = chains.index_by_node(node_chains, size)
+  chain_of = assembly.index_by_node(node_chains, size)
   var anchors = List<Anchor?>.filled(node_chains.size, none)
   for pair in pairs {
     front = chain_of[pair.earlier]
@@ -143,7 +143,7 @@ fn find_branches(node_chains: [List<Node>], anchors: [Anchor?], size: Size) -> L
 
   // The chains come in the order of their first nodes, which is right for those that go after.
   for edit beside in branches {
-    beside.before.sort_by_int(chain => chains.end_of(node_chains[chain], :next))
+    beside.before.sort_by_int(chain => assembly.end_of(node_chains[chain], :next))
   }
 
   branches

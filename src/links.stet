@@ -26,6 +26,9 @@ pub fn Pair.of(side: Side, node: Node, target: Node) -> Pair {
   }
 }
 
+// The nodes whose links on one side name the same identity.
+pub type Holders = one(Node) | several
+
 // An item's identity and its links. A link that the items don't store is none.
 pub data Entry<Id> { id: Id, previous: Id?, next: Id? }
 
@@ -164,4 +167,24 @@ pub fn Links.duplicates(self) -> Map<Id, Int> {
 
   counts.retain((_, count) => count > 1)
   counts
+}
+
+// Every link that isn't broken, starting with the previous links.
+pub fn all_pairs(previous: [Node?], next: [Node?]) -> List<Pair> {
+  claim every pair: Pair {
+    result.has(pair) == is_linked(previous, next, pair.earlier, pair.later)
+  }
+
+  side_pairs(previous, :previous) + side_pairs(next, :next)
+}
+
+fn side_pairs(targets: [Node?], side: Side) -> List<Pair> {
+  claim every pair: Pair { result.has(pair) == is_stored(targets, side, pair) }
+
+  var pairs = List<Pair>()
+  for node, target in targets {
+    if target is some(at) { pairs.push(Pair.of(side, node, at)) }
+  }
+
+  pairs
 }

@@ -3,7 +3,7 @@
 // the neighbors. Neither is a side branch, since only one after the other agrees with both links.
 part proofs/overlaps
 
-import ./chains
+import ./assembly
 import ./links { Node, Pair }
 import ./pieces { Pieces }
 import ./proofs/counting { are_below, count_in, fits_in_a_list, is_partition, keep_whole, only }
@@ -50,7 +50,7 @@ fn find_ends(node_chains: [List<Node>], pairs: [Pair], size: Size) -> List<Ends>
   proved require every pair in pairs { pair.earlier < size and pair.later < size }
   claim result.size == node_chains.size and are_among(result)
 
-  chain_of = chains.index_by_node(node_chains, size)
+  chain_of = assembly.index_by_node(node_chains, size)
   var ends = List.filled(node_chains.size, Ends {})
   for pair in pairs {
     front = chain_of[pair.earlier]

@@ -2,9 +2,9 @@
 // them there. A seam names its chains by their positions.
 part proofs/seams
 
-import ./chains { end_of }
-import ./gaps { Holders }
-import ./links { Links, Node, Pair, Side, are_in_range }
+import ./assembly { end_of }
+import ./gaps
+import ./links { Holders, Links, Node, Pair, Side, are_in_range }
 import ./overlaps
 import ./pieces { Pieces }
 import ./proofs/counting { are_below, count_in, is_partition, keep_whole }
@@ -21,7 +21,7 @@ pub fn bridge<Id: Key + Copy + Owned>(
   proved require is_partition(node_chains, links.entries.size)
   claim is_partition(result, links.entries.size) and keep_whole(result, node_chains)
 
-  chain_of = chains.index_by_node(node_chains, links.entries.size)
+  chain_of = assembly.index_by_node(node_chains, links.entries.size)
   var seams = List<Pair>()
   for pair in gaps.removals(links) {
     front = chain_of[pair.earlier]
@@ -45,7 +45,7 @@ pub fn finish_moves<Id: Key + Copy + Owned>(
 
   previous = links.targets(:previous)
   next = links.targets(:next)
-  chain_of = chains.index_by_node(node_chains, links.entries.size)
+  chain_of = assembly.index_by_node(node_chains, links.entries.size)
   starts = ends_naming(previous, node_chains, :previous)
   var seams = List<Pair>()
   for moved, ends in ends_naming(next, node_chains, :next) {
@@ -109,7 +109,7 @@ fn extensions<Id: Key + Copy + Owned>(
   proved require is_partition(node_chains, links.entries.size)
   claim are_among(result, node_chains.size)
 
-  chain_of = chains.index_by_node(node_chains, links.entries.size)
+  chain_of = assembly.index_by_node(node_chains, links.entries.size)
   onward = side.opposite()
   beyond = counts_beyond(node_chains, onward, links.entries.size)
   var heaviest = List<Branch?>.filled(node_chains.size, none)

@@ -3,10 +3,10 @@
 // any chain is made.
 part proofs/strays
 
-import ./chains { follows_links, is_linked }
+import ./assembly { follows_links }
 import ./gaps { is_at_gap, is_raced, is_removal }
 import ./joins { is_joined }
-import ./links { Entry, Links, Node, Pair, Side }
+import ./links { Entry, Links, Node, Pair, Side, is_linked }
 import ./proofs/counting { fits_in_a_list }
 import ./trails { Trails }
 

@@ -43,3 +43,15 @@ pub spec fn Links.lack_only(self, pairs: [Pair], others: Links<Id>) -> Bool {
     }
   }
 }
+
+pub spec fn is_linked(previous: [Node?], next: [Node?], earlier: Node, later: Node) -> Bool {
+  (later < previous.size and previous[later] == earlier)
+    or (earlier < next.size and next[earlier] == later)
+}
+
+pub spec fn is_stored(targets: [Node?], side: Side, pair: Pair) -> Bool {
+  match side {
+    :previous => pair.later < targets.size and targets[pair.later] == pair.earlier
+    :next => pair.earlier < targets.size and targets[pair.earlier] == pair.later
+  }
+}

@@ -47,7 +47,7 @@ pub proof fn clearing_leaves_chains_assembled<Id: Key + Copy + Owned>(
 ) {
   require every pair in stray { closes_loop_through_gap(stored.entries, pair) }
   require trusted.lack_only(stray, stored)
-  require chains.are_assembled(trusted.targets(:previous), trusted.targets(:next), node_chains)
+  require assembly.are_assembled(trusted.targets(:previous), trusted.targets(:next), node_chains)
   claim are_assembled_but_for_strays(stored, node_chains)
 
   prove every pair: Pair {

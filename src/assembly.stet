@@ -1,9 +1,9 @@
 // Joins nodes into chains. Every node starts as a chain of its own. The links are then tried from
 // the most trusted to the least, and one is used if it leads from the end of a chain to the start
 // of another.
-part proofs/chains
+part proofs/assembly
 
-import ./links { Node, Pair, Side, are_in_range }
+import ./links { Node, Pair, Side, all_pairs, are_in_range, is_linked, is_stored }
 import ./pieces { Pieces }
 import ./proofs/counting { are_below, count_in }
 import ./trails { Trails }
@@ -57,26 +57,6 @@ fn main_pairs(own: Trails, opposite: Trails) -> List<Pair> {
   var pairs = List<Pair>()
   for target, follower in own.main_followers(opposite) {
     if follower is some(node) { pairs.push(Pair.of(own.side, node, target)) }
-  }
-
-  pairs
-}
-
-// Every link that isn't broken, starting with the previous links.
-pub fn all_pairs(previous: [Node?], next: [Node?]) -> List<Pair> {
-  claim every pair: Pair {
-    result.has(pair) == is_linked(previous, next, pair.earlier, pair.later)
-  }
-
-  side_pairs(previous, :previous) + side_pairs(next, :next)
-}
-
-fn side_pairs(targets: [Node?], side: Side) -> List<Pair> {
-  claim every pair: Pair { result.has(pair) == is_stored(targets, side, pair) }
-
-  var pairs = List<Pair>()
-  for node, target in targets {
-    if target is some(at) { pairs.push(Pair.of(side, node, at)) }
   }
 
   pairs

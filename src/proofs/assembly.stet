@@ -1,17 +1,5 @@
 // What it means for chains to be assembled from the links.
-part of chains
-
-pub spec fn is_linked(previous: [Node?], next: [Node?], earlier: Node, later: Node) -> Bool {
-  (later < previous.size and previous[later] == earlier)
-    or (earlier < next.size and next[earlier] == later)
-}
-
-spec fn is_stored(targets: [Node?], side: Side, pair: Pair) -> Bool {
-  match side {
-    :previous => pair.later < targets.size and targets[pair.later] == pair.earlier
-    :next => pair.earlier < targets.size and targets[pair.earlier] == pair.later
-  }
-}
+part of assembly
 
 // Whether a link joins each node of a chain to the one after it.
 pub spec fn follows_links(previous: [Node?], next: [Node?], chain: [Node]) -> Bool {
