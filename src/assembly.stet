@@ -5,7 +5,7 @@ part proofs/assembly
 
 import ./links { Node, Pair, Side, all_pairs, are_in_range, is_linked, is_stored }
 import ./pieces { Pieces }
-import ./proofs/counting { are_below, count_in }
+import ./proofs/counting { count_in }
 import ./trails { Trails }
 
 // Takes where each node's two links lead, and returns the chains in the order of their first nodes.
@@ -60,25 +60,4 @@ fn main_pairs(own: Trails, opposite: Trails) -> List<Pair> {
   }
 
   pairs
-}
-
-// For each node below `size`, returns the position of the chain that has it.
-pub fn index_by_node(node_chains: [List<Node>], size: Size) -> List<Size> {
-  proved require are_below(node_chains, size), size == 0 or node_chains.size > 0
-  claim result.size == size and every chain in result { chain < node_chains.size }
-
-  var chain_of = List<Size>.filled(size, 0)
-  for chain, nodes in node_chains {
-    for node in nodes { chain_of[node] = chain }
-  }
-
-  chain_of
-}
-
-// A chain's first node for `:previous`, and its last for `:next`.
-pub fn end_of(nodes: [Node], side: Side) -> Node {
-  match side {
-    :previous => nodes[0]
-    :next => nodes[nodes.size - 1]
-  }
 }

@@ -1,126 +1,67 @@
 // Lays the chains out in one order, with each side branch next to its fork.
 part proofs/layout
 
-import ./assembly
-import ./links { Links, Node, Pair, Side, all_pairs }
+import ./chains { Chain, Chains, Contact }
+import ./links { Links, Node, Pair, all_pairs }
 import ./loops
-import ./overlaps
-import ./proofs/counting { are_below, are_disjoint, count_in, is_partition, keep_whole, only }
+import ./proofs/counting {
+  are_below, are_disjoint, count_in, is_partition, is_whole_in, narrowing_twice, only,
+}
 import ./seams
 
-// Where a side branch goes: directly on one side of a node in another chain, its host.
-data Anchor { host: Size, node: Node, side: Side }
-
 // The side branches that go just before a node, and just after it.
-data Branches { before: List<Size> = [], after: List<Size> = [] }
+data Branches { before: List<Chain> = [], after: List<Chain> = [] }
 
-type Step = open(chain: Size) | place(Node)
+type Step = open(chain: Chain) | place(Node)
 
 pub fn order<Id: Key + Copy + Owned>(links: Links<Id>, node_chains: [List<Node>]) -> List<Node> {
-  proved require every node: Node {
-    count_in(node_chains, node) == Int(node < links.entries.size)
-  }
-
-  proved require are_below(node_chains, links.entries.size),
-    every chain in node_chains { chain.size > 0 }
+  proved require is_partition(node_chains, links.entries.size)
   claim every node: Node { result.count_of(node) == count_in(node_chains, node) }
-  claim every chain in node_chains { only(result, chain) == chain }
+  claim every nodes in node_chains { only(result, nodes) == nodes }
 
   pairs = all_pairs(links.targets(:previous), links.targets(:next))
-
-  // From here on, chains that go end to end count as one.
-  runs = join_runs(links, node_chains, pairs)
-  anchors = find_anchors(runs, pairs, links.entries.size)
-  branches = find_branches(runs, anchors, links.entries.size)
+  var chains = Chains.new(node_chains, links.entries.size)
+  prove every nodes in node_chains { is_whole_in(chains.lists, nodes) }
+  seams.close_all(edit chains, links, pairs)
+  anchors = find_anchors(chains, pairs)
+  branches = find_branches(chains, anchors)
 
   // The side branches are last, so each has been placed by the time that its own turn comes.
-  var turns = List<Size>.filled_by(runs.size, chain => chain)
-  turns.sort_by(chain => (anchors[chain] is not none, lateness(links, runs[chain])))
-  spec all_runs = runs
-  placed = flatten(runs, branches, turns)
-  prove every chain in node_chains { only(placed, chain) == chain } by {
-    if all_runs.first_where(run => only(run, chain) == chain) is some(run) {
-      narrowing_twice(placed, run, chain)
+  var turns = List<Chain>.filled_by(chains.count(), chain => chain)
+  turns.sort_by(chain => (anchors[chain] is not none, lateness(chains, links, chain)))
+  spec longer = chains.lists
+  placed = flatten(chains.into_lists(), branches, turns)
+  prove every nodes in node_chains { only(placed, nodes) == nodes } by {
+    if longer.first_where(whole => only(whole, nodes) == nodes) is some(whole) {
+      narrowing_twice(placed, whole, nodes)
     }
   }
 
   placed
 }
 
-// Joins the chains that go end to end. Each rule takes what those before it joined as one chain.
-fn join_runs<Id: Key + Copy + Owned>(
-  links: Links<Id>,
-  node_chains: [List<Node>],
-  pairs: [Pair],
-) -> List<List<Node>> {
-  proved require is_partition(node_chains, links.entries.size)
-  proved require every pair in pairs {
-    pair.earlier < links.entries.size and pair.later < links.entries.size
-  }
-
-  claim is_partition(result, links.entries.size) and keep_whole(result, node_chains)
-
-  // These only save time. Every rule needs two chains and links from both sides, and the first and
-  // the last need a broken link.
-  if node_chains.size == 1 or links.sides.size == 1 { return node_chains }
-  is_broken = links.has_broken_link()
-
-  bridged: List<List<Node>> = if is_broken {
-    seams.bridge(links, node_chains)
-  } else {
-    copy node_chains
-  }
-
-  overlapped = overlaps.join(bridged, pairs, links.entries.size)
-  finished = seams.finish_moves(links, overlapped)
-
-  // Each chain is still whole after the second rule,
-  proof joining_twice(overlapped, bridged, node_chains)
-
-  // after the third,
-  proof joining_twice(finished, overlapped, node_chains)
-  if not is_broken { return finished }
-
-  extended = seams.extend(links, finished)
-
-  // and after the fourth.
-  proof joining_twice(extended, finished, node_chains)
-  extended
-}
-
 // A chain whose first item names something before it belongs later than one that doesn't, and one
 // whose last item names something after it belongs earlier. So the pieces on both sides of a
 // deleted row keep their order, whatever the fallback says.
-fn lateness<Id: Key + Copy + Owned>(links: Links<Id>, chain: [Node]) -> Int {
-  first = links.entries[chain[0]]
-  last = links.entries[chain[chain.size - 1]]
+fn lateness<Id: Key + Copy + Owned>(chains: Chains, links: Links<Id>, chain: Chain) -> Int {
+  first = links.entries[chains.end(chain, :previous)]
+  last = links.entries[chains.end(chain, :next)]
   Int(first.previous is not none) - Int(last.next is not none)
 }
 
-// Anchors each chain by the first link that joins one of its ends to another chain.
-fn find_anchors(node_chains: [List<Node>], pairs: [Pair], size: Size) -> List<Anchor?> {
-  proved require are_below(node_chains, size), size == 0 or node_chains.size > 0
-  proved require every pair in pairs { pair.earlier < size and pair.later < size }
-  claim result.size == node_chains.size and are_anchored_within(result, size)
+// For each chain that's a side branch, returns its *anchor*, the link that places it beside a node
+// of its host.
+fn find_anchors(chains: Chains, pairs: [Pair]) -> List<Contact?> {
+  proved require chains.covers(pairs)
+  claim result.size == chains.lists.size and every anchor in result { chains.has_contact(anchor) }
 
-  chain_of = assembly.index_by_node(node_chains, size)
-  var anchors = List<Anchor?>.filled(node_chains.size, none)
-  for pair in pairs {
-    front = chain_of[pair.earlier]
-    back = chain_of[pair.later]
-    if front == back { continue }
-    if anchors[back] is none and node_chains[back].first() == pair.later {
-      anchors[back] = Anchor { host: front, node: pair.earlier, side: :next }
-    } else if anchors[front] is none and node_chains[front].last() == pair.earlier {
-      anchors[front] = Anchor { host: back, node: pair.later, side: :previous }
-    }
-  }
+  var anchors = chains.contacts(pairs).map(contacts => contacts.first)
 
   // Where the two sides disagree, chains can be branches of each other. The longest is set free,
   // or the first of several that are equally long.
-  for ring in loops.find_all(anchors.map(anchor => anchor?.host)) {
+  for ring in loops.find_all(anchors.map(anchor => anchor?.chain)) {
     longest =
-      ring.min_by(chain => (-node_chains[chain].size, chain)) else panic("a loop isn't empty")
+      ring.min_by(chain => (-chains.lists[chain].size, chain)) else panic("a loop isn't empty")
     anchors[longest] = none
   }
 
@@ -128,30 +69,29 @@ fn find_anchors(node_chains: [List<Node>], pairs: [Pair], size: Size) -> List<An
 }
 
 // Returns each node's side branches, in the order of the nodes that join them to it.
-fn find_branches(node_chains: [List<Node>], anchors: [Anchor?], size: Size) -> List<Branches> {
-  proved require anchors.size == node_chains.size, are_anchored_within(anchors, size)
-  claim result.size == size and are_among(result, anchors.size)
+fn find_branches(chains: Chains, anchors: [Contact?]) -> List<Branches> {
+  proved require anchors.size == chains.lists.size,
+    every anchor in anchors { chains.has_contact(anchor) }
+  claim result.size == chains.chain_of.size and are_among(result, anchors.size)
 
-  var branches = List.filled(size, Branches {})
+  var branches = List.filled(chains.chain_of.size, Branches {})
   for chain, anchor in anchors {
     match anchor {
-      some(Anchor { node, side: :previous, .. }) => branches[node].before.push(chain)
-      some(Anchor { node, side: :next, .. }) => branches[node].after.push(chain)
+      some(Contact { node, side: :previous, .. }) => branches[node].after.push(chain)
+      some(Contact { node, side: :next, .. }) => branches[node].before.push(chain)
       none => {}
     }
   }
 
   // The chains come in the order of their first nodes, which is right for those that go after.
-  for edit beside in branches {
-    beside.before.sort_by_int(chain => assembly.end_of(node_chains[chain], :next))
-  }
+  for edit beside in branches { beside.before.sort_by_int(chain => chains.end(chain, :next)) }
 
   branches
 }
 
 // Places each chain in turn, along with its branches. They can nest deeply, so this doesn't
 // recurse.
-fn flatten(take waiting: List<List<Node>>, branches: [Branches], turns: [Size]) -> List<Node> {
+fn flatten(take waiting: List<List<Node>>, branches: [Branches], turns: [Chain]) -> List<Node> {
   proved require every chain in 0..waiting.size { turns.has(chain) }
   proved require every chain in turns { chain < waiting.size }
   proved require are_disjoint(waiting),
@@ -212,7 +152,7 @@ fn push_chain(edit steps: List<Step>, nodes: [Node], branches: [Branches]) {
   }
 }
 
-fn push_openings(edit steps: List<Step>, to_open: [Size]) {
+fn push_openings(edit steps: List<Step>, to_open: [Chain]) {
   claim (old steps).is_prefix_of(steps)
   claim every node: Node {
     steps.count_of(Step.place(node)) == (old steps).count_of(Step.place(node))

@@ -117,14 +117,6 @@ pub fn Links.without(self, pairs: [Pair]) -> Links<Id> {
   cleared
 }
 
-pub fn Links.has_broken_link(self) -> Bool {
-  for node in 0..@entries.size {
-    if Side.all.any(side => @missing(node, side) is not none) { return true }
-  }
-
-  false
-}
-
 pub fn Links.has_disagreement(self) -> Bool {
   for side in Side.all {
     for node, target in @targets(side) {

@@ -1,176 +1,151 @@
-// Each rule here finds *seams*, which are pairs of chains that go end to end although no link joins
-// them there. A seam names its chains by their positions.
-part proofs/seams
-
-import ./assembly { end_of }
+// The rules that put chains end to end, although no link joins them there. Such a place is
+// a *seam*.
+import ./chains { Chain, Chains, Seam }
 import ./gaps
-import ./links { Holders, Links, Node, Pair, Side, are_in_range }
+import ./links { Holders, Links, Pair, Side }
 import ./overlaps
-import ./pieces { Pieces }
-import ./proofs/counting { are_below, count_in, is_partition, keep_whole }
 import ./trails
 
-data Branch { chain: Size, weight: (Int, Int) }
+// Applies the four rules in turn. Each takes what those before it put together as one chain.
+pub fn close_all<Id: Key + Copy + Owned>(edit chains: Chains, links: Links<Id>, pairs: [Pair]) {
+  proved require chains.chain_of.size == links.entries.size, chains.covers(pairs)
+  claim chains.grew_from(old chains)
 
-// Joins a chain that ends by naming a missing identity to one that starts by naming it, if no other
-// link names it.
-pub fn bridge<Id: Key + Copy + Owned>(
-  links: Links<Id>,
-  node_chains: [List<Node>],
-) -> List<List<Node>> {
-  proved require is_partition(node_chains, links.entries.size)
-  claim is_partition(result, links.entries.size) and keep_whole(result, node_chains)
+  // This only saves time, since every rule needs two chains, and links from both sides.
+  if chains.count() == 1 or links.sides.size == 1 { return }
 
-  chain_of = assembly.index_by_node(node_chains, links.entries.size)
-  var seams = List<Pair>()
-  for pair in gaps.removals(links) {
-    front = chain_of[pair.earlier]
-    back = chain_of[pair.later]
-    if node_chains[front].last() == pair.earlier and node_chains[back].first() == pair.later {
-      seams.push(Pair { earlier: front, later: back })
-    }
-  }
-
-  join_at(seams, node_chains)
+  chains.close(across_removals(chains, links))
+  overlaps.close(edit chains, pairs)
+  chains.close(behind_moves(chains, links))
+  chains.close(at_broken_ends(chains, links, :next) + at_broken_ends(chains, links, :previous))
 }
 
-// Joins a chain that ends by naming an item to one that starts by naming it, if that item has been
-// moved from between them to elsewhere in one of the two.
-pub fn finish_moves<Id: Key + Copy + Owned>(
-  links: Links<Id>,
-  node_chains: [List<Node>],
-) -> List<List<Node>> {
-  proved require is_partition(node_chains, links.entries.size)
-  claim is_partition(result, links.entries.size) and keep_whole(result, node_chains)
+// Where one chain ends by naming a removed item, and another starts by naming it.
+fn across_removals<Id: Key + Copy + Owned>(chains: Chains, links: Links<Id>) -> List<Seam> {
+  proved require chains.chain_of.size == links.entries.size
+  claim chains.has_seams(result)
 
-  previous = links.targets(:previous)
-  next = links.targets(:next)
-  chain_of = assembly.index_by_node(node_chains, links.entries.size)
-  starts = ends_naming(previous, node_chains, :previous)
-  var seams = List<Pair>()
-  for moved, ends in ends_naming(next, node_chains, :next) {
-    some(:one(earlier)) = ends else continue
-    some(:one(later)) = starts[moved] else continue
-    if previous[moved] == earlier or next[moved] == later { continue }
-
-    // If the item is in a third chain, these two are just branches on both sides of it.
-    front = chain_of[earlier]
-    back = chain_of[later]
-    if front == back or (chain_of[moved] != front and chain_of[moved] != back) { continue }
-
-    // A chain that's linked to the other at both ends belongs inside it.
-    if previous[end_of(node_chains[front], :previous)].map(node => chain_of[node]) == back
-        or next[end_of(node_chains[back], :next)].map(node => chain_of[node]) == front {
-      continue
+  var seams = List<Seam>()
+  for gap in gaps.removals(links) {
+    front = chains.chain_of[gap.earlier]
+    back = chains.chain_of[gap.later]
+    if chains.end(front, :next) == gap.earlier and chains.end(back, :previous) == gap.later {
+      seams.push(Seam { front, back })
     }
-
-    seams.push(Pair { earlier: front, later: back })
-  }
-
-  join_at(seams, node_chains)
-}
-
-// For each node, the ends of chains on this side whose links name it.
-fn ends_naming(targets: [Node?], node_chains: [List<Node>], side: Side) -> List<Holders?> {
-  proved require is_partition(node_chains, targets.size), are_in_range(targets)
-  claim result.size == targets.size and every holders in result {
-    if holders is some(:one(node)) { node < targets.size }
-  }
-
-  var found = List<Holders?>.filled(targets.size, none)
-  for nodes in node_chains {
-    end = end_of(nodes, side)
-    named = targets[end] else continue
-    found[named] = if found[named] is none { :one(end) } else { :several }
-  }
-
-  found
-}
-
-// Carries on from each chain's broken end with a branch that's at least as long as the stretch from
-// its fork to that end.
-pub fn extend<Id: Key + Copy + Owned>(
-  links: Links<Id>,
-  node_chains: [List<Node>],
-) -> List<List<Node>> {
-  proved require is_partition(node_chains, links.entries.size)
-  claim is_partition(result, links.entries.size) and keep_whole(result, node_chains)
-
-  seams = extensions(links, node_chains, :previous) + extensions(links, node_chains, :next)
-  join_at(seams, node_chains)
-}
-
-// A seam for each host that's extended by a branch whose link on this side names it.
-fn extensions<Id: Key + Copy + Owned>(
-  links: Links<Id>,
-  node_chains: [List<Node>],
-  side: Side,
-) -> List<Pair> {
-  proved require is_partition(node_chains, links.entries.size)
-  claim are_among(result, node_chains.size)
-
-  chain_of = assembly.index_by_node(node_chains, links.entries.size)
-  onward = side.opposite()
-  beyond = counts_beyond(node_chains, onward, links.entries.size)
-  var heaviest = List<Branch?>.filled(node_chains.size, none)
-  for chain, nodes in node_chains {
-    invariant heaviest.size == node_chains.size and every found in heaviest {
-      if found is some(branch) { branch.chain < node_chains.size }
-    }
-
-    holder = end_of(nodes, side)
-    fork = links.targets(side)[holder] else continue
-    host = chain_of[fork]
-    if host == chain or beyond[fork] > nodes.size { continue }
-    if links.missing(end_of(node_chains[host], onward), onward) is none { continue }
-
-    // A branch that leads back into its host belongs inside it.
-    if links.targets(onward)[end_of(nodes, onward)] is some(node) and chain_of[node] == host {
-      continue
-    }
-
-    weight = trails.branch_weight(side, holder, nodes.size)
-    if heaviest[host] is some(rival) and rival.weight > weight { continue }
-    heaviest[host] = Branch { chain, weight }
-  }
-
-  var seams = List<Pair>()
-  for host, found in heaviest {
-    if found is some(branch) { seams.push(Pair.of(side, branch.chain, host)) }
   }
 
   seams
 }
 
-// For each node below `size`, how many nodes its chain has on this side of it.
-fn counts_beyond(node_chains: [List<Node>], side: Side, size: Size) -> List<Int> {
-  proved require are_below(node_chains, size)
-  claim result.size == size
+// Where one chain ends by naming an item, and another starts by naming it, if that item has been
+// moved from between them to elsewhere in one of the two.
+fn behind_moves<Id: Key + Copy + Owned>(chains: Chains, links: Links<Id>) -> List<Seam> {
+  proved require chains.chain_of.size == links.entries.size
+  claim chains.has_seams(result)
 
-  var counts = List.filled(size, 0)
-  for nodes in node_chains {
+  starts = ends_naming(chains, links, :previous)
+  var seams = List<Seam>()
+  for moved, ends in ends_naming(chains, links, :next) {
+    some(:one(earlier)) = ends else continue
+    some(:one(later)) = starts[moved] else continue
+    if links.is_named_back(earlier, :next) or links.is_named_back(later, :previous) { continue }
+
+    // If the item is in a third chain, these two are just branches on both sides of it.
+    front = chains.chain_of[earlier]
+    back = chains.chain_of[later]
+    new_chain = chains.chain_of[moved]
+    if front == back or (new_chain != front and new_chain != back) { continue }
+
+    // A chain that's linked to the other at both ends belongs inside it.
+    if chains.chain_named_by(links, front, :previous) == back
+        or chains.chain_named_by(links, back, :next) == front {
+      continue
+    }
+
+    seams.push(Seam { front, back })
+  }
+
+  seams
+}
+
+// For each node, the ends of chains on this side whose links name it.
+fn ends_naming<Id: Key + Copy + Owned>(
+  chains: Chains,
+  links: Links<Id>,
+  side: Side,
+) -> List<Holders?> {
+  proved require chains.chain_of.size == links.entries.size
+  claim result.size == links.entries.size and every holders in result {
+    if holders is some(:one(node)) { node < links.entries.size }
+  }
+
+  var found = List<Holders?>.filled(links.entries.size, none)
+  for chain in 0..chains.count() {
+    named = chains.named_by(links, chain, side) else continue
+    found[named] = if found[named] is none { :one(chains.end(chain, side)) } else { :several }
+  }
+
+  found
+}
+
+// A branch that could carry on from its host's broken end.
+data Candidate { chain: Chain, weight: (Int, Int) }
+
+// Where a host's end on this side is broken, and a branch carries on from it. The branch has to be
+// at least as long as the stretch from its fork to that end.
+fn at_broken_ends<Id: Key + Copy + Owned>(
+  chains: Chains,
+  links: Links<Id>,
+  side: Side,
+) -> List<Seam> {
+  proved require chains.chain_of.size == links.entries.size
+  claim chains.has_seams(result)
+
+  is_broken = List.filled_by(chains.count(), host => chains.is_broken(links, host, side))
+  if not is_broken.has(true) { return [] }
+
+  inward = side.opposite()
+  beyond = counts_beyond(chains, side)
+  var heaviest = List<Candidate?>.filled(chains.count(), none)
+  for chain, nodes in chains.lists {
+    invariant heaviest.size == chains.lists.size and every found in heaviest {
+      if found is some(branch) { branch.chain < chains.lists.size }
+    }
+
+    fork = chains.named_by(links, chain, inward) else continue
+    host = chains.chain_of[fork]
+    if host == chain or not is_broken[host] or beyond[fork] > nodes.size { continue }
+
+    // A branch that leads back into its host belongs inside it.
+    if chains.chain_named_by(links, chain, side) == host { continue }
+
+    weight = trails.branch_weight(inward, chains.end(chain, inward), nodes.size)
+    if heaviest[host] is some(rival) and rival.weight > weight { continue }
+    heaviest[host] = Candidate { chain, weight }
+  }
+
+  var seams = List<Seam>()
+  for host, found in heaviest {
+    branch = found else continue
+    seams.push(match side {
+      :previous => Seam { front: branch.chain, back: host }
+      :next => Seam { front: host, back: branch.chain }
+    })
+  }
+
+  seams
+}
+
+// For each node, how many nodes its chain has on this side of it.
+fn counts_beyond(chains: Chains, side: Side) -> List<Int> {
+  claim result.size == chains.chain_of.size
+
+  var counts = List.filled(chains.chain_of.size, 0)
+  for nodes in chains.lists {
     for at, node in nodes {
       counts[node] = if side is :previous { at } else { nodes.size - 1 - at }
     }
   }
 
   counts
-}
-
-// Returns the chains joined at the seams, in the order of their first nodes.
-fn join_at(take seams: List<Pair>, node_chains: [List<Node>]) -> List<List<Node>> {
-  proved require are_among(seams, node_chains.size), every chain in node_chains { chain.size > 0 }
-  proved require every node: Node { count_in(node_chains, node) <= 1 }
-  claim every node: Node { count_in(result, node) == count_in(node_chains, node) }
-  claim keep_whole(result, node_chains) and every run in result { run.size > 0 }
-
-  if seams.is_empty() { return node_chains }
-
-  // The last seam of a ring is refused, so this starts the ring at its first chain by the fallback.
-  seams.sort_by_int(seam => -seam.later)
-
-  var runs = Pieces.new(node_chains.size)
-  for seam in seams { runs.join(seam.earlier, seam.later) }
-
-  overlaps.end_to_end(node_chains, runs.lists())
 }

@@ -34,11 +34,16 @@ pub spec fn place_in(order: [Node], node: Node) -> Int { order.find(node) else -
 // The nodes of one chain, in the order that `nodes` has them.
 pub spec fn only(nodes: [Node], chain: [Node]) -> [Node] { nodes.filter(node => chain.has(node)) }
 
-// Whether each chain is all in one of the runs, in its own order.
-pub spec fn keep_whole(runs: [List<Node>], node_chains: [List<Node>]) -> Bool {
-  every chain in node_chains {
-    any run in runs { only(run, chain) == chain }
-  }
+// Whether some nodes are all in one of the chains, in their own order.
+pub spec fn is_whole_in(chains: [List<Node>], nodes: [Node]) -> Bool {
+  any chain in chains { only(chain, nodes) == nodes }
+}
+
+pub proof fn narrowing_twice(order: [Node], longer: [Node], chain: [Node]) {
+  require every node in chain { longer.has(node) }
+  claim only(only(order, longer), chain) == only(order, chain)
+
+  if order.size > 0 { narrowing_twice(order[..order.size - 1], longer, chain) }
 }
 
 pub spec fn nodes_below(size: Size) -> [Node] {

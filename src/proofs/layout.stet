@@ -15,12 +15,6 @@ spec fn open_among(steps: [Step], chain_count: Int) -> Bool {
   }
 }
 
-spec fn are_anchored_within(anchors: [Anchor?], size: Int) -> Bool {
-  every anchor in anchors {
-    if anchor is some(to) { to.host < anchors.size and to.node < size }
-  }
-}
-
 // The nodes that some steps are yet to place, in the order that they will be.
 spec fn pending(steps: [Step]) -> [Node] {
   top = steps.last() else return []
@@ -57,7 +51,7 @@ proof fn opening_keeps_order(
   placed: [Node],
   coming: [Node],
   waiting: [List<Node>],
-  opened: Size,
+  opened: Chain,
 ) {
   require are_disjoint(all), are_in_order(all, placed, coming, waiting)
   claim if opened < waiting.size {
@@ -67,27 +61,6 @@ proof fn opening_keeps_order(
   if opened < waiting.size {
     prove every chain, nodes in all {
       only(waiting[opened], nodes) == if chain == opened { waiting[opened] } else { [] }
-    }
-  }
-}
-
-proof fn narrowing_twice(order: [Node], run: [Node], chain: [Node]) {
-  require every node in chain { run.has(node) }
-  claim only(only(order, run), chain) == only(order, chain)
-
-  if order.size > 0 { narrowing_twice(order[..order.size - 1], run, chain) }
-}
-
-proof fn joining_twice(longer: [List<Node>], runs: [List<Node>], node_chains: [List<Node>]) {
-  require keep_whole(longer, runs), keep_whole(runs, node_chains)
-  claim keep_whole(longer, node_chains)
-
-  prove every chain in node_chains {
-    any whole in longer { only(whole, chain) == chain }
-  } by {
-    if runs.first_where(run => only(run, chain) == chain) is some(run)
-        and longer.first_where(whole => only(whole, run) == run) is some(whole) {
-      narrowing_twice(whole, run, chain)
     }
   }
 }
