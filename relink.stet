@@ -7,17 +7,16 @@ pub module
 
 part proofs/relink
 
-import ./src/assembly
 import ./src/corrections { first_of_each, is_right, meets_all, without_repeats }
 import ./src/faults
 import ./src/guesses
-import ./src/layout
 import ./src/links { Entry, Links, Node }
 import ./src/marks
 import ./src/proofs/closeness { is_closest }
 import ./src/proofs/counting { count_in, only }
 import ./src/reorder
 import ./src/repairs
+import ./src/restore
 import ./src/strays
 
 // One of an item's two links, `:previous` or `:next`.
@@ -127,24 +126,17 @@ fn Survey.of(
   claim result.is_uncorrected()
 
   items.sort_with(fallback)
-  stored = Links<Id>.new(items.map(entry_of), sides)
-
-  // Most tables have no stray link, and then the links aren't copied.
-  stray = strays.find(stored)
-  cleared: Links<Id>? = if stray.is_empty() { none } else { stored.without(stray) }
-  trusted = cleared else stored
-  node_chains = assembly.assemble(trusted.targets(:previous), trusted.targets(:next))
-  proof strays.clearing_leaves_chains_assembled(stored, stray, trusted, node_chains)
-  node_order = layout.order(trusted, node_chains)
-  proof counting.orders_by_counts(node_order, items.size)
-  proof closeness.uncorrected_is_closest(node_order, stored.entries)
+  links = Links<Id>.new(items.map(entry_of), sides)
+  restore.Restored { chains, order } = restore.from_links(links)
+  proof counting.orders_by_counts(order, items.size)
+  proof closeness.uncorrected_is_closest(order, links.entries)
   Survey {
     items,
-    links: stored,
-    node_chains,
-    uncorrected_order: node_order,
+    links,
+    node_chains: chains,
+    uncorrected_order: order,
     corrections: [],
-    node_order,
+    node_order: order,
   }
 }
 

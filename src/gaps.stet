@@ -50,26 +50,29 @@ fn holders_of_missing<Id: Key + Copy + Owned>(links: Links<Id>, side: Side) -> M
   found
 }
 
-// The gaps that several items say they're in, and whose two sides each name one of those or the
-// other side.
+// Returns the gaps where inserts raced. Several items say that they're between the same two others,
+// and each of those two names one of the inserts, or still names the other.
 pub fn races<Id: Key + Copy + Owned>(links: Links<Id>) -> Set<Pair> {
   claim every gap in result { is_raced(links.entries, gap) }
 
-  var raced = Set<Pair>(), first_in = Map<Pair, Node>()
-  for node in 0..links.entries.size {
-    invariant every gap, first in first_in { is_between(links.entries, first, gap) }
+  // A gap's earlier side has one next link, so it names one insert at most, the *winner*. Every
+  // race therefore has a loser, and it's enough to look at the nodes that their previous item
+  // doesn't name back. In most tables, there are few of those.
+  var raced = Set<Pair>(), first_loser = Map<Pair, Node>()
+  for loser in 0..links.entries.size {
+    invariant every gap, first in first_loser { is_between(links.entries, first, gap) }
 
-    // This skips most nodes, and at most one of each gap.
-    if links.is_named_back(node, :previous) { continue }
-
-    gap = stated_neighbors(links, node) else continue
+    if links.is_named_back(loser, :previous) { continue }
+    gap = stated_neighbors(links, loser) else continue
     start = links.targets(:next)[gap.earlier] else continue
     end = links.targets(:previous)[gap.later] else continue
     if start != gap.later and stated_neighbors(links, start) != gap { continue }
     if end != gap.earlier and stated_neighbors(links, end) != gap { continue }
 
-    rival: Node = if start == gap.later { first_in.get_or_insert(gap, node) } else { start }
-    if rival != node { raced.add(gap) }
+    // A race takes a second insert. That's the winner if there is one. Otherwise every insert lost,
+    // so each comes here, and the second finds the first.
+    has_winner = start != gap.later
+    if has_winner or first_loser.get_or_insert(gap, loser) != loser { raced.add(gap) }
   }
 
   raced

@@ -3,19 +3,25 @@
 part of strays
 
 // Whether each pair is joined and leads on to the next, and the last leads on to the first.
-spec fn is_cycle_of_joins<Id: Key + Copy>(entries: [Entry<Id>], ring: [Pair]) -> Bool {
-  every at, pair in ring {
+spec fn is_cycle_of_joins<Id: Key + Copy>(entries: [Entry<Id>], cycle: [Pair]) -> Bool {
+  every at, pair in cycle {
     is_joined(entries, pair.earlier, pair.later)
-      and pair.later == ring[if at + 1 < ring.size { at + 1 } else { 0 }].earlier
+      and pair.later == cycle[if at + 1 < cycle.size { at + 1 } else { 0 }].earlier
   }
 }
 
+spec fn has_gap<Id: Key + Copy>(entries: [Entry<Id>], cycle: [Pair]) -> Bool {
+  any pair in cycle { is_at_gap(entries, pair) }
+}
+
 pub spec fn closes_loop_through_gap<Id: Key + Copy>(entries: [Entry<Id>], pair: Pair) -> Bool {
-  any ring: List<Pair> {
-    is_cycle_of_joins(entries, ring)
-      and ring.has(pair)
-      and any other in ring { is_at_gap(entries, other) }
+  any cycle: List<Pair> {
+    is_cycle_of_joins(entries, cycle) and cycle.has(pair) and has_gap(entries, cycle)
   }
+}
+
+spec fn SortedPairs.are_from(self, cycle: [Pair]) -> Bool {
+  (every pair in @agreed { cycle.has(pair) }) and every pair in @one_sided { cycle.has(pair) }
 }
 
 // Whether the chains follow the links, and no link leads from the end of one to the start of
