@@ -18,20 +18,21 @@ pub data Seam { front: Chain, back: Chain }
 // A link that joins a chain's end on this side to a node of another chain. Either may hold it.
 pub data Contact { side: Side, node: Node, chain: Chain }
 
-// A chain's first contact at either end, and the chain that its other end is first linked to.
-pub data Contacts { first: Contact? = none, at_other_end: Chain? = none }
+// For each chain, its first contact at either end, and the chain that its other end is first linked
+// to.
+pub data Contacts { first: List<Contact?>, at_other_end: List<Chain?> }
 
-// The chain that this one's end on one side is linked to.
-pub fn Contacts.chain_on(self, side: Side) -> Chain? {
-  first = try @first
-  if first.side == side { first.chain } else { @at_other_end }
+// The other chain that a chain's end on this side is first linked to.
+pub fn Contacts.chain_on(self, chain: Chain, side: Side) -> Chain? {
+  first = try @first[chain]
+  if first.side == side { first.chain } else { @at_other_end[chain] }
 }
 
-fn Contacts.add(edit self, contact: Contact) {
-  if @first is none {
-    @first = contact
-  } else if @chain_on(contact.side) is none {
-    @at_other_end = contact.chain
+fn Contacts.add(edit self, chain: Chain, contact: Contact) {
+  if @first[chain] is none {
+    @first[chain] = contact
+  } else if @chain_on(chain, contact.side) is none {
+    @at_other_end[chain] = contact.chain
   }
 }
 
@@ -96,11 +97,15 @@ pub fn Chains.is_broken<Id: Key + Copy + Owned>(
 }
 
 // Returns each chain's contacts. `pairs` has every link, in the order that they're to be tried.
-pub fn Chains.contacts(self, pairs: [Pair]) -> List<Contacts> {
+pub fn Chains.contacts(self, pairs: [Pair]) -> Contacts {
   proved require @covers(pairs)
   claim @are_contacts(result)
 
-  var found = List.filled(@lists.size, Contacts {})
+  var found = Contacts {
+    first: List<Contact?>.filled(@lists.size, none),
+    at_other_end: List<Chain?>.filled(@lists.size, none),
+  }
+
   for pair in pairs {
     invariant @are_contacts(found)
 
@@ -108,11 +113,11 @@ pub fn Chains.contacts(self, pairs: [Pair]) -> List<Contacts> {
     back = @chain_of[pair.later]
     if front == back { continue }
     if @end(back, :previous) == pair.later {
-      found[back].add(Contact { side: :previous, node: pair.earlier, chain: front })
+      found.add(back, Contact { side: :previous, node: pair.earlier, chain: front })
     }
 
     if @end(front, :next) == pair.earlier {
-      found[front].add(Contact { side: :next, node: pair.later, chain: back })
+      found.add(front, Contact { side: :next, node: pair.later, chain: back })
     }
   }
 
@@ -142,7 +147,16 @@ pub fn Chains.put_end_to_end(edit self, groups: [List<Chain>]) {
 
   if groups.size == @lists.size { return }
 
-  longer = groups.map(group => group.flat_map(chain => @lists[chain]))
+  longer = groups.map(group => @nodes_of(group))
   proof grouping_keeps_chains(@lists, groups, longer, @chain_of.size)
   self = Chains.new(longer, @chain_of.size)
+}
+
+fn Chains.nodes_of(self, group: [Chain]) -> List<Node> {
+  proved require every chain in group { chain < @lists.size }
+  claim result == nodes_in(@lists, group)
+
+  var nodes = List<Node>()
+  for chain in group { nodes.extend(@lists[chain]) }
+  nodes
 }

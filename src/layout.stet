@@ -55,7 +55,7 @@ fn find_anchors(chains: Chains, pairs: [Pair]) -> List<Contact?> {
   proved require chains.covers(pairs)
   claim result.size == chains.lists.size and every anchor in result { chains.has_contact(anchor) }
 
-  var anchors = chains.contacts(pairs).map(contacts => contacts.first)
+  var anchors = chains.contacts(pairs).first
 
   // Where the two sides disagree, chains can be branches of each other. The longest is set free,
   // or the first of several that are equally long.

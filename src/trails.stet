@@ -73,6 +73,8 @@ fn Trails.largest_branches(self, rings: [List<Node>]) -> List<Branch?> {
     if largest is some(branch) { branch.fork < @targets.size }
   }
 
+  if rings.is_empty() { return [] }
+
   var ring_of = List<Size?>.filled(@targets.size, none)
   for at, ring in rings {
     for node in ring {

@@ -23,10 +23,19 @@ pub spec fn Chains.has_contact(self, contact: Contact?) -> Bool {
   if contact is some(to) { to.chain < @lists.size and to.node < @chain_of.size }
 }
 
-pub spec fn Chains.are_contacts(self, all: [Contacts]) -> Bool {
-  all.size == @lists.size and every contacts in all {
-    @has_contact(contacts.first) and if contacts.at_other_end is some(chain) { chain < @lists.size }
-  }
+pub spec fn Chains.are_contacts(self, contacts: Contacts) -> Bool {
+  contacts.are_among(@lists.size) and every first in contacts.first { @has_contact(first) }
+}
+
+pub spec fn Contacts.are_among(self, chain_count: Int) -> Bool {
+  @first.size == chain_count
+    and @at_other_end.size == chain_count
+    and (every first in @first {
+      if first is some(contact) { contact.chain < chain_count }
+    })
+    and every other in @at_other_end {
+      if other is some(chain) { chain < chain_count }
+    }
 }
 
 proof fn grouping_keeps_chains(
