@@ -21,9 +21,7 @@ pub type Stored = previous | next | both
 
 fn survey(stored: Stored, rows: [Row]) -> Survey<Row, Int> {
   // The rows are read in fallback order, and those that tie stay as they were passed.
-  claim result.items_as_read() == by_age(rows)
-  claim result.entries() == entries_of(stored, rows) and result.sides() == sides_of(stored)
-  claim result.is_uncorrected()
+  claim has_read(result, stored, rows) and result.is_uncorrected()
 
   found = match stored {
     :previous => relink.by_previous(rows, row => row.id, row => row.previous, is_older)
@@ -142,57 +140,62 @@ pub fn link_changes(stored: Stored, rows: [Row]) -> List<Repair<Int>> {
   found.repairs()
 }
 
+// An order, and the repairs that are meant to make it true.
 pub data Plan { order: List<Row>, repairs: List<Repair<Int>> }
 
-pub fn plan(stored: Stored, rows: [Row]) -> Plan {
-  // Rows with distinct ids always get a plan, and it covers all of them.
+// Whether the order has every row once, the repairs make it an intact chain, and each is needed.
+spec fn Plan.is_right(self, stored: Stored, rows: [Row]) -> Bool {
+  is_permutation(@order, rows)
+    and is_intact(stored, @mended(@order))
+    and every repair in @repairs { is_needed(stored, @order, repair) }
+}
+
+// Some rows once the repairs have been applied, one after another.
+spec fn Plan.mended(self, rows: [Row]) -> [Row] {
+  rows.map(row => Row {
+    ..row,
+    previous: repaired(@repairs, row.id, :previous, row.previous),
+    next: repaired(@repairs, row.id, :next, row.next),
+  })
+}
+
+// Whether a repair changes a stored link to name its row's neighbor, and says truly what it held.
+spec fn is_needed(stored: Stored, ordered: [Row], repair: Repair<Int>) -> Bool {
+  repair.was != repair.to and sides_of(stored).has(repair.side) and any at, row in ordered {
+    row.id == repair.item
+      and repair.was == (if repair.side is :previous { row.previous } else { row.next })
+      and repair.to == id_at(ordered, at + step(repair.side))
+  }
+}
+
+// Whether a survey has read these rows, whatever it's been told since.
+spec fn has_read(found: Survey<Row, Int>, stored: Stored, rows: [Row]) -> Bool {
+  found.items_as_read() == by_age(rows)
+    and found.entries() == entries_of(stored, rows)
+    and found.sides() == sides_of(stored)
+}
+
+fn plan_of(found: Survey<Row, Int>, stored: Stored, rows: [Row]) -> Plan {
+  proved require has_read(found, stored, rows)
   claim fails == not rows.all_distinct(row => row.id)
-  claim if succeeds { is_permutation(result.order, rows) }
+  claim if succeeds {
+    result.is_right(stored, rows) and is_order_of(found, result.order)
+  }
+
+  proof survey_fits_rows(found, stored, rows)
+  ordered = found.order()
+  made = Plan { order: ordered, repairs: found.repairs() }
+  proof plan_fits_rows(found, stored, rows, made)
+  made
+}
+
+pub fn plan(stored: Stored, rows: [Row]) -> Plan {
+  // Rows with distinct ids always get a plan, and it's for the order that's shown.
+  claim fails == not rows.all_distinct(row => row.id)
+  claim if succeeds { result.is_right(stored, rows) }
   claim if succeeds and order(stored, rows) returns shown { result.order == shown }
 
-  // After the repairs, each stored link names its row's neighbor in the order, or none at an end.
-  claim if succeeds and stored is not :next {
-    every at, row in result.order {
-      repaired(result.repairs, row.id, :previous, row.previous) == id_at(result.order, at - 1)
-    }
-  }
-
-  claim if succeeds and stored is not :previous {
-    every at, row in result.order {
-      repaired(result.repairs, row.id, :next, row.next) == id_at(result.order, at + 1)
-    }
-  }
-
-  // No repair is idle, and each says truly what the link holds now.
-  claim if succeeds {
-    every repair in result.repairs {
-      repair.was != repair.to and any row in result.order {
-        row.id == repair.item
-          and repair.was == if repair.side is :previous { row.previous } else { row.next }
-      }
-    }
-  }
-
-  // A repair only touches a link that's stored, and sets it to the row's neighbor.
-  claim if succeeds {
-    every repair in result.repairs {
-      sides_of(stored).has(repair.side) and any at, row in result.order {
-        row.id == repair.item and repair.to == id_at(result.order, at + step(repair.side))
-      }
-    }
-  }
-
-  found = survey(stored, rows)
-
-  // Sorting the rows neither makes a duplicate nor hides one.
-  prove found.entries().all_distinct(entry => entry.id) == rows.all_distinct(row => row.id)
-
-  ordered = found.order()
-  prove found.entries_in_order().size == ordered.size
-  prove every at, row in ordered { found.entries_in_order()[at] == entry_of(stored, row) }
-  changes = found.repairs()
-  proof repairs_fit_rows(stored, ordered, found.entries_in_order(), found.sides(), changes)
-  Plan { order: ordered, repairs: changes }
+  plan_of(survey(stored, rows), stored, rows)
 }
 
 // Whether the ids differ, and each stored link names its row's neighbor, or none at an end.
@@ -245,27 +248,14 @@ pub fn read_back(stored: Stored, rows: [Row], chain: ProofOnly<List<Row>>) -> An
   found
 }
 
-// A row once the repairs have been applied, one after another.
-spec fn mended(row: Row, changes: [Repair<Int>]) -> Row {
-  Row {
-    ..row,
-    previous: repaired(changes, row.id, :previous, row.previous),
-    next: repaired(changes, row.id, :next, row.next),
-  }
-}
-
 // `reread` is what storage returns after the repairs, in any order.
-pub fn repair_and_read_back(stored: Stored, rows: [Row], reread: [Row]) -> Answers {
+pub fn repair_and_read_back(stored: Stored, rows: [Row], made: Plan, reread: [Row]) -> Answers {
   // The repaired rows are one chain without faults, in the order that the plan showed.
-  claim if plan(stored, rows) returns first
-      and is_permutation(reread, rows.map(row => mended(row, first.repairs))) {
-    succeeds and result.show_only(first.order.map(row => mended(row, first.repairs)))
+  claim if made.is_right(stored, rows) and is_permutation(reread, made.mended(rows)) {
+    succeeds and result.show_only(made.mended(made.order))
   }
 
-  made = plan(stored, rows)
-  spec chain = made.order.map(row => mended(row, made.repairs))
-  prove is_intact(stored, chain)
-  read_back(stored, reread, proof_only(chain))
+  read_back(stored, reread, proof_only(made.mended(made.order)))
 }
 
 pub fn read_two_ways(
@@ -291,15 +281,35 @@ pub fn read_two_ways(
   (survey(stored, rows), survey(stored, shuffled))
 }
 
-pub fn ask_everything(stored: Stored, rows: [Row]) -> Answers {
+pub fn surveying_always_returns(stored: Stored, rows: [Row]) {
   // That's as many keys as a Map can hold.
   require rows.size < 1 << 32
+  claim never panics
+  claim terminates
 
-  // No damage can keep a call from returning.
+  _ = answers_of(survey(stored, rows))
+}
+
+pub fn correcting_and_marking_always_return(
+  stored: Stored,
+  rows: [Row],
+  given: [Correction<Int>],
+  ids: [Int],
+) {
+  // A Set holds fewer than 2^32 keys. There can be three joined pairs for each row, and each mark
+  // can stand for two corrections.
+  require rows.size < 1 << 30, given.size < 1 << 30, ids.size < 1 << 30
   claim never panics
   claim terminates
 
   found = survey(stored, rows)
+  ask_everything(found)
+  corrected = found.corrected(given)
+  ask_everything(corrected)
+  ask_everything(corrected.with_read_only(ids))
+}
+
+fn answers_of(found: Survey<Row, Int>) -> Answers {
   Answers {
     faults: found.faults(),
     chains: found.chains(),
@@ -308,15 +318,19 @@ pub fn ask_everything(stored: Stored, rows: [Row]) -> Answers {
   }
 }
 
+// A refusal doesn't keep the later calls from being made.
+fn ask_everything(found: Survey<Row, Int>) {
+  _ = answers_of(found) catch _ {}
+  _ = found.guesses() catch _ {}
+}
+
 spec fn obeys(ordered: [Row], given: [Correction<Int>]) -> Bool {
   every correction in given { meets(ordered.map(row => row.id), correction) }
 }
 
 pub fn corrected_plan(stored: Stored, rows: [Row], given: [Correction<Int>]) -> Plan {
-  // An accepted list gives an order that has every row once, and meets every correction.
-  claim if succeeds {
-    is_permutation(result.order, rows) and obeys(result.order, given)
-  }
+  // An accepted list gives an order that meets every correction, and repairs that make it true.
+  claim if succeeds { obeys(result.order, given) and result.is_right(stored, rows) }
 
   // A list is refused if ids are duplicated, and otherwise only if no order meets it.
   claim if not rows.all_distinct(row => row.id) { fails }
@@ -324,58 +338,13 @@ pub fn corrected_plan(stored: Stored, rows: [Row], given: [Correction<Int>]) -> 
     every wanted: List<Row> { not (is_permutation(wanted, rows) and obeys(wanted, given)) }
   }
 
-  // The repairs make that order true. None is idle, and each says truly what the link holds now.
-  claim if succeeds {
-    is_intact(stored, result.order.map(row => mended(row, result.repairs)))
-  }
-
-  claim if succeeds {
-    every repair in result.repairs {
-      repair.was != repair.to and sides_of(stored).has(repair.side) and any row in result.order {
-        row.id == repair.item
-          and repair.was == if repair.side is :previous { row.previous } else { row.next }
-      }
-    }
-  }
-
   found = survey(stored, rows)
-  prove found.entries().all_distinct(entry => entry.id) == rows.all_distinct(row => row.id)
-  prove found.corrections_given() + given == given
-  prove every wanted: List<Row> {
-    if rows.all_distinct(row => row.id) and is_permutation(wanted, rows) and obeys(wanted, given) {
-      meets_all(nodes_of(wanted, by_age(rows)), given, found.entries())
-    }
-  } by {
-    wanted_fits_nodes(stored, by_age(rows), wanted)
-  }
-
+  proof survey_fits_rows(found, stored, rows)
+  proof wanted_orders_fit_nodes(found, stored, rows, given)
   corrected = found.corrected(given)
-  ordered = corrected.order()
-  prove ordered.map(row => row.id)
-    == corrected.order_of_nodes().map(node => found.entries()[node].id)
-  prove corrected.sides().has(:previous) == (stored is not :next)
-  prove corrected.entries_in_order().size == ordered.size
-  prove every at, row in ordered { corrected.entries_in_order()[at] == entry_of(stored, row) }
-  changes = corrected.repairs()
-  proof repairs_fit_rows(stored, ordered, corrected.entries_in_order(), corrected.sides(), changes)
-  proof permutation_distinct(ordered, rows, row => row.id)
-  Plan { order: ordered, repairs: changes }
-}
-
-pub fn correct_and_read_back(
-  stored: Stored,
-  rows: [Row],
-  given: [Correction<Int>],
-  reread: [Row],
-) -> Answers {
-  // The repaired rows are one chain without faults, in the corrected order.
-  claim if corrected_plan(stored, rows, given) returns first
-      and is_permutation(reread, rows.map(row => mended(row, first.repairs))) {
-    succeeds and result.show_only(first.order.map(row => mended(row, first.repairs)))
-  }
-
-  made = corrected_plan(stored, rows, given)
-  read_back(stored, reread, proof_only(made.order.map(row => mended(row, made.repairs))))
+  made = plan_of(corrected, stored, rows)
+  proof order_obeys(corrected, made.order, given)
+  made
 }
 
 // The order at first, after one list of corrections, and after another.
@@ -489,31 +458,6 @@ pub fn keeps_faults_and_chains(found: Survey<Row, Int>, given: [Correction<Int>]
   corrected.faults() == found.faults() and corrected.chains() == found.chains()
 }
 
-pub fn ask_after_correcting(
-  stored: Stored,
-  rows: [Row],
-  given: [Correction<Int>],
-) -> (Answers, List<Correction<Int>>) {
-  // A Set holds fewer than 2^32 keys, and there can be three joined pairs for each row.
-  require rows.size < 1 << 30, given.size < 1 << 30
-
-  // No damage and no corrections can keep a call from returning.
-  claim never panics
-  claim terminates
-
-  found = survey(stored, rows)
-  _ = found.guesses() catch _ {}
-  corrected = found.corrected(given)
-  answers = Answers {
-    faults: corrected.faults(),
-    chains: corrected.chains(),
-    order: corrected.order(),
-    repairs: corrected.repairs(),
-  }
-
-  (answers, corrected.guesses())
-}
-
 pub type Step = mark(List<Int>) | correct(List<Correction<Int>>)
 
 fn after_step(take found: Survey<Row, Int>, taken: Step) -> Survey<Row, Int> {
@@ -560,13 +504,12 @@ spec fn leaves_alone(stored: Stored, ordered: [Row], ids: [Int]) -> Bool {
 }
 
 pub fn marked_plan(stored: Stored, rows: [Row], given: [Correction<Int>], ids: [Int]) -> Plan {
-  // The order has every row once, keeps the corrections and the marks, and the repairs make it
+  // Accepted marks give an order that keeps them and the corrections, and repairs that make it
   // true.
   claim if succeeds {
-    is_permutation(result.order, rows)
-      and obeys(result.order, given)
+    obeys(result.order, given)
       and leaves_alone(stored, result.order, ids)
-      and is_intact(stored, result.order.map(row => mended(row, result.repairs)))
+      and result.is_right(stored, rows)
   }
 
   // Marks are refused for a duplicated or a missing id, and otherwise only if no order would do.
@@ -584,34 +527,15 @@ pub fn marked_plan(stored: Stored, rows: [Row], given: [Correction<Int>], ids: [
   }
 
   found = survey(stored, rows)
-  prove found.entries().all_distinct(entry => entry.id) == rows.all_distinct(row => row.id)
-  prove every wanted: List<Row> {
-    if are_ids_sound
-        and is_permutation(wanted, rows)
-        and obeys(wanted, given)
-        and leaves_alone(stored, wanted, ids) {
-      meets_all(nodes_of(wanted, by_age(rows)), given, found.entries())
-        and marks.are_kept(ids, nodes_of(wanted, by_age(rows)), found.entries(), found.sides())
-    }
-  } by {
-    wanted_keeps_marks(stored, by_age(rows), wanted, given, ids)
-  }
-
+  proof survey_fits_rows(found, stored, rows)
+  proof wanted_orders_keep_marks(found, stored, rows, given, ids)
   proof missing_ids_fit_rows(stored, rows, by_age(rows), ids)
   proof corrections.repeats_ask_nothing(given, found.entries())
   marked = found.corrected(given).with_read_only(ids)
-  ordered = marked.order()
-  prove meets_all(marked.order_of_nodes(), marked.corrections_given(), found.entries())
-  prove every correction in given { marked.corrections_given().has(correction) }
-  prove meets_all(marked.order_of_nodes(), given, found.entries())
-  prove marks.are_kept(ids, marked.order_of_nodes(), found.entries(), found.sides())
-  proof marks_fit_rows(stored, by_age(rows), marked.order_of_nodes(), ordered, ids)
-  prove ordered.map(row => row.id) == marked.order_of_nodes().map(node => found.entries()[node].id)
-  prove obeys(ordered, given)
-  changes = marked.repairs()
-  proof repairs_fit_rows(stored, ordered, marked.entries_in_order(), marked.sides(), changes)
-  proof permutation_distinct(ordered, rows, row => row.id)
-  Plan { order: ordered, repairs: changes }
+  made = plan_of(marked, stored, rows)
+  proof order_obeys(marked, made.order, given)
+  proof order_leaves_marks_alone(marked, stored, rows, made.order, ids)
+  made
 }
 
 pub fn mark_or_say(
@@ -670,30 +594,6 @@ pub fn marks_keep_faults_and_chains(found: Survey<Row, Int>, ids: [Int]) -> Bool
 
   marked = found.with_read_only(ids)
   marked.faults() == found.faults() and marked.chains() == found.chains()
-}
-
-pub fn ask_after_marking(
-  stored: Stored,
-  rows: [Row],
-  given: [Correction<Int>],
-  ids: [Int],
-) -> (Answers, List<Correction<Int>>) {
-  // Each mark can stand for two corrections, and a Set holds fewer than 2^32 of those.
-  require rows.size < 1 << 30, given.size < 1 << 30, ids.size < 1 << 30
-
-  // No damage and no marks can keep a call from returning.
-  claim never panics
-  claim terminates
-
-  marked = survey(stored, rows).corrected(given).with_read_only(ids)
-  answers = Answers {
-    faults: marked.faults(),
-    chains: marked.chains(),
-    order: marked.order(),
-    repairs: marked.repairs(),
-  }
-
-  (answers, marked.guesses())
 }
 
 spec fn is_linked(stored: Stored, earlier: Row, later: Row) -> Bool {

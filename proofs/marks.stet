@@ -72,6 +72,51 @@ proof fn wanted_keeps_marks(
   marks_fit_rows(stored, rows, nodes, wanted, ids)
 }
 
+proof fn wanted_orders_keep_marks(
+  found: Survey<Row, Int>,
+  stored: Stored,
+  rows: [Row],
+  given: [Correction<Int>],
+  ids: [Int],
+) {
+  require has_read(found, stored, rows), fits_in_a_list(rows.size)
+  claim every wanted: List<Row> {
+    if rows.all_distinct(row => row.id)
+        and is_permutation(wanted, rows)
+        and obeys(wanted, given)
+        and leaves_alone(stored, wanted, ids) {
+      meets_all(nodes_of(wanted, by_age(rows)), given, found.entries())
+        and marks.are_kept(ids, nodes_of(wanted, by_age(rows)), found.entries(), found.sides())
+    }
+  } by {
+    wanted_keeps_marks(stored, by_age(rows), wanted, given, ids)
+  }
+}
+
+proof fn order_leaves_marks_alone(
+  found: Survey<Row, Int>,
+  stored: Stored,
+  rows: [Row],
+  ordered: [Row],
+  ids: [Int],
+) {
+  require has_read(found, stored, rows),
+    rows.all_distinct(row => row.id),
+    is_order_of(found, ordered)
+  require every correction: Correction<Int> {
+    if marks.stand_for(ids, correction, found.entries(), found.sides()) {
+      found.corrections_given().has(correction)
+    }
+  }
+
+  claim leaves_alone(stored, ordered, ids)
+
+  prove meets_all(found.order_of_nodes(), found.corrections_given(), found.entries())
+  prove marks.are_kept(ids, found.order_of_nodes(), found.entries(), found.sides())
+
+  marks_fit_rows(stored, by_age(rows), found.order_of_nodes(), ordered, ids)
+}
+
 proof fn missing_ids_fit_rows(stored: Stored, rows: [Row], sorted: [Row], ids: [Int]) {
   require is_permutation(sorted, rows)
   claim (marks.first_missing(ids, sorted.map(row => entry_of(stored, row))) is none)

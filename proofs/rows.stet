@@ -68,6 +68,31 @@ proof fn link_fits_rows(
   }
 }
 
+// Whether these are a survey's rows, in its order.
+spec fn is_order_of(found: Survey<Row, Int>, ordered: [Row]) -> Bool {
+  ordered == found.order_of_nodes().map(node => found.items_as_read()[node])
+    and ordered.map(row => row.id) == found.order_of_nodes().map(node => found.entries()[node].id)
+}
+
+// Sorting the rows neither makes a duplicate nor hides one.
+proof fn survey_fits_rows(found: Survey<Row, Int>, stored: Stored, rows: [Row]) {
+  require has_read(found, stored, rows)
+  claim found.entries().all_distinct(entry => entry.id) == rows.all_distinct(row => row.id)
+}
+
+proof fn plan_fits_rows(found: Survey<Row, Int>, stored: Stored, rows: [Row], made: Plan) {
+  require has_read(found, stored, rows), rows.all_distinct(row => row.id)
+  require is_order_of(found, made.order), is_permutation(made.order, rows)
+  require repairs.are_right(made.repairs, found.entries_in_order(), found.sides())
+  claim made.is_right(stored, rows)
+
+  prove found.entries_in_order().size == made.order.size
+  prove every at, row in made.order { found.entries_in_order()[at] == entry_of(stored, row) }
+
+  repairs_fit_rows(stored, made.order, found.entries_in_order(), found.sides(), made.repairs)
+  permutation_distinct(made.order, rows, row => row.id)
+}
+
 proof fn repairs_fit_rows(
   stored: Stored,
   rows: [Row],
@@ -91,12 +116,7 @@ proof fn repairs_fit_rows(
     }
   }
 
-  claim every repair in changes {
-    repair.was != repair.to and any row in rows {
-      row.id == repair.item
-        and repair.was == if repair.side is :previous { row.previous } else { row.next }
-    }
-  }
+  claim every repair in changes { is_needed(stored, rows, repair) }
 }
 
 proof fn order_fits_rows(
@@ -162,4 +182,30 @@ proof fn wanted_fits_nodes(stored: Stored, rows: [Row], wanted: [Row]) {
     == wanted.map(row => row.id)
 
   permutation_distinct(wanted, rows, row => row.id)
+}
+
+// An order of the rows that meets the corrections is an order of the nodes that does.
+proof fn wanted_orders_fit_nodes(
+  found: Survey<Row, Int>,
+  stored: Stored,
+  rows: [Row],
+  given: [Correction<Int>],
+) {
+  require has_read(found, stored, rows), found.is_uncorrected(), fits_in_a_list(rows.size)
+  claim found.corrections_given() + given == given
+  claim every wanted: List<Row> {
+    if rows.all_distinct(row => row.id) and is_permutation(wanted, rows) and obeys(wanted, given) {
+      meets_all(nodes_of(wanted, by_age(rows)), given, found.entries())
+    }
+  } by {
+    wanted_fits_nodes(stored, by_age(rows), wanted)
+  }
+}
+
+proof fn order_obeys(found: Survey<Row, Int>, ordered: [Row], given: [Correction<Int>]) {
+  require is_order_of(found, ordered),
+    every correction in given { found.corrections_given().has(correction) }
+  claim obeys(ordered, given)
+
+  prove meets_all(found.order_of_nodes(), found.corrections_given(), found.entries())
 }
