@@ -51,19 +51,19 @@ proof fn joined_has_each_piece(found: [List<Row>]) {
 }
 
 // Whether a piece is a stretch of the chain.
-spec fn is_run(chain: [Row], piece: [Row]) -> Bool {
+spec fn is_stretch(chain: [Row], piece: [Row]) -> Bool {
   first = piece.first() else return false
   start = place_of(chain, first.id)
   0 <= start <= chain.size - piece.size and every at, row in piece { row == chain[start + at] }
 }
 
-proof fn piece_is_a_run(stored: Stored, chain: [Row], piece: [Row]) {
+proof fn piece_is_a_stretch(stored: Stored, chain: [Row], piece: [Row]) {
   require is_intact(stored, chain), is_chain(stored, piece), every row in piece { chain.has(row) }
-  claim is_run(chain, piece)
+  claim is_stretch(chain, piece)
 
   last = piece.size - 1
   if last > 0 {
-    piece_is_a_run(stored, chain, piece[..last])
+    piece_is_a_stretch(stored, chain, piece[..last])
     prove piece[last - 1] == chain[place_of(chain, piece[0].id) + last - 1]
   }
 }
@@ -93,7 +93,7 @@ proof fn neighbors_share_a_piece(
 ) {
   require is_intact(stored, chain), is_permutation(found.flat_map(piece => piece), chain)
   require are_unlinked(stored, found), found.has(front), found.has(back)
-  require is_run(chain, front), is_run(chain, back)
+  require is_stretch(chain, front), is_stretch(chain, back)
   require 1 <= at < chain.size, front.has(chain[at - 1]), back.has(chain[at])
   claim front == back
 
@@ -119,7 +119,7 @@ proof fn piece_is_whole(stored: Stored, chain: [Row], found: [List<Row>], piece:
   require are_unlinked(stored, found), found.has(piece)
   claim piece == chain
 
-  piece_is_a_run(stored, chain, piece)
+  piece_is_a_stretch(stored, chain, piece)
   start = place_of(chain, piece[0].id)
   end = start + piece.size
   if start > 0 and found.first_where(other => other.has(chain[start - 1])) is some(front) {
@@ -141,6 +141,22 @@ spec fn are_in_line(chain: [Row], entries: [Entry<Int>], side: Side) -> Bool {
     }
 }
 
+proof fn intact_rows_need_nothing(stored: Stored, chain: [Row], rows: [Row], answers: Answers) {
+  require is_intact(stored, chain), is_permutation(rows, chain), answers.order == chain
+  require every fault in answers.faults {
+    is_real(fault, entries_of(stored, rows), sides_of(stored))
+  }
+
+  require every repair in answers.repairs { is_needed(stored, chain, repair) }
+  claim answers.faults.is_empty() and answers.repairs.is_empty()
+
+  if answers.faults.first() is some(fault) {
+    intact_rows_have_no_fault(stored, chain, by_age(rows), fault)
+  }
+
+  if answers.repairs.first() is some(repair) { prove repair.was != repair.to }
+}
+
 proof fn intact_rows_have_no_fault(stored: Stored, chain: [Row], rows: [Row], fault: Fault<Int>) {
   require is_intact(stored, chain), is_permutation(rows, chain)
   claim not is_real(fault, rows.map(row => entry_of(stored, row)), sides_of(stored))
@@ -157,7 +173,7 @@ proof fn intact_rows_have_no_fault(stored: Stored, chain: [Row], rows: [Row], fa
   match fault {
     :duplicate(id, _) => { prove entries.count(entry => entry.id == id) <= 1 }
     :broken_link(side, item, missing) => if sides_of(stored).has(side) {
-      prove not found_faults.is_broken(entries, side, item, missing)
+      prove not faults.is_broken(entries, side, item, missing)
     }
     :fork(side, at, _) => if sides_of(stored).has(side) {
       no_link_is_shared(chain, entries, side, at)
@@ -183,12 +199,12 @@ proof fn every_link_is_returned(
   instead: Int?,
 ) {
   require are_in_line(chain, entries, :previous), are_in_line(chain, entries, :next)
-  claim not found_faults.is_disagreement(entries, side, item, neighbor, instead)
+  claim not faults.is_disagreement(entries, side, item, neighbor, instead)
 }
 
 proof fn no_link_is_shared(chain: [Row], entries: [Entry<Int>], side: Side, link: Int?) {
   require are_in_line(chain, entries, side)
-  claim found_faults.holders(entries, side, link).size <= 1
+  claim faults.holders(entries, side, link).size <= 1
 
   prove entries.all_distinct(entry => stored_link(entry, side))
 }

@@ -124,22 +124,3 @@ proof fn missing_ids_fit_rows(stored: Stored, rows: [Row], sorted: [Row], ids: [
       any row in rows { row.id == id }
     }
 }
-
-proof fn same_corrections_answer_alike(a: Survey<Row, Int>, b: Survey<Row, Int>) {
-  require a.has_same_reading(b)
-  require every correction: Correction<Int> {
-    a.corrections_given().has(correction) == b.corrections_given().has(correction)
-  }
-
-  claim answer_alike(a, b)
-
-  counting.orders_by_counts(a.uncorrected_nodes(), a.entries().size)
-  closeness.closest_orders_agree(
-    a.order_of_nodes(),
-    a.corrections_given(),
-    b.order_of_nodes(),
-    b.corrections_given(),
-    a.entries(),
-    a.uncorrected_nodes(),
-  )
-}

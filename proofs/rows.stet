@@ -1,23 +1,30 @@
 // Lemmas that carry what's proved of entries and nodes over to the caller's rows.
 part of proved
 
+// Whether these are a survey's rows, in its chains.
+spec fn are_chains_of(found: Survey<Row, Int>, row_chains: [List<Row>]) -> Bool {
+  (every nodes in found.chains_of_nodes() {
+    every node in nodes { node < found.items_as_read().size }
+  })
+    and row_chains
+      == found.chains_of_nodes().map(nodes => nodes.map(node => found.items_as_read()[node]))
+}
+
 proof fn chains_fit_rows(
+  found: Survey<Row, Int>,
   stored: Stored,
-  rows: [Row],
-  as_read: Links<Int>,
-  node_chains: [List<Node>],
+  unsorted: [Row],
   row_chains: [List<Row>],
 ) {
-  require as_read.entries == rows.map(row => entry_of(stored, row))
-  require are_assembled_but_for_strays(as_read, node_chains)
-  require every chain in node_chains {
-    every node in chain { node < rows.size }
-  }
+  spec rows = by_age(unsorted)
 
-  require row_chains == node_chains.map(chain => chain.map(node => rows[node]))
+  require has_read(found, stored, unsorted), are_chains_of(found, row_chains)
+
   claim every chain in row_chains { is_chain(stored, chain) }
   claim if rows.all_distinct(row => row.id) { none_can_be_joined(stored, rows, row_chains) }
 
+  as_read = found.links_as_read()
+  node_chains = found.chains_of_nodes()
   previous = as_read.targets(:previous)
   next = as_read.targets(:next)
   prove every at, chain in row_chains { is_chain(stored, chain) } by {
@@ -119,28 +126,18 @@ proof fn repairs_fit_rows(
   claim every repair in changes { is_needed(stored, rows, repair) }
 }
 
-proof fn order_fits_rows(
-  rows: [Row],
-  node_order: [Node],
-  node_chains: [List<Node>],
-  ordered: [Row],
-  row_chains: [List<Row>],
-) {
-  require every node in node_order { node < rows.size }
-  require every nodes in node_chains { only(node_order, nodes) == nodes }
-  require every nodes in node_chains {
-    every node in nodes { node < rows.size }
-  }
+proof fn order_fits_rows(found: Survey<Row, Int>, ordered: [Row], row_chains: [List<Row>]) {
+  spec rows = found.items_as_read()
 
-  require ordered == node_order.map(node => rows[node])
-  require row_chains == node_chains.map(nodes => nodes.map(node => rows[node]))
+  require found.is_uncorrected(), is_order_of(found, ordered), are_chains_of(found, row_chains)
+
   claim if rows.all_distinct(row => row.id) {
     every chain in row_chains { ordered.filter(row => chain.has(row)) == chain }
   }
 
   if rows.all_distinct(row => row.id) {
     prove every at, chain in row_chains { ordered.filter(row => chain.has(row)) == chain } by {
-      picking_commutes(rows, node_order, node_chains[at], chain)
+      picking_commutes(rows, found.order_of_nodes(), found.chains_of_nodes()[at], chain)
     }
   }
 }
@@ -158,7 +155,16 @@ proof fn picking_commutes(rows: [Row], ordered: [Node], nodes: [Node], chain: [R
   }
 }
 
-proof fn ids_fit_rows(stored: Stored, rows: [Row], sorted: [Row], id: Int) {
+proof fn ids_fit_rows(found: Survey<Row, Int>, stored: Stored, rows: [Row]) {
+  require has_read(found, stored, rows)
+  claim every id: Int {
+    found.entries().count(entry => entry.id == id) == rows.count(row => row.id == id)
+  } by {
+    sorting_keeps_counts(stored, rows, by_age(rows), id)
+  }
+}
+
+proof fn sorting_keeps_counts(stored: Stored, rows: [Row], sorted: [Row], id: Int) {
   require is_permutation(sorted, rows)
   claim sorted.map(row => entry_of(stored, row)).count(entry => entry.id == id)
     == rows.count(row => row.id == id)
@@ -166,46 +172,11 @@ proof fn ids_fit_rows(stored: Stored, rows: [Row], sorted: [Row], id: Int) {
   prove sorted.count(row => row.id == id) == rows.count(row => row.id == id)
 }
 
-// The position that each wanted row has in `rows`.
-spec fn nodes_of(wanted: [Row], rows: [Row]) -> [Node] {
-  require fits_in_a_list(rows.size)
-
-  wanted.map(row => Node(rows.find(row) else rows.size))
-}
-
-proof fn wanted_fits_nodes(stored: Stored, rows: [Row], wanted: [Row]) {
-  require fits_in_a_list(rows.size), rows.all_distinct(row => row.id), is_permutation(wanted, rows)
-
-  spec nodes = nodes_of(wanted, rows)
-  claim is_order(nodes, rows.size)
-  claim nodes.map(node => rows.map(row => entry_of(stored, row))[node].id)
-    == wanted.map(row => row.id)
-
-  permutation_distinct(wanted, rows, row => row.id)
-}
-
-// An order of the rows that meets the corrections is an order of the nodes that does.
-proof fn wanted_orders_fit_nodes(
-  found: Survey<Row, Int>,
-  stored: Stored,
-  rows: [Row],
-  given: [Correction<Int>],
-) {
-  require has_read(found, stored, rows), found.is_uncorrected(), fits_in_a_list(rows.size)
-  claim found.corrections_given() + given == given
-  claim every wanted: List<Row> {
-    if rows.all_distinct(row => row.id) and is_permutation(wanted, rows) and obeys(wanted, given) {
-      meets_all(nodes_of(wanted, by_age(rows)), given, found.entries())
-    }
+proof fn untied_rows_sort_alike(rows: [Row], shuffled: [Row]) {
+  claim if is_permutation(rows, shuffled) and rows.all_distinct(row => row.age) {
+    by_age(rows) == by_age(shuffled)
   } by {
-    wanted_fits_nodes(stored, by_age(rows), wanted)
+    prove by_age(rows).all_distinct(row => row.age)
+    permutation_sorted(by_age(shuffled), by_age(rows), (a, b) => a.age < b.age)
   }
-}
-
-proof fn order_obeys(found: Survey<Row, Int>, ordered: [Row], given: [Correction<Int>]) {
-  require is_order_of(found, ordered),
-    every correction in given { found.corrections_given().has(correction) }
-  claim obeys(ordered, given)
-
-  prove meets_all(found.order_of_nodes(), found.corrections_given(), found.entries())
 }
