@@ -1,4 +1,4 @@
-import ./rows { Stored, read, spell }
+import ./helpers/rows { Stored, read, spell }
 
 fn chains(stored: Stored, text: Str) -> List<Text> { read(stored, text).chains().map(spell) }
 

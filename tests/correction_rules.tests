@@ -1,19 +1,21 @@
 // Tries corrections on tiny tables and generated ones, against the model and the rules in NOTES.md.
-import random { Rng }
-import relink { Correction, Survey }
-import ./correction_model as model
-import ./orders { all_corrections, all_orders, meets }
-import ./rows { Duplicated, Refused, Row, Stored, refusal_of, survey }
-import ./rules { check_repairs, has_duplicates }
-import ./worlds { Damage, Pick }
+import random
+import relink { Correction }
+import ./helpers/checks { check_repairs, check_same }
+import ./helpers/permutations { all_corrections, all_orders, meets, some_facts_about }
+import ./helpers/rows {
+  Duplicated, Refused, Row, Stored, has_duplicates, ids_of, refusal_of, survey,
+}
+import ./helpers/tables { Damage, Pick }
+import ./models/correction_model
 
 // Some order has to meet all of the corrections.
 fn check_accepted(stored: Stored, rows: [Row], given: [Correction<Text>]) {
   found = survey(stored, rows)
   corrected = found.corrected(given)
   order = corrected.order()
-  expect order == model.corrected(stored, found.order(), given)
-  expect corrected.guesses() == model.guesses(stored, order, given)
+  expect order == correction_model.corrected(stored, found.order(), given)
+  expect corrected.guesses() == correction_model.guesses(stored, order, given)
 
   expect ids_of(order).sorted() == ids_of(rows).sorted()
   expect given.all(correction => meets(ids_of(order), correction))
@@ -49,33 +51,19 @@ fn check_some_corrections(stored: Stored, rows: [Row], seed: u32) {
   }
 }
 
-pub fn check_same(a: Survey<Row, Text>, b: Survey<Row, Text>) {
-  expect a.order() == b.order() and a.guesses() == b.guesses() and a.repairs() == b.repairs()
-}
-
-// Usually just a few, since those leave pieces to be moved and cut.
-pub fn some_facts_about(order: [Text], edit rng: Rng) -> List<Correction<Text>> {
-  var facts = all_corrections(order).filter(correction => meets(order, correction))
-  rng.shuffle(edit facts)
-  facts.truncate(if rng.below(3) == 0 { rng.below(facts.size + 1) } else { 1 + rng.below(3) })
-  facts
-}
-
-pub fn ids_of(rows: [Row]) -> List<Text> { rows.map(row => row.id) }
-
 test "every tiny table has the model's guesses, and no corrections change nothing" {
   set_time_limit(120s)
   stored = each(Stored.all)
-  worlds.each_table(stored, each(0..=worlds.largest_size(stored)), rows => {
+  tables.each_table(stored, each(0..=tables.largest_size(stored)), rows => {
     found = survey(stored, rows)
-    expect found.guesses() == model.guesses(stored, found.order(), [])
+    expect found.guesses() == correction_model.guesses(stored, found.order(), [])
     check_same(found, found.corrected([]))
   })
 }
 
 test "every three corrections are accepted or refused rightly, however four rows are in pieces" {
   set_time_limit(120s)
-  var rows = worlds.intact([0, 0, 0, 0])
+  var rows = tables.intact([0, 0, 0, 0])
   for edit row in rows[1..] {
     if each(false, true) { row.previous = "missing" }
   }
@@ -106,17 +94,17 @@ test "corrections work on a damaged chain" (
   writes: List<Damage>,
   seed: u32,
 ) {
-  check_some_corrections(stored, worlds.damaged(ages, writes), seed)
+  check_some_corrections(stored, tables.damaged(ages, writes), seed)
 }
 
 test "corrections work on a tangled table" (stored: Stored, table_seed: u32, seed: u32) {
-  check_some_corrections(stored, worlds.tangled(each(4..=12), table_seed), seed)
+  check_some_corrections(stored, tables.tangled(each(4..=12), table_seed), seed)
 }
 
 test "corrections work on a shattered table" (stored: Stored, table_seed: u32, seed: u32) {
-  check_some_corrections(stored, worlds.shattered(each(4..=12), table_seed), seed)
+  check_some_corrections(stored, tables.shattered(each(4..=12), table_seed), seed)
 }
 
 test "corrections work on a looped table" (stored: Stored, table_seed: u32, seed: u32) {
-  check_some_corrections(stored, worlds.looped(each(2..=9), table_seed), seed)
+  check_some_corrections(stored, tables.looped(each(2..=9), table_seed), seed)
 }

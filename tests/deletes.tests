@@ -1,36 +1,19 @@
 // Rows are deleted from a chain with both links. The right order is known from the chain as it was,
 // and not from any of our rules.
 import relink { Side }
-import ./rows { Row, spell, survey }
-import ./worlds { Pick }
-
-// What's left of a chain after each way to remove rows that weren't neighbors.
-fn remainders(size: Int) -> List<List<Row>> {
-  chain = worlds.intact(List<Pick>.filled(size, 0))
-  var found = List<List<Row>>()
-
-  // Each bit says whether one row is removed.
-  for removed in 0..(1 << size) {
-    if (removed & (removed >> 1)) != 0 { continue }
-    found.push(chain.filter(row => ((removed >> row.age) & 1) == 0))
-  }
-
-  found
-}
-
-fn check_order_is_kept(rows: [Row], seed: u32) {
-  expect spell(survey(:both, worlds.with_ties(rows, seed)).order()) == spell(rows)
-}
+import ./helpers/checks { check_order_is_kept }
+import ./helpers/rows { Row, survey }
+import ./helpers/tables { Pick }
 
 test "removing rows that weren't neighbors never changes the order of the rest" (seed: u32) {
-  for rest in remainders(each(0..=10)) { check_order_is_kept(rest, seed) }
+  for rest in tables.remainders(each(0..=10)) { check_order_is_kept(rest, seed) }
 }
 
 test "after inner rows are removed, one other bad link never changes the order" {
   set_time_limit(120s)
   size = each(3..=8)
   side = each(Side.all)
-  for rest in remainders(size) {
+  for rest in tables.remainders(size) {
     if rest[0].previous is not none or rest[rest.size - 1].next is not none { continue }
 
     // Just its two neighbors name a removed row, and they still do.
@@ -91,7 +74,7 @@ fn add_outcomes(edit outcomes: Set<List<Row>>, rows: [Row], steps: [Step]) {
 
 test "however an insert and a delete race, the old rows keep their order and the new one its gap" {
   set_time_limit(120s)
-  chain = worlds.intact(List<Pick>.filled(each(1..=7), 0))
+  chain = tables.intact(List<Pick>.filled(each(1..=7), 0))
   deleted = chain[each(0..chain.size)].id
   beside = each(0..chain.size)
   side = each(Side.all)
@@ -106,7 +89,7 @@ test "however an insert and a delete race, the old rows keep their order and the
     // An insert gives up if the row that it's to go beside is already gone.
     is_inserted = rows.any(row => row.id == "new")
     for seed in 0..30 {
-      order = survey(:both, worlds.with_ties(rows, u32(seed))).order()
+      order = survey(:both, tables.with_ties(rows, u32(seed))).order()
       expect order.map(row => row.id) == expected.filter(id => is_inserted or id != "new")
     }
   }

@@ -1,6 +1,6 @@
 import relink { DuplicateIds }
-import ./rows { Stored, read, say, shown, spell_guesses, survey }
-import ./worlds
+import ./helpers/rows { Stored, read, say, shown, spell_guesses, survey }
+import ./helpers/tables
 
 fn guessed(stored: Stored, text: Str) -> Text { spell_guesses(read(stored, text)) }
 
@@ -58,7 +58,7 @@ test "there are no guesses while an identity is duplicated" {
 test "with one link, no repair overrules a link to another row unless there's a guess" {
   set_time_limit(120s)
   stored = each(Stored.previous, Stored.next)
-  worlds.each_table(stored, each(0..=worlds.largest_size(stored)), rows => {
+  tables.each_table(stored, each(0..=tables.largest_size(stored)), rows => {
     found = survey(stored, rows)
     overruling = found.repairs()
       .filter(repair => repair.was != repair.item and rows.any(row => row.id == repair.was))

@@ -1,8 +1,8 @@
 // A bad write links a row back to an earlier one, which makes a loop. The rest of the chain shows
 // where that happened, so the right order is known.
 import random
-import ./rows { Row, Stored, spell, survey }
-import ./worlds { Pick }
+import ./helpers/rows { Row, Stored, spell, survey }
+import ./helpers/tables { Pick }
 
 fn link(edit rows: List<Row>, earlier: Size, later: Size, by: Stored) {
   if by is not :next { rows[later].previous = rows[earlier].id }
@@ -25,7 +25,7 @@ test "a link that points back never changes the order, whichever links join the 
   }
 
   link(edit rows, last, first, in_loop)
-  expect spell(survey(:both, worlds.with_ties(rows, seed)).order()) == spell(rows)
+  expect spell(survey(:both, tables.with_ties(rows, seed)).order()) == spell(rows)
 }
 
 test "a middle row that's rewritten to follow the last one goes back where it was" (
@@ -36,7 +36,7 @@ test "a middle row that's rewritten to follow the last one goes back where it wa
   // Rewriting an end can make a loop with no branch, which only the fallback can open.
   if ages.is_empty() or not (0 < row % ages.size < ages.size - 1) { return }
 
-  var rows = worlds.damaged(ages, [:point_next(row, next)])
+  var rows = tables.damaged(ages, [:point_next(row, next)])
   rows[row % rows.size].previous = rows[rows.size - 1].id
   expect survey(:both, rows).order() == rows
 }

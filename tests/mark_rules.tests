@@ -1,42 +1,20 @@
 // Tries marks on tiny tables and generated ones, against the model and the rules in NOTES.md.
 import random
 import relink { Correction }
-import ./correction_model as model
-import ./correction_rules { check_same, ids_of, some_facts_about }
-import ./orders { all_orders, meets }
-import ./rows { Duplicated, Row, Stored, Unmarked, mark_refusal_of, refusal_of, survey }
-import ./rules { check_repairs, has_duplicates }
-import ./worlds
-
-// Works out the refusal by going through every order. Returns none if there shouldn't be one.
-fn expected_refusal(
-  stored: Stored,
-  rows: [Row],
-  given: [Correction<Text>],
-  read_only: [Row],
-) -> Unmarked? {
-  var possible = all_orders(ids_of(rows)).filter(order => given.all(said => meets(order, said)))
-  for row in read_only {
-    for at, said in model.said_by(stored, row) {
-      if row.link(stored.sides()[at]) is some(id) and not ids_of(rows).has(id) {
-        return Unmarked { item: row.id, reason: :broken_link(id) }
-      }
-
-      possible.retain(order => meets(order, said))
-      if possible.is_empty() {
-        return Unmarked { item: row.id, reason: :cannot_be_met(said) }
-      }
-    }
-  }
-
-  none
+import ./helpers/checks { check_repairs, check_same }
+import ./helpers/permutations { some_facts_about }
+import ./helpers/rows {
+  Duplicated, Row, Stored, has_duplicates, ids_of, mark_refusal_of, refusal_of, survey,
 }
+import ./helpers/tables
+import ./models/correction_model
+import ./models/mark_model
 
 // Some order has to meet all of the corrections. Returns whether the marks were accepted too.
 fn check_marks(stored: Stored, rows: [Row], given: [Correction<Text>], read_only: [Row]) -> Bool {
   found = survey(stored, rows)
   ids = ids_of(read_only)
-  refusal = expected_refusal(stored, rows, given, read_only)
+  refusal = mark_model.refusal(stored, rows, given, read_only)
   expect mark_refusal_of(found.corrected(given), ids) == refusal
   if refusal is not none {
     expect mark_refusal_of(found, ids) is not none
@@ -49,9 +27,9 @@ fn check_marks(stored: Stored, rows: [Row], given: [Correction<Text>], read_only
   check_repairs(stored, rows, marked)
   expect marked.faults() == found.faults() and marked.chains() == found.chains()
 
-  all = given + read_only.flat_map(row => model.said_by(stored, row))
-  expect marked.order() == model.corrected(stored, found.order(), all)
-  expect marked.guesses() == model.guesses(stored, marked.order(), all)
+  all = given + read_only.flat_map(row => correction_model.said_by(stored, row))
+  expect marked.order() == correction_model.corrected(stored, found.order(), all)
+  expect marked.guesses() == correction_model.guesses(stored, marked.order(), all)
 
   var in_turn = found.with_read_only([])
   for id in ids.reversed() { in_turn = in_turn.with_read_only([id, id]) }
@@ -86,7 +64,7 @@ test "every set of marks is accepted or refused rightly, on every tiny table" {
     if each(false, true) { places.push(at) }
   }
 
-  worlds.each_table(stored, size, rows => {
+  tables.each_table(stored, size, rows => {
     _ = check_marks(stored, rows, [], places.map(at => rows[at]))
   })
 }
@@ -96,7 +74,7 @@ test "marks and corrections work together on a tangled table" (
   table_seed: u32,
   seed: u32,
 ) {
-  check_some_marks(stored, worlds.tangled(each(3..=6), table_seed), seed)
+  check_some_marks(stored, tables.tangled(each(3..=6), table_seed), seed)
 }
 
 test "marks and corrections work together on a shattered table" (
@@ -104,5 +82,5 @@ test "marks and corrections work together on a shattered table" (
   table_seed: u32,
   seed: u32,
 ) {
-  check_some_marks(stored, worlds.shattered(each(3..=6), table_seed), seed)
+  check_some_marks(stored, tables.shattered(each(3..=6), table_seed), seed)
 }

@@ -1,5 +1,5 @@
 import relink { Repair }
-import ./rows {
+import ./helpers/rows {
   Duplicated, Refused, Stored, Unmarked, mark_refusal_of, read, refusal_of, say, shown,
 }
 

@@ -1,9 +1,7 @@
 // A row is moved within a chain with both links, but its old neighbors are never written.
 import relink { Repair }
-import ./rows { read, shown, spell, survey }
-import ./worlds { Pick }
-
-fn order(text: Str) -> Text { spell(read(:both, text).order()) }
+import ./helpers/rows { order_of, read, shown, spell, survey }
+import ./helpers/tables { Pick }
 
 test "a move toward the end that's cut short is finished, and so is one to the very start" {
   (text, order) = each(
@@ -28,33 +26,33 @@ test "a move toward the start that's cut short is finished" {
 }
 
 test "a move is finished past racing inserts or a removed row, and beside another move" {
-  expect order("a>m m<c>x c<x>d c<y>d y<d>m d<m>e m<e") == "a c x y d m e"
-  expect order("a>m m<c>g g<d>m d<m>e m<e") == "a c d m e"
-  expect order("a>m m<c>m c<m>d m<d>n n<e>n e<n>f n<f") == "a c m d e n f"
+  expect order_of(:both, "a>m m<c>x c<x>d c<y>d y<d>m d<m>e m<e") == "a c x y d m e"
+  expect order_of(:both, "a>m m<c>g g<d>m d<m>e m<e") == "a c d m e"
+  expect order_of(:both, "a>m m<c>m c<m>d m<d>n n<e>n e<n>f n<f") == "a c m d e n f"
 }
 
 test "branches on both sides of a row in a third chain aren't taken for a move" {
-  expect order("a>m a<m>b m<b x>m m<y") == "a x m y b"
+  expect order_of(:both, "a>m a<m>b m<b x>m m<y") == "a x m y b"
 }
 
 test "a branch that rejoins its host isn't taken for a move" {
-  expect order("a>b a<b>c b<c>a a<x>b") == "a x b c"
-  expect order("c<a>b a<b>c b<c b<x>c") == "a b x c"
+  expect order_of(:both, "a>b a<b>c b<c>a a<x>b") == "a x b c"
+  expect order_of(:both, "c<a>b a<b>c b<c b<x>c") == "a b x c"
 }
 
 test "a row that a third chain's end names isn't taken to have moved" {
-  expect order("a>m a<m>b m<b>m m<x m<y") == "a m x y b"
+  expect order_of(:both, "a>m a<m>b m<b>m m<x m<y") == "a m x y b"
 }
 
 test "wherever a row is moved from and to, the order is the one that the move meant" (seed: u32) {
-  meant = worlds.intact(List<Pick>.filled(each(2..=9), 0))
+  meant = tables.intact(List<Pick>.filled(each(2..=9), 0))
   for moved in meant {
     // The row came from this gap among the others.
     for gap in 0..meant.size {
       var others = meant.filter(row => row != moved)
       if gap > 0 { others[gap - 1].next = moved.id }
       if gap < others.size { others[gap].previous = moved.id }
-      expect spell(survey(:both, worlds.with_ties(others + [moved], seed)).order()) == spell(meant)
+      expect spell(survey(:both, tables.with_ties(others + [moved], seed)).order()) == spell(meant)
     }
   }
 }

@@ -1,45 +1,43 @@
 import relink { Repair }
-import ./rows { Stored, parse, read, spell }
-
-fn order(stored: Stored, text: Str) -> Text { spell(read(stored, text).order()) }
+import ./helpers/rows { Stored, order_of, parse, read, spell }
 
 test "a side branch goes directly after its fork" {
-  expect order(:previous, "a a<b b<c c<d a<x x<y") == "a x y b c d"
-  expect order(:both, "a>b a<b>c b<c a<x") == "a x b c"
+  expect order_of(:previous, "a a<b b<c c<d a<x x<y") == "a x y b c d"
+  expect order_of(:both, "a>b a<b>c b<c a<x") == "a x b c"
 }
 
 test "a branch that leads to an item goes directly before it" {
-  expect order(:next, "a>b b>c c>d d x>c") == "a b x c d"
-  expect order(:both, "a>b a<b>c b<c x>c") == "a b x c"
+  expect order_of(:next, "a>b b>c c>d d x>c") == "a b x c d"
+  expect order_of(:both, "a>b a<b>c b<c x>c") == "a b x c"
 }
 
 test "a row whose neighbors were never updated goes between them" {
-  expect order(:both, "a>b a<b a<x>b") == "a x b"
+  expect order_of(:both, "a>b a<b a<x>b") == "a x b"
 }
 
 test "two rows that were inserted at one place both stay there" {
   stored = each(Stored.all)
-  expect order(stored, "p>a p<a>x y<b>c b<c>d c<d a<x>b a<y>b") == "p a x y b c d"
-  expect order(stored, "p>q p<q>a q<a>x y<b>c b<c a<x>b a<y>b") == "p q a x y b c"
+  expect order_of(stored, "p>a p<a>x y<b>c b<c>d c<d a<x>b a<y>b") == "p a x y b c d"
+  expect order_of(stored, "p>q p<q>a q<a>x y<b>c b<c a<x>b a<y>b") == "p q a x y b c"
 }
 
 test "chains that overlap go one after the other, whichever items hold the links" {
-  expect order(:both, "y>b y<b>c b<c>d c<d p>a p<a>y a<x>b") == "p a x y b c d"
+  expect order_of(:both, "y>b y<b>c b<c>d c<d p>a p<a>y a<x>b") == "p a x y b c d"
 }
 
 test "a ring of overlapping chains starts with the first by the fallback" {
-  expect order(:both, "b<v>a v<a>x a<x>b a<y>b y<b>u b<u>a") == "v a x y b u"
-  expect order(:both, "a<y>b y<b>u b<u>a b<v>a v<a>x a<x>b") == "y b u v a x"
+  expect order_of(:both, "b<v>a v<a>x a<x>b a<y>b y<b>u b<u>a") == "v a x y b u"
+  expect order_of(:both, "a<y>b y<b>u b<u>a b<v>a v<a>x a<x>b") == "y b u v a x"
 }
 
 test "equal branches are in fallback order" {
-  expect order(:previous, "a a<x a<y a<z") == "a x y z"
-  expect order(:next, "x>a y>a z>a a") == "x y z a"
+  expect order_of(:previous, "a a<x a<y a<z") == "a x y z"
+  expect order_of(:next, "x>a y>a z>a a") == "x y z a"
 }
 
 test "equal branches of several items go by the items that name the fork" {
-  expect order(:previous, "y<q z<r x<p a a<x a<y a<z") == "a x p y q z r"
-  expect order(:next, "q>y r>z p>x x>a y>a z>a a") == "p x q y r z a"
+  expect order_of(:previous, "y<q z<r x<p a a<x a<y a<z") == "a x p y q z r"
+  expect order_of(:next, "q>y r>z p>x x>a y>a z>a a") == "p x q y r z a"
 }
 
 test "equal branches that lead to a fork are in fallback order, whatever their first items" {
@@ -52,50 +50,50 @@ test "equal branches that lead to a fork are in fallback order, whatever their f
 }
 
 test "side branches are in the fallback order of the items that join them, whatever their sizes" {
-  expect order(:previous, "a a<b b<c c<d a<x a<y y<q a<z") == "a x y q z b c d"
-  expect order(:next, "q>y x>a y>a z>a b>c c>d d>a a") == "b c d x q y z a"
+  expect order_of(:previous, "a a<b b<c c<d a<x a<y y<q a<z") == "a x y q z b c d"
+  expect order_of(:next, "q>y x>a y>a z>a b>c c>d d>a a") == "b c d x q y z a"
 }
 
 test "a branch of a branch goes after its own fork" {
-  expect order(:previous, "a a<b b<c c<d d<e e<f a<x x<y y<z x<w") == "a x w y z b c d e f"
+  expect order_of(:previous, "a a<b b<c c<d d<e e<f a<x x<y y<z x<w") == "a x w y z b c d e f"
 }
 
 test "separate chains are in fallback order" {
-  expect order(each(Stored.all), "c>d a>b a<b c<d") == "c d a b"
+  expect order_of(each(Stored.all), "c>d a>b a<b c<d") == "c d a b"
 }
 
 test "the real start is first, and the real end is last" {
-  expect order(:previous, "y<m x<n a") == "a m n"
-  expect order(:next, "z m>x n>y") == "m n z"
-  expect order(:both, "y<z x<m>y a>x") == "a m z"
+  expect order_of(:previous, "y<m x<n a") == "a m n"
+  expect order_of(:next, "z m>x n>y") == "m n z"
+  expect order_of(:both, "y<z x<m>y a>x") == "a m z"
 }
 
 test "the fallback decides between a whole chain and one that's broken at both ends" {
-  expect order(:both, "a>b a<b x<m>y") == "a b m"
-  expect order(:both, "x<m>y a>b a<b") == "m a b"
+  expect order_of(:both, "a>b a<b x<m>y") == "a b m"
+  expect order_of(:both, "x<m>y a>b a<b") == "m a b"
 }
 
 test "an opened loop has no real start or end" {
-  expect order(:previous, "b<a a<b z") == "z a b"
-  expect order(:next, "z a>b b>a") == "a b z"
+  expect order_of(:previous, "b<a a<b z") == "z a b"
+  expect order_of(:next, "z a>b b>a") == "a b z"
 }
 
 test "a branch with two possible places goes where a previous link puts it" {
-  expect order(:both, "a>b a<b>c b<c a<x>c") == "a x b c"
-  expect order(:both, "a>b a<b>c b<c>x c<d a<x") == "a x b c d"
+  expect order_of(:both, "a>b a<b>c b<c a<x>c") == "a x b c"
+  expect order_of(:both, "a>b a<b>c b<c>x c<d a<x") == "a x b c d"
 }
 
 test "a stray link between the insides of two chains moves neither" {
-  expect order(:both, "a>b a<b p>b p<q") == "a b p q"
+  expect order_of(:both, "a>b a<b p>b p<q") == "a b p q"
 }
 
 test "of two chains that are branches of each other, the longer is the host" {
-  expect order(:both, "b<x>y x<y x<a>b a<b>c b<c>d c<d") == "a b x y c d"
+  expect order_of(:both, "b<x>y x<y x<a>b a<b>c b<c>d c<d") == "a b x y c d"
 }
 
 test "of equally long chains that are branches of each other, the fallback picks the host" {
-  expect order(:both, "p<x>y x<y x<a>b a<b>c b<c a<p>q p<q>r q<r") == "a p x y q r b c"
-  expect order(:both, "p<x>y x<y a<p>q p<q>r q<r x<a>b a<b>c b<c") == "p x a b c y q r"
+  expect order_of(:both, "p<x>y x<y x<a>b a<b>c b<c a<p>q p<q>r q<r") == "a p x y q r b c"
+  expect order_of(:both, "p<x>y x<y a<p>q p<q>r q<r x<a>b a<b>c b<c") == "p x a b c y q r"
 }
 
 test "items that tie keep the order that they were passed in" {

@@ -1,5 +1,5 @@
 import relink { DuplicateIds, Repair }
-import ./rows { Stored, read, spell }
+import ./helpers/rows { Stored, read, spell }
 
 test "a fork is repaired by hanging the main line from the side branch" {
   expect read(:previous, "a a<b b<c a<x").repairs()

@@ -1,8 +1,9 @@
 // Tries the rules in NOTES.md on all tiny tables, and on generated larger ones.
-import relink { DuplicateIds, Repair, Side, Survey }
-import ./rows { Row, Stored, spell, survey }
-import ./stray_model
-import ./worlds { Damage, Pick }
+import relink { Repair, Side, Survey }
+import ./helpers/checks { check_repairs }
+import ./helpers/rows { Row, Stored, by_age, has_duplicates, spell, survey }
+import ./helpers/tables { Damage, Pick }
+import ./models/stray_model
 
 fn check_rules(stored: Stored, rows: [Row]) {
   found = survey(stored, rows)
@@ -65,65 +66,39 @@ fn check_branches(order: [Row], side: Side) {
   }
 }
 
-pub fn check_repairs(stored: Stored, rows: [Row], found: Survey<Row, Text>) {
-  if has_duplicates(rows) {
-    expect found.faults()[0] is :duplicate(_, _)
-    ids = by_age(rows).map(row => row.id)
-    repeated = Set.of(ids.filter(id => ids.count(other => other == id) > 1)).keys()
-    expect found.repairs() fails DuplicateIds { ids: repeated }
-    return
-  }
-
-  var mended = copy rows
-  for repair in found.repairs() {
-    edit row = mended.first_where(row => row.id == repair.item) else panic("no such row")
-    expect stored.sides().has(repair.side)
-    expect row.link(repair.side) == repair.was and repair.was != repair.to
-    row.set_link(repair.side, repair.to)
-  }
-
-  again = survey(stored, mended)
-  expect again.faults() == [] and again.repairs() == []
-  expect again.chains().map(spell) == if rows.is_empty() { [] } else { [spell(found.order())] }
-}
-
 fn is_linked(stored: Stored, earlier: Row, later: Row) -> Bool {
   (stored is not :next and later.previous == earlier.id)
     or (stored is not :previous and earlier.next == later.id)
 }
 
-pub fn has_duplicates(rows: [Row]) -> Bool { Set.of(rows.map(row => row.id)).size < rows.size }
-
-fn by_age(rows: [Row]) -> List<Row> { rows.sorted_by(row => row.age) }
-
 test "the rules hold for every tiny table" {
   set_time_limit(120s)
   stored = each(Stored.all)
-  worlds.each_table(
+  tables.each_table(
     stored,
-    each(0..=worlds.largest_size(stored)),
+    each(0..=tables.largest_size(stored)),
     rows => check_rules(stored, rows),
   )
 }
 
 test "the rules hold for a damaged chain" (stored: Stored, ages: List<Pick>, writes: List<Damage>) {
-  check_rules(stored, worlds.damaged(ages, writes))
+  check_rules(stored, tables.damaged(ages, writes))
 }
 
 test "the rules hold for a tangled table" (stored: Stored, seed: u32) {
-  check_rules(stored, worlds.tangled(each(4..=12), seed))
+  check_rules(stored, tables.tangled(each(4..=12), seed))
 }
 
 test "the rules hold for a shattered table" (stored: Stored, seed: u32) {
-  check_rules(stored, worlds.shattered(each(4..=12), seed))
+  check_rules(stored, tables.shattered(each(4..=12), seed))
 }
 
 test "the rules hold for a looped table" (stored: Stored, seed: u32) {
-  check_rules(stored, worlds.looped(each(2..=9), seed))
+  check_rules(stored, tables.looped(each(2..=9), seed))
 }
 
 test "an intact chain comes back in its own order" (stored: Stored, ages: List<Pick>) {
-  rows = worlds.intact(ages)
+  rows = tables.intact(ages)
   found = survey(stored, by_age(rows))
   expect found.order() == rows and found.faults() == [] and found.repairs() == []
   expect found.chains() == if rows.is_empty() { [] } else { [rows] }
@@ -135,8 +110,8 @@ test "with both links stored, one bad link never changes the order" (
   to: Pick?,
 ) {
   write = each(Damage.point_previous(row, to), Damage.point_next(row, to))
-  found = survey(:both, worlds.damaged(ages, [write]))
-  expect spell(found.order()) == spell(worlds.intact(ages)) and found.repairs().size <= 1
+  found = survey(:both, tables.damaged(ages, [write]))
+  expect spell(found.order()) == spell(tables.intact(ages)) and found.repairs().size <= 1
 }
 
 test "with both links stored, one link to a missing row is put back as it was" (
@@ -145,7 +120,7 @@ test "with both links stored, one link to a missing row is put back as it was" (
   side: Side,
 ) {
   if ages.is_empty() { return }
-  intact = worlds.intact(ages)
+  intact = tables.intact(ages)
   at = row % intact.size
   var rows = copy intact
   rows[at].set_link(side, "missing")
@@ -161,6 +136,6 @@ test "a deleted row doesn't change the order of the rest" (
   ages: List<Pick>,
   row: Pick,
 ) {
-  rows = worlds.damaged(ages, [:delete(row)])
+  rows = tables.damaged(ages, [:delete(row)])
   expect survey(stored, rows).order() == rows
 }

@@ -1,7 +1,6 @@
-import relink { Correction }
 import /src/links { Node }
 import /src/runs { Runs }
-import ./orders { all_corrections, all_orders, meets }
+import ./helpers/permutations { all_corrections, all_orders, meets }
 
 // Tries each way to add `depth` more corrections. `possible` is the orders that meet those so far.
 fn check_additions(runs: Runs, possible: [List<Node>], nodes: [Node], depth: Int) {

@@ -1,6 +1,6 @@
 // Examples of a stray link that closes a loop, in a chain with both links that has other damage.
 import relink { Repair }
-import ./rows { Duplicated, read, shown, spell }
+import ./helpers/rows { Duplicated, read, shown, spell }
 
 test "racing inserts stay in their gap when one end names the other" {
   found = read(:both, "a>b a<b>x y<c>d c<d>a b<x>c b<y>c")

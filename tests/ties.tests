@@ -1,7 +1,7 @@
 // Items that tie in the fallback keep the order in which they were passed. So a table with ties
 // has the same answers as one whose fallback goes on to compare each row's place in the list.
-import ./rows { Row, Stored, survey }
-import ./worlds { Damage, Pick }
+import ./helpers/rows { Row, Stored, has_duplicates, survey }
+import ./helpers/tables { Damage, Pick }
 
 fn check_ties(stored: Stored, rows: [Row]) {
   var numbered = copy rows
@@ -12,7 +12,7 @@ fn check_ties(stored: Stored, rows: [Row]) {
   expect tied.order() == unnumbered(apart.order(), rows.size)
   expect tied.chains() == apart.chains().map(chain => unnumbered(chain, rows.size))
   expect tied.faults() == apart.faults()
-  if Set.of(rows.map(row => row.id)).size == rows.size { expect tied.repairs() == apart.repairs() }
+  if not has_duplicates(rows) { expect tied.repairs() == apart.repairs() }
 }
 
 fn unnumbered(rows: [Row], size: Int) -> List<Row> {
@@ -25,7 +25,7 @@ test "tied rows of a damaged chain keep the order that they were passed in" (
   writes: List<Damage>,
   seed: u32,
 ) {
-  check_ties(stored, worlds.with_ties(worlds.damaged(ages, writes), seed))
+  check_ties(stored, tables.with_ties(tables.damaged(ages, writes), seed))
 }
 
 test "tied rows of a tangled table keep the order that they were passed in" (
@@ -33,5 +33,5 @@ test "tied rows of a tangled table keep the order that they were passed in" (
   seed: u32,
 ) {
   // A sort can be stable on short lists alone.
-  check_ties(stored, worlds.with_ties(worlds.tangled(each(4, 12, 150), seed), seed))
+  check_ties(stored, tables.with_ties(tables.tangled(each(4, 12, 150), seed), seed))
 }

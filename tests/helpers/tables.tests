@@ -158,3 +158,17 @@ pub fn with_ties(take rows: List<Row>, seed: u32) -> List<Row> {
 
   rows
 }
+
+// What's left of a chain after each way to remove rows that weren't neighbors.
+pub fn remainders(size: Int) -> List<List<Row>> {
+  chain = intact(List<Pick>.filled(size, 0))
+  var found = List<List<Row>>()
+
+  // Each bit says whether one row is removed.
+  for removed in 0..(1 << size) {
+    if (removed & (removed >> 1)) != 0 { continue }
+    found.push(chain.filter(row => ((removed >> row.age) & 1) == 0))
+  }
+
+  found
+}

@@ -1,7 +1,7 @@
 // A slow model of README.md's rule for stray links. It takes rows with both links, in fallback
 // order.
 import relink { Side }
-import ./rows { Row }
+import ../helpers/rows { Row }
 
 fn named(rows: [Row], holder: Row, side: Side) -> Row? {
   rows.first_where(row => row.id == holder.link(side))

@@ -1,6 +1,6 @@
 // A slow model of guesses, corrections and marks, which follows README.md's steps one by one.
 import relink { Correction, Side }
-import ./rows { Row, Stored }
+import ../helpers/rows { Row, Stored }
 
 fn is_joined(stored: Stored, rows: [Row], earlier: Row, later: Row) -> Bool {
   if stored is not :next and later.previous == earlier.id { return true }

@@ -1,9 +1,8 @@
-// Compares the chains and the order with a slow model of the choices that README.md and NOTES.md
-// describe. The model works on the rows themselves, sorted by the fallback.
+// A slow model of the chains and the order that README.md and NOTES.md describe. It works on the
+// rows themselves, sorted by the fallback.
 import relink { Side }
-import ./rows { Row, Stored, survey }
+import ../helpers/rows { Row, Stored }
 import ./stray_model
-import ./worlds { Damage, Pick }
 
 // A stored link that isn't broken: `holder`'s link on this side leads to `named`.
 data Link { side: Side, holder: Row, named: Row }
@@ -112,24 +111,24 @@ fn model_chains(rows: [Row], links: [Link]) -> List<List<Row>> {
 data Join { front: List<Row>, back: List<Row> }
 
 fn with_joins(row_chains: [List<Row>], joins: [Join]) -> List<List<Row>> {
-  var left = copy row_chains, runs = List<List<Row>>()
+  var left = copy row_chains, groups = List<List<Row>>()
   while not left.is_empty() {
     // If only rings are left, one starts at the first chain by the fallback.
     var at = left.find_where(rows => not joins.any(join => join.back == rows)) else 0
-    var run = List<Row>()
+    var group = List<Row>()
     loop {
       front = left.remove(at)
-      run += front
+      group += front
       at = left.find_where(back => joins.has(Join { front, back })) else break
     }
 
-    runs.push(run)
+    groups.push(group)
   }
 
-  runs.sorted_by(rows => rows[0].age)
+  groups.sorted_by(rows => rows[0].age)
 }
 
-fn with_gaps_bridged(row_chains: [List<Row>]) -> List<List<Row>> {
+fn with_removals_bridged(row_chains: [List<Row>]) -> List<List<Row>> {
   rows = row_chains.flat_map(chain => chain)
   joins = row_chains.filter_map(front => {
     id = try front[front.size - 1].next
@@ -142,7 +141,7 @@ fn with_gaps_bridged(row_chains: [List<Row>]) -> List<List<Row>> {
   with_joins(row_chains, joins)
 }
 
-// Whether one run of chains has its end lead into another, whose start follows from it.
+// Whether one group of chains has its end lead into another, whose start follows from it.
 fn overlaps(links: [Link], front: [List<Row>], back: [List<Row>]) -> Bool {
   end = front[front.size - 1]
   onward = links.first_where(link => link.earlier() == end.last() and not end.has(link.later()))
@@ -157,21 +156,23 @@ fn overlaps(links: [Link], front: [List<Row>], back: [List<Row>]) -> Bool {
 }
 
 fn with_overlaps_joined(links: [Link], row_chains: [List<Row>]) -> List<List<Row>> {
-  var runs = row_chains.map(rows => List.filled(1, rows))
+  var groups = row_chains.map(rows => List.filled(1, rows))
   for rows in row_chains {
-    var run = runs.remove(runs.find_where(other => other.has(rows)) else panic("it's in a run"))
+    var group =
+      groups.remove(groups.find_where(other => other.has(rows)) else panic("it's in a group"))
     loop {
-      if runs.find_where(back => overlaps(links, run, back)) is some(at) {
-        run += runs.remove(at)
+      if groups.find_where(back => overlaps(links, group, back)) is some(at) {
+        group += groups.remove(at)
       } else {
-        run = runs.remove(runs.find_where(front => overlaps(links, front, run)) else break) + run
+        group = groups.remove(groups.find_where(front => overlaps(links, front, group)) else break)
+          + group
       }
     }
 
-    runs.push(run)
+    groups.push(group)
   }
 
-  runs.map(run => run.flat_map(rows => rows)).sorted_by(rows => rows[0].age)
+  groups.map(group => group.flat_map(rows => rows)).sorted_by(rows => rows[0].age)
 }
 
 // Where in `host` a row's link leads, if it leads there.
@@ -291,7 +292,7 @@ table turn(is_start_broken: Bool, is_end_broken: Bool) -> Int {
 }
 
 fn model_order(stored: Stored, links: [Link], row_chains: [List<Row>]) -> List<Row> {
-  bridged = if stored is :both { with_gaps_bridged(row_chains) } else { row_chains }
+  bridged = if stored is :both { with_removals_bridged(row_chains) } else { row_chains }
   overlapped = with_overlaps_joined(links, bridged)
   finished = with_moves_finished(links, overlapped)
   extended = if stored is :both { with_ends_extended(links, finished) } else { finished }
@@ -313,62 +314,15 @@ fn model_order(stored: Stored, links: [Link], row_chains: [List<Row>]) -> List<R
   separate.flat_map(chain => with_branches(chains, chain.rows))
 }
 
-fn check_against_model(stored: Stored, unsorted: [Row]) {
+pub fn chains_and_order(stored: Stored, unsorted: [Row]) -> (List<List<Row>>, List<Row>) {
   rows = unsorted.sorted_by(row => row.age)
   trusted: List<Row> = if stored is :both { stray_model.cleared(rows) } else { rows }
   links = links_of(stored, trusted)
   chains = model_chains(trusted, links)
-  found = survey(stored, unsorted)
-  expect found.chains() == chains.map(chain => as_stored(chain, rows))
-  expect found.order() == as_stored(model_order(stored, links, chains), rows)
+  (chains.map(chain => as_stored(chain, rows)), as_stored(model_order(stored, links, chains), rows))
 }
 
 // Puts back any links that were cleared. The fallback has no ties, so an age picks out one row.
 fn as_stored(trusted: [Row], rows: [Row]) -> List<Row> {
   trusted.flat_map(row => rows.filter(other => other.age == row.age))
-}
-
-test "every tiny table has the model's chains and order" {
-  set_time_limit(120s)
-  stored = each(Stored.all)
-  worlds.each_table(
-    stored,
-    each(0..=worlds.largest_size(stored)),
-    rows => check_against_model(stored, rows),
-  )
-}
-
-test "a damaged chain has the model's chains and order" (
-  stored: Stored,
-  ages: List<Pick>,
-  writes: List<Damage>,
-) {
-  check_against_model(stored, worlds.damaged(ages, writes))
-}
-
-test "a tangled table has the model's chains and order" (stored: Stored, seed: u32) {
-  check_against_model(stored, worlds.tangled(each(4..=20), seed))
-}
-
-// Most of the choices only arise where the two sides contradict each other, and some are rare.
-test "thousands of tangled tables with both links have the model's chains and order" {
-  set_time_limit(120s)
-  for seed in 0..20_000 {
-    check_against_model(:both, worlds.tangled(4 + seed % 9, u32(seed)))
-  }
-}
-
-test "thousands of shattered tables have the model's chains and order" {
-  set_time_limit(120s)
-  stored = each(Stored.all)
-  for seed in 0..10_000 {
-    check_against_model(stored, worlds.shattered(4 + seed % 11, u32(seed)))
-  }
-}
-
-test "thousands of looped tables have the model's chains and order" {
-  set_time_limit(120s)
-  for seed in 0..10_000 {
-    check_against_model(:both, worlds.looped(2 + seed % 8, u32(seed)))
-  }
 }

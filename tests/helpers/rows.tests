@@ -60,6 +60,15 @@ fn is_older(a: Row, b: Row) -> Bool { a.age < b.age }
 // The rows' ids, as in "a b c".
 pub fn spell(rows: [Row]) -> Text { rows.map(row => row.id).join(" ") }
 
+pub fn ids_of(rows: [Row]) -> List<Text> { rows.map(row => row.id) }
+
+pub fn has_duplicates(rows: [Row]) -> Bool { Set.of(rows.map(row => row.id)).size < rows.size }
+
+pub fn by_age(rows: [Row]) -> List<Row> { rows.sorted_by(row => row.age) }
+
+// The order that these rows are given, as in "a b c".
+pub fn order_of(stored: Stored, text: Str) -> Text { spell(read(stored, text).order()) }
+
 // Reads corrections such as "a is first, c follows a".
 pub fn say(text: Str) -> List<Correction<Text>> {
   text.split(',').map(sentence => match sentence.words().list() {
