@@ -66,8 +66,12 @@ pub fn has_duplicates(rows: [Row]) -> Bool { Set.of(rows.map(row => row.id)).siz
 
 pub fn by_age(rows: [Row]) -> List<Row> { rows.sorted_by(row => row.age) }
 
-// The order that these rows are given, as in "a b c".
+// What a survey says of some written rows, spelled out.
 pub fn order_of(stored: Stored, text: Str) -> Text { spell(read(stored, text).order()) }
+
+pub fn chains_of(stored: Stored, text: Str) -> List<Text> { read(stored, text).chains().map(spell) }
+
+pub fn guesses_of(stored: Stored, text: Str) -> Text { spell_guesses(read(stored, text)) }
 
 // Reads corrections such as "a is first, c follows a".
 pub fn say(text: Str) -> List<Correction<Text>> {

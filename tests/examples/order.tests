@@ -1,5 +1,5 @@
 import relink { Repair }
-import ./helpers/rows { Stored, order_of, parse, read, spell }
+import ../helpers/rows { Stored, order_of, parse, read, spell }
 
 test "a side branch goes directly after its fork" {
   expect order_of(:previous, "a a<b b<c c<d a<x x<y") == "a x y b c d"
@@ -13,21 +13,6 @@ test "a branch that leads to an item goes directly before it" {
 
 test "a row whose neighbors were never updated goes between them" {
   expect order_of(:both, "a>b a<b a<x>b") == "a x b"
-}
-
-test "two rows that were inserted at one place both stay there" {
-  stored = each(Stored.all)
-  expect order_of(stored, "p>a p<a>x y<b>c b<c>d c<d a<x>b a<y>b") == "p a x y b c d"
-  expect order_of(stored, "p>q p<q>a q<a>x y<b>c b<c a<x>b a<y>b") == "p q a x y b c"
-}
-
-test "chains that overlap go one after the other, whichever items hold the links" {
-  expect order_of(:both, "y>b y<b>c b<c>d c<d p>a p<a>y a<x>b") == "p a x y b c d"
-}
-
-test "a ring of overlapping chains starts with the first by the fallback" {
-  expect order_of(:both, "b<v>a v<a>x a<x>b a<y>b y<b>u b<u>a") == "v a x y b u"
-  expect order_of(:both, "a<y>b y<b>u b<u>a b<v>a v<a>x a<x>b") == "y b u v a x"
 }
 
 test "equal branches are in fallback order" {
@@ -73,17 +58,12 @@ test "the fallback decides between a whole chain and one that's broken at both e
   expect order_of(:both, "x<m>y a>b a<b") == "m a b"
 }
 
-test "an opened loop has no real start or end" {
-  expect order_of(:previous, "b<a a<b z") == "z a b"
-  expect order_of(:next, "z a>b b>a") == "a b z"
-}
-
 test "a branch with two possible places goes where a previous link puts it" {
   expect order_of(:both, "a>b a<b>c b<c a<x>c") == "a x b c"
   expect order_of(:both, "a>b a<b>c b<c>x c<d a<x") == "a x b c d"
 }
 
-test "a stray link between the insides of two chains moves neither" {
+test "a bad link between the insides of two chains moves neither" {
   expect order_of(:both, "a>b a<b p>b p<q") == "a b p q"
 }
 

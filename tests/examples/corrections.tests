@@ -1,5 +1,5 @@
 import relink { RefusedCorrection, Repair }
-import ./helpers/rows { Duplicated, Stored, read, refusal_of, say, shown, spell }
+import ../helpers/rows { Duplicated, Stored, read, refusal_of, say, shown, spell }
 
 test "a side branch is moved to the end, and its fork is still reported" {
   found = read(:previous, "a a<b b<c c<d a<e e<f")

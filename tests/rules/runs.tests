@@ -1,6 +1,7 @@
+// Tries src/runs.stet directly, against a search through every order.
 import /src/links { Node }
 import /src/runs { Runs }
-import ./helpers/permutations { all_corrections, all_orders, meets }
+import ../helpers/permutations { all_corrections, all_orders, meets }
 
 // Tries each way to add `depth` more corrections. `possible` is the orders that meet those so far.
 fn check_additions(runs: Runs, possible: [List<Node>], nodes: [Node], depth: Int) {

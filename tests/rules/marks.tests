@@ -1,14 +1,14 @@
 // Tries marks on tiny tables and generated ones, against the model and the rules in NOTES.md.
 import random
 import relink { Correction }
-import ./helpers/checks { check_repairs, check_same }
-import ./helpers/permutations { some_facts_about }
-import ./helpers/rows {
+import ../helpers/checks { check_repairs, check_same }
+import ../helpers/permutations { some_facts_about }
+import ../helpers/rows {
   Duplicated, Row, Stored, has_duplicates, ids_of, mark_refusal_of, refusal_of, survey,
 }
-import ./helpers/tables
-import ./models/correction_model
-import ./models/mark_model
+import ../helpers/tables
+import ../models/correction_model
+import ../models/mark_model
 
 // Some order has to meet all of the corrections. Returns whether the marks were accepted too.
 fn check_marks(stored: Stored, rows: [Row], given: [Correction<Text>], read_only: [Row]) -> Bool {

@@ -1,13 +1,13 @@
 // Tries corrections on tiny tables and generated ones, against the model and the rules in NOTES.md.
 import random
 import relink { Correction }
-import ./helpers/checks { check_repairs, check_same }
-import ./helpers/permutations { all_corrections, all_orders, meets, some_facts_about }
-import ./helpers/rows {
+import ../helpers/checks { check_repairs, check_same }
+import ../helpers/permutations { all_corrections, all_orders, meets, some_facts_about }
+import ../helpers/rows {
   Duplicated, Refused, Row, Stored, has_duplicates, ids_of, refusal_of, survey,
 }
-import ./helpers/tables { Damage, Pick }
-import ./models/correction_model
+import ../helpers/tables { Damage, Pick }
+import ../models/correction_model
 
 // Some order has to meet all of the corrections.
 fn check_accepted(stored: Stored, rows: [Row], given: [Correction<Text>]) {

@@ -1,9 +1,9 @@
 // Tries the rules in NOTES.md on all tiny tables, and on generated larger ones.
 import relink { Repair, Side, Survey }
-import ./helpers/checks { check_repairs }
-import ./helpers/rows { Row, Stored, by_age, has_duplicates, spell, survey }
-import ./helpers/tables { Damage, Pick }
-import ./models/stray_model
+import ../helpers/checks { check_repairs }
+import ../helpers/rows { Row, Stored, by_age, has_duplicates, spell, survey }
+import ../helpers/tables { Damage, Pick }
+import ../models/stray_model
 
 fn check_rules(stored: Stored, rows: [Row]) {
   found = survey(stored, rows)

@@ -1,8 +1,8 @@
 // Compares the chains and the order with a slow model, on all tiny tables and on generated larger
 // ones.
-import ./helpers/rows { Row, Stored, survey }
-import ./helpers/tables { Damage, Pick }
-import ./models/order_model
+import ../helpers/rows { Row, Stored, survey }
+import ../helpers/tables { Damage, Pick }
+import ../models/order_model
 
 fn check_against_model(stored: Stored, rows: [Row]) {
   (chains, order) = order_model.chains_and_order(stored, rows)

@@ -1,4 +1,4 @@
-import ./helpers/rows { read, say }
+import ../helpers/rows { read, say }
 
 test "each kind of fault reads as a sentence" {
   expect read(:previous, "a a<b a<b x<c d<d e").faults().map(fault => "{fault}") == [

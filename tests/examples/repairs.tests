@@ -1,16 +1,11 @@
 import relink { DuplicateIds, Repair }
-import ./helpers/rows { Stored, read, spell }
+import ../helpers/rows { Stored, read, spell }
 
 test "a fork is repaired by hanging the main line from the side branch" {
   expect read(:previous, "a a<b b<c a<x").repairs()
     == [Repair { item: "b", side: :previous, was: "a", to: "x" }]
   expect read(:next, "a>b b>c c x>c").repairs()
     == [Repair { item: "b", side: :next, was: "c", to: "x" }]
-}
-
-test "a loop is repaired by emptying one link" {
-  expect read(:previous, "c<a a<b b<c").repairs()
-    == [Repair { item: "a", side: :previous, was: "c", to: none }]
 }
 
 test "a gap is closed from both sides" {

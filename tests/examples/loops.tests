@@ -1,6 +1,61 @@
-// Examples of a stray link that closes a loop, in a chain with both links that has other damage.
+// Examples of where a loop is opened, what that leaves as a guess, and which links are stray.
 import relink { Repair }
-import ./helpers/rows { Duplicated, read, shown, spell }
+import ../helpers/rows {
+  Duplicated, Stored, chains_of, guesses_of, order_of, read, say, shown, spell,
+}
+
+test "a bare loop starts at its first item by the fallback" {
+  stored = each(Stored.all)
+  expect chains_of(stored, "a<b>c c<a>b b<c>a") == ["b c a"]
+  expect chains_of(stored, "a<a>a") == ["a"]
+}
+
+test "a loop is opened where its largest branch leaves it" {
+  expect chains_of(:previous, "a<b c<a b<c c<d d<e a<x") == ["a b c d e", "x"]
+  expect chains_of(:next, "d>e e>c c>d a>b b>c x>e") == ["a b c d e", "x"]
+  expect chains_of(:both, "a<b>c c<a>b b<c>a c<d") == ["a b c d"]
+}
+
+test "a loop is opened at a branch that joins it by the other link" {
+  expect chains_of(:both, "a<b>c c<a>b b<c>a d>a") == ["d a b c"]
+  expect chains_of(:both, "a<b>c c<a b<c d>a") == ["d a b c"]
+}
+
+test "an opened loop has no real start or end" {
+  expect order_of(:previous, "b<a a<b z") == "z a b"
+  expect order_of(:next, "z a>b b>a") == "a b z"
+}
+
+test "a loop is repaired by emptying one link" {
+  expect read(:previous, "c<a a<b b<c").repairs()
+    == [Repair { item: "a", side: :previous, was: "c", to: none }]
+}
+
+test "where a ring starts is a guess, and comes first" {
+  expect guesses_of(:next, "a>b b>c c>d d>a") == "a is first"
+  expect guesses_of(:both, "y<a>x x<b>y") == "a is first"
+  expect guesses_of(:both, "c<a>b a<b>c b<c>a") == "a is first"
+  expect guesses_of(:both, "y<a>b a<b>c b<c>y a<x") == "a is first, b follows x"
+  expect guesses_of(:both, each("a<a>a", "x<a>x")) == ""
+}
+
+test "opening a loop at a branch is a guess, which can be confirmed or corrected" {
+  found = read(:previous, "d<a a<b b<c c<d b<x")
+  expect shown(found) == ("c d a b x", "c is first")
+  expect shown(found.corrected(found.guesses())) == ("c d a b x", "")
+  expect shown(found.corrected(say("x is last"))) == ("c d a b x", "")
+  expect shown(found.corrected(say("a is first"))) == ("a b x c d", "c follows x")
+}
+
+test "if the last row is in a loop of next links, the guess is still about the first" {
+  found = read(each(Stored.next, Stored.both), "a>b b>c c>d d>a x>c")
+  expect shown(found) == ("x c d a b", "x is first")
+}
+
+test "a loop of one needs no guess" {
+  expect shown(read(:previous, "a<a a<b")) == ("a b", "")
+  expect shown(read(:next, "a>b b>b")) == ("a b", "")
+}
 
 test "racing inserts stay in their gap when one end names the other" {
   found = read(:both, "a>b a<b>x y<c>d c<d>a b<x>c b<y>c")

@@ -1,7 +1,6 @@
-// A row is moved within a chain with both links, but its old neighbors are never written.
+// Examples of a move that never wrote to the row's old neighbors, with both links stored.
 import relink { Repair }
-import ./helpers/rows { order_of, read, shown, spell, survey }
-import ./helpers/tables { Pick }
+import ../helpers/rows { order_of, read, shown }
 
 test "a move toward the end that's cut short is finished, and so is one to the very start" {
   (text, order) = each(
@@ -42,19 +41,6 @@ test "a branch that rejoins its host isn't taken for a move" {
 
 test "a row that a third chain's end names isn't taken to have moved" {
   expect order_of(:both, "a>m a<m>b m<b>m m<x m<y") == "a m x y b"
-}
-
-test "wherever a row is moved from and to, the order is the one that the move meant" (seed: u32) {
-  meant = tables.intact(List<Pick>.filled(each(2..=9), 0))
-  for moved in meant {
-    // The row came from this gap among the others.
-    for gap in 0..meant.size {
-      var others = meant.filter(row => row != moved)
-      if gap > 0 { others[gap - 1].next = moved.id }
-      if gap < others.size { others[gap].previous = moved.id }
-      expect spell(survey(:both, tables.with_ties(others + [moved], seed)).order()) == spell(meant)
-    }
-  }
 }
 
 test "links that a move could have left are read as that move" {

@@ -1,7 +1,7 @@
 // Items that tie in the fallback keep the order in which they were passed. So a table with ties
 // has the same answers as one whose fallback goes on to compare each row's place in the list.
-import ./helpers/rows { Row, Stored, has_duplicates, survey }
-import ./helpers/tables { Damage, Pick }
+import ../helpers/rows { Row, Stored, has_duplicates, survey }
+import ../helpers/tables { Damage, Pick }
 
 fn check_ties(stored: Stored, rows: [Row]) {
   var numbered = copy rows

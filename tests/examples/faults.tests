@@ -1,4 +1,4 @@
-import ./helpers/rows { Stored, read }
+import ../helpers/rows { Stored, read }
 
 test "an intact chain has no faults" {
   stored = each(Stored.all)

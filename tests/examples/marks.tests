@@ -1,5 +1,5 @@
 import relink { Repair }
-import ./helpers/rows {
+import ../helpers/rows {
   Duplicated, Refused, Stored, Unmarked, mark_refusal_of, read, refusal_of, say, shown,
 }
 

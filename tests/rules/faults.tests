@@ -1,7 +1,7 @@
 // Compares the faults with a slow model, on all tiny tables and on generated larger ones.
-import ./helpers/rows { Stored, survey }
-import ./helpers/tables { Damage, Pick }
-import ./models/fault_model
+import ../helpers/rows { Stored, survey }
+import ../helpers/tables { Damage, Pick }
+import ../models/fault_model
 
 test "every tiny table has the faults that the model finds" {
   set_time_limit(120s)

@@ -1,7 +1,7 @@
 // Rows make a tree by one side's links, so that there are forks of every shape and no other damage.
 import random
 import relink { Side }
-import ./helpers/rows { Row, Stored, survey }
+import ../helpers/rows { Row, Stored, survey }
 
 // A row's position in the list is its id. Each row but the first names an earlier one.
 fn tree(size: Int, side: Side, seed: u32) -> List<Row> {

@@ -1,34 +1,12 @@
 // Rows are deleted from a chain with both links. The right order is known from the chain as it was,
 // and not from any of our rules.
 import relink { Side }
-import ./helpers/checks { check_order_is_kept }
-import ./helpers/rows { Row, survey }
-import ./helpers/tables { Pick }
+import ../helpers/checks { check_order_is_kept }
+import ../helpers/rows { Row, survey }
+import ../helpers/tables { Pick }
 
 test "removing rows that weren't neighbors never changes the order of the rest" (seed: u32) {
   for rest in tables.remainders(each(0..=10)) { check_order_is_kept(rest, seed) }
-}
-
-test "after inner rows are removed, one other bad link never changes the order" {
-  set_time_limit(120s)
-  size = each(3..=8)
-  side = each(Side.all)
-  for rest in tables.remainders(size) {
-    if rest[0].previous is not none or rest[rest.size - 1].next is not none { continue }
-
-    // Just its two neighbors name a removed row, and they still do.
-    var choices: List<Text?> = [none, "missing"]
-    for row in rest { choices.push(row.id) }
-
-    for at, row in rest {
-      if not choices.has(row.link(side)) { continue }
-      for choice in choices {
-        var rows = copy rest
-        rows[at].set_link(side, choice)
-        for seed in 0..20 { check_order_is_kept(rows, u32(seed)) }
-      }
-    }
-  }
 }
 
 // What a writer has yet to do. An insert or a delete reads one row, and then makes its writes.

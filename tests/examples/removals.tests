@@ -1,6 +1,6 @@
 // Examples of the order around deleted rows, with both links stored.
 import relink { Repair }
-import ./helpers/rows { order_of, read, spell }
+import ../helpers/rows { order_of, read, spell }
 
 test "the pieces between deleted rows go end to end" {
   found = read(:both, "a>x y<c>z x<b>y z<d")
