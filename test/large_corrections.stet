@@ -1,6 +1,7 @@
 // Corrects large tables, with a correction for every row.
 import relink { Correction, RefusedCorrection }
-import ./large/tables { Shape, Stored, Wrong, size }
+import ./large/shapes { Shape, size }
+import ./large/tables { Stored, Wrong }
 
 type Refused = RefusedCorrection<Int>
 
@@ -14,7 +15,7 @@ fn dictate(order: [Int]) -> List<Correction<Int>> {
 }
 
 fn broken_rule(shape: Shape, stored: Stored) -> Text? {
-  found = tables.survey(stored, tables.rows_of(shape))
+  found = tables.survey(stored, shapes.rows_of(shape))
   confirmed = found.corrected(found.guesses())
   if confirmed.order() != found.order() { return "confirming the guesses keeps the order" }
   if not confirmed.guesses().is_empty() { return "confirming the guesses leaves none" }

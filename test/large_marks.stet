@@ -1,11 +1,12 @@
 // Marks as many rows of large tables as can be read-only.
 import relink { RefusedMark }
-import ./large/tables { Shape, Stored, Wrong, size }
+import ./large/shapes { Shape, size }
+import ./large/tables { Stored, Wrong }
 
 type Refused = RefusedMark<Int>
 
 fn broken_rule(shape: Shape, stored: Stored) -> Text? {
-  found = tables.survey(stored, tables.rows_of(shape))
+  found = tables.survey(stored, shapes.rows_of(shape))
 
   // The rows that some other order leaves alone can all be read-only at once.
   other = found.corrected([:first(size / 2)])

@@ -1,6 +1,7 @@
 // Marks or corrects every row of a long chain again and again, which mustn't slow later calls.
 import relink { Correction, Survey }
-import ./large/tables { Row }
+import ./large/shapes { Row }
+import ./large/tables
 
 const size = 100_000
 
@@ -43,7 +44,7 @@ fn check(call: Call, rows: [Row]) {
 }
 
 fn main() {
-  var rows = tables.rows_of(:intact)
+  var rows = shapes.rows_of(:intact)
   rows.truncate(size)
   rows[size - 1].next = none
   for call in Call.all { check(call, rows) }

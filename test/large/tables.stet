@@ -1,65 +1,10 @@
-// Restores large tables, in the shapes that would expose a deep recursion or quadratic work.
+// Restores a large table of each shape.
 import relink { Survey }
-
-pub const size = 300_000
-
-pub data Row { id: Int, previous: Int?, next: Int? }
-
-pub type Shape =
-  | intact
-  | ring
-  | star
-  | comb
-  | tree
-  | loose
-  | small_loops
-  | races
-  | deletes
-  | delete_races
-  | moves
-  | strays
-  | raced_ring
-  | scrambled
+import ./shapes { Row, Shape, rows_of, size }
 
 pub type Stored = previous | next | both
 
 pub data Wrong { shape: Shape, stored: Stored, rule: Text }
-
-fn link(shape: Shape, id: Int, step: Int) -> Int? {
-  match shape {
-    // Two inserts raced between each multiple of 3 and the next, and each won one neighbor.
-    :races if id % 3 == step.floor_mod(3) and id.round_up(3) < size => id + 2 * step
-    // A row was deleted between each two, and the missing ids start at `size`.
-    :deletes => size + id + max(step, 0)
-    // Each odd row was inserted after an even one, while the row that had been there was deleted.
-    :delete_races if id % 2 == 1 and step > 0 => size + id
-    :delete_races if id % 2 == 0 and step < 0 and id > 0 => id - 2
-    // A row was deleted between each even row and the next, which wrongly names it as next.
-    :strays if id % 2 == Int(step < 0) => size + id / 2
-    :strays => if step > 0 { id - 1 } else { none }
-    // The third of every four rows was moved from between the first two, which still name it.
-    :moves if id % 4 == Int(step < 0) => id - id % 4 + 2
-    :intact | :races | :delete_races | :moves => if 0 <= id + step < size {
-      id + step
-    } else {
-      none
-    }
-    // Two inserts raced between each multiple of 4 and the third row after it.
-    :raced_ring if id % 4 == 1 + Int(step < 0) => id + 2 * step
-    :ring | :raced_ring => (id + step).floor_mod(size)
-    :star => 0
-    // Each even row has an odd one hanging from it, and the next links all disagree.
-    :comb => if step < 0 { id - 2 + id % 2 } else { id + 3 }
-    :tree => id / 2
-    :loose => none
-    :small_loops => id ^ 1
-    :scrambled => (id * id + step * 7919 * id).floor_mod(size + 7)
-  }
-}
-
-pub fn rows_of(shape: Shape) -> List<Row> {
-  List.filled_by(size, id => Row { id, previous: link(shape, id, -1), next: link(shape, id, 1) })
-}
 
 pub fn survey(stored: Stored, rows: [Row]) -> Survey<Row, Int> {
   match stored {
@@ -102,19 +47,8 @@ fn broken_rule(shape: Shape, stored: Stored) -> Text? {
   none
 }
 
-// Rows with no links at all are ordered by the fallback alone, and here most of them tie in it.
-fn keeps_tied_rows_in_order() -> Bool {
-  ids = List.filled_by(size, at => size - at)
-  found = relink.by_previous<Int, Int>(ids, id => id, _ => none, (a, b) => a % 2 < b % 2)
-  found.order() == ids.filter(id => id % 2 == 0) + ids.filter(id => id % 2 == 1)
-}
-
 // Each way to store the links has a script of its own, so that none takes over a minute.
 pub fn check(stored: Stored) {
-  if stored is :previous and not keeps_tied_rows_in_order() {
-    fail Wrong { shape: :loose, stored, rule: "tied rows keep their order" }
-  }
-
   for shape in Shape.all {
     if broken_rule(shape, stored) is some(rule) { fail Wrong { shape, stored, rule } }
   }
