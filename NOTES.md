@@ -38,8 +38,6 @@ For corrections and marks:
 
 ## Other rules
 ### Faults
-- If an identity is duplicated, the other faults, the chains and the order are all still given.
-- Two healthy chains are a fault, `several_ends`, and their repairs join them into one.
 - Each side's faults are found separately, so a ring with both links is two loops, one for each
   side.
 - An item that names itself is a loop of one. Items that name the same missing item each have a
@@ -57,11 +55,8 @@ For corrections and marks:
 - Stray links are all found from the links as they're stored, so clearing one never makes another.
 
 ### The order
-- Chains that overlap are placed as one chain, though `chains()` still lists each. An end with
-  several links goes by the same one that would place a branch. They overlap even if a third link
-  disagrees.
-- Links that a move could have left are read as that move. So `a>b a<b>c b<c>a a<x` gives `a b c x`,
-  though x could be a side branch, and c's next link a bad one.
+- When overlaps are looked for, a chain's end with several links goes by the same one that would
+  place a branch. Chains overlap even if a third link disagrees.
 - A chain goes after a host's broken end by its own first item's link alone, even if another link
   would have placed it elsewhere, or made it the host. The same goes for a broken start. Only a link
   to a missing identity is broken here, and not the place where a loop was opened.
