@@ -137,7 +137,7 @@ pub fn Runs.in_order(self, uncorrected: [Node]) -> List<Node> {
   runs.sort_by_int(run => @turn_of(run, place_of))
   proof turns_are_allowed(self, runs, uncorrected)
   prove every other: List<Node> {
-    if @allows(other) { not has_earlier_node(other, joined(runs), uncorrected) }
+    if @allows(other) { not has_earlier_node(other, flattened(runs), uncorrected) }
   } by {
     turns_are_earliest(self, runs, uncorrected, other)
   }

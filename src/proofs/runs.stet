@@ -70,22 +70,22 @@ spec fn are_in_turn(runs: Runs, listed: [List<Node>], uncorrected: [Node]) -> Bo
     }
 }
 
-spec fn joined(listed: [List<Node>]) -> [Node] { listed.flat_map(run => run) }
+spec fn flattened(listed: [List<Node>]) -> [Node] { listed.flat_map(run => run) }
 
-// Where a run starts, once they're all joined.
+// Where a run starts, once they are all put end to end.
 spec fn start_of(listed: [List<Node>], index: Int) -> Int {
   require 0 <= index <= listed.size
 
-  joined(listed[..index]).size
+  flattened(listed[..index]).size
 }
 
-proof fn run_is_joined(listed: [List<Node>], index: Int) {
+proof fn run_is_flattened(listed: [List<Node>], index: Int) {
   require 0 <= index < listed.size
 
   spec start = start_of(listed, index)
-  claim start + listed[index].size <= joined(listed).size
-  claim every at, node in listed[index] { joined(listed)[start + at] == node }
-  claim if index == listed.size - 1 { start + listed[index].size == joined(listed).size }
+  claim start + listed[index].size <= flattened(listed).size
+  claim every at, node in listed[index] { flattened(listed)[start + at] == node }
+  claim if index == listed.size - 1 { start + listed[index].size == flattened(listed).size }
 }
 
 // The position of the run that has a node.
@@ -97,9 +97,9 @@ spec fn holder_of(listed: [List<Node>], node: Node) -> Int {
 
 proof fn turns_are_allowed(runs: Runs, listed: [List<Node>], uncorrected: [Node]) {
   require are_in_turn(runs, listed, uncorrected)
-  claim runs.allows(joined(listed))
+  claim runs.allows(flattened(listed))
 
-  order = joined(listed)
+  order = flattened(listed)
   prove is_order(order, runs.size()) by {
     prove every node: Node { order.count_of(node) == count_in(listed, node) } by {
       counting.joining_keeps_counts(listed, node)
@@ -111,7 +111,7 @@ proof fn turns_are_allowed(runs: Runs, listed: [List<Node>], uncorrected: [Node]
   if runs.first is some(node) {
     prove turn(runs, listed[holder_of(listed, node)], uncorrected) == -1
     prove listed[0][0] == node
-    run_is_joined(listed, 0)
+    run_is_flattened(listed, 0)
     prove meets(order, :first(node))
   }
 
@@ -119,11 +119,11 @@ proof fn turns_are_allowed(runs: Runs, listed: [List<Node>], uncorrected: [Node]
     index = holder_of(listed, node)
     run = listed[index]
     if runs.first == run[0] {
-      run_is_joined(listed, index)
+      run_is_flattened(listed, index)
     } else {
       final_run = listed[listed.size - 1]
       prove turn(runs, run, uncorrected) <= turn(runs, final_run, uncorrected)
-      run_is_joined(listed, listed.size - 1)
+      run_is_flattened(listed, listed.size - 1)
     }
   }
 
@@ -131,7 +131,7 @@ proof fn turns_are_allowed(runs: Runs, listed: [List<Node>], uncorrected: [Node]
     if follower is some(later) { meets(order, :follows(later, Node(earlier))) }
   } by {
     index = holder_of(listed, Node(earlier))
-    run_is_joined(listed, index)
+    run_is_flattened(listed, index)
   }
 }
 
@@ -154,10 +154,10 @@ proof fn orders_part_between_runs(runs: Runs, a: [Node], b: [Node], at: Int, run
 }
 
 proof fn turns_are_earliest(runs: Runs, listed: [List<Node>], uncorrected: [Node], other: [Node]) {
-  require are_in_turn(runs, listed, uncorrected), runs.allows(joined(listed)), runs.allows(other)
-  claim not has_earlier_node(other, joined(listed), uncorrected)
+  require are_in_turn(runs, listed, uncorrected), runs.allows(flattened(listed)), runs.allows(other)
+  claim not has_earlier_node(other, flattened(listed), uncorrected)
 
-  order = joined(listed)
+  order = flattened(listed)
   prove every at in 0..order.size {
     if other[..at] == order[..at] and other[at] != order[at] {
       place_in(uncorrected, order[at]) <= place_in(uncorrected, other[at])
@@ -167,8 +167,8 @@ proof fn turns_are_earliest(runs: Runs, listed: [List<Node>], uncorrected: [Node
     theirs = holder_of(listed, other[at])
     orders_part_between_runs(runs, order, other, at, listed[ours])
     orders_part_between_runs(runs, other, order, at, listed[theirs])
-    run_is_joined(listed, ours)
-    run_is_joined(listed, theirs)
+    run_is_flattened(listed, ours)
+    run_is_flattened(listed, theirs)
     prove start_of(listed, ours) == at
     prove order[start_of(listed, theirs)] == other[at]
     prove start_of(listed, theirs) > at
