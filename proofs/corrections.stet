@@ -87,8 +87,4 @@ proof fn confirmed_guesses_are_gone(
   }
 
   claim left.is_empty()
-
-  prove every guess in left {
-    guessed.has(guess) and confirmed.corrections_given().has(guess)
-  }
 }

@@ -153,8 +153,6 @@ proof fn intact_rows_need_nothing(stored: Stored, chain: [Row], rows: [Row], ans
   if answers.faults.first() is some(fault) {
     intact_rows_have_no_fault(stored, chain, by_age(rows), fault)
   }
-
-  if answers.repairs.first() is some(repair) { prove repair.was != repair.to }
 }
 
 proof fn intact_rows_have_no_fault(stored: Stored, chain: [Row], rows: [Row], fault: Fault<Int>) {

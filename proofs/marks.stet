@@ -111,7 +111,6 @@ proof fn order_leaves_marks_alone(
 
   claim leaves_alone(stored, ordered, ids)
 
-  prove meets_all(found.order_of_nodes(), found.corrections_given(), found.entries())
   prove marks.are_kept(ids, found.order_of_nodes(), found.entries(), found.sides())
 
   marks_fit_rows(stored, by_age(rows), found.order_of_nodes(), ordered, ids)

@@ -93,9 +93,6 @@ proof fn plan_fits_rows(found: Survey<Row, Int>, stored: Stored, rows: [Row], ma
   require repairs.are_right(made.repairs, found.entries_in_order(), found.sides())
   claim made.is_right(stored, rows)
 
-  prove found.entries_in_order().size == made.order.size
-  prove every at, row in made.order { found.entries_in_order()[at] == entry_of(stored, row) }
-
   repairs_fit_rows(stored, made.order, found.entries_in_order(), found.sides(), made.repairs)
   permutation_distinct(made.order, rows, row => row.id)
 }
@@ -176,7 +173,6 @@ proof fn untied_rows_sort_alike(rows: [Row], shuffled: [Row]) {
   claim if is_permutation(rows, shuffled) and rows.all_distinct(row => row.age) {
     by_age(rows) == by_age(shuffled)
   } by {
-    prove by_age(rows).all_distinct(row => row.age)
     permutation_sorted(by_age(shuffled), by_age(rows), (a, b) => a.age < b.age)
   }
 }

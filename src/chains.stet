@@ -44,7 +44,6 @@ pub fn Chains.new(take lists: List<List<Node>>, node_count: Size) -> Chains {
   proved require is_partition(lists, node_count)
   claim result.lists == old lists and result.chain_of.size == node_count
 
-  prove node_count == 0 or count_in(lists, 0) == 1
   var chain_of = List<Chain>.filled(node_count, 0)
   for chain, nodes in lists {
     for node in nodes { chain_of[node] = chain }
@@ -107,8 +106,6 @@ pub fn Chains.contacts(self, pairs: [Pair]) -> Contacts {
   }
 
   for pair in pairs {
-    invariant @are_contacts(found)
-
     front = @chain_of[pair.earlier]
     back = @chain_of[pair.later]
     if front == back { continue }

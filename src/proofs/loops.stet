@@ -132,6 +132,5 @@ pub proof fn rings_are_the_loops<Id: Key + Copy>(
     }
   } by {
     real_loop_has_nodes(entries, side, targets, items)
-    prove rings.has(nodes_of(entries, items))
   }
 }

@@ -121,7 +121,10 @@ proof fn turns_are_allowed(runs: Runs, listed: [List<Node>], uncorrected: [Node]
     if runs.first == run[0] {
       run_is_flattened(listed, index)
     } else {
+      // The run with the given last node has the latest turn there is,
       final_run = listed[listed.size - 1]
+
+      // so the final run has that turn too, and is the same run.
       prove turn(runs, run, uncorrected) <= turn(runs, final_run, uncorrected)
       run_is_flattened(listed, listed.size - 1)
     }
